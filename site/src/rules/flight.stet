@@ -1,0 +1,62 @@
+// The one law of this classroom is that a thrown note copies the chalk.
+import ./figure { Figure }
+import ./geometry { Aim, Point, Projection, Turn }
+import ./room { Ending, Room }
+
+// `thrower` is a position in the room's friends, and `tick` is when they let go.
+pub data Throw { thrower: Size, tick: Size, aim: Aim }
+
+// `path` has the note's place at each tick, starting with the throw's.
+pub data Flight { throw: Throw, path: List<Point>, ending: Ending } where path.size > 0
+
+pub fn Flight.last_tick(self) -> Int { @throw.tick + @path.size - 1 }
+
+pub fn Flight.end(self) -> Point { @path[@path.size - 1] }
+
+// Lays the board on the floor with the chalk on the thrower's desk, heading the way that they aim.
+pub fn projection(figure: Figure, room: Room, throw: Throw) -> Projection {
+  claim result.chalk == figure.marks[throw.tick].at
+  claim result.desk == room.friends[throw.thrower].at
+
+  mark = figure.marks[throw.tick]
+  turn = Turn.by(F64(throw.aim).to_radians() - mark.heading)
+  Projection { chalk: mark.at, desk: room.friends[throw.thrower].at, turn }
+}
+
+pub fn fly(figure: Figure, room: Room, throw: Throw) -> Flight {
+  require figure.is_drawing(throw.tick) and throw.thrower < room.friends.size
+  claim result.throw == throw
+
+  // At every tick of the flight the chalk is on the board, and the note is at its image.
+  claim every i, point in result.path {
+    figure.is_drawing(throw.tick + i)
+      and point == projection(figure, room, throw).onto_floor(figure.marks[throw.tick + i].at)
+  }
+
+  // The note never passes through a tattletale, a wall or a friend's hands.
+  claim every i in 0..result.path.size - 1 { room.meet(result.path[i], throw.thrower) is none }
+
+  // It stops for what it meets, and otherwise only because the chalk lifts.
+  claim match room.meet(result.end(), throw.thrower) {
+    some(ending) => result.ending == ending
+    none => result.ending == :dropped and not figure.is_drawing(result.last_tick() + 1)
+  }
+
+  board_to_floor = projection(figure, room, throw)
+  var path = List<Point>()
+  loop {
+    point = board_to_floor.onto_floor(figure.marks[throw.tick + path.size].at)
+    path.push(point)
+    if room.meet(point, throw.thrower) is some(ending) { return Flight { throw, path, ending } }
+    if not figure.is_drawing(throw.tick + path.size) {
+      return Flight { throw, path, ending: :dropped }
+    }
+  }
+}
+
+// Whether a throw can be made, and brings the note to a friend who's further along the relay.
+pub fn is_good(figure: Figure, room: Room, throw: Throw) -> Bool {
+  figure.is_drawing(throw.tick)
+    and fly(figure, room, throw).ending is :caught(friend)
+    and friend > throw.thrower
+}

@@ -1,0 +1,79 @@
+// Who sits where, and what a note meets at each point of the floor.
+import ./geometry { Point, tile }
+
+// The floor's size in tiles. The board is along its top edge.
+pub const width = 16
+pub const depth = 9
+
+pub const catching_reach = tile * 3 / 4
+
+pub table Pupil | label: Str {
+  you           | "You"
+  mina          | "Mina"
+  otto          | "Otto"
+  juno          | "Juno"
+  felix         | "Felix"
+  prudence      | "Prudence"
+  cecil         | "Cecil"
+  cyril         | "Cyril"
+}
+
+pub table Furniture | label: Str {
+  globe             | "the globe"
+  fern              | "the fern"
+  fishbowl          | "the fishbowl"
+}
+
+pub type Obstacle = tattletale(Pupil) | furniture(Furniture)
+
+pub data Hazard { obstacle: Obstacle, at: Point }
+pub data Friend { pupil: Pupil, at: Point }
+
+// The note starts with the first friend, and is addressed to the last.
+pub data Room { friends: List<Friend>, hazards: List<Hazard> } where friends.size >= 2
+
+// How a flight ends. A friend is named by their position in the room's list.
+pub type Ending = caught(friend: Size) | stopped(Hazard) | hit_wall | dropped
+
+pub fn Hazard.reach(self) -> Int {
+  if @obstacle is :tattletale(_) { tile * 5 / 4 } else { tile * 3 / 4 }
+}
+
+pub fn Hazard.covers(self, point: Point) -> Bool { point.is_within(@reach(), @at) }
+
+pub fn Friend.can_reach(self, point: Point) -> Bool { point.is_within(catching_reach, @at) }
+
+// The corner of four tiles, counted from the back left of the room.
+pub fn spot(x: Int, y: Int) -> Point { Point { x: x * tile, y: y * tile } }
+
+pub fn is_indoors(point: Point) -> Bool {
+  0 < point.x < width * tile and 0 < point.y < depth * tile
+}
+
+pub fn Room.addressee(self) -> Size { @friends.size - 1 }
+
+// What ends a flight that has come to this point, if anything does.
+pub fn Room.meet(self, point: Point, thrower: Int) -> Ending? {
+  spec is_clear = is_indoors(point) and every hazard in @hazards { not hazard.covers(point) }
+  spec is_near_friend = any i, friend in @friends { i != thrower and friend.can_reach(point) }
+  claim (result is none) == (is_clear and not is_near_friend)
+  claim match result {
+    some(:caught(i)) =>
+      is_clear and i != thrower and i < @friends.size and @friends[i].can_reach(point)
+    some(:stopped(hazard)) => @hazards.has(hazard) and hazard.covers(point)
+    some(:hit_wall) => not is_indoors(point)
+    some(:dropped) => false
+    none => true
+  }
+
+  if not is_indoors(point) { return :hit_wall }
+  if @hazards.first_where(hazard => hazard.covers(point)) is some(hazard) {
+    return :stopped(hazard)
+  }
+
+  for i, friend in @friends {
+    if i != thrower and friend.can_reach(point) { return :caught(i) }
+  }
+
+  none
+}
