@@ -1,0 +1,123 @@
+// One go at a lesson, from the first stroke of chalk until the note is delivered.
+import ./figure { Mark }
+import ./flight { Flight, Throw, fly, projection }
+import ./geometry { Aim, Point }
+import ./lessons { Lesson }
+
+pub type Phase = aiming | flying(Flight) | missed(Flight) | delivered
+
+pub type Stars = Int where 1 <= it <= 3
+
+pub type Round {
+  pub readonly lesson: Lesson,
+  pub readonly tick: Size = 0,
+  pub readonly holder: Size = 0,
+  pub readonly phase: Phase = :aiming,
+  pub readonly landed: List<Flight> = [],
+  pub readonly has_peeked: Bool = false,
+}
+  claim @tick < @lesson.figure.marks.size and @holder < @lesson.room.friends.size
+  claim (@phase is :delivered) == (@holder == @lesson.room.addressee())
+  claim if @phase is :flying(flight) {
+    is_lawful(@lesson, flight) and flight.throw.tick <= @tick <= flight.last_tick()
+  }
+
+spec fn is_lawful(lesson: Lesson, flight: Flight) -> Bool {
+  throw = flight.throw
+  throw.thrower < lesson.room.friends.size
+    and lesson.figure.is_drawing(throw.tick)
+    and (if flight.ending is :caught(friend) { friend < lesson.room.friends.size })
+    and every i, point in flight.path {
+      lesson.figure.is_drawing(throw.tick + i)
+        and point == projection(lesson.figure, lesson.room, throw)
+          .onto_floor(lesson.figure.marks[throw.tick + i].at)
+    }
+}
+
+pub fn Round.new(take lesson: Lesson) -> Round { Round { lesson } }
+
+pub fn Round.chalk(self) -> Mark { @lesson.figure.marks[@tick] }
+
+pub fn Round.note(self) -> Point {
+  // A note in the air is where the chalk is at that very moment, enlarged and turned.
+  claim if @phase is :flying(flight) {
+    @chalk().hand == :drawing
+      and result == projection(@lesson.figure, @lesson.room, flight.throw).onto_floor(@chalk().at)
+  }
+
+  match @phase {
+    :flying(flight) => flight.path[@tick - flight.throw.tick]
+    :missed(flight) => flight.end()
+    :aiming | :delivered => @lesson.room.friends[@holder].at
+  }
+}
+
+// The flight that a throw would take right now, or none if nobody can throw.
+pub fn Round.foresee(self, aim: Aim) -> Flight? {
+  if @phase is not :aiming or @chalk().hand != :drawing { return none }
+  fly(@lesson.figure, @lesson.room, Throw { thrower: @holder, tick: @tick, aim })
+}
+
+// Returns false if the note stays in the hand.
+pub fn Round.let_go(edit self, aim: Aim) -> Bool {
+  claim result == (old @phase is :aiming and old @chalk().hand == :drawing)
+  claim if result {
+    @phase is :flying(flight)
+      and flight.throw == Throw { thrower: old @holder, tick: old @tick, aim }
+  } else {
+    identical(self, old self)
+  }
+
+  flight = @foresee(aim) else return false
+  @phase = :flying(flight)
+  true
+}
+
+// One tick passes. The teacher draws her figure over and over, and stops only when a throw is over.
+pub fn Round.advance(edit self) {
+  claim @holder == old @holder
+    or (old @phase is :flying(flight) and flight.ending == :caught(@holder))
+
+  match @phase {
+    :aiming => {}
+    :flying(flight) => if @tick == flight.last_tick() { @land(copy flight) }
+    :missed(_) | :delivered => return
+  }
+
+  @tick = if @tick + 1 < @lesson.figure.marks.size { @tick + 1 } else { 0 }
+}
+
+fn Round.land(edit self, take flight: Flight) {
+  proved require @phase == :flying(flight)
+
+  if flight.ending is :caught(friend) {
+    @holder = friend
+    @phase = if friend == @lesson.room.addressee() { :delivered } else { :aiming }
+  } else {
+    @phase = :missed(flight)
+  }
+
+  @landed.push(flight)
+}
+
+// After a miss the note goes back to whoever threw it, so a relay keeps the passes it has made.
+pub fn Round.try_again(edit self) {
+  claim @holder == old @holder and @landed == old @landed
+  claim if old @phase is :missed(_) { @phase is :aiming } else { identical(self, old self) }
+
+  if @phase is not :missed(_) { return }
+  @phase = :aiming
+  @tick = 0
+}
+
+pub fn Round.peek(edit self) { @has_peeked = true }
+
+pub fn Round.misses(self) -> Int { @landed.count(flight => flight.ending is not :caught(_)) }
+
+pub fn Round.stars(self) -> Stars { stars_for(@misses(), @has_peeked) }
+
+table stars_for(misses: Int, has_peeked: Bool) -> Stars {
+  0..=2 | false => 3
+  0..=5 | _     => 2
+  _     | _     => 1
+}

@@ -1,0 +1,46 @@
+import ./lessons { Topic }
+
+// Waits for the throw's moment, lets go, and watches until the flight is over.
+fn Round.play(edit self, tick: Int, aim: Aim) {
+  while @tick != tick { @advance() }
+  expect @let_go(aim)
+  while @phase is :flying(_) { @advance() }
+}
+
+test "playing the answers wins every lesson" {
+  var round = Round(Lesson(each(Topic.all)))
+  while round.phase is :aiming {
+    answer = round.lesson.answers[round.holder]
+    round.play(answer.tick, answer.aim)
+  }
+
+  expect round.phase is :delivered and round.stars() == 3
+}
+
+test "a note can't be thrown before the chalk touches, or while it's in the air" {
+  var round = Round(Lesson(:line))
+  expect not round.let_go(13)
+  for _ in 0..120 { round.advance() }
+  expect round.let_go(13)
+  expect not round.let_go(90)
+}
+
+test "the note drops on the tick that the chalk lifts, and then the clock stands still" {
+  var round = Round(Lesson(:line))
+  round.play(900, 13)
+  expect round.phase is :missed(flight) and flight.ending == :dropped
+  round.advance()
+  expect round.tick == 937 and round.chalk().hand == :lifted and round.misses() == 1
+}
+
+test "a miss in a relay gives the note back to the friend who threw it" {
+  var round = Round(Lesson(:square))
+  round.play(416, 100)
+  round.play(120, 270)
+  round.try_again()
+  expect round.phase is :aiming and round.holder == 1 and round.tick == 0
+  expect round.landed.size == 2 and round.misses() == 1
+}
+
+expect [0, 2, 3, 5, 6].map(misses => stars_for(misses, false)) == [3, 3, 2, 2, 1]
+expect [0, 5, 6].map(misses => stars_for(misses, true)) == [2, 2, 1]
