@@ -9,7 +9,7 @@ pub const ticks_a_square = 40
 // The pauses before a figure, between two of its strokes, and after it.
 pub const ticks_poised = 120
 const ticks_between_strokes = 66
-pub const ticks_after = 150
+const ticks_after = 180
 
 // The teacher faces the board while her chalk is poised or drawing, and the class when it's lifted.
 pub type Hand = poised | drawing | lifted
@@ -31,7 +31,7 @@ pub fn Figure.new(strokes: [Stroke]) -> Figure {
     drawn = marks_of(stroke)
     start = drawn[0].at
     marks += match marks.last() {
-      some(end) => hop(end.at, start)
+      some(end) => hop(end.at, start, ticks_between_strokes)
       none => List.filled(ticks_poised, Mark { at: start, hand: :poised })
     }
 
@@ -39,7 +39,7 @@ pub fn Figure.new(strokes: [Stroke]) -> Figure {
   }
 
   end = marks.last() else panic("a figure has a stroke")
-  Figure { marks: marks + List.filled(ticks_after, Mark { at: end.at, hand: :lifted }) }
+  Figure { marks: marks + hop(end.at, marks[0].at, ticks_after) }
 }
 
 pub fn Figure.is_drawing(self, tick: Int) -> Bool {
@@ -92,9 +92,10 @@ fn paced(curve: Curve) -> List<Vector> {
   })
 }
 
-fn hop(from: Point, to: Point) -> List<Mark> {
-  List.filled_by(ticks_between_strokes, tick => {
-    share = F64(tick) / F64(ticks_between_strokes)
+// The lifted chalk is carried to where it will next come down.
+fn hop(from: Point, to: Point, ticks: Int) -> List<Mark> {
+  List.filled_by(ticks, tick => {
+    share = F64(tick) / F64(ticks)
     place = from.measured_in(square).mix(to.measured_in(square), share)
     Mark { at: Point.near(place, square), hand: :lifted }
   })

@@ -1,0 +1,25 @@
+import test_tabs { wait }
+import ./player { board, color, floor, looks_like, open_game }
+
+with test_tabs
+
+const chalk = 0xfbfff8
+
+test "the figure is sketched faintly, and then chalked in at three squares a second" {
+  tab = open_game()
+  expect 30 < color(tab, board(-5.0, -1.0)).a < 100
+  wait(4s)
+  expect looks_like(color(tab, board(-5.0, -1.0)), chalk)
+  expect looks_like(color(tab, board(-2.5, -0.5)), chalk)
+  expect 30 < color(tab, board(0.0, 0.0)).a < 100
+}
+
+test "the floor is tiled in butter, mint and pink, even after the window is resized" {
+  tab = open_game()
+  tab.resize(700, 900)
+  wait(200ms)
+  tiles = "canvas[aria-hidden]"
+  expect looks_like(color(tab, floor(0.5, 0.5), tiles), 0xfdedb0)
+  expect looks_like(color(tab, floor(1.5, 0.5), tiles), 0xb9ead6)
+  expect looks_like(color(tab, floor(15.5, 7.5), tiles), 0xfbcbd6)
+}

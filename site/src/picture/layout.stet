@@ -1,0 +1,30 @@
+// Where things are in the picture, whose units are pixels when it's shown at full size.
+import vectors { vec2 }
+import ../rules/geometry { Point, Vector }
+import ../rules/room
+import ./pen { Area }
+
+pub const width = 1008.0
+pub const height = 860.0
+
+pub const tile = 60.0
+pub const square = 24.0
+
+pub const floor = Area {
+  left: 24.0,
+  top: 296.0,
+  width: F64(room.width) * tile,
+  height: F64(room.depth) * tile,
+}
+
+pub const board = Area { left: 168.0, top: 20.0, width: 28.0 * square, height: 8.0 * square }
+
+pub fn on_floor(point: Point) -> Vector {
+  place = point.measured_in(geometry.tile) * tile
+  vec2(floor.left + place.x, floor.bottom() - place.y)
+}
+
+pub fn on_board(point: Point) -> Vector {
+  place = point.measured_in(geometry.square) * square
+  vec2(board.left + board.width / 2.0 + place.x, board.top + board.height / 2.0 - place.y)
+}

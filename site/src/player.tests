@@ -1,0 +1,31 @@
+// Helpers for tests that play the page. They have their own idea of where things are drawn.
+import test_tabs { BrowserTab, TestColor, css, open_blank_tab }
+
+pub fn canvas() -> Text { css("#classroom") }
+
+pub fn open_game() -> BrowserTab {
+  tab = open_blank_tab()
+  tab.set_frame_rate(20)
+  tab.visit("/")
+  tab
+}
+
+// A place in the picture, which is 1008 units wide.
+pub data Place { x: F64, y: F64 }
+
+// Squares from the middle of the board.
+pub fn board(x: F64, y: F64) -> Place { Place { x: 504.0 + 24.0 * x, y: 116.0 - 24.0 * y } }
+
+// Tiles from the back left of the room.
+pub fn floor(x: F64, y: F64) -> Place { Place { x: 24.0 + 60.0 * x, y: 836.0 - 60.0 * y } }
+
+fn scale(tab: BrowserTab) -> F64 { tab.bounding_box(canvas()).width / 1008.0 }
+
+pub fn color(tab: BrowserTab, place: Place, layer: Str = "#classroom") -> TestColor {
+  tab.color_at(css(layer), place.x * scale(tab), place.y * scale(tab))
+}
+
+pub fn looks_like(seen: TestColor, rgb: Int) -> Bool {
+  gaps = [seen.r - (rgb >> 16), seen.g - ((rgb >> 8) & 255), seen.b - (rgb & 255)]
+  seen.a > 200 and gaps.all(gap => gap.abs() < 20)
+}
