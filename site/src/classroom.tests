@@ -23,3 +23,10 @@ test "the floor is tiled in butter, mint and pink, even after the window is resi
   expect looks_like(color(tab, floor(1.5, 0.5), tiles), 0xb9ead6)
   expect looks_like(color(tab, floor(15.5, 7.5), tiles), 0xfbcbd6)
 }
+
+test "the circles on the floor are as wide as a tattletale's reach and a friend's" {
+  tab = open_game()
+  (prudence, mina) = (color(tab, floor(9.15, 1.0)), color(tab, floor(11.65, 5.0)))
+  expect prudence.r > prudence.g + 40 and color(tab, floor(9.33, 1.0)).a == 0
+  expect mina.g > mina.r + 40 and color(tab, floor(11.83, 5.0)).a == 0
+}

@@ -28,3 +28,5 @@ pub fn on_board(point: Point) -> Vector {
   place = point.measured_in(geometry.square) * square
   vec2(board.left + board.width / 2.0 + place.x, board.top + board.height / 2.0 - place.y)
 }
+
+pub fn length_on_floor(length: Int) -> F64 { F64(length) / F64(geometry.tile) * tile }

@@ -1,0 +1,86 @@
+// Puts the class at their desks, each with a face that suits what the note is doing.
+import ../rules/geometry { Point, tile }
+import ../rules/room { Hazard, Room, catching_reach, spot }
+import ../rules/round { Round }
+import ./colors
+import ./furniture
+import ./layout { length_on_floor, on_floor }
+import ./pen { Pen }
+import ./pupils { Mood }
+
+pub fn draw(pen: Pen, round: Round) {
+  class = round.lesson.room
+  draw_bystanders(pen, class)
+  for hazard in class.hazards {
+    pen.at(on_floor(hazard.at), () => draw_hazard(pen, round, hazard))
+  }
+
+  for i, friend in class.friends {
+    pen.at(on_floor(friend.at), () => draw_friend(pen, round, i))
+  }
+}
+
+// The circle in which someone can get hold of the note.
+pub fn draw_reach(pen: Pen, reach: Int, color: Str) {
+  radius = length_on_floor(reach)
+  pen.dot(0.0, 0.0, radius, "rgb(255 255 255 / 0.45)")
+  pen.faded(0.24, () => pen.dot(0.0, 0.0, radius, color))
+  pen.dashed(7.0, 7.0, () => pen.ring(0.0, 0.0, radius, color, 2.5))
+}
+
+fn draw_bystanders(pen: Pen, class: Room) {
+  hair = ["#9b7a63", "#6f6478", "#d8b779", "#bd8464", "#7d675c"]
+  shirts = ["#cfc6e6", "#bcd7e8", "#e6dccb"]
+  desks = [
+    (5, 7), (14, 3), (2, 5), (11, 1), (8, 7), (5, 1), (14, 7), (8, 3), (11, 7), (2, 1), (14, 1),
+  ]
+  for i, (x, y) in desks {
+    if is_taken(class, spot(x, y)) { continue }
+    pen.at(on_floor(spot(x, y)), scale: 0.88, draw: () => {
+      furniture.draw_desk(pen)
+      pupils.draw_bystander(pen, hair[i % hair.size], shirts[i % shirts.size])
+    })
+  }
+}
+
+fn is_taken(class: Room, desk: Point) -> Bool {
+  class.friends.any(friend => friend.at == desk) or class.hazards.any(hazard => hazard.at == desk)
+}
+
+fn draw_hazard(pen: Pen, round: Round, hazard: Hazard) {
+  match hazard.obstacle {
+    :furniture(piece) => furniture.draw_on_table(pen, piece, length_on_floor(hazard.reach()))
+    :tattletale(pupil) => {
+      has_note = round.phase is :missed(flight) and flight.ending == :stopped(hazard)
+      draw_reach(pen, hazard.reach(), colors.berry)
+      furniture.draw_desk(pen)
+      gaze = on_floor(round.note()) - on_floor(hazard.at)
+      pupils.draw(pen, pupil, if has_note { :telling } else { :sly }, gaze)
+      pen.label(pupil.label, 0.0, 42.0, colors.pink)
+    }
+  }
+}
+
+fn draw_friend(pen: Pen, round: Round, position: Int) {
+  friend = round.lesson.room.friends[position]
+  is_addressee = position == round.lesson.room.addressee()
+  if position != round.holder or is_addressee { draw_reach(pen, catching_reach, colors.green) }
+  furniture.draw_desk(pen)
+  gaze = on_floor(round.note()) - on_floor(friend.at)
+  pupils.draw(pen, friend.pupil, mood_of(round, position), gaze)
+  if is_addressee {
+    pen.label("To {friend.pupil.label}", 0.0, 42.0, colors.gold)
+  } else {
+    pen.label(friend.pupil.label, 0.0, 42.0, colors.paper)
+  }
+}
+
+fn mood_of(round: Round, position: Int) -> Mood {
+  is_note_near = round.note().is_within(3 * tile, round.lesson.room.friends[position].at)
+  match round.phase {
+    :flying(_) if is_note_near and position != round.holder => :eager
+    :aiming | :flying(_) => :calm
+    :missed(_) => :sorry
+    :delivered => :glad
+  }
+}
