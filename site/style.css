@@ -55,6 +55,58 @@ h1 {
   position: absolute;
   width: 100%;
   height: 100%;
+  outline: none;
+  cursor: crosshair;
+  touch-action: none;
+  user-select: none;
+  -webkit-user-select: none;
+}
+
+.classroom:has(:focus-visible) {
+  outline: 3px solid #7fd0b2;
+  outline-offset: 2px;
+}
+
+.panel {
+  grid-area: panel;
+  display: flex;
+  flex-direction: column;
+  gap: 0.75rem;
+}
+
+.panel :is(h2, h3, p) {
+  margin: 0;
+}
+
+.enamel {
+  border: var(--edge);
+  border-radius: 12px;
+  color: var(--ink);
+  background: linear-gradient(165deg, rgb(255 255 255 / 0.55), transparent 45%) var(--enamel);
+  box-shadow: inset 2px 2px 0 rgb(255 255 255 / 0.7), inset -2px -3px 0 rgb(61 44 71 / 0.1);
+}
+
+.commentary {
+  --enamel: var(--butter);
+  display: grid;
+  align-content: space-between;
+  gap: 0.6rem;
+  min-height: 11.5rem;
+  padding: 0.8rem 1rem;
+  line-height: 1.4;
+}
+
+.commentary.missed {
+  --enamel: var(--pink);
+}
+
+.commentary [role="status"] {
+  display: grid;
+  gap: 0.3rem;
+}
+
+.misses {
+  font-size: 0.85rem;
 }
 
 @media (max-aspect-ratio: 1 / 1) {

@@ -1,6 +1,8 @@
 // The classroom is two canvases. The tiles are on the lower one, which is seldom repainted.
 import browser
+import vectors { vec2 }
 import ./game
+import ./keys
 import ./picture/backdrop
 import ./picture/layout
 import ./picture/pen { Pen }
@@ -11,12 +13,40 @@ pub view Classroom() {
     <canvas aria-hidden="true" on.mount={await paint_backdrop(element)}></canvas>
     <canvas
       id="classroom"
-      role="img"
-      aria-label="The classroom"
+      role="application"
+      aria-label="The classroom, with the note aimed at {game.aim} degrees"
+      tabindex="0"
+      autofocus
+      on.keydown={keys.press(event)}
+      on.pointerdown={press(event)}
+      on.pointermove={follow(event)}
+      on.pointerup={release(event)}
+      on.pointercancel={if game.grip == event.id { game.relax() }}
       on.mount={await paint_scene(element)}
     ></canvas>
   </div>
 }
+
+fn press(event: PointerEvent) {
+  if event.button != 0 or is_second_pointer(event) { return }
+  follow(event)
+  if game.has_missed { game.move_on() } else { game.wind_up(event.id) }
+}
+
+fn follow(event: PointerEvent) {
+  if is_second_pointer(event) { return }
+  place = vec2(event.x, event.y) * (layout.width / event.width)
+  game.aim_at(layout.aim_from(game.round.desk(), place))
+}
+
+// Letting go outside the picture calls the throw off.
+fn release(event: PointerEvent) {
+  if game.grip != event.id { return }
+  is_inside = 0.0 <= event.x <= event.width and 0.0 <= event.y <= event.height
+  if is_inside { game.let_go() } else { game.relax() }
+}
+
+fn is_second_pointer(event: PointerEvent) -> Bool { game.grip is some(id) and id != event.id }
 
 fn paint_backdrop(canvas: HTMLCanvasElement) {
   context = canvas.get_context("2d") else return
@@ -31,7 +61,7 @@ fn paint_scene(canvas: HTMLCanvasElement) {
   loop {
     _ = fit_to_screen(context)
     context.clear_rect(0, 0, layout.width, layout.height)
-    scene.draw(Pen { context }, game.round)
+    scene.draw(Pen { context }, game.round, game.aim, game.grip is not none, game.seconds_over)
     _ = await Window.next_frame()
   }
 }

@@ -11,7 +11,8 @@ test "the figure is sketched faintly, and then chalked in at three squares a sec
   wait(4s)
   expect looks_like(color(tab, board(-5.0, -1.0)), chalk)
   expect looks_like(color(tab, board(-2.5, -0.5)), chalk)
-  expect 30 < color(tab, board(0.0, 0.0)).a < 100
+  expect not looks_like(color(tab, board(0.0, 0.0)), chalk)
+  expect 30 < color(tab, board(9.0, 1.8)).a < 100
 }
 
 test "the floor is tiled in butter, mint and pink, even after the window is resized" {

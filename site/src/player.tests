@@ -1,5 +1,5 @@
 // Helpers for tests that play the page. They have their own idea of where things are drawn.
-import test_tabs { BrowserTab, TestColor, css, open_blank_tab }
+import test_tabs { BrowserTab, TestColor, css, open_blank_tab, wait }
 
 pub fn canvas() -> Text { css("#classroom") }
 
@@ -19,7 +19,26 @@ pub fn board(x: F64, y: F64) -> Place { Place { x: 504.0 + 24.0 * x, y: 116.0 - 
 // Tiles from the back left of the room.
 pub fn floor(x: F64, y: F64) -> Place { Place { x: 24.0 + 60.0 * x, y: 836.0 - 60.0 * y } }
 
-fn scale(tab: BrowserTab) -> F64 { tab.bounding_box(canvas()).width / 1008.0 }
+pub fn scale(tab: BrowserTab) -> F64 { tab.bounding_box(canvas()).width / 1008.0 }
+
+pub fn point_at(tab: BrowserTab, place: Place) {
+  tab.point_at(canvas(), place.x * scale(tab), place.y * scale(tab))
+}
+
+// Winds up, waits, and lets go.
+pub fn throw_at(tab: BrowserTab, place: Place, after: Duration) {
+  point_at(tab, place)
+  tab.pointer_down()
+  wait(after)
+  tab.pointer_up()
+}
+
+pub fn headline(tab: BrowserTab) -> Text { tab.texts(css(".commentary h3")).join("") }
+
+pub fn aim(tab: BrowserTab) -> Int {
+  label = tab.attribute(canvas(), "aria-label") else panic("the classroom has a label")
+  label.words().list().filter_map(word => word.to_int())[0]
+}
 
 pub fn color(tab: BrowserTab, place: Place, layer: Str = "#classroom") -> TestColor {
   tab.color_at(css(layer), place.x * scale(tab), place.y * scale(tab))

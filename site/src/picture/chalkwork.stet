@@ -16,3 +16,8 @@ pub fn draw(pen: Pen, figure: Figure, tick: Int) {
     }
   })
 }
+
+// Picks out the piece of the figure that a note borrows, from one tick up to another.
+pub fn highlight(pen: Pen, figure: Figure, from: Int, to: Int) {
+  for line in figure.lines(from, to) { pen.line(line.map(on_board), colors.blue_chalk, 5.0) }
+}

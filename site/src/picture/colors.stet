@@ -14,5 +14,6 @@ pub const slate = "#24514b"
 pub const chalk = "#fbfff8"
 pub const wood = "#e2b07a"
 
-// A note's flight is always in ballpoint blue on the floor.
+// A note's flight is always blue, both on the floor and on the board.
 pub const ballpoint = "#2f55d4"
+pub const blue_chalk = "#7fc4ff"

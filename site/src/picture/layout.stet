@@ -1,6 +1,6 @@
 // Where things are in the picture, whose units are pixels when it's shown at full size.
 import vectors { vec2 }
-import ../rules/geometry { Point, Vector }
+import ../rules/geometry { Aim, Point, Vector }
 import ../rules/room
 import ./pen { Area }
 
@@ -30,3 +30,11 @@ pub fn on_board(point: Point) -> Vector {
 }
 
 pub fn length_on_floor(length: Int) -> F64 { F64(length) / F64(geometry.tile) * tile }
+
+// The canvas has y pointing down, so its angles go the other way from a protractor's.
+pub fn angle_of_aim(aim: Aim) -> F64 { -F64(aim).to_radians() }
+
+pub fn aim_from(desk: Point, place: Vector) -> Aim {
+  way = place - on_floor(desk)
+  geometry.aim_along(vec2(way.x, -way.y))
+}

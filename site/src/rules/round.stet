@@ -38,6 +38,9 @@ pub fn Round.new(take lesson: Lesson) -> Round { Round { lesson } }
 
 pub fn Round.chalk(self) -> Mark { @lesson.figure.marks[@tick] }
 
+// The desk of whoever has the note, or last had it.
+pub fn Round.desk(self) -> Point { @lesson.room.friends[@holder].at }
+
 pub fn Round.note(self) -> Point {
   // A note in the air is where the chalk is at that very moment, enlarged and turned.
   claim if @phase is :flying(flight) {
@@ -48,7 +51,7 @@ pub fn Round.note(self) -> Point {
   match @phase {
     :flying(flight) => flight.path[@tick - flight.throw.tick]
     :missed(flight) => flight.end()
-    :aiming | :delivered => @lesson.room.friends[@holder].at
+    :aiming | :delivered => @desk()
   }
 }
 

@@ -1,0 +1,45 @@
+// Says in words what has just happened in a round.
+import ./rules/figure { ticks_a_square }
+import ./rules/flight { Flight }
+import ./rules/round { Round }
+
+pub data Remark { headline: Text, detail: Text }
+
+pub fn remark_on(round: Round, is_held_back: Bool) -> Remark {
+  friends = round.lesson.room.friends
+  holder = friends[round.holder].pupil.label
+  addressee = friends[round.lesson.room.addressee()].pupil.label
+  (headline, detail) = match round.phase {
+    :aiming if is_held_back => ("Not now!", "A note only flies while the chalk is on the board.")
+    :aiming if round.holder > 0 =>
+      ("{holder} has it!", "Now throw from {holder}’s desk, and get it to {addressee}.")
+    :aiming => (
+      "Get the note to {addressee}",
+      "Point to aim. Press, then let go as the chalk reaches the piece you need.",
+    )
+    :flying(_) => ("It’s away…", "Wherever the chalk goes, the note goes.")
+    :missed(flight) => return remark_on_miss(flight)
+    :delivered => ("Delivered!", "{addressee} has the note, and Miss Tangent never saw a thing.")
+  }
+
+  Remark { headline, detail }
+}
+
+fn remark_on_miss(flight: Flight) -> Remark {
+  tiles = "{(F64(flight.path.size - 1) / F64(ticks_a_square)).to_fixed(1)} tiles"
+  (headline, detail) = match flight.ending {
+    :stopped(hazard) => match hazard.obstacle {
+      :tattletale(pupil) => (
+        "{pupil.label} told on you",
+        "After {tiles}, the chalk led the note into {pupil.label}’s reach.",
+      )
+      :furniture(piece) =>
+        ("Straight into {piece.label}", "After {tiles}, the chalk led the note into {piece.label}.")
+    }
+    :hit_wall => ("It hit the wall", "After {tiles}, the note ran out of classroom.")
+    :dropped => ("The chalk lifted", "The note dropped after {tiles}, with no more line to follow.")
+    :caught(_) => panic("a catch isn't a miss")
+  }
+
+  Remark { headline, detail }
+}

@@ -1,0 +1,91 @@
+import test_tabs { becomes_true, open_blank_tab, wait }
+import ./player { board, canvas, color, floor, headline, looks_like, open_game, point_at, throw_at }
+
+with test_tabs
+
+const ballpoint = 0x2f55d4
+const blue_chalk = 0x7fc4ff
+
+test "a note that's thrown at Mina while the line is ruled flies straight to her" {
+  tab = open_game()
+  throw_at(tab, floor(11.0, 5.0), after: 1.5s)
+  expect player.aim(tab) == 13 and headline(tab) == "It’s away…"
+  wait(2s)
+  expect looks_like(color(tab, floor(5.9, 3.9)), ballpoint)
+  expect looks_like(color(tab, board(-5.0, -1.0)), blue_chalk)
+  expect not looks_like(color(tab, board(-9.5, -1.9)), blue_chalk)
+  wait(1s)
+  expect headline(tab) == "Delivered!"
+}
+
+test "the dots show where a throw would go, but only while one can be made" {
+  tab = open_game()
+  point_at(tab, floor(2.0, 8.0))
+  wait(500ms)
+  expect not looks_like(color(tab, floor(2.0, 6.0)), ballpoint)
+  wait(1s)
+  expect looks_like(color(tab, floor(2.0, 6.0)), ballpoint)
+}
+
+test "letting go before the chalk touches costs nothing" {
+  tab = open_game()
+  throw_at(tab, floor(11.0, 5.0), after: 200ms)
+  expect headline(tab) == "Not now!" and tab.is_visible("0 misses")
+  wait(2s)
+  expect headline(tab) == "Get the note to Mina"
+}
+
+test "a click after a miss takes the note back, unless it comes too soon to be meant" {
+  tab = open_game()
+  throw_at(tab, floor(8.0, 1.0), after: 1.5s)
+  expect becomes_true(3s, () => headline(tab) == "Prudence told on you")
+  expect tab.is_visible("After 5.1 tiles, the chalk led the note into Prudence’s reach.")
+  tab.click(canvas())
+  expect tab.is_visible("Try again")
+  wait(1s)
+  throw_at(tab, floor(11.0, 5.0), after: 1.5s)
+  expect headline(tab) == "Get the note to Mina" and tab.is_visible("1 miss")
+}
+
+test "letting go outside the picture calls the throw off" {
+  tab = open_game()
+  point_at(tab, floor(11.0, 5.0))
+  tab.pointer_down()
+  wait(1.5s)
+  point_at(tab, floor(18.0, 5.0))
+  tab.pointer_up()
+  expect headline(tab) == "Get the note to Mina"
+}
+
+test "a second finger neither aims nor throws, and a canceled touch doesn't throw" {
+  tab = open_blank_tab()
+  tab.add_touch_screen()
+  tab.set_frame_rate(20)
+  tab.visit("/")
+  wait(1.5s)
+  tab.finger_down(canvas(), 600.0, 400.0)
+  first_aim = player.aim(tab)
+  tab.finger_down(canvas(), 100.0, 300.0, finger: 2)
+  tab.finger_up(finger: 2)
+  tab.cancel_touch()
+  expect player.aim(tab) == first_aim and headline(tab) == "Get the note to Mina"
+  tab.tap(canvas())
+  expect headline(tab) == "It’s away…"
+}
+
+test "the arrow keys aim and Space throws, but holding Space doesn't skip the miss" {
+  tab = open_game()
+  for _ in 0..10 { tab.press("right") }
+  tab.press("shift+left")
+  expect player.aim(tab) == 356
+  wait(1.5s)
+  tab.key_down("space")
+  wait(6s)
+  tab.key_repeat("space")
+  tab.key_up("space")
+  expect headline(tab) == "It hit the wall"
+  tab.click("Try again")
+  wait(1.5s)
+  tab.press("space")
+  expect headline(tab) == "It’s away…"
+}
