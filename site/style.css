@@ -86,6 +86,43 @@ h1 {
   box-shadow: inset 2px 2px 0 rgb(255 255 255 / 0.7), inset -2px -3px 0 rgb(61 44 71 / 0.1);
 }
 
+.lesson {
+  --enamel: var(--mint);
+  padding: 0.7rem 1rem 0.85rem;
+  line-height: 1.4;
+}
+
+.lesson small,
+.delivery h2 {
+  font: bold 0.72rem var(--font-sans);
+  letter-spacing: 0.1em;
+  text-transform: uppercase;
+  color: inherit;
+}
+
+.lesson h2 {
+  margin-bottom: 0.25rem;
+  font-size: 1.3rem;
+}
+
+button:not(.plain) {
+  border: var(--edge);
+  border-radius: 2rem;
+  font-weight: bold;
+  color: var(--ink);
+  background: var(--paper);
+  box-shadow: 0 2px 0 var(--ink);
+}
+
+button.primary {
+  background: #ffc933;
+}
+
+button:enabled:hover {
+  translate: 0 -1px;
+  filter: brightness(1.05);
+}
+
 .commentary {
   --enamel: var(--butter);
   display: grid;
@@ -107,6 +144,121 @@ h1 {
 
 .misses {
   font-size: 0.85rem;
+}
+
+.timetable {
+  display: grid;
+  grid-template-columns: repeat(4, 1fr);
+  gap: 0.4rem;
+}
+
+.timetable header {
+  grid-column: 1 / -1;
+  display: flex;
+  align-items: baseline;
+  justify-content: space-between;
+  font-size: 0.85rem;
+}
+
+.slate {
+  position: relative;
+  display: grid;
+  justify-items: center;
+  padding: 0.55rem 0.3rem 0.1rem;
+  border: 3px solid #e2b07a;
+  border-radius: 9px;
+  font-size: 0.8rem;
+  color: white;
+  background: var(--slate);
+}
+
+.slate[aria-pressed="true"] {
+  border-color: #ffc933;
+  box-shadow: 0 0 0 2px var(--ink);
+}
+
+.slate svg {
+  width: 100%;
+  fill: none;
+  stroke: currentColor;
+  stroke-width: 0.55;
+  stroke-linecap: round;
+  stroke-linejoin: round;
+}
+
+.slate .numeral {
+  position: absolute;
+  inset: auto auto 0.2rem 0.25rem;
+  font-size: 0.65rem;
+}
+
+.stars span {
+  opacity: 0.2;
+}
+
+.stars .earned {
+  opacity: 1;
+  color: #ffbe0f;
+}
+
+/* The note is a leaf of squared paper that has been folded in four. */
+.delivery {
+  width: min(31rem, 92vw);
+  padding: 1.75rem;
+  border: var(--edge);
+  border-radius: 4px;
+  color: var(--ink);
+  background:
+    linear-gradient(90deg, transparent 44%, rgb(61 44 71 / 0.06) 50%, transparent 50%),
+    linear-gradient(transparent 44%, rgb(61 44 71 / 0.06) 50%, transparent 50%),
+    linear-gradient(90deg, #e0ebf6 1px, transparent 0) 0 0 / 22px 22px,
+    linear-gradient(#e0ebf6 1px, transparent 0) 0 0 / 22px 22px var(--paper);
+  rotate: -1.5deg;
+}
+
+dialog::backdrop {
+  background: rgb(61 44 71 / 0.35);
+  backdrop-filter: none;
+}
+
+.delivery .handwriting {
+  margin: 0.3rem 0 1.5rem;
+  font: italic 1.4rem / 1.35 "Segoe Print", "Bradley Hand", var(--font-heading);
+  color: #2f55d4;
+}
+
+.delivery :is(.replier, .reply) {
+  text-align: right;
+}
+
+.delivery .reply {
+  color: #c22457;
+}
+
+.delivery .result {
+  display: grid;
+  justify-items: center;
+}
+
+.delivery .stars {
+  font-size: 2.6rem;
+  line-height: 1.1;
+  -webkit-text-stroke: 1.5px var(--ink);
+}
+
+.delivery footer {
+  justify-content: center;
+}
+
+@media (prefers-reduced-motion: no-preference) {
+  .delivery {
+    animation: unfold 0.45s ease-out;
+  }
+}
+
+@keyframes unfold {
+  from { scale: 0.4 0.4 }
+  50% { scale: 1 0.5 }
 }
 
 @media (max-aspect-ratio: 1 / 1) {

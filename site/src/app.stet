@@ -1,4 +1,6 @@
 import ./classroom { Classroom }
+import ./delivery { Delivery }
+import ./game
 import ./panel { Panel }
 
 view Page() {
@@ -6,5 +8,6 @@ view Page() {
     <h1>"Follow the Chalk"</h1>
     <Classroom/>
     <Panel/>
+    if game.is_note_open { <Delivery/> }
   </main>
 }

@@ -1,13 +1,18 @@
 // The state of play, and the clock that moves it.
+import storage
 import ./rules/figure { ticks_a_second }
 import ./rules/geometry { Aim, aim_of }
-import ./rules/lessons { Lesson }
+import ./rules/lessons { Lesson, Topic }
+import ./rules/report_card { ReportCard }
 import ./rules/round { Round }
 
 // A hidden tab gets no frames, so a longer gap than this counts as this many seconds.
 const longest_frame = 0.1
 
-pub var round = Round(Lesson(:line))
+live saved_card = storage.slot("report-card", ReportCard())
+pub live report_card = @saved_card.value
+
+pub var round = Round(Lesson(@report_card.first_unwon() else :line))
 pub var aim: Aim = 45
 
 // The pointer that's holding the note back, ready to throw.
@@ -16,9 +21,19 @@ pub var grip: Int? = none
 // How long it is since the note missed or was delivered.
 pub var seconds_over = 0.0
 
+pub var is_note_open = false
+
+pub live topic = @round.lesson.topic
+
+pub live next_topic = if @topic.next() is some(next) {
+  some(next)
+} else {
+  @report_card.first_unwon()
+}
+
 pub live is_aiming = @round.phase is :aiming
 pub live has_missed = @round.phase is :missed(_)
-live is_delivered = @round.phase is :delivered
+pub live is_delivered = @round.phase is :delivered
 
 task keep_time {
   var last_frame = await Window.next_frame(), ticks_due = 0.0
@@ -36,6 +51,15 @@ task keep_time {
   }
 }
 
+task reward_delivery {
+  run while @is_delivered
+
+  (won, stars) = (@topic, @round.stars())
+  @saved_card.change(it => it.record(won, stars))
+  await sleep(1.2s)
+  unfold_note()
+}
+
 // A button that's let go in another window is never reported.
 task relax_on_blur {
   loop {
@@ -43,6 +67,18 @@ task relax_on_blur {
     relax()
   }
 }
+
+pub fn begin(chosen: Topic) {
+  @round = Round(Lesson(chosen))
+  @is_note_open = false
+  hold_back.stop()
+  relax()
+  focus_classroom()
+}
+
+pub fn unfold_note() { @is_note_open = true }
+
+pub fn fold_note() { @is_note_open = false }
 
 pub fn aim_at(degrees: Int) { @aim = aim_of(degrees) }
 
@@ -70,7 +106,13 @@ pub fn try_again() {
 }
 
 // After a button is pressed, Space should throw the note and not press the button again.
-pub fn focus_classroom() { Window.focus("classroom") }
+pub action focus_classroom() {
+  restart if running
+
+  // A dialog that's closing gives the focus back to where it was, so this waits for that.
+  await next_draw()
+  Window.focus("classroom")
+}
 
 // A click or a key that was meant for the flight shouldn't sweep away the miss before it's seen.
 pub fn move_on() {

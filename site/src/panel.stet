@@ -1,10 +1,18 @@
 // The words and buttons beside the classroom.
 import ./commentary
 import ./game
+import ./script { script_for }
+import ./timetable { Timetable }
 
 pub view Panel() {
   <div class="panel">
+    <section class="lesson enamel">
+      <small>"Lesson {game.topic.number()}"</small>
+      <h2>{script_for(game.topic).title}</h2>
+      <p>{script_for(game.topic).tip}</p>
+    </section>
     <Commentary/>
+    <Timetable/>
   </div>
 }
 
@@ -19,6 +27,8 @@ view Commentary() {
     <div class="row">
       if game.has_missed {
         <button class="primary" on.click={game.try_again()}>"Try again"</button>
+      } else if game.is_delivered {
+        <button class="primary" on.click={game.unfold_note()}>"Read the note"</button>
       }
       <span class="misses end">{game.round.misses().with_noun("miss", "misses")}</span>
     </div>

@@ -21,6 +21,10 @@ pub fn floor(x: F64, y: F64) -> Place { Place { x: 24.0 + 60.0 * x, y: 836.0 - 6
 
 pub fn scale(tab: BrowserTab) -> F64 { tab.bounding_box(canvas()).width / 1008.0 }
 
+pub fn choose_lesson(tab: BrowserTab, number: Int) {
+  tab.click(css(".slate:nth-of-type({number})"))
+}
+
 pub fn point_at(tab: BrowserTab, place: Place) {
   tab.point_at(canvas(), place.x * scale(tab), place.y * scale(tab))
 }
