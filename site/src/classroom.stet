@@ -1,4 +1,4 @@
-// The classroom is two canvases. The tiles are on the lower one, which is seldom repainted.
+// The classroom is two canvases. What stays still is on the lower one, which is seldom repainted.
 import browser
 import vectors { vec2 }
 import ./game
@@ -7,6 +7,7 @@ import ./picture/backdrop
 import ./picture/layout
 import ./picture/pen { Pen }
 import ./picture/scene
+import ./picture/seating
 
 pub view Classroom() {
   <div class="classroom">
@@ -50,8 +51,14 @@ fn is_second_pointer(event: PointerEvent) -> Bool { game.grip is some(id) and id
 
 fn paint_backdrop(canvas: HTMLCanvasElement) {
   context = canvas.get_context("2d") else return
+  var painted = game.topic
   loop {
-    if fit_to_screen(context) { backdrop.draw(Pen { context }) }
+    if fit_to_screen(context) or painted != game.topic {
+      backdrop.draw(Pen { context })
+      seating.draw_fixtures(Pen { context }, game.round.lesson.room)
+      painted = game.topic
+    }
+
     _ = await Window.next_frame()
   }
 }

@@ -1,5 +1,5 @@
 import test_tabs { wait }
-import ./player { board, color, floor, looks_like, open_game }
+import ./player { board, choose_lesson, color, floor, looks_like, open_game }
 
 with test_tabs
 
@@ -30,4 +30,14 @@ test "the circles on the floor are as wide as a tattletale's reach and a friend'
   (prudence, mina) = (color(tab, floor(9.15, 1.0)), color(tab, floor(11.65, 5.0)))
   expect prudence.r > prudence.g + 40 and color(tab, floor(9.33, 1.0)).a == 0
   expect mina.g > mina.r + 40 and color(tab, floor(11.83, 5.0)).a == 0
+}
+
+test "the furniture is moved for each lesson" {
+  tab = open_game()
+  table_top = 0xefc795
+  expect looks_like(color(tab, floor(14.55, 7.0), "canvas[aria-hidden]"), table_top)
+  choose_lesson(tab, 4)
+  wait(200ms)
+  expect not looks_like(color(tab, floor(14.55, 7.0), "canvas[aria-hidden]"), table_top)
+  expect looks_like(color(tab, floor(11.55, 5.0), "canvas[aria-hidden]"), table_top)
 }

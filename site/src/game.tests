@@ -60,7 +60,7 @@ test "letting go outside the picture calls the throw off" {
 test "a second finger neither aims nor throws, and a canceled touch doesn't throw" {
   tab = open_blank_tab()
   tab.add_touch_screen()
-  tab.set_frame_rate(20)
+  tab.set_frame_rate(10)
   tab.visit("/")
   wait(1.5s)
   tab.finger_down(canvas(), 600.0, 400.0)

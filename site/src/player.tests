@@ -5,7 +5,7 @@ pub fn canvas() -> Text { css("#classroom") }
 
 pub fn open_game() -> BrowserTab {
   tab = open_blank_tab()
-  tab.set_frame_rate(20)
+  tab.set_frame_rate(10)
   tab.visit("/")
   tab
 }

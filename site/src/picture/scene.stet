@@ -14,7 +14,7 @@ pub fn draw(pen: Pen, round: Round, aim: Aim, is_wound_up: Bool, seconds_over: F
   chalkwork.draw(pen, figure, round.tick)
   is_facing_class = round.chalk().hand == :lifted or round.phase is :missed(_)
   teacher.draw(pen, figure, round.tick, is_facing_class)
-  seating.draw(pen, round)
+  seating.draw_players(pen, round)
   match round.phase {
     :aiming => aiming.draw(pen, round, aim, is_wound_up)
     :flying(flight) => {

@@ -1,6 +1,6 @@
 // Puts the class at their desks, each with a face that suits what the note is doing.
 import ../rules/geometry { Point, tile }
-import ../rules/room { Hazard, Room, catching_reach, spot }
+import ../rules/room { Hazard, Pupil, Room, catching_reach, spot }
 import ../rules/round { Round }
 import ./colors
 import ./furniture
@@ -8,11 +8,21 @@ import ./layout { length_on_floor, on_floor }
 import ./pen { Pen }
 import ./pupils { Mood }
 
-pub fn draw(pen: Pen, round: Round) {
-  class = round.lesson.room
+// The part of the class that stays still for a whole lesson.
+pub fn draw_fixtures(pen: Pen, class: Room) {
   draw_bystanders(pen, class)
   for hazard in class.hazards {
-    pen.at(on_floor(hazard.at), () => draw_hazard(pen, round, hazard))
+    :furniture(piece) = hazard.obstacle else continue
+    radius = length_on_floor(hazard.reach())
+    pen.at(on_floor(hazard.at), () => furniture.draw_on_table(pen, piece, radius))
+  }
+}
+
+pub fn draw_players(pen: Pen, round: Round) {
+  class = round.lesson.room
+  for hazard in class.hazards {
+    :tattletale(pupil) = hazard.obstacle else continue
+    pen.at(on_floor(hazard.at), () => draw_tattletale(pen, round, hazard, pupil))
   }
 
   for i, friend in class.friends {
@@ -47,18 +57,13 @@ fn is_taken(class: Room, desk: Point) -> Bool {
   class.friends.any(friend => friend.at == desk) or class.hazards.any(hazard => hazard.at == desk)
 }
 
-fn draw_hazard(pen: Pen, round: Round, hazard: Hazard) {
-  match hazard.obstacle {
-    :furniture(piece) => furniture.draw_on_table(pen, piece, length_on_floor(hazard.reach()))
-    :tattletale(pupil) => {
-      has_note = round.phase is :missed(flight) and flight.ending == :stopped(hazard)
-      draw_reach(pen, hazard.reach(), colors.berry)
-      furniture.draw_desk(pen)
-      gaze = on_floor(round.note()) - on_floor(hazard.at)
-      pupils.draw(pen, pupil, if has_note { :telling } else { :sly }, gaze)
-      pen.label(pupil.label, 0.0, 42.0, colors.pink)
-    }
-  }
+fn draw_tattletale(pen: Pen, round: Round, hazard: Hazard, pupil: Pupil) {
+  has_note = round.phase is :missed(flight) and flight.ending == :stopped(hazard)
+  draw_reach(pen, hazard.reach(), colors.berry)
+  furniture.draw_desk(pen)
+  gaze = on_floor(round.note()) - on_floor(hazard.at)
+  pupils.draw(pen, pupil, if has_note { :telling } else { :sly }, gaze)
+  pen.label(pupil.label, 0.0, 42.0, colors.pink)
 }
 
 fn draw_friend(pen: Pen, round: Round, position: Int) {
