@@ -68,8 +68,19 @@ fn paint_scene(canvas: HTMLCanvasElement) {
   loop {
     _ = fit_to_screen(context)
     context.clear_rect(0, 0, layout.width, layout.height)
-    scene.draw(Pen { context }, game.round, game.aim, game.grip is not none, game.seconds_over)
+    scene.draw(Pen { context }, game.round, cues())
     _ = await Window.next_frame()
+  }
+}
+
+fn cues() -> scene.Cues {
+  // Someone who wants less motion goes straight to the end of the confetti and the tracing's trip.
+  is_still = Window.matches_media("(prefers-reduced-motion: reduce)")
+  scene.Cues {
+    aim: game.aim,
+    is_wound_up: game.grip is not none,
+    is_held_back: game.hold_back.running,
+    seconds_over: if is_still { 60.0 } else { game.seconds_over },
   }
 }
 

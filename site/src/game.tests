@@ -1,5 +1,7 @@
 import test_tabs { becomes_true, open_blank_tab, wait }
-import ./player { board, canvas, color, floor, headline, looks_like, open_game, point_at, throw_at }
+import ./player {
+  board, canvas, choose_lesson, color, floor, headline, looks_like, open_game, point_at, throw_at,
+}
 
 with test_tabs
 
@@ -88,4 +90,17 @@ test "the arrow keys aim and Space throws, but holding Space doesn't skip the mi
   wait(1.5s)
   tab.press("space")
   expect headline(tab) == "It’s away…"
+}
+
+test "after a miss, the flight is laid over the figure, and the figure under the flight" {
+  // With 2.9 squares to go, the note flies 2.9 tiles right, and then snaps up toward Prudence.
+  tab = open_game()
+  choose_lesson(tab, 3)
+  throw_at(tab, floor(12.0, 3.0), after: 2.7s)
+  wait(3.5s)
+  expect headline(tab) == "Prudence told on you"
+  expect looks_like(color(tab, board(2.5, -3.0)), blue_chalk)
+  expect not looks_like(color(tab, board(4.0, 2.0)), blue_chalk)
+  expect looks_like(color(tab, floor(7.0, 3.0)), ballpoint)
+  expect looks_like(color(tab, floor(3.9, 6.0)), 0xfbfff8)
 }

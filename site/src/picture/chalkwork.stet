@@ -1,5 +1,5 @@
 // The figure on the board: faintly sketched in full, and chalked in as far as the teacher has got.
-import ../rules/figure { Figure }
+import ../rules/figure { Figure, Mark }
 import ./colors
 import ./layout { on_board }
 import ./pen { Pen }
@@ -20,4 +20,19 @@ pub fn draw(pen: Pen, figure: Figure, tick: Int) {
 // Picks out the piece of the figure that a note borrows, from one tick up to another.
 pub fn highlight(pen: Pen, figure: Figure, from: Int, to: Int) {
   for line in figure.lines(from, to) { pen.line(line.map(on_board), colors.blue_chalk, 5.0) }
+}
+
+// The two pins have their labels on opposite sides of the line, since they're often close together.
+pub table Pin | words: Str    | color: Str        | side: F64 {
+  released    | "You let go"  | colors.blue_chalk | 1.0
+  suggested   | "Let go here" | colors.gold       | -1.0
+}
+
+pub fn draw_pin(pen: Pen, mark: Mark, pin: Pin) {
+  (x, y) = (mark.heading.sin() * pin.side * 66.0, mark.heading.cos() * pin.side * 26.0)
+  pen.at(on_board(mark.at), () => {
+    pen.stroke("M0 0 L{x} {y}", pin.color, 2.0)
+    pen.ball(0.0, 0.0, 6.0, pin.color)
+    pen.label(pin.words, x, y, pin.color, size: 12.0)
+  })
 }

@@ -133,11 +133,15 @@ pub fn Pen.write(self, words: Str, x: F64, y: F64, size: F64, color: Str = color
 
 // Words on a little enamel plate.
 pub fn Pen.label(self, words: Str, x: F64, y: F64, color: Str, size: F64 = 13.0) {
-  @set_type_size(size)
-  width = @context.measure_text(words).width + size * 1.1
+  width = @width_of(words, size) + size * 1.1
   height = size * 1.5
   @block(x - width / 2.0, y - height / 2.0, width, height, height / 2.0, color)
   @write(words, x, y + 0.5, size)
+}
+
+pub fn Pen.width_of(self, words: Str, size: F64) -> F64 {
+  @set_type_size(size)
+  @context.measure_text(words).width
 }
 
 fn Pen.set_type_size(self, size: F64) { @context.font = "bold {size}px {typeface}" }

@@ -1,32 +1,61 @@
 // Paints one frame of everything that moves, from the back to the front.
+import vectors { vec2 }
 import ../rules/geometry { Aim }
 import ../rules/round { Round }
 import ./aiming
 import ./chalkwork
+import ./layout
 import ./note
 import ./pen { Pen }
+import ./review
 import ./seating
+import ./speech
 import ./teacher
 
-// `seconds_over` is how long it is since the note missed or was delivered.
-pub fn draw(pen: Pen, round: Round, aim: Aim, is_wound_up: Bool, seconds_over: F64) {
+// All that a frame shows beyond the round itself. `seconds_over` is the time since a throw ended.
+pub data Cues { aim: Aim, is_wound_up: Bool, is_held_back: Bool, seconds_over: F64 }
+
+pub fn draw(pen: Pen, round: Round, cues: Cues) {
   figure = round.lesson.figure
   chalkwork.draw(pen, figure, round.tick)
+  draw_trails(pen, round, cues)
   is_facing_class = round.chalk().hand == :lifted or round.phase is :missed(_)
   teacher.draw(pen, figure, round.tick, is_facing_class)
   seating.draw_players(pen, round)
+  draw_note(pen, round, cues)
+  speech.draw(pen, round, cues.is_held_back)
+}
+
+fn draw_trails(pen: Pen, round: Round, cues: Cues) {
   match round.phase {
-    :aiming => aiming.draw(pen, round, aim, is_wound_up)
+    :aiming => if round.landed.last() is some(flight) {
+      pen.faded(0.25, () => note.draw_trail(pen, flight.path))
+    }
     :flying(flight) => {
-      chalkwork.highlight(pen, figure, flight.throw.tick, round.tick + 1)
-      note.draw_in_air(pen, flight, round.tick - flight.throw.tick)
+      chalkwork.highlight(pen, round.lesson.figure, flight.throw.tick, round.tick + 1)
+      note.draw_trail(pen, flight.path[..round.tick - flight.throw.tick + 1])
     }
     :missed(flight) => {
+      review.draw_figure_on_floor(pen, round.lesson, flight, cues.seconds_over)
       note.draw_trail(pen, flight.path)
-      note.draw_falling(pen, flight, seconds_over)
     }
     :delivered => for flight in round.landed {
       if flight.ending is :caught(_) { note.draw_trail(pen, flight.path) }
+    }
+  }
+}
+
+fn draw_note(pen: Pen, round: Round, cues: Cues) {
+  match round.phase {
+    :aiming => aiming.draw(pen, round, cues.aim, cues.is_wound_up)
+    :flying(flight) => note.draw_in_air(pen, flight, round.tick - flight.throw.tick)
+    :missed(flight) => {
+      note.draw_falling(pen, flight, cues.seconds_over)
+      review.draw_flight_on_figure(pen, round.lesson, flight, cues.seconds_over)
+    }
+    :delivered => {
+      hand = layout.on_floor(round.desk()) + vec2(31.0, -22.0)
+      note.draw_delivered(pen, hand, cues.seconds_over)
     }
   }
 }

@@ -31,7 +31,7 @@ pub fn draw_players(pen: Pen, round: Round) {
 }
 
 // The circle in which someone can get hold of the note.
-pub fn draw_reach(pen: Pen, reach: Int, color: Str) {
+fn draw_reach(pen: Pen, reach: Int, color: Str) {
   radius = length_on_floor(reach)
   pen.dot(0.0, 0.0, radius, "rgb(255 255 255 / 0.45)")
   pen.faded(0.24, () => pen.dot(0.0, 0.0, radius, color))

@@ -1,0 +1,108 @@
+// After a miss, a tracing of the flight lifts off the floor, shrinks, turns, and settles on the
+// figure that it copied. The whole figure is sketched on the floor too, under the flight.
+import vectors { vec2 }
+import ../rules/flight { Flight, projection }
+import ../rules/geometry { Projection, Vector, angle_of, polar }
+import ../rules/lessons { Lesson }
+import ../rules/room { Hazard, catching_reach }
+import ./chalkwork
+import ./colors
+import ./furniture
+import ./layout { length_on_floor, on_board, on_floor }
+import ./pen { Pen }
+import ./pupils
+
+const seconds_before_lifting = 0.6
+const seconds_to_settle = 1.1
+
+// The tracing on its way to the board. The thrower's desk has moved from `desk` to `pin`.
+data Tracing { desk: Vector, pin: Vector, scale: F64, angle: F64 }
+
+// `progress` goes from 0, on the floor, to 1, which undoes the projection.
+fn Tracing.new(board_to_floor: Projection, progress: F64) -> Tracing {
+  desk = on_floor(board_to_floor.desk)
+  turn = board_to_floor.turn
+  Tracing {
+    desk,
+    pin: desk.mix(on_board(board_to_floor.chalk), progress),
+    scale: 1.0 + (layout.square / layout.tile - 1.0) * progress,
+    angle: angle_of(vec2(F64(turn.cos), F64(turn.sin))) * progress,
+  }
+}
+
+fn Tracing.place(self, point: geometry.Point) -> Vector {
+  @pin + (on_floor(point) - @desk).rotate(polar(@scale, @angle))
+}
+
+fn progress_after(seconds: F64) -> F64 {
+  share = ((seconds - seconds_before_lifting) / seconds_to_settle).clamp(0.0, 1.0)
+  share * share * (3.0 - 2.0 * share)
+}
+
+pub fn draw_figure_on_floor(pen: Pen, lesson: Lesson, missed: Flight, seconds: F64) {
+  board_to_floor = projection(lesson.figure, lesson.room, missed.throw)
+  pen.inside(layout.floor, () => pen.faded(progress_after(seconds), () => {
+    pen.patch(0.0, 0.0, layout.width, layout.height, 0.0, "rgb(255 253 246 / 0.4)")
+    for line in lesson.figure.outline() {
+      places = line.map(point => on_floor(board_to_floor.onto_floor(point)))
+      pen.line(places, "rgb(36 81 75 / 0.5)", 11.0)
+      pen.line(places, colors.chalk, 3.5)
+    }
+  }))
+}
+
+pub fn draw_flight_on_figure(pen: Pen, lesson: Lesson, missed: Flight, seconds: F64) {
+  progress = progress_after(seconds)
+  if progress == 0.0 { return }
+  tracing = Tracing(projection(lesson.figure, lesson.room, missed.throw), progress)
+  settled = progress * 5.0 - 4.0
+  pen.inside(layout.board, () => pen.faded(settled, () => draw_class(pen, lesson, missed, tracing)))
+  places = missed.path.map(point => tracing.place(point))
+  pen.line(places, colors.ballpoint, 8.0)
+  pen.line(places, colors.blue_chalk, 5.0)
+  pen.faded(settled, () => {
+    chalkwork.draw_pin(pen, lesson.figure.marks[missed.throw.tick], :released)
+    draw_cross(pen, tracing.place(missed.end()))
+  })
+}
+
+// The class shrinks with the flight, to show who was in the chalk's way.
+fn draw_class(pen: Pen, lesson: Lesson, missed: Flight, tracing: Tracing) {
+  for hazard in lesson.room.hazards {
+    pen.faded(if missed.ending == :stopped(hazard) { 1.0 } else { 0.5 }, () => {
+      pen.at(tracing.place(hazard.at), () => draw_hazard(pen, hazard), scale: tracing.scale)
+    })
+  }
+
+  for i, friend in lesson.room.friends {
+    if i == missed.throw.thrower { continue }
+    pen.at(tracing.place(friend.at), scale: tracing.scale, draw: () => {
+      draw_reach(pen, catching_reach, "#7cf0bf")
+      draw_face(pen, friend.pupil, :sorry)
+    })
+  }
+}
+
+fn draw_hazard(pen: Pen, hazard: Hazard) {
+  draw_reach(pen, hazard.reach(), "#ff8fb0")
+  match hazard.obstacle {
+    :tattletale(pupil) => draw_face(pen, pupil, :sly)
+    :furniture(piece) => furniture.draw(pen, piece)
+  }
+}
+
+fn draw_reach(pen: Pen, reach: Int, color: Str) {
+  pen.faded(0.22, () => pen.dot(0.0, 0.0, length_on_floor(reach), color))
+  pen.ring(0.0, 0.0, length_on_floor(reach), color, 4.0)
+}
+
+fn draw_face(pen: Pen, pupil: room.Pupil, mood: pupils.Mood) {
+  middle = vec2(0.0, 0.0)
+  pen.at(middle, () => pupils.draw_head(pen, pupil, mood, gaze: middle), scale: 1.6)
+}
+
+fn draw_cross(pen: Pen, end: Vector) {
+  cross = "M{end.x - 6.0} {end.y - 6.0} l12 12 m0 -12 l-12 12"
+  pen.stroke(cross, "white", 7.0)
+  pen.stroke(cross, colors.berry, 3.5)
+}
