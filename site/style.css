@@ -143,7 +143,15 @@ button:enabled:hover {
 }
 
 .misses {
+  display: grid;
+  justify-items: end;
+  line-height: 1.15;
   font-size: 0.85rem;
+}
+
+.misses .stars {
+  font-size: 1.1rem;
+  -webkit-text-stroke: 1px var(--ink);
 }
 
 .timetable {

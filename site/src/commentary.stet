@@ -1,5 +1,6 @@
 // Says in words what has just happened in a round.
-import ./rules/figure { ticks_a_square }
+import ./rules/correction { Correction, ticks_a_step }
+import ./rules/figure { ticks_a_second, ticks_a_square }
 import ./rules/flight { Flight }
 import ./rules/round { Round }
 
@@ -11,21 +12,25 @@ pub fn remark_on(round: Round, is_held_back: Bool) -> Remark {
   addressee = friends[round.lesson.room.addressee()].pupil.label
   (headline, detail) = match round.phase {
     :aiming if is_held_back => ("Not now!", "A note only flies while the chalk is on the board.")
-    :aiming if round.holder > 0 =>
-      ("{holder} has it!", "Now throw from {holder}’s desk, and get it to {addressee}.")
-    :aiming => (
-      "Get the note to {addressee}",
-      "Point to aim. Press, then let go as the chalk reaches the piece you need.",
-    )
+    :aiming if round.holder > 0 => ("{holder} has it! On to {addressee}", how_to_throw(round))
+    :aiming => ("Get the note to {addressee}", how_to_throw(round))
     :flying(_) => ("It’s away…", "Wherever the chalk goes, the note goes.")
-    :missed(flight) => return remark_on_miss(flight)
+    :missed(flight) => return remark_on_miss(flight, round.correction)
     :delivered => ("Delivered!", "{addressee} has the note, and Miss Tangent never saw a thing.")
   }
 
   Remark { headline, detail }
 }
 
-fn remark_on_miss(flight: Flight) -> Remark {
+fn how_to_throw(round: Round) -> Text {
+  if round.suggestion() is some(throw) {
+    "Aim along the gold arrow, at {throw.aim}°. Let go as the chalk reaches the gold pin."
+  } else {
+    "Point to aim. Press, then let go as the chalk reaches the piece you need."
+  }
+}
+
+fn remark_on_miss(flight: Flight, correction: Correction?) -> Remark {
   tiles = "{(F64(flight.path.size - 1) / F64(ticks_a_square)).to_fixed(1)} tiles"
   (headline, detail) = match flight.ending {
     :stopped(hazard) => match hazard.obstacle {
@@ -41,5 +46,15 @@ fn remark_on_miss(flight: Flight) -> Remark {
     :caught(_) => panic("a catch isn't a miss")
   }
 
-  Remark { headline, detail }
+  advice = correction.map(advise) else "The board shows the piece you borrowed."
+  Remark { headline, detail: "{detail} {advice}" }
+}
+
+fn advise(correction: Correction) -> Text {
+  seconds = (F64(correction.steps * ticks_a_step) / F64(ticks_a_second)).to_fixed(2)
+  match correction.nudge {
+    :sooner | :later => "Keep that aim, and let go {seconds} seconds {correction.nudge.name}."
+    :clockwise | :counterclockwise =>
+      "Keep that moment, and aim {correction.steps}° further {correction.nudge.name}."
+  }
 }

@@ -8,6 +8,7 @@ pub view Delivery() {
   live words = script_for(game.topic)
   live class = game.round.lesson.room
   live addressee = @class.friends[@class.addressee()].pupil.label
+  live confession = if game.round.has_peeked { " and a peek at the answer" } else { "" }
 
   <dialog.Dialog class="delivery" aria-label="The note" on.close={game.fold_note()}>
     <h2>"To {@addressee}"</h2>
@@ -16,7 +17,7 @@ pub view Delivery() {
     <p class="handwriting reply">{@words.reply}</p>
     <div class="result">
       <StarRow count={game.round.stars()}/>
-      <p>"Delivered with {game.round.misses().with_noun("miss", "misses")}."</p>
+      <p>"Delivered with {game.round.misses().with_noun("miss", "misses")}{@confession}."</p>
       if game.next_topic is none { <strong>"The bell rings. Class dismissed!"</strong> }
     </div>
     <footer class="row">

@@ -105,6 +105,11 @@ pub fn try_again() {
   focus_classroom()
 }
 
+pub fn peek() {
+  @round.peek()
+  try_again()
+}
+
 // After a button is pressed, Space should throw the note and not press the button again.
 pub action focus_classroom() {
   restart if running

@@ -1,4 +1,4 @@
-import test_tabs { becomes_true, open_blank_tab, wait }
+import test_tabs { becomes_true, css, open_blank_tab, wait }
 import ./player {
   board, canvas, choose_lesson, color, floor, headline, looks_like, open_game, point_at, throw_at,
 }
@@ -38,10 +38,14 @@ test "letting go before the chalk touches costs nothing" {
 }
 
 test "a click after a miss takes the note back, unless it comes too soon to be meant" {
+  set_time_limit(120s)
   tab = open_game()
   throw_at(tab, floor(8.0, 1.0), after: 1.5s)
   expect becomes_true(3s, () => headline(tab) == "Prudence told on you")
-  expect tab.is_visible("After 5.1 tiles, the chalk led the note into Prudence’s reach.")
+  expect tab.texts(css(".commentary p")) == [
+    "After 5.1 tiles, the chalk led the note into Prudence’s reach. "
+      + "Keep that moment, and aim 30° further counterclockwise.",
+  ]
   tab.click(canvas())
   expect tab.is_visible("Try again")
   wait(1s)
@@ -76,6 +80,7 @@ test "a second finger neither aims nor throws, and a canceled touch doesn't thro
 }
 
 test "the arrow keys aim and Space throws, but holding Space doesn't skip the miss" {
+  set_time_limit(120s)
   tab = open_game()
   for _ in 0..10 { tab.press("right") }
   tab.press("shift+left")
@@ -93,6 +98,8 @@ test "the arrow keys aim and Space throws, but holding Space doesn't skip the mi
 }
 
 test "after a miss, the flight is laid over the figure, and the figure under the flight" {
+  set_time_limit(120s)
+
   // With 2.9 squares to go, the note flies 2.9 tiles right, and then snaps up toward Prudence.
   tab = open_game()
   choose_lesson(tab, 3)

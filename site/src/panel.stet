@@ -2,7 +2,7 @@
 import ./commentary
 import ./game
 import ./script { script_for }
-import ./timetable { Timetable }
+import ./timetable { StarRow, Timetable }
 
 pub view Panel() {
   <div class="panel">
@@ -30,7 +30,11 @@ view Commentary() {
       } else if game.is_delivered {
         <button class="primary" on.click={game.unfold_note()}>"Read the note"</button>
       }
-      <span class="misses end">{game.round.misses().with_noun("miss", "misses")}</span>
+      if game.round.can_peek() { <button on.click={game.peek()}>"Peek"</button> }
+      <span class="misses end">
+        <StarRow count={game.round.stars()}/>
+        <span>{game.round.misses().with_noun("miss", "misses")}</span>
+      </span>
     </div>
   </section>
 }

@@ -1,7 +1,7 @@
 // What helps the thrower: a protractor round their desk, and dots along the start of the flight.
 import ../rules/figure { ticks_a_square }
 import ../rules/flight { Flight }
-import ../rules/geometry { Aim, polar }
+import ../rules/geometry { Aim, Point, polar }
 import ../rules/round { Round }
 import ./chalkwork
 import ./colors
@@ -26,6 +26,12 @@ pub fn draw(pen: Pen, round: Round, aim: Aim, is_wound_up: Bool) {
     reading = polar(protractor_radius + 8.0, angle_of_aim(if 45 < aim < 135 { 180 } else { 90 }))
     pen.label("{aim}°", reading.x, reading.y, colors.paper)
   })
+}
+
+// A gold arrow on the floor, along an aim that will work.
+pub fn draw_arrow(pen: Pen, desk: Point, aim: Aim) {
+  arrow = "M66 -7 H156 V-15 L182 0 L156 15 V7 H66 Z"
+  pen.at(on_floor(desk), () => pen.solid(arrow, colors.gold), angle: angle_of_aim(aim))
 }
 
 fn draw_protractor(pen: Pen) {

@@ -18,10 +18,19 @@ pub data Cues { aim: Aim, is_wound_up: Bool, is_held_back: Bool, seconds_over: F
 pub fn draw(pen: Pen, round: Round, cues: Cues) {
   figure = round.lesson.figure
   chalkwork.draw(pen, figure, round.tick)
+  if round.suggestion() is some(throw) { aiming.draw_arrow(pen, round.desk(), throw.aim) }
   draw_trails(pen, round, cues)
   is_facing_class = round.chalk().hand == :lifted or round.phase is :missed(_)
   teacher.draw(pen, figure, round.tick, is_facing_class)
   seating.draw_players(pen, round)
+  if round.phase is :missed(flight) {
+    review.draw_flight_on_figure(pen, round.lesson, flight, cues.seconds_over)
+  }
+
+  if round.suggestion() is some(throw) {
+    chalkwork.draw_pin(pen, figure.marks[throw.tick], :suggested)
+  }
+
   draw_note(pen, round, cues)
   speech.draw(pen, round, cues.is_held_back)
 }
@@ -49,10 +58,7 @@ fn draw_note(pen: Pen, round: Round, cues: Cues) {
   match round.phase {
     :aiming => aiming.draw(pen, round, cues.aim, cues.is_wound_up)
     :flying(flight) => note.draw_in_air(pen, flight, round.tick - flight.throw.tick)
-    :missed(flight) => {
-      note.draw_falling(pen, flight, cues.seconds_over)
-      review.draw_flight_on_figure(pen, round.lesson, flight, cues.seconds_over)
-    }
+    :missed(flight) => note.draw_falling(pen, flight, cues.seconds_over)
     :delivered => {
       hand = layout.on_floor(round.desk()) + vec2(31.0, -22.0)
       note.draw_delivered(pen, hand, cues.seconds_over)

@@ -1,4 +1,5 @@
 // One go at a lesson, from the first stroke of chalk until the note is delivered.
+import ./correction { Correction, correct }
 import ./figure { Mark }
 import ./flight { Flight, Throw, fly, projection }
 import ./geometry { Aim, Point }
@@ -14,6 +15,7 @@ pub type Round {
   pub readonly holder: Size = 0,
   pub readonly phase: Phase = :aiming,
   pub readonly landed: List<Flight> = [],
+  pub readonly correction: Correction? = none,
   pub readonly has_peeked: Bool = false,
 }
   claim @tick < @lesson.figure.marks.size and @holder < @lesson.room.friends.size
@@ -95,8 +97,10 @@ fn Round.land(edit self, take flight: Flight) {
 
   if flight.ending is :caught(friend) {
     @holder = friend
+    @correction = none
     @phase = if friend == @lesson.room.addressee() { :delivered } else { :aiming }
   } else {
+    @correction = correct(@lesson, flight.throw)
     @phase = :missed(flight)
   }
 
@@ -113,7 +117,20 @@ pub fn Round.try_again(edit self) {
   @tick = 0
 }
 
-pub fn Round.peek(edit self) { @has_peeked = true }
+pub fn Round.can_peek(self) -> Bool { not @has_peeked and @phase is :aiming | :missed(_) }
+
+pub fn Round.peek(edit self) {
+  if @can_peek() { @has_peeked = true }
+}
+
+// The answer if the player has peeked at it, or else the mend for their last miss.
+pub fn Round.suggestion(self) -> Throw? {
+  match @phase {
+    :aiming if @has_peeked => @lesson.answers[@holder]
+    :aiming | :missed(_) => @correction?.throw
+    :flying(_) | :delivered => none
+  }
+}
 
 pub fn Round.misses(self) -> Int { @landed.count(flight => flight.ending is not :caught(_)) }
 

@@ -1,0 +1,46 @@
+import test_tabs { css, wait }
+import ./player { board, choose_lesson, color, floor, headline, looks_like, open_game, throw_at }
+
+with test_tabs
+
+const gold = 0xffc933
+
+test "a note that's thrown too late drops, and the advice delivers it" {
+  set_time_limit(120s)
+  tab = open_game()
+  throw_at(tab, floor(11.0, 5.0), after: 5.5s)
+  wait(2.5s)
+  expect headline(tab) == "The chalk lifted"
+  expect tab.has_text(css(".commentary p"), "The note dropped after 6.9 tiles")
+  expect tab.has_text(css(".commentary p"), "Keep that aim, and let go 0.75 seconds sooner.")
+  tab.click("Try again")
+  wait(200ms)
+
+  // After 4.75 seconds, the chalk is 11.25 squares along its line.
+  expect looks_like(color(tab, board(1.03, 0.21)), gold)
+  throw_at(tab, floor(11.0, 5.0), after: 4.55s)
+  wait(3s)
+  expect headline(tab) == "Delivered!"
+}
+
+test "a peek shows each throw of a relay, and costs a star" {
+  set_time_limit(120s)
+  tab = open_game()
+  choose_lesson(tab, 12)
+  tab.click("Peek")
+  expect tab.has_text(css(".commentary p"), "at 298°")
+  wait(200ms)
+  expect looks_like(color(tab, floor(3.29, 2.57)), gold)
+  throw_at(tab, floor(3.88, 1.47), after: 3.8s)
+  wait(3.5s)
+  expect headline(tab) == "It’s away…"
+  wait(1s)
+  expect headline(tab) == "Mina has it! On to Prudence"
+  expect tab.has_text(css(".commentary p"), "at 260°")
+
+  // The heart comes round again every 10.9 seconds.
+  throw_at(tab, floor(7.13, 2.08), after: 6.2s)
+  wait(6s)
+  expect tab.is_visible("Delivered with 0 misses and a peek at the answer.")
+  expect tab.is_visible("Prudence writes back") and tab.count(css("dialog .earned")) == 2
+}

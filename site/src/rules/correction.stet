@@ -1,0 +1,55 @@
+// Works out the small change that would have saved a near miss.
+import ./flight { Throw, is_good }
+import ./geometry { aim_of }
+import ./lessons { Lesson }
+
+// A step is a twentieth of a second or one degree, which are about as hard to judge as each other.
+pub const ticks_a_step = 6
+const most_steps = 30
+
+// The first throw that works only just does, so a correction goes up to this much further.
+const spare_steps = 4
+
+pub type Nudge = sooner | later | counterclockwise | clockwise
+
+pub data Correction { nudge: Nudge, steps: Int, throw: Throw }
+
+pub fn correct(lesson: Lesson, missed: Throw) -> Correction? {
+  // Advice is never wrong.
+  claim if result is some(found) {
+    is_good(lesson.figure, lesson.room, found.throw)
+      and found.throw == nudged(missed, found.nudge, found.steps)
+  }
+
+  for steps in 1..=most_steps {
+    for nudge in Nudge.all {
+      nearest = attempt(lesson, missed, nudge, steps) else continue
+      leeway = steps_to_spare(lesson, missed, nearest)
+      return attempt(lesson, missed, nudge, steps + leeway / 2) else nearest
+    }
+  }
+
+  none
+}
+
+fn attempt(lesson: Lesson, missed: Throw, nudge: Nudge, steps: Int) -> Correction? {
+  throw = nudged(missed, nudge, steps)
+  if is_good(lesson.figure, lesson.room, throw) { Correction { nudge, steps, throw } } else { none }
+}
+
+fn steps_to_spare(lesson: Lesson, missed: Throw, nearest: Correction) -> Int {
+  for extra in 1..=2 * spare_steps {
+    if attempt(lesson, missed, nearest.nudge, nearest.steps + extra) is none { return extra - 1 }
+  }
+
+  2 * spare_steps
+}
+
+fn nudged(throw: Throw, nudge: Nudge, steps: Int) -> Throw {
+  match nudge {
+    :sooner => Throw { ..throw, tick: max(throw.tick - steps * ticks_a_step, 0) }
+    :later => Throw { ..throw, tick: throw.tick + steps * ticks_a_step }
+    :counterclockwise => Throw { ..throw, aim: aim_of(throw.aim + steps) }
+    :clockwise => Throw { ..throw, aim: aim_of(throw.aim - steps) }
+  }
+}

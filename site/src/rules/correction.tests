@@ -1,0 +1,11 @@
+fn advice(tick: Size, aim: geometry.Aim) -> (Nudge, Int)? {
+  correct(Lesson(:line), Throw { thrower: 0, tick, aim }).map(found => (found.nudge, found.steps))
+}
+
+// Mina is 9.2 tiles off at 12.5 degrees, so she catches a straight note from 8 to 17 degrees.
+expect advice(200, 25) == (Nudge.clockwise, 12)
+expect advice(200, 358) == (Nudge.counterclockwise, 14)
+expect advice(200, 180) is none
+
+// The chalk lifts after tick 936, and the note needs 339 ticks, so it has to leave by tick 597.
+expect advice(650, 13) == (Nudge.sooner, 9 + 4)
