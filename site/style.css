@@ -209,6 +209,22 @@ button:enabled:hover {
   color: #ffbe0f;
 }
 
+.switches {
+  font-size: 0.85rem;
+}
+
+.help {
+  --enamel: var(--butter);
+  width: min(36rem, 94vw);
+}
+
+.help ol {
+  display: grid;
+  gap: 0.5rem;
+  margin: 1rem 0;
+  padding-left: 1.4rem;
+}
+
 /* The note is a leaf of squared paper that has been folded in four. */
 .delivery {
   width: min(31rem, 92vw);

@@ -1,6 +1,7 @@
 import ./classroom { Classroom }
 import ./delivery { Delivery }
 import ./game
+import ./help { Help }
 import ./panel { Panel }
 
 view Page() {
@@ -9,5 +10,6 @@ view Page() {
     <Classroom/>
     <Panel/>
     if game.is_note_open { <Delivery/> }
+    if game.is_help_open { <Help on.close={game.close_help()}/> }
   </main>
 }

@@ -1,5 +1,6 @@
 // The state of play, and the clock that moves it.
 import storage
+import ./options
 import ./rules/figure { ticks_a_second }
 import ./rules/geometry { Aim, aim_of }
 import ./rules/lessons { Lesson, Topic }
@@ -22,6 +23,7 @@ pub var grip: Int? = none
 pub var seconds_over = 0.0
 
 pub var is_note_open = false
+pub var is_help_open = false
 
 pub live topic = @round.lesson.topic
 
@@ -36,12 +38,14 @@ pub live has_missed = @round.phase is :missed(_)
 pub live is_delivered = @round.phase is :delivered
 
 task keep_time {
+  run while not @is_help_open
+
   var last_frame = await Window.next_frame(), ticks_due = 0.0
   loop {
     now = await Window.next_frame()
     seconds = min((now - last_frame) / 1000.0, longest_frame)
     last_frame = now
-    ticks_due += seconds * F64(ticks_a_second)
+    ticks_due += seconds * F64(ticks_a_second) * (if options.is_slow { 0.5 } else { 1.0 })
     while ticks_due >= 0.5 {
       ticks_due -= 1.0
       @round.advance()
@@ -79,6 +83,13 @@ pub fn begin(chosen: Topic) {
 pub fn unfold_note() { @is_note_open = true }
 
 pub fn fold_note() { @is_note_open = false }
+
+pub fn open_help() { @is_help_open = true }
+
+pub fn close_help() {
+  @is_help_open = false
+  focus_classroom()
+}
 
 pub fn aim_at(degrees: Int) { @aim = aim_of(degrees) }
 

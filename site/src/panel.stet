@@ -1,6 +1,7 @@
 // The words and buttons beside the classroom.
 import ./commentary
 import ./game
+import ./options
 import ./script { script_for }
 import ./timetable { StarRow, Timetable }
 
@@ -13,7 +14,28 @@ pub view Panel() {
     </section>
     <Commentary/>
     <Timetable/>
+    <Switches/>
   </div>
+}
+
+view Switches() {
+  // Someone who clicks a switch goes back to playing, but someone who tabbed to it keeps their
+  // place.
+  <footer
+    class="switches row"
+    on.click={if event.click_count > 0 and not game.is_help_open { game.focus_classroom() }}
+  >
+    <label>
+      <input
+        type="checkbox"
+        role="switch"
+        checked={options.is_slow}
+        on.change={options.set_slow(checked)}
+      />
+      "Slow chalk"
+    </label>
+    <button class="small end" on.click={game.open_help()}>"Rules"</button>
+  </footer>
 }
 
 view Commentary() {

@@ -44,3 +44,25 @@ test "a peek shows each throw of a relay, and costs a star" {
   expect tab.is_visible("Delivered with 0 misses and a peek at the answer.")
   expect tab.is_visible("Prudence writes back") and tab.count(css("dialog .earned")) == 2
 }
+
+test "slow chalk takes twice as long to touch the board, and is remembered" {
+  tab = open_game()
+  tab.click("Slow chalk")
+  expect tab.is_focused(player.canvas())
+  tab.reload()
+  throw_at(tab, floor(11.0, 5.0), after: 1.7s)
+  expect headline(tab) == "Not now!"
+  throw_at(tab, floor(11.0, 5.0), after: 500ms)
+  expect headline(tab) == "It’s away…"
+}
+
+test "the class waits while the rules are read" {
+  tab = open_game()
+  throw_at(tab, floor(0.5, 3.0), after: 1.5s)
+  tab.click("Rules")
+  wait(1s)
+  tab.click("Got it")
+  expect headline(tab) == "It’s away…" and tab.is_focused(player.canvas())
+  wait(1s)
+  expect headline(tab) == "It hit the wall"
+}
