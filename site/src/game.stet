@@ -6,6 +6,7 @@ import ./rules/geometry { Aim, aim_of }
 import ./rules/lessons { Lesson, Topic }
 import ./rules/report_card { ReportCard }
 import ./rules/round { Round }
+import ./sound
 
 // A hidden tab gets no frames, so a longer gap than this counts as this many seconds.
 const longest_frame = 0.1
@@ -48,10 +49,21 @@ task keep_time {
     ticks_due += seconds * F64(ticks_a_second) * (if options.is_slow { 0.5 } else { 1.0 })
     while ticks_due >= 0.5 {
       ticks_due -= 1.0
-      @round.advance()
+      advance()
     }
 
     @seconds_over = if @has_missed or @is_delivered { @seconds_over + seconds } else { 0.0 }
+  }
+}
+
+fn advance() {
+  if @has_missed or @is_delivered { return }
+  flights = @round.landed.size
+  @round.advance()
+  if @round.landed.size > flights {
+    sound.play(if @is_delivered { :delivered } else if @has_missed { :missed } else { :caught })
+  } else if @round.lesson.figure.is_tap(@round.tick) {
+    sound.play(:tap)
   }
 }
 
@@ -101,7 +113,9 @@ pub fn relax() { @grip = none }
 
 pub fn let_go() {
   relax()
-  if @is_aiming and not @round.let_go(@aim) { hold_back() }
+  if not @is_aiming { return }
+  sound.wake()
+  if @round.let_go(@aim) { sound.play(:thrown) } else { hold_back() }
 }
 
 // While this runs, the player is told why the note stayed in their hand.

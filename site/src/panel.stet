@@ -25,17 +25,17 @@ view Switches() {
     class="switches row"
     on.click={if event.click_count > 0 and not game.is_help_open { game.focus_classroom() }}
   >
-    <label>
-      <input
-        type="checkbox"
-        role="switch"
-        checked={options.is_slow}
-        on.change={options.set_slow(checked)}
-      />
-      "Slow chalk"
-    </label>
+    <Switch label="Slow chalk" is_on={options.is_slow} on.flip={options.set_slow(value)}/>
+    <Switch label="Sound" is_on={options.has_sound} on.flip={options.set_sound(value)}/>
     <button class="small end" on.click={game.open_help()}>"Rules"</button>
   </footer>
+}
+
+view Switch(label: Str, is_on: Bool, on.flip: Bool) {
+  <label>
+    <input type="checkbox" role="switch" checked={is_on} on.change={on.flip(checked)}/>
+    {label}
+  </label>
 }
 
 view Commentary() {

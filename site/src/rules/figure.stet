@@ -46,6 +46,12 @@ pub fn Figure.is_drawing(self, tick: Int) -> Bool {
   0 <= tick < @marks.size and @marks[tick].hand == :drawing
 }
 
+// Whether the chalk clicks on the board, as it does when it comes down or hits a corner.
+pub fn Figure.is_tap(self, tick: Int) -> Bool {
+  if not @is_drawing(tick) { return false }
+  not @is_drawing(tick - 1) or (@marks[tick].heading - @marks[tick - 1].heading).cos() < 0.5
+}
+
 // The points that are drawn from tick `from` up to tick `to`, with a list for each stroke.
 pub fn Figure.lines(self, from: Int, to: Int) -> List<List<Point>> {
   var lines = List<List<Point>>()

@@ -9,6 +9,7 @@ test "the chalk waits, rules three squares in a second, turns the corner and lif
   expect figure.marks[240].heading.is_near(pi / 2.0, 0.0001)
   expect figure.marks[280].at == Point { x: 3000, y: 1000 }
   expect figure.is_drawing(280) and figure.marks[281].hand == :lifted
+  expect List.filled_by(400, tick => tick).filter(tick => figure.is_tap(tick)) == [120, 240]
 }
 
 test "the chalk keeps its pace along a curve that's plotted unevenly" {
