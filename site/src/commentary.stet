@@ -1,6 +1,6 @@
 // Says in words what has just happened in a round.
 import ./rules/correction { Correction, ticks_a_step }
-import ./rules/figure { ticks_a_second, ticks_a_square }
+import ./rules/figure { ticks_a_square }
 import ./rules/flight { Flight }
 import ./rules/round { Round }
 
@@ -31,7 +31,7 @@ fn how_to_throw(round: Round) -> Text {
 }
 
 fn remark_on_miss(flight: Flight, correction: Correction?) -> Remark {
-  tiles = "{(F64(flight.path.size - 1) / F64(ticks_a_square)).to_fixed(1)} tiles"
+  tiles = "{distance_in(flight.path.size - 1)} tiles"
   (headline, detail) = match flight.ending {
     :stopped(hazard) => match hazard.obstacle {
       :tattletale(pupil) => (
@@ -50,10 +50,13 @@ fn remark_on_miss(flight: Flight, correction: Correction?) -> Remark {
   Remark { headline, detail: "{detail} {advice}" }
 }
 
+// Time is told by how far the chalk goes, since that's the same when the chalk is slowed.
+fn distance_in(ticks: Int) -> Text { (F64(ticks) / F64(ticks_a_square)).round_to(1).to_fixed(1) }
+
 fn advise(correction: Correction) -> Text {
-  seconds = (F64(correction.steps * ticks_a_step) / F64(ticks_a_second)).to_fixed(2)
+  squares = distance_in(correction.steps * ticks_a_step)
   match correction.nudge {
-    :sooner | :later => "Keep that aim, and let go {seconds} seconds {correction.nudge.name}."
+    :sooner | :later => "Keep that aim, and let go {squares} squares {correction.nudge.name}."
     :clockwise | :counterclockwise =>
       "Keep that moment, and aim {correction.steps}° further {correction.nudge.name}."
   }
