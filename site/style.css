@@ -128,7 +128,7 @@ button:enabled:hover {
   display: grid;
   align-content: space-between;
   gap: 0.6rem;
-  min-height: 11.5rem;
+  min-height: 10rem;
   padding: 0.8rem 1rem;
   line-height: 1.4;
 }

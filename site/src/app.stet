@@ -1,15 +1,19 @@
+import widgets/tooltips
 import ./classroom { Classroom }
 import ./delivery { Delivery }
 import ./game
 import ./help { Help }
+import ./keys
 import ./panel { Panel }
 
 view Page() {
-  <main class="light">
+  // A key that's pressed while nothing has the focus goes to the game.
+  <main class="light" on.keydown={if event.target_is_self { keys.press(event) }}>
     <h1>"Follow the Chalk"</h1>
     <Classroom/>
     <Panel/>
     if game.is_note_open { <Delivery/> }
     if game.is_help_open { <Help on.close={game.close_help()}/> }
+    <tooltips.Tooltips/>
   </main>
 }

@@ -41,3 +41,18 @@ test "the furniture is moved for each lesson" {
   expect not looks_like(color(tab, floor(14.55, 7.0), "canvas[aria-hidden]"), table_top)
   expect looks_like(color(tab, floor(11.55, 5.0), "canvas[aria-hidden]"), table_top)
 }
+
+// Her face is at this height, somewhere along the wall.
+fn is_teacher_looking(tab: test_tabs.BrowserTab) -> Bool {
+  places = List.filled_by(60, i => player.Place { x: 300.0 + 8.0 * F64(i), y: 235.0 })
+  places.any(place => looks_like(color(tab, place), 0xf3c9a8))
+}
+
+test "the teacher turns around when the chalk lifts" {
+  set_time_limit(120s)
+  tab = open_game()
+  wait(7.6s)
+  expect not is_teacher_looking(tab)
+  wait(500ms)
+  expect is_teacher_looking(tab)
+}

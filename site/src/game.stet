@@ -34,7 +34,7 @@ pub live next_topic = if @topic.next() is some(next) {
   @report_card.first_unwon()
 }
 
-pub live is_aiming = @round.phase is :aiming
+live is_aiming = @round.phase is :aiming
 pub live has_missed = @round.phase is :missed(_)
 pub live is_delivered = @round.phase is :delivered
 
@@ -105,9 +105,8 @@ pub fn close_help() {
 
 pub fn aim_at(degrees: Int) { @aim = aim_of(degrees) }
 
-pub fn wind_up(pointer: Int) {
-  if @is_aiming { @grip = pointer }
-}
+// This is allowed while the note is in the air, so that a relay's next throw can be got ready.
+pub fn wind_up(pointer: Int) { @grip = pointer }
 
 pub fn relax() { @grip = none }
 
@@ -115,6 +114,7 @@ pub fn let_go() {
   relax()
   if not @is_aiming { return }
   sound.wake()
+  hold_back.stop()
   if @round.let_go(@aim) { sound.play(:thrown) } else { hold_back() }
 }
 

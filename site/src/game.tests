@@ -111,3 +111,29 @@ test "after a miss, the flight is laid over the figure, and the figure under the
   expect looks_like(color(tab, floor(7.0, 3.0)), ballpoint)
   expect looks_like(color(tab, floor(3.9, 6.0)), 0xfbfff8)
 }
+
+test "the keys still work after a click on the panel's words" {
+  tab = open_game()
+  tab.click(css(".lesson p"))
+  tab.press("left")
+  expect player.aim(tab) == 50
+}
+
+test "a relay's next throw can be wound up while the note is still in the air" {
+  tab = open_game()
+  choose_lesson(tab, 11)
+  throw_at(tab, floor(5.0, 3.0), after: 2.6s)
+  tab.pointer_down()
+  wait(3.6s)
+  expect headline(tab) == "Felix has it! On to Mina"
+  tab.pointer_up()
+  expect headline(tab) == "It’s away…"
+}
+
+test "changing lessons in mid-flight leaves nothing of the old throw" {
+  tab = open_game()
+  throw_at(tab, floor(0.5, 3.0), after: 1.5s)
+  choose_lesson(tab, 5)
+  wait(1s)
+  expect headline(tab) == "Get the note to Juno" and tab.is_visible("0 misses")
+}

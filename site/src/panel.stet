@@ -52,7 +52,11 @@ view Commentary() {
       } else if game.is_delivered {
         <button class="primary" on.click={game.unfold_note()}>"Read the note"</button>
       }
-      if game.round.can_peek() { <button on.click={game.peek()}>"Peek"</button> }
+      if game.round.can_peek() {
+        <button data-tip="See the answer, for two stars at most" on.click={game.peek()}>
+          "Peek"
+        </button>
+      }
       <span class="misses end">
         <StarRow count={game.round.stars()}/>
         <span>{game.round.misses().with_noun("miss", "misses")}</span>

@@ -29,10 +29,14 @@ pub table Pin | words: Str    | color: Str        | side: F64 {
 }
 
 pub fn draw_pin(pen: Pen, mark: Mark, pin: Pin) {
-  (x, y) = (mark.heading.sin() * pin.side * 66.0, mark.heading.cos() * pin.side * 26.0)
-  pen.at(on_board(mark.at), () => {
+  place = on_board(mark.at)
+  x = mark.heading.sin() * pin.side * 70.0
+
+  // A label over the top of a tall figure would otherwise leave the picture.
+  y = max(mark.heading.cos() * pin.side * 26.0, 13.0 - place.y)
+  pen.at(place, () => {
     pen.stroke("M0 0 L{x} {y}", pin.color, 2.0)
     pen.ball(0.0, 0.0, 6.0, pin.color)
-    pen.label(pin.words, x, y, pin.color, size: 12.0)
+    pen.label(pin.words, x, y, pin.color, size: 14.0)
   })
 }

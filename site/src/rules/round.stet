@@ -1,7 +1,7 @@
 // One go at a lesson, from the first stroke of chalk until the note is delivered.
 import ./correction { Correction, correct }
 import ./figure { Mark }
-import ./flight { Flight, Throw, fly, projection }
+import ./flight { Flight, Throw, fly, is_good, projection }
 import ./geometry { Aim, Point }
 import ./lessons { Lesson }
 
@@ -21,9 +21,16 @@ pub type Round {
   claim @tick < @lesson.figure.marks.size and @holder < @lesson.room.friends.size
   claim (@phase is :delivered) == (@holder == @lesson.room.addressee())
   claim if @phase is :flying(flight) {
-    is_lawful(@lesson, flight) and flight.throw.tick <= @tick <= flight.last_tick()
+    is_lawful(@lesson, flight)
+      and flight.throw.thrower == @holder
+      and flight.throw.tick <= @tick <= flight.last_tick()
+  }
+  // Advice is never left over from another desk.
+  claim if @correction is some(advice) {
+    advice.throw.thrower == @holder and is_good(@lesson.figure, @lesson.room, advice.throw)
   }
 
+// Whether a flight is between this lesson's friends, and copies its chalk.
 spec fn is_lawful(lesson: Lesson, flight: Flight) -> Bool {
   throw = flight.throw
   throw.thrower < lesson.room.friends.size
@@ -69,6 +76,7 @@ pub fn Round.let_go(edit self, aim: Aim) -> Bool {
   claim if result {
     @phase is :flying(flight)
       and flight.throw == Throw { thrower: old @holder, tick: old @tick, aim }
+      and flight == fly(@lesson.figure, @lesson.room, flight.throw)
   } else {
     identical(self, old self)
   }
