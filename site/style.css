@@ -210,6 +210,7 @@ button:enabled:hover {
 }
 
 .switches {
+  column-gap: 1.25rem;
   font-size: 0.85rem;
 }
 

@@ -14,6 +14,10 @@ test "a note that's thrown at Mina while the line is ruled flies straight to her
   expect player.aim(tab) == 13 and headline(tab) == "It’s away…"
   wait(2s)
   expect looks_like(color(tab, floor(5.9, 3.9)), ballpoint)
+
+  // In two seconds the note has flown six tiles, and this is its left wing.
+  expect looks_like(color(tab, floor(7.71, 4.43)), 0xffffff)
+  expect color(tab, floor(8.8, 4.57)).a == 0
   expect looks_like(color(tab, board(-5.0, -1.0)), blue_chalk)
   expect not looks_like(color(tab, board(-9.5, -1.9)), blue_chalk)
   wait(1s)
@@ -27,6 +31,14 @@ test "the dots show where a throw would go, but only while one can be made" {
   expect not looks_like(color(tab, floor(2.0, 6.0)), ballpoint)
   wait(1s)
   expect looks_like(color(tab, floor(2.0, 6.0)), ballpoint)
+}
+
+test "from the fourth lesson on, the dots stop after four tiles" {
+  tab = open_game()
+  choose_lesson(tab, 4)
+  point_at(tab, floor(2.0, 8.0))
+  wait(1.2s)
+  expect looks_like(color(tab, floor(2.0, 3.5)), ballpoint) and color(tab, floor(2.0, 5.5)).a == 0
 }
 
 test "letting go before the chalk touches costs nothing" {

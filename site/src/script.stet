@@ -60,7 +60,7 @@ pub table script_for(topic: Topic) -> Script {
   }
   :loops        => Script {
     title: "The Loop-the-Loop",
-    tip: "A loop is just big enough to go all the way round Prudence. Let go as the first one swings down.",
+    tip: "The loop is big enough to go right round Prudence. Let go just before the first swoop levels out.",
     note: "Otto, we need one more badge. Best handwriting. No jam.",
     reply: "Done. Hardly any jam.",
   }

@@ -15,6 +15,19 @@ test "only the first lesson is won by aiming at your friend and letting go at on
   expect (ending == :caught(lesson.room.addressee())) == (lesson.topic == :line)
 }
 
+test "at every moment of every figure, a note sets off along the aim" {
+  lesson = Lesson(each(Topic.all))
+  for tick in 0..lesson.figure.marks.size {
+    if not lesson.figure.is_drawing(tick) or not lesson.figure.is_drawing(tick + 1) { continue }
+    throw = Throw { thrower: 0, tick, aim: geometry.aim_of(tick * 7) }
+    path = flight.fly(lesson.figure, lesson.room, throw).path
+    angle = geometry.angle_of(path[1].measured_in(1) - path[0].measured_in(1))
+
+    // One step is only 25 units of the board, so rounding its ends can tilt it by 3.3 degrees.
+    expect (angle - F64(throw.aim).to_radians()).cos() > 0.9983
+  }
+}
+
 test "every figure fits the board, which is 28 squares by 8" {
   marks = figure_of(each(Topic.all)).marks
   expect marks.all(mark => mark.at.x.abs() < 14 * square and mark.at.y.abs() < 4 * square)
