@@ -43,6 +43,8 @@ test "a peek shows each throw of a relay, and costs a star" {
   wait(6s)
   expect tab.is_visible("Delivered with 0 misses and a peek at the answer.")
   expect tab.is_visible("Prudence writes back") and tab.count(css("dialog .earned")) == 2
+  tab.press("escape")
+  expect tab.is_visible("Lesson 12, The Heart, 2 stars") and tab.is_visible("2 of 36 stars")
 }
 
 test "slow chalk takes twice as long to touch the board, and is remembered" {
