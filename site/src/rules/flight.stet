@@ -1,7 +1,7 @@
 // The one law of this classroom is that a thrown note copies the chalk.
 import ./figure { Figure }
 import ./geometry { Aim, Point, Projection, Turn }
-import ./room { Ending, Room }
+import ./room { Ending, Room, are_within }
 
 // `thrower` is a position in the room's friends, and `tick` is when they let go.
 pub data Throw { thrower: Size, tick: Size, aim: Aim }
@@ -33,8 +33,17 @@ pub fn fly(figure: Figure, room: Room, throw: Throw) -> Flight {
       and point == projection(figure, room, throw).onto_floor(figure.marks[throw.tick + i].at)
   }
 
-  // The note never passes through a tattletale, a wall or a friend's hands.
+  // The note never passes through an obstacle, a wall or a friend's hands.
   claim every i in 0..result.path.size - 1 { room.meet(result.path[i], throw.thrower) is none }
+
+  // No note that has touched a table, or come as near to a tattletale, flies on or is caught.
+  claim every i, point in result.path {
+    every hazard in room.hazards {
+      if are_within(point, hazard.at, quarter_tiles: 3) {
+        i == result.path.size - 1 and result.ending is :stopped(_) | :hit_wall
+      }
+    }
+  }
 
   // It stops for what it meets, and otherwise only because the chalk lifts.
   claim match room.meet(result.end(), throw.thrower) {
@@ -45,6 +54,10 @@ pub fn fly(figure: Figure, room: Room, throw: Throw) -> Flight {
   board_to_floor = projection(figure, room, throw)
   var path = List<Point>()
   loop {
+    invariant every passed in path {
+      every hazard in room.hazards { not are_within(passed, hazard.at, quarter_tiles: 3) }
+    }
+
     point = board_to_floor.onto_floor(figure.marks[throw.tick + path.size].at)
     path.push(point)
     if room.meet(point, throw.thrower) is some(ending) { return Flight { throw, path, ending } }

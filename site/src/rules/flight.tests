@@ -1,7 +1,7 @@
 import math { tau }
 import ./figure { plotted, ruled }
 import ./geometry { angle_of, polar, tile }
-import ./room { Friend, Hazard, spot }
+import ./room { Friend, Furniture, Hazard, spot }
 
 // The chalk goes three squares right from tick 120, and then two up, from tick 240 to tick 320.
 fn elbow() -> Figure { Figure([ruled([(0.0, 0.0), (3.0, 0.0), (3.0, 2.0)])]) }
@@ -40,10 +40,29 @@ test "a tattletale snatches from a tile and a quarter away, and wins a tie with 
   expect flight.ending == :stopped(prudence) and flight.end().x == 9_750_000
 }
 
-test "a wall stops the note" {
+test "the globe, the fern and the fishbowl each stop a note at the edge of their table" {
+  piece = Hazard { obstacle: :furniture(each(Furniture.all)), at: spot(10, 4) }
+  room = room_with(spot(11, 6), hazards: [piece])
+  flight = fly(elbow(), room, Throw { thrower: 0, tick: 120, aim: 0 })
+  expect flight.ending == :stopped(piece) and flight.end() == Point { x: 9_250_000, y: 4_000_000 }
+}
+
+fn ending_beside_fern(clearance: Int) -> Ending {
+  at = Point { x: 9_000_000, y: 3_250_000 - clearance }
+  room = room_with(spot(11, 6), hazards: [Hazard { obstacle: :furniture(:fern), at }])
+  fly(elbow(), room, Throw { thrower: 0, tick: 120, aim: 0 }).ending
+}
+
+test "a note that grazes a table is stopped, and one that clears it by a hair flies on" {
+  expect ending_beside_fern(clearance: 0) is :stopped(_)
+  expect ending_beside_fern(clearance: 1) == :caught(1)
+}
+
+test "each wall stops the note" {
+  (aim, wall) = each((0, spot(16, 4)), (90, spot(8, 9)), (180, spot(0, 4)), (270, spot(8, 0)))
   line = Figure([ruled([(0.0, 0.0), (9.0, 0.0)])])
-  flight = fly(line, room_with(spot(1, 1)), Throw { thrower: 0, tick: 120, aim: 270 })
-  expect flight.ending == :hit_wall and flight.end() == spot(8, 0)
+  flight = fly(line, room_with(spot(1, 1)), Throw { thrower: 0, tick: 120, aim })
+  expect flight.ending == :hit_wall and flight.end() == wall
 }
 
 test "a note doesn't jump a gap in the line" {

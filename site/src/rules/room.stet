@@ -1,5 +1,5 @@
 // Who sits where, and what a note meets at each point of the floor.
-import ./geometry { Point, tile }
+import ./geometry { Point, squared_distance, tile }
 
 // The floor's size in tiles. The board is along its top edge.
 pub const width = 16
@@ -39,14 +39,32 @@ pub fn Hazard.reach(self) -> Int {
   if @obstacle is :tattletale(_) { tile * 5 / 4 } else { tile * 3 / 4 }
 }
 
-pub fn Hazard.covers(self, point: Point) -> Bool { point.is_within(@reach(), @at) }
+// Claims give their sizes in tiles, so that they don't share a slip in the code's reaches.
+pub spec fn are_within(a: Point, b: Point, quarter_tiles: Int) -> Bool {
+  16 * squared_distance(a, b) <= quarter_tiles * quarter_tiles * tile * tile
+}
 
-pub fn Friend.can_reach(self, point: Point) -> Bool { point.is_within(catching_reach, @at) }
+pub fn Hazard.covers(self, point: Point) -> Bool {
+  claim result == match @obstacle {
+    :tattletale(_) => are_within(point, @at, quarter_tiles: 5)
+    :furniture(_) => are_within(point, @at, quarter_tiles: 3)
+  }
+
+  point.is_within(@reach(), @at)
+}
+
+pub fn Friend.can_reach(self, point: Point) -> Bool {
+  claim result == are_within(point, @at, quarter_tiles: 3)
+
+  point.is_within(catching_reach, @at)
+}
 
 // The corner of four tiles, counted from the back left of the room.
 pub fn spot(x: Int, y: Int) -> Point { Point { x: x * tile, y: y * tile } }
 
 pub fn is_indoors(point: Point) -> Bool {
+  claim result == (0 < point.x < 16 * tile and 0 < point.y < 9 * tile)
+
   0 < point.x < width * tile and 0 < point.y < depth * tile
 }
 
