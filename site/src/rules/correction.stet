@@ -1,5 +1,5 @@
 // Works out the small change that would have saved a near miss.
-import ./flight { Throw, is_good }
+import ./flight { Throw, is_good, reaches_later_friend }
 import ./geometry { aim_of }
 import ./lessons { Lesson }
 
@@ -17,8 +17,17 @@ pub data Correction { nudge: Nudge, steps: Int, throw: Throw }
 pub fn correct(lesson: Lesson, missed: Throw) -> Correction? {
   // Advice is never wrong.
   claim if result is some(found) {
-    is_good(lesson.figure, lesson.room, found.throw)
+    reaches_later_friend(lesson.figure, lesson.room, found.throw)
       and found.throw == nudged(missed, found.nudge, found.steps)
+  }
+
+  // It's only withheld if no change of up to 30 degrees, or a second and a half, would have worked.
+  claim if result is none {
+    every steps in 1..=30 {
+      every nudge: Nudge {
+        not reaches_later_friend(lesson.figure, lesson.room, nudged(missed, nudge, steps))
+      }
+    }
   }
 
   for steps in 1..=most_steps {
@@ -46,6 +55,16 @@ fn steps_to_spare(lesson: Lesson, missed: Throw, nearest: Correction) -> Int {
 }
 
 fn nudged(throw: Throw, nudge: Nudge, steps: Int) -> Throw {
+  spec turned = result.aim - throw.aim
+  spec delay = result.tick - throw.tick
+  claim result.thrower == throw.thrower
+  claim match nudge {
+    :sooner => turned == 0 and delay == -min(6 * steps, throw.tick)
+    :later => turned == 0 and delay == 6 * steps
+    :counterclockwise => delay == 0 and (turned - steps) % 360 == 0
+    :clockwise => delay == 0 and (turned + steps) % 360 == 0
+  }
+
   match nudge {
     :sooner => Throw { ..throw, tick: max(throw.tick - steps * ticks_a_step, 0) }
     :later => Throw { ..throw, tick: throw.tick + steps * ticks_a_step }

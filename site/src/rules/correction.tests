@@ -9,3 +9,12 @@ expect advice(200, 180) is none
 
 // The chalk lifts after tick 936, and the note needs 339 ticks, so it has to leave by tick 597.
 expect advice(650, 13) == (Nudge.sooner, 9 + 4)
+
+test "a throw that just misses an earlier friend isn't steered back to them" {
+  lesson = Lesson(:dotted_line)
+  back = Throw { thrower: 1, tick: 300, aim: 215 }
+  missed = Throw { ..back, aim: 230 }
+  expect flight.fly(lesson.figure, lesson.room, back).ending == :caught(0)
+  expect flight.fly(lesson.figure, lesson.room, missed).ending == :dropped
+  expect correct(lesson, missed) is none
+}

@@ -68,7 +68,16 @@ pub fn fly(figure: Figure, room: Room, throw: Throw) -> Flight {
 }
 
 // Whether a throw can be made, and brings the note to a friend who's further along the relay.
+// Claims use this and not `is_good`, so that they don't share a slip in it.
+pub spec fn reaches_later_friend(figure: Figure, room: Room, throw: Throw) -> Bool {
+  figure.is_drawing(throw.tick) and any later in throw.thrower + 1..room.friends.size {
+    fly(figure, room, throw).ending is :caught(catcher) and catcher == later
+  }
+}
+
 pub fn is_good(figure: Figure, room: Room, throw: Throw) -> Bool {
+  claim result == reaches_later_friend(figure, room, throw)
+
   figure.is_drawing(throw.tick)
     and fly(figure, room, throw).ending is :caught(friend)
     and friend > throw.thrower

@@ -71,6 +71,25 @@ test "a note doesn't jump a gap in the line" {
   expect flight.ending == :dropped and flight.end() == spot(9, 4)
 }
 
+test "a pass is good if it goes on along the relay, even past someone, but not if it goes back" {
+  friends: List<Friend> = [
+    Friend { pupil: :you, at: spot(5, 4) },
+    Friend { pupil: :otto, at: spot(8, 4) },
+    Friend { pupil: :juno, at: spot(8, 7) },
+    Friend { pupil: :mina, at: spot(11, 4) },
+  ]
+
+  (aim, ending, is_onward) = each(
+    (180, Ending.caught(0), false),
+    (90, Ending.caught(2), true),
+    (0, Ending.caught(3), true),
+    (270, Ending.dropped, false),
+  )
+
+  (room, throw) = (Room { friends, hazards: [] }, Throw { thrower: 1, tick: 120, aim })
+  expect fly(elbow(), room, throw).ending == ending and is_good(elbow(), room, throw) == is_onward
+}
+
 type RingTick = Int where 120 <= it < 620
 
 // This covers the one step that isn't proved, which is working out the turn with floats.

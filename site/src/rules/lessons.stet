@@ -1,6 +1,6 @@
 // The term's lessons: what's drawn, who sits where, and the answers at the back of the book.
 import ./figure { Figure }
-import ./flight { Throw, is_good }
+import ./flight { Throw, is_good, reaches_later_friend }
 import ./geometry { Aim }
 import ./room { Friend, Furniture, Hazard, Pupil, Room, spot }
 import ./shapes
@@ -41,7 +41,17 @@ pub fn Lesson.new(topic: Topic) -> Lesson {
 }
 
 // Whoever has the note can send it further along, so it can always reach the last friend.
+pub spec fn Lesson.has_every_answer(self) -> Bool {
+  every holder in 0..@room.friends.size - 1 {
+    holder < @answers.size
+      and @answers[holder].thrower == holder
+      and reaches_later_friend(@figure, @room, @answers[holder])
+  }
+}
+
 fn Lesson.can_be_won(self) -> Bool {
+  claim result == @has_every_answer()
+
   for holder in 0..@room.addressee() {
     answer = @answers.get(holder) else return false
     if answer.thrower != holder or not is_good(@figure, @room, answer) { return false }

@@ -1,7 +1,7 @@
 // One go at a lesson, from the first stroke of chalk until the note is delivered.
 import ./correction { Correction, correct }
 import ./figure { Mark }
-import ./flight { Flight, Throw, fly, is_good, projection }
+import ./flight { Flight, Throw, fly, projection, reaches_later_friend }
 import ./geometry { Aim, Point }
 import ./lessons { Lesson }
 
@@ -27,7 +27,8 @@ pub type Round {
   }
   // Advice is never left over from another desk.
   claim if @correction is some(advice) {
-    advice.throw.thrower == @holder and is_good(@lesson.figure, @lesson.room, advice.throw)
+    advice.throw.thrower == @holder
+      and reaches_later_friend(@lesson.figure, @lesson.room, advice.throw)
   }
 
 // Whether a flight is between this lesson's friends, and copies its chalk.
@@ -133,6 +134,10 @@ pub fn Round.peek(edit self) {
 
 // The answer if the player has peeked at it, or else the mend for their last miss.
 pub fn Round.suggestion(self) -> Throw? {
+  claim if result is some(throw) and @lesson.has_every_answer() {
+    throw.thrower == @holder and reaches_later_friend(@lesson.figure, @lesson.room, throw)
+  }
+
   match @phase {
     :aiming if @has_peeked => @lesson.answers[@holder]
     :aiming | :missed(_) => @correction?.throw

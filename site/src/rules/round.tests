@@ -42,5 +42,15 @@ test "a miss in a relay gives the note back to the friend who threw it" {
   expect round.landed.size == 2 and round.misses() == 1
 }
 
+test "a pass back isn't a miss, and the lesson can still be won from there" {
+  var round = Round(Lesson(:heart))
+  round.play(476, 298)
+  round.play(276, 90)
+  expect round.phase is :aiming and round.holder == 0 and round.misses() == 0
+  round.play(476, 298)
+  round.play(456, 260)
+  expect round.phase is :delivered and round.stars() == 3
+}
+
 expect [0, 2, 3, 5, 6].map(misses => stars_for(misses, false)) == [3, 3, 2, 2, 1]
 expect [0, 5, 6].map(misses => stars_for(misses, true)) == [2, 2, 1]
