@@ -1,7 +1,7 @@
 // Says in words what has just happened in a round.
-import ./rules/correction { Correction, ticks_a_step }
-import ./rules/figure { ticks_a_square }
-import ./rules/flight { Flight }
+import ./rules/correction { Correction }
+import ./rules/figure { Figure }
+import ./rules/flight { Flight, Throw }
 import ./rules/round { Round }
 
 pub data Remark { headline: Text, detail: Text }
@@ -15,7 +15,7 @@ pub fn remark_on(round: Round, is_held_back: Bool) -> Remark {
     :aiming if round.holder > 0 => ("{holder} has it! On to {addressee}", how_to_throw(round))
     :aiming => ("Get the note to {addressee}", how_to_throw(round))
     :flying(_) => ("It’s away…", "Wherever the chalk goes, the note goes.")
-    :missed(flight) => return remark_on_miss(flight, round.correction)
+    :missed(flight) => return remark_on_miss(round.lesson.figure, flight, round.correction)
     :delivered => ("Delivered!", "{addressee} has the note, and Miss Tangent never saw a thing.")
   }
 
@@ -30,8 +30,9 @@ fn how_to_throw(round: Round) -> Text {
   }
 }
 
-fn remark_on_miss(flight: Flight, correction: Correction?) -> Remark {
-  tiles = "{distance_in(flight.path.size - 1)} tiles"
+fn remark_on_miss(figure: Figure, flight: Flight, correction: Correction?) -> Remark {
+  flown = figure.squares_between(flight.throw.tick, flight.last_tick())
+  tiles = "{flown.round_to(1).to_fixed(1)} tiles"
   (headline, detail) = match flight.ending {
     :stopped(hazard) => match hazard.obstacle {
       :tattletale(pupil) => (
@@ -46,15 +47,15 @@ fn remark_on_miss(flight: Flight, correction: Correction?) -> Remark {
     :caught(_) => panic("a catch isn't a miss")
   }
 
-  advice = correction.map(advise) else "The board shows the piece you borrowed."
+  advice = correction.map(found => advise(figure, flight.throw, found))
+    else "The board shows the piece you borrowed."
   Remark { headline, detail: "{detail} {advice}" }
 }
 
 // Time is told by how far the chalk goes, since that's the same when the chalk is slowed.
-fn distance_in(ticks: Int) -> Text { (F64(ticks) / F64(ticks_a_square)).round_to(1).to_fixed(1) }
-
-fn advise(correction: Correction) -> Text {
-  squares = distance_in(correction.steps * ticks_a_step)
+// A step is 0.15 squares, so rounding to tenths could name a moment that just misses.
+fn advise(figure: Figure, missed: Throw, correction: Correction) -> Text {
+  squares = figure.squares_between(missed.tick, correction.throw.tick).to_fixed(2)
   match correction.nudge {
     :sooner | :later => "Keep that aim, and let go {squares} squares {correction.nudge.name}."
     :clockwise | :counterclockwise =>

@@ -12,7 +12,7 @@ test "a note that's thrown too late drops, and the advice delivers it" {
   wait(2.5s)
   expect headline(tab) == "The chalk lifted"
   expect tab.has_text(css(".commentary p"), "The note dropped after 6.9 tiles")
-  expect tab.has_text(css(".commentary p"), "Keep that aim, and let go 2.3 squares sooner.")
+  expect tab.has_text(css(".commentary p"), "Keep that aim, and let go 2.25 squares sooner.")
   tab.click("Try again")
   wait(200ms)
 

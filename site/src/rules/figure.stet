@@ -66,6 +66,21 @@ pub fn Figure.lines(self, from: Int, to: Int) -> List<List<Point>> {
 
 pub fn Figure.outline(self) -> List<List<Point>> { @lines(0, @marks.size) }
 
+// How many squares the chalk goes between two ticks. It keeps its pace only while it's drawing.
+pub fn Figure.squares_between(self, a: Int, b: Int) -> F64 {
+  var ticks_drawing = 0, squares_lifted = 0.0
+  for tick in min(a, b)..max(a, b) {
+    if @is_drawing(tick) and @is_drawing(tick + 1) {
+      ticks_drawing += 1
+    } else {
+      step = @marks[tick + 1].at.measured_in(square) - @marks[tick].at.measured_in(square)
+      squares_lifted += step.length()
+    }
+  }
+
+  F64(ticks_drawing) / F64(ticks_a_square) + squares_lifted
+}
+
 // Each curve is paced by itself, so that the chalk lands right on every corner.
 fn marks_of(stroke: Stroke) -> List<Mark> {
   var places = List<Vector>()

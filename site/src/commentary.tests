@@ -1,0 +1,81 @@
+import ./rules/figure { Figure }
+import ./rules/flight { Throw, fly, is_good }
+import ./rules/geometry { Aim, aim_of }
+import ./rules/lessons { Lesson, Topic }
+
+fn remark_after(lesson: Lesson, throw: Throw) -> Remark {
+  missed = fly(lesson.figure, lesson.room, throw)
+  remark_on_miss(lesson.figure, missed, correction.correct(lesson, throw))
+}
+
+// Counts squares along the board as a player would, straight across any gap. `way` is 1 or -1.
+fn tick_after_counting(figure: Figure, from: Int, squares: F64, way: Int) -> Int {
+  var tick = from, left = squares
+  loop {
+    (here, next) = (figure.marks[tick].at, figure.marks[tick + way].at)
+    step = (next.measured_in(1000) - here.measured_in(1000)).length()
+    if left <= step / 2.0 { return tick }
+    left -= step
+    tick += way
+  }
+}
+
+// The throw that someone would make who did just what the words say.
+fn obey(figure: Figure, missed: Throw, advice: Str) -> Throw {
+  [direction, _, amount, ..] = advice.words().list().reversed() else panic("advice is a sentence")
+  number = amount.replace("°", "").to_float() else panic("advice has a number")
+  match direction {
+    "sooner." => Throw { ..missed, tick: tick_after_counting(figure, missed.tick, number, -1) }
+    "later." => Throw { ..missed, tick: tick_after_counting(figure, missed.tick, number, 1) }
+    "clockwise." => Throw { ..missed, aim: aim_of(missed.aim - number.to_int_clamped()) }
+    "counterclockwise." => Throw { ..missed, aim: aim_of(missed.aim + number.to_int_clamped()) }
+    else => panic("advice has a direction")
+  }
+}
+
+test "advice counts a gap in the dotted line as the one square that it is" {
+  // From the first dot at -11, it's 3.45 squares to -7.55, on the first long dash.
+  remark = remark_after(Lesson(:dotted_line), Throw { thrower: 0, tick: 120, aim: 34 })
+  expect remark.detail.ends_with("Keep that aim, and let go 3.45 squares later.")
+}
+
+test "advice isn't rounded to a moment that just misses" {
+  (lesson, missed) = (Lesson(:triangle), Throw { thrower: 0, tick: 393, aim: 287 })
+  advised = obey(lesson.figure, missed, remark_after(lesson, missed).detail)
+  expect is_good(lesson.figure, lesson.room, advised)
+  expect not is_good(lesson.figure, lesson.room, Throw { ..advised, tick: advised.tick + 2 })
+}
+
+test "doing just what the advice says makes a good throw, from every desk in every lesson" {
+  lesson = Lesson(each(Topic.all))
+  for answer in lesson.answers {
+    var advised = 0
+    for late in -210..=210 by 35 {
+      for left in [-15, 0, 15] {
+        tick = answer.tick + late
+        if not lesson.figure.is_drawing(tick) { continue }
+        missed = Throw { ..answer, tick, aim: aim_of(answer.aim + left) }
+        if fly(lesson.figure, lesson.room, missed).ending is :caught(_) { continue }
+        words = remark_after(lesson, missed).detail
+        if not words.contains("Keep that") { continue }
+        expect is_good(lesson.figure, lesson.room, obey(lesson.figure, missed, words))
+        advised += 1
+      }
+    }
+
+    expect advised > 0
+  }
+}
+
+test "a miss is blamed on whatever stopped the note" {
+  (topic, aim, headline): (Topic, Aim, Str) = each(
+    (Topic.line, 90, "Straight into the fern"),
+    (Topic.line, 19, "Straight into the globe"),
+    (Topic.square, 0, "Straight into the fishbowl"),
+    (Topic.star, 146, "Cecil told on you"),
+    (Topic.line, 180, "It hit the wall"),
+    (Topic.dotted_line, 0, "The chalk lifted"),
+  )
+
+  expect remark_after(Lesson(topic), Throw { thrower: 0, tick: 120, aim }).headline == headline
+}
