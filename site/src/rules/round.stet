@@ -3,7 +3,7 @@ import ./correction { Correction, correct }
 import ./figure { Mark }
 import ./flight { Flight, Throw, fly, projection, reaches_later_friend }
 import ./geometry { Aim, Point }
-import ./lessons { Lesson }
+import ./lessons { Lesson, Topic }
 
 pub type Phase = aiming | flying(Flight) | missed(Flight) | delivered
 
@@ -58,6 +58,8 @@ pub fn Round.note(self) -> Point {
       and result == projection(@lesson.figure, @lesson.room, flight.throw).onto_floor(@chalk().at)
   }
 
+  claim if @phase is :missed(flight) { result == flight.path[flight.path.size - 1] }
+
   match @phase {
     :flying(flight) => flight.path[@tick - flight.throw.tick]
     :missed(flight) => flight.end()
@@ -78,6 +80,7 @@ pub fn Round.let_go(edit self, aim: Aim) -> Bool {
     @phase is :flying(flight)
       and flight.throw == Throw { thrower: old @holder, tick: old @tick, aim }
       and flight == fly(@lesson.figure, @lesson.room, flight.throw)
+      and identical(self, Round { ..old self, phase: @phase })
   } else {
     identical(self, old self)
   }
@@ -91,6 +94,28 @@ pub fn Round.let_go(edit self, aim: Aim) -> Bool {
 pub fn Round.advance(edit self) {
   claim @holder == old @holder
     or (old @phase is :flying(flight) and flight.ending == :caught(@holder))
+  claim identical(@lesson, old @lesson) and @has_peeked == old @has_peeked
+  claim if old @phase is :missed(_) | :delivered {
+    identical(self, old self)
+  } else {
+    @tick == (old @tick + 1) % @lesson.figure.marks.size
+  }
+
+  // A note flies the whole of its path, and is then caught or missed, as its flight says.
+  claim if old @phase is :flying(flight) and old @tick == flight.last_tick() {
+    if flight.ending is :caught(friend) {
+      @holder == friend and @phase is :aiming | :delivered and @misses() == old @misses()
+    } else {
+      @phase == :missed(flight) and @misses() == old @misses() + 1
+    }
+  } else {
+    @phase == old @phase and @landed == old @landed
+  }
+
+  // The advice after a miss is for that very throw.
+  claim if old @phase is :flying(flight) and @phase is :missed(_) {
+    @correction == correct(@lesson, flight.throw)
+  }
 
   match @phase {
     :aiming => {}
@@ -119,6 +144,7 @@ fn Round.land(edit self, take flight: Flight) {
 // After a miss the note goes back to whoever threw it, so a relay keeps the passes it has made.
 pub fn Round.try_again(edit self) {
   claim @holder == old @holder and @landed == old @landed
+  claim @has_peeked == old @has_peeked and @correction == old @correction
   claim if old @phase is :missed(_) { @phase is :aiming } else { identical(self, old self) }
 
   if @phase is not :missed(_) { return }
@@ -129,6 +155,9 @@ pub fn Round.try_again(edit self) {
 pub fn Round.can_peek(self) -> Bool { not @has_peeked and @phase is :aiming | :missed(_) }
 
 pub fn Round.peek(edit self) {
+  claim @has_peeked == (old @has_peeked or @phase is :aiming | :missed(_))
+  claim identical(self, Round { ..old self, has_peeked: @has_peeked })
+
   if @can_peek() { @has_peeked = true }
 }
 
@@ -147,10 +176,37 @@ pub fn Round.suggestion(self) -> Throw? {
 
 pub fn Round.misses(self) -> Int { @landed.count(flight => flight.ending is not :caught(_)) }
 
-pub fn Round.stars(self) -> Stars { stars_for(@misses(), @has_peeked) }
+pub fn Round.stars(self) -> Stars {
+  claim (result == 3) == (@misses() <= 2 and not @has_peeked)
+  claim (result == 1) == (@misses() > 5)
+
+  stars_for(@misses(), @has_peeked)
+}
 
 table stars_for(misses: Int, has_peeked: Bool) -> Stars {
   0..=2 | false => 3
   0..=5 | _     => 2
   _     | _     => 1
 }
+
+// Peeks, and then makes each throw that's suggested. A throw comes round within one drawing of the
+// figure, and is over within another.
+fn is_won_by_peeking(topic: Topic) -> Bool {
+  var round = Round(Lesson(topic))
+  round.peek()
+  friends = round.lesson.room.friends.size
+  for _ in 0..2 * friends * round.lesson.figure.marks.size {
+    if round.suggestion() is some(throw) and throw.tick == round.tick {
+      _ = round.let_go(throw.aim)
+    }
+
+    round.advance()
+  }
+
+  round.phase is :delivered and round.holder == friends - 1 and round.misses() == 0
+}
+
+// The build plays each lesson through, so this doesn't rest on any idea of which throws are good.
+const are_all_won_by_peeking = Topic.all.all(is_won_by_peeking)
+
+claim are_all_won_by_peeking
