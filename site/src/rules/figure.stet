@@ -43,6 +43,8 @@ pub fn Figure.new(strokes: [Stroke]) -> Figure {
 }
 
 pub fn Figure.is_drawing(self, tick: Int) -> Bool {
+  claim result == (@marks.get(tick) is some(mark) and mark.hand is not :poised | :lifted)
+
   0 <= tick < @marks.size and @marks[tick].hand == :drawing
 }
 

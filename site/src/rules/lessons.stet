@@ -1,7 +1,7 @@
 // The term's lessons: what's drawn, who sits where, and the answers at the back of the book.
 import ./figure { Figure }
 import ./flight { Throw, is_good, reaches_later_friend }
-import ./geometry { Aim }
+import ./geometry { Aim, Point }
 import ./room { Friend, Furniture, Hazard, Pupil, Room, spot }
 import ./shapes
 
@@ -64,6 +64,41 @@ fn Lesson.can_be_won(self) -> Bool {
 const can_all_be_won = Topic.all.all(topic => Lesson(topic).can_be_won())
 
 claim can_all_be_won
+
+// A note is only looked at once a tick, so if the chalk jumped, it could pass through a table.
+// And a stroke has to end with the chalk lifted, since that's what turns the teacher around.
+fn is_steadily_drawn(drawing: Figure) -> Bool {
+  for tick, mark in drawing.marks {
+    if mark.hand != :drawing { continue }
+    next = drawing.marks.get(tick + 1) else return false
+    goes_on = next.hand == :drawing and is_one_step(mark.at, next.at)
+    if not goes_on and next.hand != :lifted { return false }
+  }
+
+  true
+}
+
+// The sketch has every point that she'll draw, in order, and breaks just where the chalk does.
+fn is_truly_sketched(drawing: Figure) -> Bool {
+  var strokes = List<List<Point>>(), was_drawing = false
+  for mark in drawing.marks {
+    is_drawing = mark.hand == :drawing
+    if is_drawing and not was_drawing { strokes.push([]) }
+    if is_drawing { strokes[strokes.size - 1].push(mark.at) }
+    was_drawing = is_drawing
+  }
+
+  drawing.outline() == strokes
+}
+
+// A step is a fortieth of a square, give or take rounding.
+fn is_one_step(a: Point, b: Point) -> Bool { a.is_within(27, b) and not a.is_within(23, b) }
+
+const are_all_steadily_drawn = Topic.all.all(topic => is_steadily_drawn(figure_of(topic)))
+const are_all_truly_sketched = Topic.all.all(topic => is_truly_sketched(figure_of(topic)))
+
+claim are_all_steadily_drawn
+claim are_all_truly_sketched
 
 pub table figure_of(topic: Topic) -> Figure {
   :line         => shapes.line()

@@ -33,6 +33,28 @@ test "every figure fits the board, which is 28 squares by 8" {
   expect marks.all(mark => mark.at.x.abs() < 14 * square and mark.at.y.abs() < 4 * square)
 }
 
+fn strokes_and_corners(topic: Topic) -> (Int, Int) {
+  drawing = figure_of(topic)
+  taps = List.filled_by(drawing.marks.size, tick => tick).count(tick => drawing.is_tap(tick))
+  (drawing.outline().size, taps - drawing.outline().size)
+}
+
+// A closed figure's last corner is where the chalk lifts, so it isn't counted.
+test strokes_and_corners {
+  :line         => (1, 0)
+  :circle       => (1, 0)
+  :triangle     => (1, 2)
+  :square       => (1, 3)
+  :wave         => (1, 0)
+  :battlements  => (1, 8)
+  :spiral       => (1, 0)
+  :star         => (1, 4)
+  :figure_eight => (1, 0)
+  :loops        => (1, 0)
+  :dotted_line  => (10, 1)
+  :heart        => (1, 1)
+}
+
 test "no two things share a desk" {
   layout = Lesson(each(Topic.all)).room
   desks = layout.friends.map(friend => friend.at) + layout.hazards.map(hazard => hazard.at)
