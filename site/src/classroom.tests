@@ -1,9 +1,7 @@
 import test_tabs { wait }
-import ./player { board, choose_lesson, color, floor, looks_like, open_game }
+import ./player { board, chalk, choose_lesson, color, floor, looks_like, open_game }
 
 with test_tabs
-
-const chalk = 0xfbfff8
 
 test "the figure is sketched faintly, and then chalked in at three squares a second" {
   tab = open_game()

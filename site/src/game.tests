@@ -1,12 +1,10 @@
 import test_tabs { becomes_true, css, open_blank_tab, wait }
 import ./player {
-  board, canvas, choose_lesson, color, floor, headline, looks_like, open_game, point_at, throw_at,
+  ballpoint, blue_chalk, board, canvas, choose_lesson, color, floor, headline, looks_like,
+  open_game, point_at, throw_at,
 }
 
 with test_tabs
-
-const ballpoint = 0x2f55d4
-const blue_chalk = 0x7fc4ff
 
 test "a note that's thrown at Mina while the line is ruled flies straight to her" {
   tab = open_game()

@@ -1,6 +1,10 @@
 // Helpers for tests that play the page. They have their own idea of where things are drawn.
 import test_tabs { BrowserTab, TestColor, css, open_blank_tab, wait }
 
+pub const chalk = 0xfbfff8
+pub const blue_chalk = 0x7fc4ff
+pub const ballpoint = 0x2f55d4
+
 pub fn canvas() -> Text { css("#classroom") }
 
 pub fn open_game() -> BrowserTab {
@@ -18,6 +22,12 @@ pub fn board(x: F64, y: F64) -> Place { Place { x: 504.0 + 24.0 * x, y: 116.0 - 
 
 // Tiles from the back left of the room.
 pub fn floor(x: F64, y: F64) -> Place { Place { x: 24.0 + 60.0 * x, y: 836.0 - 60.0 * y } }
+
+// The place that's so many tiles from this one, at an angle on the protractor.
+pub fn Place.toward(self, degrees: F64, tiles: F64 = 2.0) -> Place {
+  angle = degrees.to_radians()
+  Place { x: @x + 60.0 * tiles * angle.cos(), y: @y - 60.0 * tiles * angle.sin() }
+}
 
 pub fn scale(tab: BrowserTab) -> F64 { tab.bounding_box(canvas()).width / 1008.0 }
 

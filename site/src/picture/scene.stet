@@ -1,6 +1,7 @@
 // Paints one frame of everything that moves, from the back to the front.
 import vectors { vec2 }
-import ../rules/geometry { Aim }
+import ../rules/flight { Throw, projection }
+import ../rules/geometry { Aim, Point }
 import ../rules/round { Round }
 import ./aiming
 import ./chalkwork
@@ -15,7 +16,37 @@ import ./teacher
 // All that a frame shows beyond the round itself. `seconds_over` is the time since a throw ended.
 pub data Cues { aim: Aim, is_wound_up: Bool, is_held_back: Bool, seconds_over: F64 }
 
+spec fn image_of_chalk(round: Round, throw: Throw) -> Point {
+  projection(round.lesson.figure, round.lesson.room, throw).onto_floor(round.chalk().at)
+}
+
 pub fn draw(pen: Pen, round: Round, cues: Cues) {
+  // A note in the air is drawn at the image of the chalk, and nowhere else.
+  claim if round.phase is :flying(_) | :missed(_) { note.draw called and note.draw_trail called }
+  claim before note.draw(_, place, _, _) {
+    match round.phase {
+      :flying(flight) => identical(place, layout.on_floor(image_of_chalk(round, flight.throw)))
+      :missed(flight) => identical(place, layout.on_floor(flight.end()))
+      :aiming | :delivered => true
+    }
+  }
+
+  // Its trail is the path so far.
+  claim before note.draw_trail(_, path) {
+    match round.phase {
+      :flying(flight) => path == flight.path[..round.tick - flight.throw.tick + 1]
+      :missed(flight) => path == flight.path
+      :aiming | :delivered => true
+    }
+  }
+
+  // The teacher is drawn at the same tick as the note, and looks round when her chalk is lifted.
+  claim teacher.draw called
+  claim before teacher.draw(_, _, tick, is_looking) {
+    tick == round.tick
+      and is_looking == (round.chalk().hand == :lifted or round.phase is :missed(_))
+  }
+
   figure = round.lesson.figure
   chalkwork.draw(pen, figure, round.tick)
   if round.suggestion() is some(throw) { aiming.draw_arrow(pen, round.desk(), throw.aim) }
