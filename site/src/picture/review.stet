@@ -35,6 +35,8 @@ fn Tracing.place(self, point: geometry.Point) -> Vector {
 }
 
 fn progress_after(seconds: F64) -> F64 {
+  claim if seconds >= 2.0 { result == 1.0 }
+
   share = ((seconds - seconds_before_lifting) / seconds_to_settle).clamp(0.0, 1.0)
   share * share * (3.0 - 2.0 * share)
 }
@@ -52,22 +54,37 @@ pub fn draw_figure_on_floor(pen: Pen, lesson: Lesson, missed: Flight, seconds: F
 }
 
 pub fn draw_flight_on_figure(pen: Pen, lesson: Lesson, missed: Flight, seconds: F64) {
+  // However the flight ended, within two seconds all of it is drawn by the settled tracing.
+  spec on_figure =
+    Tracing(projection(lesson.figure, lesson.room, missed.throw), progress_after(seconds))
+  claim if seconds >= 2.0 {
+    draw_path(_, missed, on_figure) called and draw_class(_, lesson, missed, on_figure) called
+  }
+
   progress = progress_after(seconds)
   if progress == 0.0 { return }
   tracing = Tracing(projection(lesson.figure, lesson.room, missed.throw), progress)
   settled = progress * 5.0 - 4.0
   pen.inside(layout.board, () => pen.faded(settled, () => draw_class(pen, lesson, missed, tracing)))
-  places = missed.path.map(point => tracing.place(point))
-  pen.line(places, colors.ballpoint, 8.0)
-  pen.line(places, colors.blue_chalk, 5.0)
+  draw_path(pen, missed, tracing)
   pen.faded(settled, () => {
     chalkwork.draw_pin(pen, lesson.figure.marks[missed.throw.tick], :released)
     draw_cross(pen, tracing.place(missed.end()))
   })
 }
 
+fn draw_path(pen: Pen, missed: Flight, tracing: Tracing) {
+  claim Pen.line(places: missed.path.map(point => tracing.place(point))) called
+
+  places = missed.path.map(point => tracing.place(point))
+  pen.line(places, colors.ballpoint, 8.0)
+  pen.line(places, colors.blue_chalk, 5.0)
+}
+
 // The class shrinks with the flight, to show who was in the chalk's way.
 fn draw_class(pen: Pen, lesson: Lesson, missed: Flight, tracing: Tracing) {
+  claim every hazard in lesson.room.hazards { Pen.at(place: tracing.place(hazard.at)) called }
+
   for hazard in lesson.room.hazards {
     pen.faded(if missed.ending == :stopped(hazard) { 1.0 } else { 0.5 }, () => {
       pen.at(tracing.place(hazard.at), () => draw_hazard(pen, hazard), scale: tracing.scale)

@@ -1,3 +1,8 @@
+import test_tabs { BrowserTab, wait }
+import ../player {
+  ballpoint, blue_chalk, board, chalk, choose_lesson, color, floor, headline, looks_like, open_game,
+  throw_at,
+}
 import ../rules/flight { Throw, fly }
 import ../rules/geometry { Aim }
 import ../rules/lessons { Topic }
@@ -14,4 +19,130 @@ test "a settled tracing lies on the chalk that it copied, to within half a pixel
   for i, point in fly(lesson.figure, lesson.room, throw).path {
     expect (tracing.place(point) - on_board(lesson.figure.marks[throw.tick + i].at)).length() < 0.5
   }
+}
+
+// These helpers take places on the board, in squares.
+fn is_traced(tab: BrowserTab, x: F64, y: F64) -> Bool {
+  looks_like(color(tab, board(x, y)), blue_chalk)
+}
+
+fn is_crossed(tab: BrowserTab, x: F64, y: F64) -> Bool {
+  looks_like(color(tab, board(x, y)), 0xdc3568)
+}
+
+table Circle | radius: F64 | is_pink: Bool {
+  tattletale | 1.25        | true
+  furniture  | 0.75        | true
+  friend     | 0.75        | false
+}
+
+// Whether the board is painted just inside a circle and bare just outside it, on all four
+// diagonals. Its tint is read low down, where there's no hair.
+fn shows(tab: BrowserTab, circle: Circle, x: F64, y: F64) -> Bool {
+  for degrees in [45, 135, 225, 315] {
+    inner = vec2(x, y) + polar(circle.radius - 0.1, F64(degrees).to_radians())
+    outer = vec2(x, y) + polar(circle.radius + 0.15, F64(degrees).to_radians())
+    paint = color(tab, board(inner.x, inner.y))
+    if paint.a == 0 or color(tab, board(outer.x, outer.y)).a > 0 { return false }
+    is_tinted = if circle.is_pink { paint.r > paint.g + 40 } else { paint.g > paint.r + 40 }
+    if degrees > 180 and not is_tinted { return false }
+  }
+
+  true
+}
+
+test "a tattletale's miss is traced round the corner, up to her reach on the board" with test_tabs {
+  set_time_limit(120s)
+
+  // The chalk is at (1.1, -3) and heading the same way as the note, so the room isn't turned.
+  tab = open_game()
+  choose_lesson(tab, 3)
+  throw_at(tab, floor(12.0, 3.0), after: 2.7s)
+  wait(3.5s)
+  expect headline(tab) == "Prudence told on you"
+  expect is_traced(tab, 1.6, -3.0) and is_traced(tab, 4.0, -3.0) and is_crossed(tab, 4.0, -2.25)
+  expect not is_traced(tab, 0.6, -3.0) and not is_traced(tab, 4.0, -1.7)
+  expect shows(tab, :tattletale, 4.1, -1.0)
+  expect shows(tab, :furniture, -1.9, 1.0)
+  expect shows(tab, :friend, 7.1, 1.0)
+}
+
+test "a table's miss is traced with the room turned to match, until you try again" with test_tabs {
+  set_time_limit(120s)
+
+  // The chalk is going up through (-3, 0) as the note goes right, so the room turns a quarter left.
+  tab = open_game()
+  choose_lesson(tab, 4)
+  throw_at(tab, floor(8.0, 1.0), after: 2s)
+  wait(3s)
+  expect headline(tab) == "Straight into the fishbowl"
+  expect is_traced(tab, -3.0, 1.0) and is_crossed(tab, -3.0, 2.25)
+  expect shows(tab, :furniture, -3.0, 3.0)
+  expect shows(tab, :tattletale, -5.0, 3.0)
+
+  // The pin is wider than the tracing.
+  expect is_traced(tab, -3.16, 0.0) and not is_traced(tab, -3.16, 1.0)
+  tab.press("space")
+  wait(200ms)
+  expect not is_traced(tab, -3.0, 1.0) and not shows(tab, :tattletale, -5.0, 3.0)
+}
+
+test "a note that hits the wall is traced round the circle" with test_tabs {
+  set_time_limit(120s)
+
+  // The note curls round (2.75, 2.32) to the left wall, as the chalk goes from 205 degrees to 296.
+  tab = open_game()
+  choose_lesson(tab, 2)
+  throw_at(tab, floor(5.0, 5.0).toward(140.0), after: 1.5s)
+  wait(4s)
+  expect headline(tab) == "It hit the wall"
+  for degrees in 15..360 by 30 {
+    place = polar(3.5, F64(degrees).to_radians())
+    expect is_traced(tab, place.x, place.y) == (205 < degrees < 296)
+  }
+
+  expect is_crossed(tab, 1.55, -3.14)
+  expect shows(tab, :tattletale, -5.89, -0.16)
+  expect shows(tab, :furniture, 1.24, 0.87)
+
+  // The rest of the circle is sketched on the floor, in line with the trail.
+  expect looks_like(color(tab, floor(2.75, 2.32).toward(80.0, tiles: 3.5)), ballpoint)
+  expect looks_like(color(tab, floor(2.75, 2.32).toward(0.0, tiles: 3.5)), chalk)
+}
+
+test "a dropped note is traced to the end of its dash, and no further" with test_tabs {
+  set_time_limit(120s)
+
+  // The desk at (2, 1) lies on (-7.25, -2), and the dash ends at -4.
+  tab = open_game()
+  choose_lesson(tab, 11)
+  throw_at(tab, floor(9.0, 1.0), after: 2.7s)
+  wait(3.2s)
+  expect headline(tab) == "The chalk lifted"
+  expect is_traced(tab, -6.5, -2.0) and is_traced(tab, -4.6, -2.0) and is_crossed(tab, -4.0, -2.0)
+  expect not is_traced(tab, -7.8, -2.0) and color(tab, board(-3.4, -2.0)).a == 0
+  expect shows(tab, :friend, -4.25, 0.0)
+  expect shows(tab, :tattletale, 1.75, -2.0)
+
+  // The figure keeps its gaps on the floor too.
+  expect looks_like(color(tab, floor(6.5, 1.0)), chalk)
+  expect not looks_like(color(tab, floor(7.25, 1.0)), chalk)
+}
+
+test "a friend's miss is traced from their desk, and at once if motion is reduced" with test_tabs {
+  set_time_limit(120s)
+  tab = open_game()
+  tab.set_reduced_motion(true)
+  choose_lesson(tab, 4)
+  throw_at(tab, floor(2.0, 1.0).toward(100.0), after: 3.5s)
+  wait(4.5s)
+  expect headline(tab) == "Otto has it! On to Mina"
+
+  // The chalk is going left through (-0.3, -3) as the note goes right, so the room is upside down.
+  throw_at(tab, floor(11.0, 3.0), after: 100ms)
+  wait(900ms)
+  expect headline(tab) == "Straight into the fern"
+  expect is_traced(tab, -1.3, -3.0) and is_crossed(tab, -2.55, -3.0)
+  expect shows(tab, :furniture, -3.3, -3.0)
+  expect shows(tab, :friend, 5.7, -1.0)
 }

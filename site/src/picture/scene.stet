@@ -47,6 +47,12 @@ pub fn draw(pen: Pen, round: Round, cues: Cues) {
       and is_looking == (round.chalk().hand == :lifted or round.phase is :missed(_))
   }
 
+  // Every kind of miss is reviewed, on the board and on the floor.
+  claim if round.phase is :missed(flight) {
+    review.draw_flight_on_figure(_, round.lesson, flight, cues.seconds_over) called
+      and review.draw_figure_on_floor(_, round.lesson, flight, cues.seconds_over) called
+  }
+
   figure = round.lesson.figure
   chalkwork.draw(pen, figure, round.tick)
   if round.suggestion() is some(throw) { aiming.draw_arrow(pen, round.desk(), throw.aim) }
