@@ -1,5 +1,5 @@
 import test_tabs { wait }
-import ./player { board, chalk, choose_lesson, color, floor, looks_like, open_game }
+import ./player { backdrop, board, chalk, choose_lesson, color, floor, looks_like, open_game }
 
 with test_tabs
 
@@ -17,10 +17,9 @@ test "the floor is tiled in butter, mint and pink, even after the window is resi
   tab = open_game()
   tab.resize(700, 900)
   wait(200ms)
-  tiles = "canvas[aria-hidden]"
-  expect looks_like(color(tab, floor(0.5, 0.5), tiles), 0xfdedb0)
-  expect looks_like(color(tab, floor(1.5, 0.5), tiles), 0xb9ead6)
-  expect looks_like(color(tab, floor(15.5, 7.5), tiles), 0xfbcbd6)
+  expect looks_like(color(tab, floor(0.5, 0.5), backdrop), 0xfdedb0)
+  expect looks_like(color(tab, floor(1.5, 0.5), backdrop), 0xb9ead6)
+  expect looks_like(color(tab, floor(15.5, 7.5), backdrop), 0xfbcbd6)
 }
 
 test "the circles on the floor are as wide as a tattletale's reach and a friend's" {
@@ -33,11 +32,11 @@ test "the circles on the floor are as wide as a tattletale's reach and a friend'
 test "the furniture is moved for each lesson" {
   tab = open_game()
   table_top = 0xefc795
-  expect looks_like(color(tab, floor(14.55, 7.0), "canvas[aria-hidden]"), table_top)
+  expect looks_like(color(tab, floor(14.55, 7.0), backdrop), table_top)
   choose_lesson(tab, 4)
   wait(200ms)
-  expect not looks_like(color(tab, floor(14.55, 7.0), "canvas[aria-hidden]"), table_top)
-  expect looks_like(color(tab, floor(11.55, 5.0), "canvas[aria-hidden]"), table_top)
+  expect not looks_like(color(tab, floor(14.55, 7.0), backdrop), table_top)
+  expect looks_like(color(tab, floor(11.55, 5.0), backdrop), table_top)
 }
 
 // Her face is at this height, somewhere along the wall.

@@ -54,8 +54,12 @@ pub fn aim(tab: BrowserTab) -> Int {
   label.words().list().filter_map(word => word.to_int())[0]
 }
 
+// The canvas underneath, which has the tiles and the furniture.
+pub const backdrop = "canvas[aria-hidden]"
+
 pub fn color(tab: BrowserTab, place: Place, layer: Str = "#classroom") -> TestColor {
-  tab.color_at(css(layer), place.x * scale(tab), place.y * scale(tab))
+  zoom = scale(tab)
+  tab.color_at(css(layer), place.x * zoom, place.y * zoom)
 }
 
 pub fn looks_like(seen: TestColor, rgb: Int) -> Bool {

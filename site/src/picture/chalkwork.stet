@@ -1,12 +1,23 @@
 // The figure on the board: faintly sketched in full, and chalked in as far as the teacher has got.
 import ../rules/figure { Figure, Mark }
+import ../rules/geometry { Point, Vector }
 import ./colors
 import ./layout { on_board }
 import ./pen { Pen }
 
 const ticks_to_rub_out = 40.0
 
+spec fn is_one_of(drawn: [Vector], strokes: [List<Point>]) -> Bool {
+  any stroke in strokes { identical(drawn, stroke.map(on_board)) }
+}
+
 pub fn draw(pen: Pen, figure: Figure, tick: Int) {
+  // Every stroke is sketched, and each line is a single stroke, so that none joins up a gap.
+  claim every stroke in figure.outline() { Pen.line(places: stroke.map(on_board)) called }
+  claim before Pen.line(_, drawn, _, _) {
+    is_one_of(drawn, figure.outline()) or is_one_of(drawn, figure.lines(0, tick + 1))
+  }
+
   for line in figure.outline() { pen.line(line.map(on_board), "rgb(255 255 255 / 0.36)", 2.6) }
   pen.faded(F64(figure.marks.size - tick) / ticks_to_rub_out, () => {
     for line in figure.lines(0, tick + 1) {

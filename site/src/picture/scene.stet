@@ -40,8 +40,8 @@ pub fn draw(pen: Pen, round: Round, cues: Cues) {
     }
   }
 
-  // The teacher is drawn at the same tick as the note, and looks round when her chalk is lifted.
-  claim teacher.draw called
+  // The board and the teacher show the same tick as the note. She looks round when the chalk lifts.
+  claim chalkwork.draw(_, round.lesson.figure, round.tick) called and teacher.draw called
   claim before teacher.draw(_, _, tick, is_looking) {
     tick == round.tick
       and is_looking == (round.chalk().hand == :lifted or round.phase is :missed(_))
