@@ -1,5 +1,6 @@
 import test_tabs { BrowserTab, css, wait }
 import ./player { canvas, choose_lesson, floor, headline, open_game, throw_at }
+import ./rules/lessons { Topic }
 
 with test_tabs
 
@@ -39,4 +40,56 @@ test "the page opens at the first lesson that isn't won, or starts afresh if the
   tab.store(:local, "report-card", `{"best":{"line":99}}`)
   tab.reload()
   expect title(tab) == "The Straight Line" and tab.texts(css(".total")) == ["0 of 36 stars"]
+}
+
+// In the first lesson, the left wall is two tiles away.
+fn miss_and_try_again(tab: BrowserTab) {
+  throw_at(tab, floor(0.5, 3.0), after: 1.1s)
+  wait(800ms)
+  tab.click("Try again")
+}
+
+test "the third miss and the sixth each cost a star, but the best go is the one that's kept" {
+  set_time_limit(180s)
+  tab = open_game()
+  tab.store(:local, "report-card", `{"best":{"line":2,"circle":3}}`)
+  choose_lesson(tab, 1)
+  for stars in [3, 3, 2, 2, 2, 1] {
+    miss_and_try_again(tab)
+    expect tab.count(css(".misses .earned")) == stars
+  }
+
+  throw_at(tab, floor(11.0, 5.0), after: 1.1s)
+  wait(4.5s)
+  expect tab.is_visible("Delivered with 6 misses.") and tab.count(css("dialog .earned")) == 1
+  tab.click("Play it again")
+  expect title(tab) == "The Straight Line" and tab.is_visible("0 misses")
+  tab.reload()
+  expect tab.is_visible("Lesson 1, The Straight Line, 2 stars")
+  expect tab.texts(css(".total")) == ["5 of 36 stars"]
+}
+
+test "two tabs whose notes are in the air together both keep their stars" {
+  set_time_limit(120s)
+  (first, second) = (open_game(), open_game())
+  choose_lesson(second, 2)
+  throw_at(first, floor(11.0, 5.0), after: 1.1s)
+  throw_at(second, floor(5.0, 5.0).toward(298.0), after: 700ms)
+  expect headline(first) == "It’s away…" and headline(second) == "It’s away…"
+  wait(2.5s)
+  first.reload()
+  for tab in [first, second] { expect tab.texts(css(".total")) == ["6 of 36 stars"] }
+}
+
+test "a better go raises a lesson's stars, even once the whole term is won" {
+  set_time_limit(120s)
+  tab = open_game()
+  one_star_each = Topic.all.map(topic => "\"{topic.name}\":1").join(",")
+  tab.store(:local, "report-card", `{"best":{` + one_star_each + `}}`)
+  tab.reload()
+  expect title(tab) == "The Straight Line" and tab.texts(css(".total")) == ["12 of 36 stars"]
+  throw_at(tab, floor(11.0, 5.0), after: 1.1s)
+  wait(3s)
+  tab.reload()
+  expect tab.texts(css(".total")) == ["14 of 36 stars"]
 }

@@ -39,6 +39,40 @@ test "from the fourth lesson on, the dots stop after four tiles" {
   expect looks_like(color(tab, floor(2.0, 3.5)), ballpoint) and color(tab, floor(2.0, 5.5)).a == 0
 }
 
+test "the third lesson is the last whose dots show the whole flight" {
+  tab = open_game()
+  choose_lesson(tab, 3)
+  point_at(tab, floor(12.0, 3.0))
+  wait(1.7s)
+  expect looks_like(color(tab, floor(10.9, 5.6)), ballpoint)
+}
+
+test "letting go in a gap of the dotted line costs nothing" {
+  tab = open_game()
+  choose_lesson(tab, 11)
+  throw_at(tab, floor(5.0, 3.0), after: 1.4s)
+  expect headline(tab) == "Not now!"
+  wait(1.6s)
+  expect headline(tab) == "Get the note to Mina" and tab.is_visible("0 misses")
+}
+
+test "a note that's in the air can't be steered or thrown again" {
+  tab = open_game()
+  throw_at(tab, floor(11.0, 5.0), after: 1.1s)
+  throw_at(tab, floor(8.0, 1.0), after: 500ms)
+  tab.press("space")
+  wait(2.5s)
+  expect headline(tab) == "Delivered!"
+}
+
+test "on a phone's sharp screen, the note still goes where you point" {
+  tab = open_game()
+  tab.resize(390, 800, pixel_ratio: 3.0)
+  throw_at(tab, floor(7.0, 8.0), after: 1.1s)
+  wait(1s)
+  expect player.aim(tab) == 45 and looks_like(color(tab, floor(3.5, 4.5)), ballpoint)
+}
+
 test "letting go before the chalk touches costs nothing" {
   tab = open_game()
   throw_at(tab, floor(11.0, 5.0), after: 200ms)

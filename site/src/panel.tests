@@ -58,6 +58,14 @@ test "slow chalk takes twice as long to touch the board, and is remembered" {
   expect headline(tab) == "It’s away…"
 }
 
+test "turning the sound off is remembered, and leaves the chalk's speed alone" {
+  tab = open_game()
+  expect tab.is_checked("Sound")
+  tab.click("Sound")
+  tab.reload()
+  expect not tab.is_checked("Sound") and not tab.is_checked("Slow chalk")
+}
+
 test "the class waits while the rules are read" {
   tab = open_game()
   throw_at(tab, floor(0.5, 3.0), after: 1.5s)

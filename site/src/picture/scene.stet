@@ -47,6 +47,12 @@ pub fn draw(pen: Pen, round: Round, cues: Cues) {
       and is_looking == (round.chalk().hand == :lifted or round.phase is :missed(_))
   }
 
+  // The gold arrow and pin are those of the suggested throw.
+  claim if round.suggestion() is some(throw) {
+    aiming.draw_arrow(_, round.lesson.room.friends[round.holder].at, throw.aim) called
+      and chalkwork.draw_pin(_, round.lesson.figure.marks[throw.tick], :suggested) called
+  }
+
   // Every kind of miss is reviewed, on the board and on the floor.
   claim if round.phase is :missed(flight) {
     review.draw_flight_on_figure(_, round.lesson, flight, cues.seconds_over) called
