@@ -1,5 +1,7 @@
 import test_tabs { wait }
-import ./player { backdrop, board, chalk, choose_lesson, color, floor, looks_like, open_game }
+import ./player {
+  backdrop, board, chalk, choose_lesson, color, floor, looks_like, open_game, throw_at,
+}
 
 with test_tabs
 
@@ -52,4 +54,16 @@ test "the teacher turns around when the chalk lifts" {
   expect not is_teacher_looking(tab)
   wait(500ms)
   expect is_teacher_looking(tab)
+}
+
+test "she looks round at a gap in the dotted line, goes back to her board, and turns at any miss" {
+  set_time_limit(120s)
+  tab = open_game()
+  choose_lesson(tab, 11)
+  wait(5.5s)
+  expect is_teacher_looking(tab)
+  throw_at(tab, floor(0.5, 1.0), after: 500ms)
+  expect not is_teacher_looking(tab)
+  wait(800ms)
+  expect player.headline(tab) == "It hit the wall" and is_teacher_looking(tab)
 }

@@ -33,7 +33,7 @@ test "while she rounds the circle, the note is seen to curl, with its trail behi
   }
 }
 
-test "the dots curl just as the note would" {
+test "the dots curl just as the note would, and the piece they borrow is tinted on the board" {
   tab = open_game()
   choose_lesson(tab, 2)
   point_at(tab, floor(5.0, 5.0).toward(298.0))
@@ -41,6 +41,12 @@ test "the dots curl just as the note would" {
   for tiles in 2..=6 {
     expect looks_like(color(tab, round_the_circle(F64(tiles)).0), ballpoint)
   }
+
+  // The chalk is at 205 degrees, and Mina would catch the note at 310.
+  borrowed = color(tab, board(0.0, -3.5))
+  expect borrowed.b > borrowed.r + 60
+  expect looks_like(color(tab, board(-3.45, -0.6)), chalk)
+  expect color(tab, board(3.03, -1.75)).a < 100
 }
 
 test "the note is seen to snap sideways just as the chalk turns the triangle's corner" {
