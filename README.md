@@ -24,47 +24,88 @@ them finer, and Space lets go.
   throw off.
 - Dots show the whole flight in the first three lessons, and its first four tiles after that.
 - After a miss the note goes back to whoever threw it. If a small change of aim or of timing would
-  have worked, a gold arrow and pin show it. Peek shows an answer.
+  have worked, a gold arrow and pin show it. Peek shows an answer. Advice on timing counts squares
+  along the figure, and straight across any gap.
+- A pass back to an earlier friend isn't a miss, and the relay goes on from there.
 - A lesson earns three stars with up to two misses and no peek, two with up to five misses, and
   otherwise one. Every lesson is open from the start.
 - Stars, Sound and Slow chalk, which halves the speed, are kept in the browser.
 
 ## The rules it keeps
 
-**The flight is the chalk's exact path, enlarged and turned to your aim.** It's proved that at every
-tick a flying note is at the image of where the chalk is at that tick, under one map that starts at
-the thrower's desk. It's also proved that such a map enlarges every distance alike, and never
-mirrors. Points are whole numbers, so it rounds nothing. The map's angle is worked out with floats,
-so it's only tested that the note sets off along your aim. That a square becomes a tile, to one part
-in a thousand, is checked on every throw.
+**The flight is the chalk's exact path, enlarged and turned to your aim.**
 
-**When the chalk lifts, the note drops.** It's proved that a note is in the air only while the chalk
-is drawing, and that a flight ends at the first tick where it meets a wall, an obstacle or another
-friend, or else where the chalk lifts. A friend never catches it inside a tattletale's reach. That
-the teacher turns around is only tested.
+- *Proved:* at every tick a flying note is at the image of where the chalk is at that tick, under one
+  map that starts at the thrower's desk. Such a map enlarges every distance alike, never mirrors, and
+  rounds nothing. Each frame asks for the note at that place and no other, with the path so far as
+  its trail, and for the board and the teacher at the same tick.
+- *Checked on every throw:* a square becomes a tile, to one part in a thousand.
+- *Only tested:* that the note sets off along your aim, since the map's angle is worked out with
+  floats. Page tests watch the note sail straight, curl round the circle and snap at a corner.
 
-**Every lesson can be won.** The build flies a stored answer from the desk of each friend who can
-hold the note, and a claim requires every one to reach a friend further along the relay. So no pass
-leads to a dead end. It's tested that playing those answers finishes each lesson, and that each
-still works when it's out by a tenth of a second and two degrees.
+**Her figure is sketched beforehand.**
 
-**After a miss, the flight is laid over the figure.** This is only tested: on generated throws the
-shrunken flight lands within half a pixel of the chalk, and a page test reads it from the canvas.
-It's proved that the throw suggested after a miss reaches a friend further along. Finding one when
-there is one, and putting it into words, are only tested.
+- *Proved:* in all twelve lessons the sketch has every point that she'll draw, and breaks just where
+  the chalk lifts. Each frame asks for every stroke of it. It asks for each as a line of its own,
+  and so joins up no gap.
+- *Only tested:* that it's faint, that it lines up with the board's squares, and that the dotted
+  line's gaps are bare on the canvas, both before and after she has chalked it in.
 
-**A worse go never costs you stars.** It's proved that recording a result keeps that lesson's best,
-and changes no other's. Counting the stars and saving them are only tested.
+**Tattletales, tables and walls stop a note, and when the chalk lifts, it drops.**
 
-The proofs are about calls that return, and none is about what's drawn. Page tests play by pointer,
-touch and keys, and read back the words and chosen pixels. No test listens to the sounds.
+- *Proved:* a note is in the air only while the chalk is drawing. A flight ends at the first tick
+  where it reaches a wall, or comes within 1¼ tiles of a tattletale, or within ¾ of a tile of a
+  table's middle or of another friend. Otherwise it ends where the chalk lifts. A friend never
+  catches it inside a tattletale's reach or over a table. In every lesson the chalk draws at most
+  0.027 squares a tick, so a note can't jump an obstacle. Each frame asks for the teacher to face the
+  class just when her chalk is lifted or a note has missed.
+- *Only tested:* that the circles and tables are drawn at those places and sizes, that her face
+  shows, and that the words blame the right thing.
+
+**Every lesson can be won.**
+
+- *Proved:* each friend who can hold the note has a stored answer that reaches a friend further along
+  the relay, so no pass leads to a dead end. And peeking, and then making each throw that's
+  suggested, delivers the note without a miss. The build works both out for all twelve lessons.
+- *Only tested:* that the answers also win in a browser, which has its own sines and cosines, and
+  that each still works when it's out by a tenth of a second and two degrees.
+
+**After a miss, the flight is laid over the figure to show why.**
+
+- *Proved:* whatever kind of miss it was, each frame from two seconds on asks for the whole flight,
+  and for every tattletale and table, at the places that one map from floor to board gives them.
+- *Only tested:* that this map lays the flight on the chalk, to half a pixel on generated throws, and
+  the clock that counts those seconds. Page tests read back a miss on a tattletale, a table, a wall
+  and a gap, with its cross and the circles beside it, and the figure that's sketched on the floor.
+
+**Advice is never wrong.**
+
+- *Proved:* the throw that's suggested after a miss is from the same desk, and reaches a friend
+  further along, and never an earlier one. There is one whenever changing just the aim by up to 30
+  degrees, or just the moment by up to 30 twentieths of a second, would have worked. Each frame asks
+  for the gold arrow and pin at the suggested throw's aim and moment.
+- *Only tested:* putting it into words. A test does just what they say, from every thrower's desk.
+
+**A worse go never costs you stars.**
+
+- *Proved:* each flight that nobody catches is one miss, trying again forgets neither a miss nor a
+  peek, and the stars follow from those as above. Recording a result keeps that lesson's best, and
+  changes no other's.
+- *Only tested:* that the page records the stars that were earned, adds them up and saves them, even
+  from two tabs at once.
+
+**Where the proofs stop.** They're about calls that return, so they don't rule out a panic. "A frame
+asks for" means that the painting function is called with those places. Turning a place into pixels,
+the colors, what covers what, and the page's clock and controls are only tested, by page tests that
+play by pointer, touch and keys, and read back the words and chosen pixels. No test listens to the
+sounds.
 
 ## The code
 
 | In site/src | |
 |-|-|
-| rules/ | Geometry, figures, flights, lessons and rounds, with all the claims, and no vars or views |
-| picture/ | Functions that paint a round on a canvas |
+| rules/ | Geometry, figures, flights, lessons and rounds, with their claims, and no vars or views |
+| picture/ | Functions that paint a round on a canvas, with claims on what each frame asks for |
 | game.stet, options.stet | The page's state and its clock |
 | script.stet, commentary.stet | The notes, and what's said about a throw |
 | the rest | Views, keys and sound |
