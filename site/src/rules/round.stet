@@ -163,6 +163,7 @@ pub fn Round.peek(edit self) {
 
 // The answer if the player has peeked at it, or else the mend for their last miss.
 pub fn Round.suggestion(self) -> Throw? {
+  claim if @phase is :missed(_) and @correction is some(advice) { result == advice.throw }
   claim if result is some(throw) and @lesson.has_every_answer() {
     throw.thrower == @holder and reaches_later_friend(@lesson.figure, @lesson.room, throw)
   }
