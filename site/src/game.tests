@@ -181,3 +181,14 @@ test "changing lessons in mid-flight leaves nothing of the old throw" {
   wait(1s)
   expect headline(tab) == "Get the note to Juno" and tab.is_visible("0 misses")
 }
+
+test "a throw that was wound up during a pass goes where you point from the catcher's desk" {
+  // Juno is straight up the room from Felix, and at 63 degrees from your own desk.
+  tab = open_game()
+  choose_lesson(tab, 11)
+  throw_at(tab, floor(5.0, 3.0), after: 2.6s)
+  throw_at(tab, floor(5.0, 7.0), after: 3.3s)
+  expect player.aim(tab) == 90
+  wait(1.5s)
+  expect headline(tab) == "Juno has it! On to Mina"
+}
