@@ -1,8 +1,9 @@
-import test_tabs { becomes_true, css, open_blank_tab, wait }
+import test_tabs { BrowserTab, becomes_true, css, open_blank_tab, wait }
 import ./player {
   ballpoint, blue_chalk, board, canvas, choose_lesson, color, floor, headline, looks_like,
   open_game, point_at, throw_at,
 }
+import ./rules/lessons { Lesson, Topic }
 
 with test_tabs
 
@@ -191,4 +192,38 @@ test "a throw that was wound up during a pass goes where you point from the catc
   expect player.aim(tab) == 90
   wait(1.5s)
   expect headline(tab) == "Juno has it! On to Mina"
+}
+
+// Whether the aim is toward a place on the floor, from the desk of a lesson's friend.
+fn is_aimed_at(tab: BrowserTab, x: F64, y: F64, lesson: Lesson, holder: Int) -> Bool {
+  desk = lesson.room.friends[holder].at.measured_in(1_000_000)
+  error = (y - desk.y).atan2(x - desk.x) - F64(player.aim(tab)).to_radians()
+  error.cos() > F64(1).to_radians().cos()
+}
+
+test "the aim stays on a resting pointer as the note starts from each lesson's desk" {
+  set_time_limit(120s)
+  tab = open_game()
+  point_at(tab, floor(9.5, 6.0))
+  for topic in Topic.all {
+    tab.press_in(css(".slate:nth-of-type({topic.number()})"), "enter")
+    expect is_aimed_at(tab, 9.5, 6.0, Lesson(topic), holder: 0)
+  }
+}
+
+test "the aim stays on a resting pointer as the note is caught, in every relay" {
+  set_time_limit(120s)
+  lesson = Lesson(each(Topic.all.filter(topic => Lesson(topic).answers.size > 1)))
+  (answer, desk) = (lesson.answers[0], lesson.room.friends[0].at.measured_in(1_000_000))
+  tab = open_game()
+  choose_lesson(tab, lesson.topic.number())
+  throw_at(tab, floor(desk.x, desk.y).toward(F64(answer.aim)), after: 100ms * (answer.tick / 12))
+  point_at(tab, floor(9.5, 6.0))
+  while headline(tab) == "It’s away…" { wait(500ms) }
+  expect is_aimed_at(tab, 9.5, 6.0, lesson, holder: 1)
+
+  // The keys go on from there.
+  pointed = player.aim(tab)
+  tab.press("left")
+  expect player.aim(tab) == pointed + 5
 }
