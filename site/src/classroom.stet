@@ -36,8 +36,7 @@ fn press(event: PointerEvent) {
 
 fn follow(event: PointerEvent) {
   if is_second_pointer(event) { return }
-  place = vec2(event.x, event.y) * (layout.width / event.width)
-  game.aim_at(layout.aim_from(game.round.desk(), place))
+  game.aim_at(vec2(event.x, event.y) * (layout.width / event.width))
 }
 
 // Letting go outside the picture calls the throw off.

@@ -1,8 +1,9 @@
 // The state of play, and the clock that moves it.
 import storage
 import ./options
+import ./picture/layout
 import ./rules/figure { ticks_a_second }
-import ./rules/geometry { Aim, aim_of }
+import ./rules/geometry { Aim, Vector, aim_of }
 import ./rules/lessons { Lesson, Topic }
 import ./rules/report_card { ReportCard }
 import ./rules/round { Round }
@@ -15,7 +16,16 @@ live saved_card = storage.slot("report-card", ReportCard())
 pub live report_card = @saved_card.value
 
 pub var round = Round(Lesson(@report_card.first_unwon() else :line))
-pub var aim: Aim = 45
+
+// The keys choose an angle. A pointer chooses a place, whose angle depends on who has the note.
+type Target = angle(Aim) | place(Vector)
+
+var target = Target.angle(45)
+
+pub live aim: Aim = match @target {
+  :angle(degrees) => degrees
+  :place(place) => layout.aim_from(@round.desk(), place)
+}
 
 // The pointer that's holding the note back, ready to throw.
 pub var grip: Int? = none
@@ -103,7 +113,9 @@ pub fn close_help() {
   focus_classroom()
 }
 
-pub fn aim_at(degrees: Int) { @aim = aim_of(degrees) }
+pub fn aim_at(place: Vector) { @target = :place(place) }
+
+pub fn turn_by(degrees: Int) { @target = :angle(aim_of(@aim + degrees)) }
 
 // This is allowed while the note is in the air, so that a relay's next throw can be got ready.
 pub fn wind_up(pointer: Int) { @grip = pointer }

@@ -16,7 +16,7 @@ var listener = shortcuts.Listener()
 
 pub fn press(key: KeyEvent) {
   match @listener.press(key, commands) {
-    some(:turn(degrees)) => game.aim_at(game.aim + degrees)
+    some(:turn(degrees)) => game.turn_by(degrees)
     some(:throw) if not key.repeat => if game.has_missed { game.move_on() } else { game.let_go() }
     else => {}
   }
