@@ -10,3 +10,13 @@ test "Space throws while Shift is still held for a fine aim" with test_tabs {
   tab.key_up("shift")
   expect player.aim(tab) == 46 and headline(tab) == "It’s away…"
 }
+
+test "every key of the game makes the same kind of move with Shift held" {
+  for plain in commands.filter(command => not command.keys.starts_with("shift+")) {
+    expect commands.first_where(command => command.keys == "shift+{plain.keys}") is some(shifted)
+      and match plain.id {
+        :throw => shifted.id is :throw
+        :turn(degrees) => shifted.id is :turn(finer) and finer * degrees > 0
+      }
+  }
+}
