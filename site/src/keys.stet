@@ -10,6 +10,7 @@ pub const commands: List<Command<Move>> = [
   Command { id: Move.turn(1), label: "One degree counterclockwise", keys: "shift+left" },
   Command { id: Move.turn(-1), label: "One degree clockwise", keys: "shift+right" },
   Command { id: Move.throw, label: "Let go, or try again", keys: "space" },
+  Command { id: Move.throw, label: "The same, while aiming finely", keys: "shift+space" },
 ]
 
 var listener = shortcuts.Listener()
