@@ -76,3 +76,15 @@ test "the class waits while the rules are read" {
   wait(1s)
   expect headline(tab) == "It hit the wall"
 }
+
+test "a delivered note isn't unfolded over the rules, but once they're closed" {
+  tab = open_game()
+  throw_at(tab, floor(11.0, 5.0), after: 1.5s)
+  wait(3s)
+  tab.click("Rules")
+  wait(2s)
+  expect tab.count(css("dialog")) == 1
+  tab.click("Got it")
+  wait(1.5s)
+  expect tab.is_visible("Mina writes back")
+}
