@@ -88,3 +88,26 @@ test "a delivered note isn't unfolded over the rules, but once they're closed" {
   wait(1.5s)
   expect tab.is_visible("Mina writes back")
 }
+
+test "nothing happens behind the rules at any stage of a throw, even when a finger lifts" {
+  set_time_limit(120s)
+  (mina, wall) = (floor(11.0, 5.0), floor(0.5, 3.0))
+  (target, flown, stage) = each(
+    (mina, 0s, "Get the note to Mina"),
+    (mina, 2s, "It’s away…"),
+    (mina, 3s, "Delivered!"),
+    (wall, 1s, "It hit the wall"),
+  )
+
+  tab = open_game()
+  wait(1.1s)
+  if flown > 0s { throw_at(tab, target, after: 0s) }
+  tab.finger_down(player.canvas(), 600.0, 400.0)
+  wait(flown)
+  expect headline(tab) == stage
+  tab.press_in("Rules", "enter")
+  paused = tab.screen()
+  tab.finger_up()
+  wait(2s)
+  expect tab.screen() == paused
+}
