@@ -82,7 +82,7 @@ task reward_delivery {
 
   (won, stars) = (@topic, @round.stars())
   @saved_card.change(it => it.record(won, stars))
-  await sleep(1.2s)
+  await until @seconds_over >= 1.2
   unfold_note()
 }
 
@@ -106,7 +106,10 @@ pub fn unfold_note() { @is_note_open = true }
 
 pub fn fold_note() { @is_note_open = false }
 
-pub fn open_help() { @is_help_open = true }
+pub fn open_help() {
+  @is_help_open = true
+  relax()
+}
 
 pub fn close_help() {
   @is_help_open = false
