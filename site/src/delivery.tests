@@ -93,3 +93,16 @@ test "a better go raises a lesson's stars, even once the whole term is won" {
   tab.reload()
   expect tab.texts(css(".total")) == ["14 of 36 stars"]
 }
+
+test "a Space that's been held since the throw doesn't skip the note" {
+  tab = open_game()
+  player.point_at(tab, floor(11.0, 5.0))
+  wait(1.5s)
+  tab.key_down("space")
+  wait(4.5s)
+  tab.key_repeat("space")
+  tab.key_up("space")
+  expect title(tab) == "The Straight Line" and tab.is_visible("Mina writes back")
+  tab.press("space")
+  expect title(tab) == "The Circle"
+}

@@ -111,3 +111,16 @@ test "nothing happens behind the rules at any stage of a throw, even when a fing
   wait(2s)
   expect tab.screen() == paused
 }
+
+test "a double click on Got it doesn't throw the note, though the classroom is under it" {
+  tab = open_game()
+  tab.resize(390, 800)
+  wait(1.5s)
+  tab.click("Rules")
+  tab.double_click("Got it")
+  expect headline(tab) == "Get the note to Mina"
+
+  // A press that's made at once still counts, if it's held.
+  throw_at(tab, floor(11.0, 5.0), after: 600ms)
+  expect headline(tab) == "It’s away…"
+}
