@@ -50,3 +50,46 @@ test "every lesson can be won on the page, by pointer" {
   expect tab.count(css(".slate:nth-of-type({lesson.topic.number()}) .earned")) == 3
   expect tab.texts(css(".total")) == ["3 of 36 stars"]
 }
+
+// Plays the first lesson until this control shows.
+fn bring_up(tab: BrowserTab, control: Str) {
+  wait(1.1s)
+  match control {
+    "Got it" => tab.click("Rules")
+    "Next lesson" | "Play it again" => {
+      throw_at(tab, floor(11.0, 5.0), after: 0s)
+      wait(4.5s)
+    }
+    else => {
+      throw_at(tab, floor(0.5, 3.0), after: 0s)
+      wait(1.5s)
+    }
+  }
+}
+
+test "whatever hands the note back to you, a double click on it tries no throw" {
+  set_time_limit(120s)
+  control: Text = each("Got it", "Next lesson", "Play it again", "Try again", canvas())
+  tab = open_game()
+  tab.resize(each(390, 1280), 800)
+  bring_up(tab, control)
+  tab.double_click(control)
+  expect headline(tab) == "Get the note to Mina" and tab.count(css(".misses .earned")) == 3
+}
+
+test "a held Space throws once, and presses nothing that turns up afterward" {
+  set_time_limit(120s)
+  (target, outcome) =
+    each((floor(11.0, 5.0), "Mina writes back"), (floor(0.5, 3.0), "It hit the wall"))
+  tab = open_game()
+  player.point_at(tab, target)
+  wait(1.1s)
+  tab.key_down("space")
+  for _ in 0..10 {
+    wait(500ms)
+    tab.key_repeat("space")
+  }
+
+  tab.key_up("space")
+  expect tab.is_visible(outcome)
+}
