@@ -43,7 +43,7 @@ fn follow(event: PointerEvent) {
 fn release(event: PointerEvent) {
   if game.grip != event.id { return }
   is_inside = 0.0 <= event.x <= event.width and 0.0 <= event.y <= event.height
-  if is_inside { game.let_go() } else { game.relax() }
+  if is_inside and not game.sit_out_double_click.running { game.let_go() } else { game.relax() }
 }
 
 fn is_second_pointer(event: PointerEvent) -> Bool { game.grip is some(id) and id != event.id }

@@ -10,7 +10,13 @@ pub view Delivery() {
   live addressee = @class.friends[@class.addressee()].pupil.label
   live confession = if game.round.has_peeked { " and a peek at the answer" } else { "" }
 
-  <dialog.Dialog class="delivery" aria-label="The note" on.close={game.fold_note()}>
+  // A Space that's still held from the throw would otherwise press a button as it's let go.
+  <dialog.Dialog
+    class="delivery"
+    aria-label="The note"
+    on.close={game.fold_note()}
+    on.keydown={if event.key == " " and event.repeat { event.prevent_default() }}
+  >
     <h2>"To {@addressee}"</h2>
     <p class="handwriting sent">{@words.note}</p>
     <h2 class="replier">"{@addressee} writes back"</h2>

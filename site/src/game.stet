@@ -99,7 +99,7 @@ pub fn begin(chosen: Topic) {
   @is_note_open = false
   hold_back.stop()
   relax()
-  focus_classroom()
+  hand_back()
 }
 
 pub fn unfold_note() { @is_note_open = true }
@@ -113,7 +113,7 @@ pub fn open_help() {
 
 pub fn close_help() {
   @is_help_open = false
-  focus_classroom()
+  hand_back()
 }
 
 pub fn aim_at(place: Vector) { @target = :place(place) }
@@ -142,12 +142,24 @@ pub action hold_back() {
 
 pub fn try_again() {
   @round.try_again()
-  focus_classroom()
+  hand_back()
 }
 
 pub fn peek() {
   @round.peek()
   try_again()
+}
+
+fn hand_back() {
+  focus_classroom()
+  sit_out_double_click()
+}
+
+// While this runs, a click on the classroom may be the second half of one that did something else.
+pub action sit_out_double_click() {
+  restart if running
+
+  await sleep(500ms)
 }
 
 // After a button is pressed, Space should throw the note and not press the button again.
