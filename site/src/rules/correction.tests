@@ -18,3 +18,19 @@ test "a throw that just misses an earlier friend isn't steered back to them" {
   expect flight.fly(lesson.figure, lesson.room, missed).ending == :dropped
   expect correct(lesson, missed) is none
 }
+
+// At sixty frames a second, the page shows only every other tick.
+test "advice doesn't name a moment that can fall between two frames" {
+  (topic, missed) = each(
+    (lessons.Topic.square, Throw { thrower: 0, tick: 209, aim: 199 }),
+    (lessons.Topic.battlements, Throw { thrower: 0, tick: 136, aim: 82 }),
+    (lessons.Topic.heart, Throw { thrower: 1, tick: 124, aim: 195 }),
+  )
+
+  lesson = Lesson(topic)
+  works_a_tick_off = correct(lesson, missed).map(found => [-1, 1].any(late => {
+    is_good(lesson.figure, lesson.room, Throw { ..found.throw, tick: found.throw.tick + late })
+  }))
+
+  expect works_a_tick_off != some(false)
+}
