@@ -1,5 +1,5 @@
 // Works out the small change that would have saved a near miss.
-import ./flight { Throw, is_good, reaches_later_friend }
+import ./flight { Throw, is_good, reaches_later_friend, works_by_hand }
 import ./geometry { aim_of }
 import ./lessons { Lesson }
 
@@ -17,7 +17,7 @@ pub data Correction { nudge: Nudge, steps: Int, throw: Throw }
 pub fn correct(lesson: Lesson, missed: Throw) -> Correction? {
   // Advice is never wrong.
   claim if result is some(found) {
-    reaches_later_friend(lesson.figure, lesson.room, found.throw)
+    works_by_hand(lesson.figure, lesson.room, found.throw)
       and found.throw == nudged(missed, found.nudge, found.steps)
   }
 

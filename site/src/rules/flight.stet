@@ -3,6 +3,8 @@ import ./figure { Figure }
 import ./geometry { Aim, Point, Projection, Turn }
 import ./room { Ending, Room, are_within }
 
+const ticks_of_grace = 3
+
 // `thrower` is a position in the room's friends, and `tick` is when they let go.
 pub data Throw { thrower: Size, tick: Size, aim: Aim }
 
@@ -75,10 +77,37 @@ pub spec fn reaches_later_friend(figure: Figure, room: Room, throw: Throw) -> Bo
   }
 }
 
+// Nobody can let go on an exact tick. This is whether a throw works all through the twentieth of a
+// second around its own.
+pub spec fn works_by_hand(figure: Figure, room: Room, throw: Throw) -> Bool {
+  reaches_later_friend(figure, room, throw) and every tick: Size {
+    if throw.tick - 3 <= tick <= throw.tick + 3 {
+      reaches_later_friend(figure, room, Throw { ..throw, tick })
+    }
+  }
+}
+
 pub fn is_good(figure: Figure, room: Room, throw: Throw) -> Bool {
   claim result == reaches_later_friend(figure, room, throw)
 
   figure.is_drawing(throw.tick)
     and fly(figure, room, throw).ending is :caught(friend)
     and friend > throw.thrower
+}
+
+pub fn is_forgiving(figure: Figure, room: Room, throw: Throw) -> Bool {
+  claim result == works_by_hand(figure, room, throw)
+
+  if not is_good(figure, room, throw) { return false }
+  for tick in max(throw.tick - ticks_of_grace, 0)..=throw.tick + ticks_of_grace {
+    invariant every tried: Size {
+      if throw.tick - ticks_of_grace <= tried < tick {
+        reaches_later_friend(figure, room, Throw { ..throw, tick: tried })
+      }
+    }
+
+    if not is_good(figure, room, Throw { ..throw, tick }) { return false }
+  }
+
+  true
 }

@@ -1,6 +1,6 @@
 // The term's lessons: what's drawn, who sits where, and the answers at the back of the book.
 import ./figure { Figure }
-import ./flight { Throw, is_good, reaches_later_friend }
+import ./flight { Throw, is_forgiving, works_by_hand }
 import ./geometry { Aim, Point }
 import ./room { Friend, Furniture, Hazard, Pupil, Room, spot }
 import ./shapes
@@ -45,7 +45,7 @@ pub spec fn Lesson.has_every_answer(self) -> Bool {
   every holder in 0..@room.friends.size - 1 {
     holder < @answers.size
       and @answers[holder].thrower == holder
-      and reaches_later_friend(@figure, @room, @answers[holder])
+      and works_by_hand(@figure, @room, @answers[holder])
   }
 }
 
@@ -54,7 +54,7 @@ fn Lesson.can_be_won(self) -> Bool {
 
   for holder in 0..@room.addressee() {
     answer = @answers.get(holder) else return false
-    if answer.thrower != holder or not is_good(@figure, @room, answer) { return false }
+    if answer.thrower != holder or not is_forgiving(@figure, @room, answer) { return false }
   }
 
   true

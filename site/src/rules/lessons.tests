@@ -1,3 +1,4 @@
+import ./flight { is_good }
 import ./geometry { square }
 
 test "every answer still works if it's out by a tenth of a second and two degrees" {

@@ -1,7 +1,7 @@
 // One go at a lesson, from the first stroke of chalk until the note is delivered.
 import ./correction { Correction, correct }
 import ./figure { Mark }
-import ./flight { Flight, Throw, fly, projection, reaches_later_friend }
+import ./flight { Flight, Throw, fly, projection, works_by_hand }
 import ./geometry { Aim, Point }
 import ./lessons { Lesson, Topic }
 
@@ -27,8 +27,7 @@ pub type Round {
   }
   // Advice is never left over from another desk.
   claim if @correction is some(advice) {
-    advice.throw.thrower == @holder
-      and reaches_later_friend(@lesson.figure, @lesson.room, advice.throw)
+    advice.throw.thrower == @holder and works_by_hand(@lesson.figure, @lesson.room, advice.throw)
   }
 
 // Whether a flight is between this lesson's friends, and copies its chalk.
@@ -165,7 +164,7 @@ pub fn Round.peek(edit self) {
 pub fn Round.suggestion(self) -> Throw? {
   claim if @phase is :missed(_) and @correction is some(advice) { result == advice.throw }
   claim if result is some(throw) and @lesson.has_every_answer() {
-    throw.thrower == @holder and reaches_later_friend(@lesson.figure, @lesson.room, throw)
+    throw.thrower == @holder and works_by_hand(@lesson.figure, @lesson.room, throw)
   }
 
   match @phase {
