@@ -34,16 +34,17 @@ fn obey(figure: Figure, missed: Throw, advice: Str) -> Throw {
 }
 
 test "advice counts a gap in the dotted line as the one square that it is" {
-  // From the first dot at -11, it's 3.45 squares to -7.55, on the first long dash.
+  // From the first dot at -11, it's 3.6 squares to -7.4, on the first long dash.
   remark = remark_after(Lesson(:dotted_line), Throw { thrower: 0, tick: 120, aim: 34 })
-  expect remark.detail.ends_with("Keep that aim, and let go 3.45 squares later.")
+  expect remark.detail.ends_with("Keep that aim, and let go 3.60 squares later.")
 }
 
-test "advice isn't rounded to a moment that just misses" {
-  (lesson, missed) = (Lesson(:triangle), Throw { thrower: 0, tick: 393, aim: 287 })
+test "advice isn't rounded away from the moment that was found" {
+  // Fifteen steps are 2.25 squares, which tenths would put out by two ticks.
+  (lesson, missed) = (Lesson(:line), Throw { thrower: 0, tick: 660, aim: 13 })
   advised = obey(lesson.figure, missed, remark_after(lesson, missed).detail)
   expect is_good(lesson.figure, lesson.room, advised)
-  expect not is_good(lesson.figure, lesson.room, Throw { ..advised, tick: advised.tick + 2 })
+  expect advised.tick == 660 - 15 * 6
 }
 
 test "doing just what the advice says makes a good throw, from every desk in every lesson" {

@@ -1,5 +1,5 @@
 // Works out the small change that would have saved a near miss.
-import ./flight { Throw, is_good, reaches_later_friend, works_by_hand }
+import ./flight { Throw, is_forgiving, works_by_hand }
 import ./geometry { aim_of }
 import ./lessons { Lesson }
 
@@ -21,11 +21,11 @@ pub fn correct(lesson: Lesson, missed: Throw) -> Correction? {
       and found.throw == nudged(missed, found.nudge, found.steps)
   }
 
-  // It's only withheld if no change of up to 30 degrees, or a second and a half, would have worked.
+  // It's only withheld if no change of up to 30 whole steps gives such a throw.
   claim if result is none {
     every steps in 1..=30 {
       every nudge: Nudge {
-        not reaches_later_friend(lesson.figure, lesson.room, nudged(missed, nudge, steps))
+        not works_by_hand(lesson.figure, lesson.room, nudged(missed, nudge, steps))
       }
     }
   }
@@ -43,7 +43,11 @@ pub fn correct(lesson: Lesson, missed: Throw) -> Correction? {
 
 fn attempt(lesson: Lesson, missed: Throw, nudge: Nudge, steps: Int) -> Correction? {
   throw = nudged(missed, nudge, steps)
-  if is_good(lesson.figure, lesson.room, throw) { Correction { nudge, steps, throw } } else { none }
+  if is_forgiving(lesson.figure, lesson.room, throw) {
+    Correction { nudge, steps, throw }
+  } else {
+    none
+  }
 }
 
 fn steps_to_spare(lesson: Lesson, missed: Throw, nearest: Correction) -> Int {

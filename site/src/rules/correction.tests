@@ -1,3 +1,6 @@
+import ./flight { is_good }
+import ./lessons { Topic }
+
 fn advice(tick: Size, aim: geometry.Aim) -> (Nudge, Int)? {
   correct(Lesson(:line), Throw { thrower: 0, tick, aim }).map(found => (found.nudge, found.steps))
 }
@@ -8,7 +11,8 @@ expect advice(200, 358) == (Nudge.counterclockwise, 14)
 expect advice(200, 180) is none
 
 // The chalk lifts after tick 936, and the note needs 339 ticks, so it has to leave by tick 597.
-expect advice(650, 13) == (Nudge.sooner, 9 + 4)
+// Ten steps are the fewest that leave three ticks in hand.
+expect advice(650, 13) == (Nudge.sooner, 10 + 4)
 
 test "a throw that just misses an earlier friend isn't steered back to them" {
   lesson = Lesson(:dotted_line)
@@ -22,9 +26,9 @@ test "a throw that just misses an earlier friend isn't steered back to them" {
 // At sixty frames a second, the page shows only every other tick.
 test "advice doesn't name a moment that can fall between two frames" {
   (topic, missed) = each(
-    (lessons.Topic.square, Throw { thrower: 0, tick: 209, aim: 199 }),
-    (lessons.Topic.battlements, Throw { thrower: 0, tick: 136, aim: 82 }),
-    (lessons.Topic.heart, Throw { thrower: 1, tick: 124, aim: 195 }),
+    (Topic.square, Throw { thrower: 0, tick: 209, aim: 199 }),
+    (Topic.battlements, Throw { thrower: 0, tick: 136, aim: 82 }),
+    (Topic.heart, Throw { thrower: 1, tick: 124, aim: 195 }),
   )
 
   lesson = Lesson(topic)
