@@ -146,3 +146,18 @@ test "a friend's miss is traced from their desk, and at once if motion is reduce
   expect shows(tab, :furniture, -3.3, -3.0)
   expect shows(tab, :friend, 5.7, -1.0)
 }
+
+test "the tattletale who stopped a note isn't hidden by a label or the board's edge"
+    with test_tabs {
+  set_time_limit(120s)
+
+  // Prudence is three squares from where the note left the circle, at 239 degrees or at 229.
+  (moment, aim, x, y) = each((2.2s, 310.0, 1.03, -2.02), (2s, 0.0, -0.02, -4.6))
+  tab = open_game()
+  choose_lesson(tab, 2)
+  throw_at(tab, floor(5.0, 5.0).toward(aim), after: moment)
+  wait(3s)
+  expect headline(tab) == "Prudence told on you"
+  her_hair = 0xf2c14b
+  expect looks_like(color(tab, board(x + 0.15, y + 0.33)), her_hair)
+}
