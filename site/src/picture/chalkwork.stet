@@ -3,7 +3,7 @@ import ../rules/figure { Figure, Mark }
 import ../rules/geometry { Point, Vector }
 import ./colors
 import ./layout { on_board }
-import ./pen { Pen }
+import ./pen { Area, Pen }
 
 const ticks_to_rub_out = 40.0
 
@@ -39,15 +39,9 @@ pub table Pin | words: Str    | color: Str        | side: F64 {
   suggested   | "Let go here" | colors.gold       | -1.0
 }
 
-pub fn draw_pin(pen: Pen, mark: Mark, pin: Pin) {
-  place = on_board(mark.at)
-  x = mark.heading.sin() * pin.side * 70.0
-
-  // A label over the top of a tall figure would otherwise leave the picture.
-  y = max(mark.heading.cos() * pin.side * 26.0, 13.0 - place.y)
-  pen.at(place, () => {
-    pen.stroke("M0 0 L{x} {y}", pin.color, 2.0)
-    pen.ball(0.0, 0.0, 6.0, pin.color)
-    pen.label(pin.words, x, y, pin.color, size: 14.0)
-  })
+pub fn draw_pin(pen: Pen, mark: Mark, pin: Pin, label: Area) {
+  (head, middle) = (on_board(mark.at), label.middle())
+  pen.line([head, middle], pin.color, 2.0)
+  pen.ball(head.x, head.y, 6.0, pin.color)
+  pen.label(pin.words, middle.x, middle.y, pin.color, size: 14.0)
 }

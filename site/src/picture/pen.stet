@@ -29,6 +29,12 @@ pub fn Pen.faded(self, opacity: F64, draw: fn()) {
 
 pub data Area { left: F64, top: F64, width: F64, height: F64 }
 
+pub fn Area.around(middle: Vector, width: F64, height: F64) -> Area {
+  Area { left: middle.x - width / 2.0, top: middle.y - height / 2.0, width, height }
+}
+
+pub fn Area.middle(self) -> Vector { Vector { x: @left + @width / 2.0, y: @top + @height / 2.0 } }
+
 pub fn Area.right(self) -> F64 { @left + @width }
 
 pub fn Area.bottom(self) -> F64 { @top + @height }

@@ -9,7 +9,7 @@ import ./chalkwork
 import ./colors
 import ./furniture
 import ./layout { length_on_floor, on_board, on_floor }
-import ./pen { Pen }
+import ./pen { Area, Pen }
 import ./pupils
 
 const seconds_before_lifting = 0.6
@@ -53,7 +53,7 @@ pub fn draw_figure_on_floor(pen: Pen, lesson: Lesson, missed: Flight, seconds: F
   }))
 }
 
-pub fn draw_flight_on_figure(pen: Pen, lesson: Lesson, missed: Flight, seconds: F64) {
+pub fn draw_flight_on_figure(pen: Pen, lesson: Lesson, missed: Flight, seconds: F64, label: Area) {
   // However the flight ended, within two seconds all of it is drawn by the settled tracing.
   spec on_figure =
     Tracing(projection(lesson.figure, lesson.room, missed.throw), progress_after(seconds))
@@ -68,7 +68,7 @@ pub fn draw_flight_on_figure(pen: Pen, lesson: Lesson, missed: Flight, seconds: 
   pen.inside(layout.board, () => pen.faded(settled, () => draw_class(pen, lesson, missed, tracing)))
   draw_path(pen, missed, tracing)
   pen.faded(settled, () => {
-    chalkwork.draw_pin(pen, lesson.figure.marks[missed.throw.tick], :released)
+    chalkwork.draw_pin(pen, lesson.figure.marks[missed.throw.tick], :released, label)
     draw_cross(pen, tracing.place(missed.end()))
   })
 }

@@ -161,3 +161,41 @@ test "the tattletale who stopped a note isn't hidden by a label or the board's e
   her_hair = 0xf2c14b
   expect looks_like(color(tab, board(x + 0.15, y + 0.33)), her_hair)
 }
+
+data Snatch { topic: Topic, throw: Throw, face: Vector }
+
+// First throws that Prudence stops, each with the place of her face once the tracing has settled.
+fn snatches() -> List<Snatch> {
+  var found = List<Snatch>()
+  for topic in Topic.all {
+    lesson = Lesson(topic)
+    for tick in 120..lesson.figure.marks.size by 12 {
+      if not lesson.figure.is_drawing(tick) { continue }
+      for aim in 0..360 by 10 {
+        throw = Throw { thrower: 0, tick, aim }
+        :stopped(hazard) = fly(lesson.figure, lesson.room, throw).ending else continue
+        if hazard.obstacle != :tattletale(:prudence) { continue }
+        tracing = Tracing(projection(lesson.figure, lesson.room, throw), 1.0)
+        found.push(Snatch { topic, throw, face: tracing.place(hazard.at) })
+      }
+    }
+  }
+
+  found
+}
+
+test "her face shows even at its furthest above the board, and below it" with test_tabs {
+  set_time_limit(120s)
+  way = each(1.0, -1.0)
+  furthest = snatches().min_by(snatch => snatch.face.y * way) else panic("she stops some notes")
+  desk = Lesson(furthest.topic).room.friends[0].at.measured_in(1_000_000)
+  target = floor(desk.x, desk.y).toward(F64(furthest.throw.aim), tiles: 1.3)
+  tab = open_game()
+  tab.set_reduced_motion(true)
+  choose_lesson(tab, furthest.topic.number())
+  throw_at(tab, target, after: 100ms * (furthest.throw.tick / 12))
+  while headline(tab) == "It’s away…" { wait(500ms) }
+  wait(100ms)
+  nose = player.Place { x: furthest.face.x, y: furthest.face.y + 4.0 }
+  expect looks_like(color(tab, nose), 0xfde0cd)
+}

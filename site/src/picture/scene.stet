@@ -5,6 +5,7 @@ import ../rules/geometry { Aim, Point }
 import ../rules/round { Round }
 import ./aiming
 import ./chalkwork
+import ./labels
 import ./layout
 import ./note
 import ./pen { Pen }
@@ -50,12 +51,12 @@ pub fn draw(pen: Pen, round: Round, cues: Cues) {
   // The gold arrow and pin are those of the suggested throw.
   claim if round.suggestion() is some(throw) {
     aiming.draw_arrow(_, round.lesson.room.friends[round.holder].at, throw.aim) called
-      and chalkwork.draw_pin(_, round.lesson.figure.marks[throw.tick], :suggested) called
+      and chalkwork.draw_pin(_, round.lesson.figure.marks[throw.tick], :suggested, _) called
   }
 
   // Every kind of miss is reviewed, on the board and on the floor.
   claim if round.phase is :missed(flight) {
-    review.draw_flight_on_figure(_, round.lesson, flight, cues.seconds_over) called
+    review.draw_flight_on_figure(_, round.lesson, flight, cues.seconds_over, _) called
       and review.draw_figure_on_floor(_, round.lesson, flight, cues.seconds_over) called
   }
 
@@ -67,11 +68,13 @@ pub fn draw(pen: Pen, round: Round, cues: Cues) {
   teacher.draw(pen, figure, round.tick, is_facing_class)
   seating.draw_players(pen, round)
   if round.phase is :missed(flight) {
-    review.draw_flight_on_figure(pen, round.lesson, flight, cues.seconds_over)
+    label = labels.for_release(round, flight)
+    review.draw_flight_on_figure(pen, round.lesson, flight, cues.seconds_over, label)
   }
 
   if round.suggestion() is some(throw) {
-    chalkwork.draw_pin(pen, figure.marks[throw.tick], :suggested)
+    label = labels.for_suggestion(round, throw)
+    chalkwork.draw_pin(pen, figure.marks[throw.tick], :suggested, label)
   }
 
   draw_note(pen, round, cues)

@@ -1,0 +1,65 @@
+import ../rules/flight { projection }
+import ../rules/geometry { Aim, Point, Vector }
+import ../rules/lessons { Lesson, Topic }
+
+fn play(edit round: Round, tick: Int, aim: Aim) {
+  while round.tick != tick { round.advance() }
+  expect round.let_go(aim)
+  while round.phase is :flying(_) { round.advance() }
+}
+
+// The place on the board that a flight's projection takes to this desk.
+fn on_board_for(lesson: Lesson, missed: Flight, desk: Point) -> Vector {
+  laid = projection(lesson.figure, lesson.room, missed.throw)
+  turn_back = vec2(F64(laid.turn.cos), -F64(laid.turn.sin)) / 1000.0
+  squares = (desk.measured_in(1_000_000) - laid.desk.measured_in(1_000_000)).rotate(turn_back)
+  on_board(laid.chalk) + vec2(squares.x, -squares.y) * 24.0
+}
+
+fn distance(label: Area, place: Vector) -> F64 {
+  nearest = place.max(vec2(label.left, label.top)).min(vec2(label.right(), label.bottom()))
+  (place - nearest).length()
+}
+
+fn expect_legible(round: Round, missed: Flight) {
+  marks = round.lesson.figure.marks
+  var shown: List<Area> = [for_release(round, missed)]
+  if round.suggestion() is some(throw) {
+    shown.push(for_suggestion(round, throw))
+    apart = (shown[0].middle() - shown[1].middle()).abs()
+    expect apart.x > 106.0 or apart.y > 21.0
+    expect shown.all(label => distance(label, on_board(marks[throw.tick].at)) > 6.0)
+  }
+
+  for label in shown {
+    expect label.left >= 0.0 and label.top >= 0.0 and label.right() <= 1008.0
+
+    // The teacher's words are below this.
+    expect label.bottom() <= 246.0
+    for mark in marks[missed.throw.tick..missed.last_tick() + 1] {
+      expect distance(label, on_board(mark.at)) > 4.0
+    }
+
+    expect distance(label, on_board(marks[missed.last_tick()].at)) > 8.0
+    for hazard in round.lesson.room.hazards {
+      expect distance(label, on_board_for(round.lesson, missed, hazard.at)) > 12.0
+    }
+  }
+}
+
+test "after a miss from any desk, the labels are in view, and cover nothing that explains it" {
+  set_time_limit(120s)
+  var start = Round(Lesson(each(Topic.all)))
+  for answer in copy start.lesson.answers {
+    for tick in 120..start.lesson.figure.marks.size by 41 {
+      if not start.lesson.figure.is_drawing(tick) { continue }
+      for degrees in tick..tick + 360 by 30 {
+        var round = copy start
+        play(edit round, tick, geometry.aim_of(degrees))
+        if round.phase is :missed(missed) { expect_legible(round, missed) }
+      }
+    }
+
+    play(edit start, answer.tick, answer.aim)
+  }
+}
