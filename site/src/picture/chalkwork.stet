@@ -33,7 +33,7 @@ pub fn highlight(pen: Pen, figure: Figure, from: Int, to: Int) {
   for line in figure.lines(from, to) { pen.line(line.map(on_board), colors.blue_chalk, 5.0) }
 }
 
-// The two pins have their labels on opposite sides of the line, since they're often close together.
+// The two pins' labels try opposite sides of the line, since they're often close together.
 pub table Pin | words: Str    | color: Str        | side: F64 {
   released    | "You let go"  | colors.blue_chalk | 1.0
   suggested   | "Let go here" | colors.gold       | -1.0

@@ -10,6 +10,8 @@ pub const height = 860.0
 pub const tile = 60.0
 pub const square = 24.0
 
+pub const picture = Area { left: 0.0, top: 0.0, width, height }
+
 pub const floor = Area {
   left: 24.0,
   top: 296.0,

@@ -65,12 +65,23 @@ pub fn draw_flight_on_figure(pen: Pen, lesson: Lesson, missed: Flight, seconds: 
   if progress == 0.0 { return }
   tracing = Tracing(projection(lesson.figure, lesson.room, missed.throw), progress)
   settled = progress * 5.0 - 4.0
-  pen.inside(layout.board, () => pen.faded(settled, () => draw_class(pen, lesson, missed, tracing)))
+  pen.faded(settled, () => draw_class(pen, lesson, missed, tracing))
   draw_path(pen, missed, tracing)
   pen.faded(settled, () => {
     chalkwork.draw_pin(pen, lesson.figure.marks[missed.throw.tick], :released, label)
     draw_cross(pen, tracing.place(missed.end()))
   })
+}
+
+// Where the flight, its pin and cross, and the class are once the tracing has settled.
+pub fn areas_on_board(lesson: Lesson, missed: Flight) -> List<Area> {
+  tracing = Tracing(projection(lesson.figure, lesson.room, missed.throw), 1.0)
+  ends = [missed.path[0], missed.end()]
+  desks = lesson.room.hazards.map(hazard => hazard.at)
+    + lesson.room.friends.map(friend => friend.at).filter(desk => desk != missed.path[0])
+  missed.path.map(point => Area.around(tracing.place(point), 10.0, 10.0))
+    + ends.map(point => Area.around(tracing.place(point), 20.0, 20.0))
+    + desks.map(point => Area.around(tracing.place(point), 36.0, 36.0))
 }
 
 fn draw_path(pen: Pen, missed: Flight, tracing: Tracing) {
@@ -86,18 +97,25 @@ fn draw_class(pen: Pen, lesson: Lesson, missed: Flight, tracing: Tracing) {
   claim every hazard in lesson.room.hazards { Pen.at(place: tracing.place(hazard.at)) called }
 
   for hazard in lesson.room.hazards {
-    pen.faded(if missed.ending == :stopped(hazard) { 1.0 } else { 0.5 }, () => {
+    // Whatever stopped the note is shown in full, even if it falls past the board's edge.
+    is_to_blame = missed.ending == :stopped(hazard)
+    (frame, opacity) = if is_to_blame { (layout.picture, 1.0) } else { (layout.board, 0.5) }
+    pen.inside(frame, () => pen.faded(opacity, () => {
       pen.at(tracing.place(hazard.at), () => draw_hazard(pen, hazard), scale: tracing.scale)
-    })
+    }))
   }
 
   for i, friend in lesson.room.friends {
     if i == missed.throw.thrower { continue }
-    pen.at(tracing.place(friend.at), scale: tracing.scale, draw: () => {
-      draw_reach(pen, catching_reach, "#7cf0bf")
-      draw_face(pen, friend.pupil, :sorry)
+    pen.inside(layout.board, () => {
+      pen.at(tracing.place(friend.at), () => draw_friend(pen, friend.pupil), scale: tracing.scale)
     })
   }
+}
+
+fn draw_friend(pen: Pen, pupil: room.Pupil) {
+  draw_reach(pen, catching_reach, "#7cf0bf")
+  draw_face(pen, pupil, :sorry)
 }
 
 fn draw_hazard(pen: Pen, hazard: Hazard) {
