@@ -5,7 +5,7 @@ A page test can't wipe a canvas, so this drives Chromium over its debugging pipe
 """
 import contextlib, fcntl, functools, http.server, json, os, shutil, subprocess, sys, tempfile, threading
 
-# Opens the rules, which stops the clock, and returns whether the floor and the board come back.
+# Opens the rules, which stops the clock, and wipes each canvas in turn.
 WIPE = """(async () => {
   const frames = async count => { while (count--) await new Promise(requestAnimationFrame) }
   while (!document.querySelector("dialog")) {
@@ -13,13 +13,17 @@ WIPE = """(async () => {
     await frames(3)
   }
 
-  const canvas = document.querySelector("canvas[aria-hidden]")
-  const before = canvas.toDataURL()
-  canvas.getContext("2d").reset()
-  const was_wiped = canvas.toDataURL() != before
-  canvas.dispatchEvent(new Event("contextrestored"))
-  await frames(3)
-  return was_wiped && canvas.toDataURL() == before
+  const canvases = document.querySelectorAll("canvas")
+  for (const canvas of canvases) {
+    const before = canvas.toDataURL()
+    canvas.getContext("2d").reset()
+    if (canvas.toDataURL() == before) return "a canvas was blank to begin with"
+    canvas.dispatchEvent(new Event("contextrestored"))
+    await frames(3)
+    if (canvas.toDataURL() != before) return "a canvas didn't come back as it was"
+  }
+
+  return canvases.length > 0 ? "restored" : "there's no canvas"
 })()"""
 
 
@@ -90,8 +94,10 @@ def main():
     url = f"http://127.0.0.1:{server.server_port}/"
     with tempfile.TemporaryDirectory(ignore_cleanup_errors=True) as profile:
         with contextlib.closing(Chromium(program, profile)) as browser:
-            if browser.evaluate(url, 1280, 1, WIPE) is not True:
-                sys.exit("The floor and the board didn't come back.")
+            # In the widest window the picture is at full size, so a wipe doesn't change its scale.
+            for width, pixel_ratio in [(1280, 1), (390, 3), (1600, 1)]:
+                if (outcome := browser.evaluate(url, width, pixel_ratio, WIPE)) != "restored":
+                    sys.exit(f"At {width} pixels wide, {outcome}.")
 
 
 main()
