@@ -83,16 +83,19 @@ fn cues() -> scene.Cues {
   }
 }
 
-// Gives a canvas a pixel for each of the screen's. Returns true if that resized it, and so wiped
-// it.
+// Gives a canvas a pixel for each of the screen's. Returns true if it's now blank.
 fn fit_to_screen(context: CanvasRenderingContext2D) -> Bool {
   canvas = context.canvas
   scale = F64(canvas.client_width) * window.device_pixel_ratio / layout.width
   width = (layout.width * scale).round().to_int_clamped(1, 4096)
   height = (layout.height * scale).round().to_int_clamped(1, 4096)
-  if canvas.width == width and canvas.height == height { return false }
+
+  // A browser may wipe a canvas at any time, which also resets its pen to sharp corners.
+  is_intact = context.line_join == :round
+  if is_intact and canvas.width == width and canvas.height == height { return false }
   canvas.width = width
   canvas.height = height
   context.scale(F64(width) / layout.width, F64(height) / layout.height)
+  context.line_join = :round
   true
 }

@@ -40,7 +40,10 @@ pub fn Area.right(self) -> F64 { @left + @width }
 pub fn Area.bottom(self) -> F64 { @top + @height }
 
 pub fn Area.overlaps(self, other: Area) -> Bool {
-  @left < other.right() and other.left < @right() and @top < other.bottom() and other.top < @bottom()
+  @left < other.right()
+    and other.left < @right()
+    and @top < other.bottom()
+    and other.top < @bottom()
 }
 
 pub fn Pen.inside(self, area: Area, draw: fn()) {
