@@ -43,7 +43,12 @@ spec fn is_lawful(lesson: Lesson, flight: Flight) -> Bool {
     }
 }
 
-pub fn Round.new(take lesson: Lesson) -> Round { Round { lesson } }
+pub fn Round.new(take lesson: Lesson) -> Round {
+  claim result.phase is :aiming and result.holder == 0 and result.tick == 0
+  claim result.landed.is_empty() and not result.has_peeked and result.correction is none
+
+  Round { lesson }
+}
 
 pub fn Round.chalk(self) -> Mark { @lesson.figure.marks[@tick] }
 
@@ -108,7 +113,7 @@ pub fn Round.advance(edit self) {
       @phase == :missed(flight) and @misses() == old @misses() + 1
     }
   } else {
-    @phase == old @phase and @landed == old @landed
+    @phase == old @phase and @landed == old @landed and @correction == old @correction
   }
 
   // The advice after a miss is for that very throw.
@@ -142,7 +147,7 @@ fn Round.land(edit self, take flight: Flight) {
 
 // After a miss the note goes back to whoever threw it, so a relay keeps the passes it has made.
 pub fn Round.try_again(edit self) {
-  claim @holder == old @holder and @landed == old @landed
+  claim identical(@lesson, old @lesson) and @holder == old @holder and @landed == old @landed
   claim @has_peeked == old @has_peeked and @correction == old @correction
   claim if old @phase is :missed(_) { @phase is :aiming } else { identical(self, old self) }
 
@@ -163,6 +168,7 @@ pub fn Round.peek(edit self) {
 // The answer if the player has peeked at it, or else the mend for their last miss.
 pub fn Round.suggestion(self) -> Throw? {
   claim if @phase is :missed(_) and @correction is some(advice) { result == advice.throw }
+  claim if @phase is :aiming and not @has_peeked { result == @correction?.throw }
   claim if result is some(throw) and @lesson.has_every_answer() {
     throw.thrower == @holder and works_by_hand(@lesson.figure, @lesson.room, throw)
   }
