@@ -9,8 +9,18 @@ one has been tried only in Chromium.
 
     stet run                         # serves it at http://127.0.0.1:8080
     stet prove --thorough            # proves the claims
-    stet test --thorough --scripts   # needs Chromium
+    stet test --thorough --scripts   # needs Chromium and Python
     stet release                     # writes the site to site/dist
+
+## Questions for the owner
+
+- Should the wall be drawn on the board after a note hits it? Today the flight ends in a cross
+  there, and only the floor and the words show the wall.
+- Should a pass back to an earlier friend count as a miss? Today it's free.
+- Should Space throw as it comes up, like the pointer? Today it throws as it goes down, though the
+  panel says "Press, then let go".
+- Should starting a lesson again forget a peek? Today it does, so you can peek, restart and earn
+  three stars.
 
 ## How to play
 
@@ -21,11 +31,14 @@ them finer, and Space lets go.
 
 - The teacher draws her figure over and over, so waiting costs nothing.
 - A throw while the chalk is up is refused, and isn't a miss. Letting go outside the picture calls a
-  throw off.
+  throw off, and so does opening the rules. For half a second after you start a lesson, try again or
+  close the rules, a click throws nothing, in case it's half of a double click.
+- The aim stays on the place that you last pointed at as the note changes desks.
 - Dots show the whole flight in the first three lessons, and its first four tiles after that.
 - After a miss the note goes back to whoever threw it. If a small change of aim or of timing would
-  have worked, a gold arrow and pin show it. Peek shows an answer. Advice on timing counts squares
-  along the figure, and straight across any gap.
+  have worked, with a twentieth of a second in which to let go, a gold arrow and pin show it. Peek
+  shows an answer, which from then on takes the advice's place while you aim. Advice on timing counts
+  squares along the figure, and straight across any gap.
 - A pass back to an earlier friend isn't a miss, and the relay goes on from there.
 - A lesson earns three stars with up to two misses and no peek, two with up to five misses, and
   otherwise one. Every lesson is open from the start.
@@ -41,7 +54,8 @@ them finer, and Space lets go.
   its trail, and for the board and the teacher at the same tick.
 - *Checked on every throw:* a square becomes a tile, to one part in a thousand.
 - *Only tested:* that the note sets off along your aim, since the map's angle is worked out with
-  floats. Page tests watch the note sail straight, curl round the circle and snap at a corner.
+  floats. Page tests watch the note sail straight, curl round the circle and snap at a corner, and
+  check that the aim stays on a resting pointer in every lesson, and after each relay's first catch.
 
 **Her figure is sketched beforehand.**
 
@@ -77,14 +91,20 @@ them finer, and Space lets go.
 - *Only tested:* that this map lays the flight on the chalk, to half a pixel on generated throws, and
   the clock that counts those seconds. Page tests read back a miss on a tattletale, a table, a wall
   and a gap, with its cross and the circles beside it, and the figure that's sketched on the floor.
+  A sweep of misses from every desk checks that the pins' labels cover neither the flight, nor an
+  obstacle's middle, nor each other. Whatever stopped the note is drawn even past the board's edge,
+  though the top of the picture can still cut off part of it.
 
 **Advice is never wrong.**
 
 - *Proved:* the throw that's suggested after a miss is from the same desk, and reaches a friend
-  further along, and never an earlier one. There is one whenever changing just the aim by up to 30
-  degrees, or just the moment by up to 30 twentieths of a second, would have worked. Each frame asks
-  for the gold arrow and pin at the suggested throw's aim and moment.
+  further along, and never an earlier one. It does so at every tick of the twentieth of a second
+  around its moment, as each stored answer does. There is advice whenever changing just the aim by 1
+  to 30 whole degrees, or just the moment by 1 to 30 whole twentieths of a second, gives such a
+  throw. It stays while you aim again, unless you've peeked. Each frame asks for the gold arrow and
+  pin at the suggested throw's aim and moment.
 - *Only tested:* putting it into words. A test does just what they say, from every thrower's desk.
+- *Not promised:* that advice still works a degree off its aim.
 
 **A worse go never costs you stars.**
 
@@ -97,8 +117,8 @@ them finer, and Space lets go.
 **Where the proofs stop.** They're about calls that return, so they don't rule out a panic. "A frame
 asks for" means that the painting function is called with those places. Turning a place into pixels,
 the colors, what covers what, and the page's clock and controls are only tested, by page tests that
-play by pointer, touch and keys, and read back the words and chosen pixels. No test listens to the
-sounds.
+play by pointer, touch and keys, and read back the words and chosen pixels. A script in test/ wipes
+the canvases, as a browser may, and sees them come back. No test listens to the sounds.
 
 ## The code
 
