@@ -31,6 +31,12 @@ pub fn correct(lesson: Lesson, missed: Throw) -> Correction? {
   }
 
   for steps in 1..=most_steps {
+    invariant every fewer in 1..steps {
+      every tried: Nudge {
+        not works_by_hand(lesson.figure, lesson.room, nudged(missed, tried, fewer))
+      }
+    }
+
     for nudge in Nudge.all {
       nearest = attempt(lesson, missed, nudge, steps) else continue
       leeway = steps_to_spare(lesson, missed, nearest)
@@ -42,6 +48,10 @@ pub fn correct(lesson: Lesson, missed: Throw) -> Correction? {
 }
 
 fn attempt(lesson: Lesson, missed: Throw, nudge: Nudge, steps: Int) -> Correction? {
+  spec changed = nudged(missed, nudge, steps)
+  claim (result is none) == not works_by_hand(lesson.figure, lesson.room, changed)
+  claim if result is some(found) { found == Correction { nudge, steps, throw: changed } }
+
   throw = nudged(missed, nudge, steps)
   if is_forgiving(lesson.figure, lesson.room, throw) {
     Correction { nudge, steps, throw }

@@ -80,6 +80,8 @@ pub spec fn reaches_later_friend(figure: Figure, room: Room, throw: Throw) -> Bo
 // Nobody can let go on an exact tick. This is whether a throw works all through the twentieth of a
 // second around its own.
 pub spec fn works_by_hand(figure: Figure, room: Room, throw: Throw) -> Bool {
+  opaque
+
   reaches_later_friend(figure, room, throw) and every tick: Size {
     if throw.tick - 3 <= tick <= throw.tick + 3 {
       reaches_later_friend(figure, room, Throw { ..throw, tick })
@@ -98,6 +100,7 @@ pub fn is_good(figure: Figure, room: Room, throw: Throw) -> Bool {
 pub fn is_forgiving(figure: Figure, room: Room, throw: Throw) -> Bool {
   claim result == works_by_hand(figure, room, throw)
 
+  proof unfold works_by_hand(figure, room, throw)
   if not is_good(figure, room, throw) { return false }
   for tick in max(throw.tick - ticks_of_grace, 0)..=throw.tick + ticks_of_grace {
     invariant every tried: Size {
