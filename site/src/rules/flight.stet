@@ -100,7 +100,6 @@ pub fn is_good(figure: Figure, room: Room, throw: Throw) -> Bool {
 pub fn is_forgiving(figure: Figure, room: Room, throw: Throw) -> Bool {
   claim result == works_by_hand(figure, room, throw)
 
-  proof unfold works_by_hand(figure, room, throw)
   if not is_good(figure, room, throw) { return false }
   for tick in max(throw.tick - ticks_of_grace, 0)..=throw.tick + ticks_of_grace {
     invariant every tried: Size {
