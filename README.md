@@ -16,11 +16,8 @@ one has been tried only in Chromium.
 
 - Should the wall be drawn on the board after a note hits it? Today the flight ends in a cross
   there, and only the floor and the words show the wall.
-- Should a pass back to an earlier friend count as a miss? Today it's free.
 - Should Space throw as it comes up, like the pointer? Today it throws as it goes down, though the
   panel says "Press, then let go".
-- Should starting a lesson again forget a peek? Today it does, so you can peek, restart and earn
-  three stars.
 
 ## How to play
 
@@ -39,7 +36,11 @@ them finer, and Space lets go.
   have worked, with a twentieth of a second in which to let go, a gold arrow and pin show it. Peek
   shows an answer, which from then on takes the advice's place while you aim. Advice on timing counts
   squares along the figure, and straight across any gap.
-- A pass back to an earlier friend isn't a miss, and the relay goes on from there.
+- Advice is given only where it works for a twentieth of a second, and needn't work a degree off.
+- The board shows whoever stopped a note, though the top of the picture may cut off part of them.
+- A pass back to an earlier friend is free, and the relay goes on from there.
+- Starting a lesson again is a clean go, with no misses and no peek. The arrow and pin are gone, so
+  the throw is your own.
 - A lesson earns three stars with up to two misses and no peek, two with up to five misses, and
   otherwise one. Every lesson is open from the start.
 - Stars, Sound and Slow chalk, which halves the speed, are kept in the browser.

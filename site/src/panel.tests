@@ -124,3 +124,21 @@ test "a double click on Got it doesn't throw the note, though the classroom is u
   throw_at(tab, floor(11.0, 5.0), after: 600ms)
   expect headline(tab) == "It’s away…"
 }
+
+test "starting a lesson again is a clean go, with no misses, peek, arrow or pin" {
+  set_time_limit(120s)
+
+  // The answer is at 13 degrees, and 5.5 squares along the line.
+  advice = [floor(2.0, 3.0).toward(13.0), board(-4.61, -0.92)]
+  tab = open_game()
+  throw_at(tab, floor(0.5, 3.0), after: 1.1s)
+  wait(800ms)
+  tab.click("Peek")
+  wait(200ms)
+  expect tab.is_visible("1 miss") and tab.count(css(".misses .earned")) == 2
+  expect advice.all(place => looks_like(color(tab, place), gold))
+  choose_lesson(tab, 1)
+  wait(200ms)
+  expect tab.is_visible("0 misses") and tab.count(css(".misses .earned")) == 3
+  expect not advice.any(place => looks_like(color(tab, place), gold))
+}
