@@ -16,20 +16,24 @@ one has been tried only in Chromium.
 
 - Should the wall be drawn on the board after a note hits it? Today the flight ends in a cross
   there, and only the floor and the words show the wall.
-- Should Space throw as it comes up, like the pointer? Today it throws as it goes down, though the
-  panel says "Press, then let go".
 
 ## How to play
 
 Study the faint figure on the board, where one square is one tile of the floor. Point to aim, press,
 and let go as the chalk reaches the piece you need. Green circles catch the note. Red circles, round
 tables and walls stop it, and it sails over everyone else. On a keyboard, ← and → aim, Shift makes
-them finer, and Space lets go.
+them finer, and Space winds up as it goes down and throws as it comes up.
 
 - The teacher draws her figure over and over, so waiting costs nothing.
-- A throw while the chalk is up is refused, and isn't a miss. Letting go outside the picture calls a
-  throw off, and so does opening the rules. For half a second after you start a lesson, try again or
-  close the rules, a click throws nothing, in case it's half of a double click.
+- A throw while the chalk is up is refused, and isn't a miss.
+- Whichever takes hold of the note first, Space or a pointer, keeps it. Either may be pressed in
+  mid-flight, to get a relay's next throw ready.
+- Escape calls a held throw off, as opening the rules, starting a lesson and leaving the window do.
+  So does lifting its pointer outside the picture, or for Space, moving the focus off the classroom,
+  which Space focuses if nothing has the focus. That isn't a miss, and the release does nothing.
+- After a miss, a click or Space tries again, and that same press throws nothing. For half a second
+  after you start a lesson, try again or close the rules, a click throws nothing, in case it's half
+  of a double click.
 - The aim stays on the place that you last pointed at as the note changes desks.
 - Dots show the whole flight in the first three lessons, and its first four tiles after that.
 - After a miss the note goes back to whoever threw it. If a small change of aim or of timing would

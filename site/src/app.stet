@@ -8,7 +8,13 @@ import ./panel { Panel }
 
 view Page() {
   // A key that's pressed while nothing has the focus goes to the game.
-  <main class="light" on.keydown={if event.target_is_self { keys.press(event) }}>
+  <main
+    class="light"
+    on.keydown={
+      if event.target_is_self { keys.press(event) } else { keys.ignore_held_space(event) }
+    }
+    on.keyup={keys.release(event)}
+  >
     <h1>"Follow the Chalk"</h1>
     <Classroom/>
     <Panel/>

@@ -77,13 +77,14 @@ test "whatever hands the note back to you, a double click on it tries no throw" 
   expect headline(tab) == "Get the note to Mina" and tab.count(css(".misses .earned")) == 3
 }
 
-test "a held Space throws once, and presses nothing that turns up afterward" {
+test "a Space that's held from mid-flight presses nothing that turns up afterward" {
   set_time_limit(120s)
   (target, outcome) =
     each((floor(11.0, 5.0), "Mina writes back"), (floor(0.5, 3.0), "It hit the wall"))
   tab = open_game()
   player.point_at(tab, target)
   wait(1.1s)
+  tab.press("space")
   tab.key_down("space")
   for _ in 0..10 {
     wait(500ms)

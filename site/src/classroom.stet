@@ -19,10 +19,11 @@ pub view Classroom() {
       tabindex="0"
       autofocus
       on.keydown={keys.press(event)}
+      on.blur={game.call_off(:space)}
       on.pointerdown={press(event)}
       on.pointermove={follow(event)}
       on.pointerup={release(event)}
-      on.pointercancel={if game.grip == event.id { game.relax() }}
+      on.pointercancel={game.call_off(:pointer(event.id))}
       on.mount={await paint_scene(element)}
     ></canvas>
   </div>
@@ -31,7 +32,7 @@ pub view Classroom() {
 fn press(event: PointerEvent) {
   if event.button != 0 or is_second_pointer(event) { return }
   follow(event)
-  if game.has_missed { game.move_on() } else { game.wind_up(event.id) }
+  if game.has_missed { game.move_on() } else { game.wind_up(:pointer(event.id)) }
 }
 
 fn follow(event: PointerEvent) {
@@ -41,12 +42,17 @@ fn follow(event: PointerEvent) {
 
 // Letting go outside the picture calls the throw off.
 fn release(event: PointerEvent) {
-  if game.grip != event.id { return }
   is_inside = 0.0 <= event.x <= event.width and 0.0 <= event.y <= event.height
-  if is_inside and not game.sit_out_double_click.running { game.let_go() } else { game.relax() }
+  if is_inside and not game.sit_out_double_click.running {
+    game.let_go(:pointer(event.id))
+  } else {
+    game.call_off(:pointer(event.id))
+  }
 }
 
-fn is_second_pointer(event: PointerEvent) -> Bool { game.grip is some(id) and id != event.id }
+fn is_second_pointer(event: PointerEvent) -> Bool {
+  game.grip is some(:pointer(id)) and id != event.id
+}
 
 fn paint_backdrop(canvas: HTMLCanvasElement) {
   context = canvas.get_context("2d") else return

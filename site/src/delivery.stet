@@ -1,6 +1,7 @@
 // The note, unfolded, with its reply.
 import widgets/dialog
 import ./game
+import ./keys
 import ./script { script_for }
 import ./timetable { StarRow }
 
@@ -10,12 +11,11 @@ pub view Delivery() {
   live addressee = @class.friends[@class.addressee()].pupil.label
   live confession = if game.round.has_peeked { " and a peek at the answer" } else { "" }
 
-  // A Space that's still held from the throw would otherwise press a button as it's let go.
   <dialog.Dialog
     class="delivery"
     aria-label="The note"
     on.close={game.fold_note()}
-    on.keydown={if event.key == " " and event.repeat { event.prevent_default() }}
+    on.keydown={keys.ignore_held_space(event)}
   >
     <h2>"To {@addressee}"</h2>
     <p class="handwriting sent">{@words.note}</p>

@@ -98,6 +98,7 @@ test "a Space that's been held since the throw doesn't skip the note" {
   tab = open_game()
   player.point_at(tab, floor(11.0, 5.0))
   wait(1.5s)
+  tab.press("space")
   tab.key_down("space")
   wait(4.5s)
   tab.key_repeat("space")

@@ -27,8 +27,10 @@ pub live aim: Aim = match @target {
   :place(place) => layout.aim_from(@round.desk(), place)
 }
 
-// The pointer that's holding the note back, ready to throw.
-pub var grip: Int? = none
+// What's holding the note back, ready to throw.
+pub type Grip = space | pointer(id: Int)
+
+pub var grip: Grip? = none
 
 // How long it is since the note missed or was delivered.
 pub var seconds_over = 0.0
@@ -86,12 +88,20 @@ task reward_delivery {
   unfold_note()
 }
 
-// A button that's let go in another window is never reported.
+// A button or a key that's let go in another window is never reported.
 task relax_on_blur {
   loop {
     await Window.wait_for(["blur"])
     relax()
   }
+}
+
+// A pointer can hold the note wherever the focus is, so this listens to the whole page.
+task relax_on_escape {
+  run while @grip is not none
+
+  await Window.wait_for_key("Escape")
+  relax()
 }
 
 pub fn begin(chosen: Topic) {
@@ -121,11 +131,19 @@ pub fn aim_at(place: Vector) { @target = :place(place) }
 pub fn turn_by(degrees: Int) { @target = :angle(aim_of(@aim + degrees)) }
 
 // This is allowed while the note is in the air, so that a relay's next throw can be got ready.
-pub fn wind_up(pointer: Int) { @grip = pointer }
+// Whatever takes hold first keeps the note, and nothing else can throw it or give it up.
+pub fn wind_up(holder: Grip) {
+  if @grip is none { @grip = holder }
+}
 
-pub fn relax() { @grip = none }
+pub fn call_off(holder: Grip) {
+  if @grip == holder { relax() }
+}
 
-pub fn let_go() {
+fn relax() { @grip = none }
+
+pub fn let_go(holder: Grip) {
+  if @grip != holder { return }
   relax()
   if not @is_aiming { return }
   sound.wake()

@@ -131,6 +131,7 @@ test "the arrow keys aim and Space throws, but holding Space doesn't skip the mi
   tab.press("shift+left")
   expect player.aim(tab) == 356
   wait(1.5s)
+  tab.press("space")
   tab.key_down("space")
   wait(6s)
   tab.key_repeat("space")

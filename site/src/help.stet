@@ -3,7 +3,12 @@ import widgets/shortcuts
 import ./keys
 
 pub view Help(on.close) {
-  <dialog.Dialog class="help enamel" aria-label="Class rules" on.close={on.close()}>
+  <dialog.Dialog
+    class="help enamel"
+    aria-label="Class rules"
+    on.close={on.close()}
+    on.keydown={keys.ignore_held_space(event)}
+  >
     <header class="row">
       <h2>"Class rules"</h2>
       <button class="primary end" on.click={on.close()}>"Got it"</button>
@@ -15,7 +20,7 @@ pub view Help(on.close) {
       </li>
       <li>
         <strong>"Press, aim and let go. "</strong>
-        "To call a throw off, let go outside the picture. If you miss your moment, she’ll draw the figure again."
+        "Hold the pointer or Space down, and the note flies as it comes up. To call a throw off, press Escape, or lift the pointer outside the picture. If you miss your moment, she’ll draw the figure again."
       </li>
       <li>
         <strong>"Green circles catch, and red circles tell. "</strong>

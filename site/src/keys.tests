@@ -1,5 +1,5 @@
-import test_tabs { wait }
-import ./player { choose_lesson, floor, headline, open_game, point_at }
+import test_tabs { css, wait }
+import ./player { choose_lesson, floor, headline, open_game, point_at, throw_at }
 
 test "Space throws while Shift is still held for a fine aim" with test_tabs {
   tab = open_game()
@@ -13,9 +13,11 @@ test "Space throws while Shift is still held for a fine aim" with test_tabs {
 
 test "every key of the game makes the same kind of move with Shift held" {
   for plain in commands.filter(command => not command.keys.starts_with("shift+")) {
+    // Escape needs no second command, and grip.tests presses it with Shift.
+    if plain.id is :call_off { continue }
     expect commands.first_where(command => command.keys == "shift+{plain.keys}") is some(shifted)
       and match plain.id {
-        :throw => shifted.id is :throw
+        :throw | :call_off => shifted.id == plain.id
         :turn(degrees) => shifted.id is :turn(finer) and finer * degrees > 0
       }
   }
@@ -36,4 +38,75 @@ test "a held Space throws as it comes up, whatever Shift and its repeats do" wit
   tab.key_up("space")
   wait(3.5s)
   expect headline(tab) == "Delivered!" and tab.is_visible("0 misses")
+}
+
+test "Space gets a relay's next throw ready in mid-flight, and a click can't take it"
+    with test_tabs {
+  set_time_limit(120s)
+  tab = open_game()
+  choose_lesson(tab, 11)
+  throw_at(tab, floor(5.0, 3.0), after: 2.6s)
+  wait(300ms)
+  tab.key_down("space")
+  point_at(tab, floor(5.0, 7.0))
+  wait(2.9s)
+  throw_at(tab, floor(5.0, 7.0), after: 0s)
+  expect headline(tab) == "Felix has it! On to Mina"
+  wait(200ms)
+  tab.key_up("space")
+  wait(1.5s)
+  expect headline(tab) == "Juno has it! On to Mina" and tab.is_visible("0 misses")
+}
+
+test "Escape calls a held Space off, and a fresh tap throws" with test_tabs {
+  set_time_limit(120s)
+  tab = open_game()
+  point_at(tab, floor(11.0, 5.0))
+  wait(1.5s)
+  tab.key_down("space")
+  wait(300ms)
+  tab.press("escape")
+  tab.key_repeat("space")
+  wait(200ms)
+  tab.key_up("space")
+  wait(1s)
+  expect headline(tab) == "Get the note to Mina" and tab.is_visible("0 misses")
+  tab.press("space")
+  wait(3s)
+  expect headline(tab) == "Delivered!"
+}
+
+test "a Space that goes down with nothing focused throws, unless the focus then moves"
+    with test_tabs {
+  (key, outcome) = each(("left", "It’s away…"), ("tab", "Get the note to Mina"))
+  tab = open_game()
+  tab.click(css(".lesson p"))
+  tab.key_down("space")
+  wait(1.1s)
+  tab.press(key)
+  tab.key_repeat("space")
+  tab.key_up("space")
+  expect headline(tab) == outcome and tab.count(css(".misses .earned")) == 3
+}
+
+test "a Space that goes down on a button still presses it, however long it's held" with test_tabs {
+  tab = open_game()
+  wait(1.1s)
+  tab.focus("Rules")
+  for dialogs in [1, 0] {
+    tab.key_down("space")
+    tab.key_repeat("space")
+    tab.key_up("space")
+    expect tab.count(css("dialog")) == dialogs
+  }
+
+  expect headline(tab) == "Get the note to Mina"
+}
+
+test "the rules give the keys" with test_tabs {
+  tab = open_game()
+  tab.click("Rules")
+  sheet = tab.texts(css("dialog dl")).join("")
+  expect sheet.contains("Hold and let go to throw, or try again Space")
+  expect sheet.contains("Call a held throw off Esc")
 }
