@@ -199,3 +199,55 @@ test "her face shows even at its furthest above the board, and below it" with te
   nose = player.Place { x: furthest.face.x, y: furthest.face.y + 4.0 }
   expect looks_like(color(tab, nose), 0xfde0cd)
 }
+
+// Bricks, mortar and any blend of the two are opaque and warm, as no chalk, pin or cross is.
+fn is_walled(tab: BrowserTab, x: F64, y: F64) -> Bool {
+  paint = color(tab, board(x, y))
+  paint.a == 255 and paint.r > paint.g + 20 and paint.g > paint.b + 15 and paint.b > 60
+}
+
+test "the board shows the wall that was hit, until Space takes the note back" with test_tabs {
+  set_time_limit(120s)
+  tab = open_game()
+  choose_lesson(tab, 3)
+  throw_at(tab, floor(5.0, 1.0), after: 2s)
+
+  // The wall waits for the tracing to settle, as the class does.
+  wait(2s)
+  expect headline(tab) == "It hit the wall" and color(tab, board(2.1, -1.0)).a == 0
+  wait(1s)
+  expect is_traced(tab, -1.0, -3.0) and is_traced(tab, 1.4, -3.0) and is_crossed(tab, 2.0, -3.0)
+  expect is_crossed(tab, 2.2, -2.8)
+  for y in [-3.9, -2.0, 0.0, 2.5, 3.9] {
+    expect is_walled(tab, 2.1, y) and color(tab, board(1.9, y)).a == 0
+  }
+
+  expect not is_walled(tab, 2.1, 4.1) and not is_walled(tab, 2.1, -4.1)
+  tab.key_down("space")
+  wait(2s)
+  tab.key_repeat("space")
+  tab.key_up("space")
+  expect color(tab, board(2.1, -1.0)).a == 0
+  expect headline(tab) == "Get the note to Mina" and tab.is_visible("1 miss")
+}
+
+test "a wall ends at its corners, and the fishbowl's miss shows none" with test_tabs {
+  set_time_limit(120s)
+  (aim, outcome) = each((180.0, "It hit the wall"), (0.0, "Straight into the fishbowl"))
+  tab = open_game()
+  choose_lesson(tab, 4)
+  throw_at(tab, floor(2.0, 1.0).toward(aim, tiles: 1.5), after: 2s)
+  wait(3s)
+  expect headline(tab) == outcome and is_traced(tab, -3.0, 0.0) and is_traced(tab, -3.0, 1.4)
+  if outcome == "It hit the wall" {
+    expect is_crossed(tab, -3.0, 2.0) and color(tab, board(7.0, 2.0)).a == 0
+    for x in [-3.9, -2.0, 0.0, 2.0, 4.9] {
+      expect is_walled(tab, x, 2.1) and not is_walled(tab, x, 1.9)
+    }
+
+    expect not is_walled(tab, -4.1, 2.1) and not is_walled(tab, 5.1, 2.1)
+  } else {
+    // The back wall would lie along x = -2, and the left one along y = -2.
+    expect not is_walled(tab, -1.9, -1.5) and not is_walled(tab, -8.0, -2.1)
+  }
+}
