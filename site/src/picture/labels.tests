@@ -8,12 +8,28 @@ fn play(edit round: Round, tick: Int, aim: Aim) {
   while round.phase is :flying(_) { round.advance() }
 }
 
-// The place on the board that a flight's projection takes to this desk.
-fn on_board_for(lesson: Lesson, missed: Flight, desk: Point) -> Vector {
+// The place on the board that a flight's projection takes to this point of the floor.
+pub fn on_board_for(lesson: Lesson, missed: Flight, point: Point) -> Vector {
   laid = projection(lesson.figure, lesson.room, missed.throw)
   turn_back = vec2(F64(laid.turn.cos), -F64(laid.turn.sin)) / 1000.0
-  squares = (desk.measured_in(1_000_000) - laid.desk.measured_in(1_000_000)).rotate(turn_back)
+  squares = (point.measured_in(1_000_000) - laid.desk.measured_in(1_000_000)).rotate(turn_back)
   on_board(laid.chalk) + vec2(squares.x, -squares.y) * 24.0
+}
+
+// Places on the board that are a quarter of a tile into a wall, one for each tile along it, with
+// whether the note reached that wall.
+pub fn wall_samples(lesson: Lesson, missed: Flight) -> List<(Vector, Bool)> {
+  end = missed.end().measured_in(1_000_000)
+  var samples = List<(Vector, Bool)>()
+  for along in List.filled_by(16, i => F64(i) + 0.5) {
+    samples += [(vec2(along, -0.25), end.y <= 0.0), (vec2(along, 9.25), end.y >= 9.0)]
+    if along > 9.0 { continue }
+    samples += [(vec2(-0.25, along), end.x <= 0.0), (vec2(16.25, along), end.x >= 16.0)]
+  }
+
+  samples
+    .map(((tiles, is_hit)) => (on_board_for(lesson, missed, Point.near(tiles, 1_000_000)), is_hit))
+    .filter(((place, _)) => 170.0 < place.x < 838.0 and 22.0 < place.y < 210.0)
 }
 
 fn distance(label: Area, place: Vector) -> F64 {
@@ -43,6 +59,10 @@ fn expect_legible(round: Round, missed: Flight) {
     expect distance(label, on_board(marks[missed.last_tick()].at)) > 8.0
     for hazard in round.lesson.room.hazards {
       expect distance(label, on_board_for(round.lesson, missed, hazard.at)) > 12.0
+    }
+
+    for (place, is_hit) in wall_samples(round.lesson, missed) {
+      if is_hit { expect distance(label, place) > 0.0 }
     }
   }
 }

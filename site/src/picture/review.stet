@@ -4,7 +4,7 @@ import vectors { vec2 }
 import ../rules/flight { Flight, projection }
 import ../rules/geometry { Projection, Vector, angle_of, polar }
 import ../rules/lessons { Lesson }
-import ../rules/room { Hazard, catching_reach }
+import ../rules/room { Hazard, Wall, catching_reach }
 import ./chalkwork
 import ./colors
 import ./furniture
@@ -95,6 +95,9 @@ fn draw_path(pen: Pen, missed: Flight, tracing: Tracing) {
 // The class shrinks with the flight, to show who was in the chalk's way.
 fn draw_class(pen: Pen, lesson: Lesson, missed: Flight, tracing: Tracing) {
   claim every hazard in lesson.room.hazards { Pen.at(place: tracing.place(hazard.at)) called }
+  claim every wall in Wall.all {
+    if wall.is_reached(missed.end()) { Pen.at(place: tracing.place(wall.from)) called }
+  }
 
   for hazard in lesson.room.hazards {
     // Whatever stopped the note is shown in full, even if it falls past the board's edge.

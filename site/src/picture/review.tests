@@ -6,6 +6,7 @@ import ../player {
 import ../rules/flight { Throw, fly }
 import ../rules/geometry { Aim }
 import ../rules/lessons { Topic }
+import ./labels
 
 test "a settled tracing lies on the chalk that it copied, to within half a pixel" (
   topic: Topic,
@@ -184,27 +185,34 @@ fn snatches() -> List<Snatch> {
   found
 }
 
+// Makes a lesson's first throw, whose tick has to fall on a frame, and skips to its tracing.
+fn open_settled(topic: Topic, throw: Throw) -> BrowserTab {
+  desk = Lesson(topic).room.friends[0].at.measured_in(1_000_000)
+  target = floor(desk.x, desk.y).toward(F64(throw.aim), tiles: 1.3)
+  tab = open_game()
+  tab.set_reduced_motion(true)
+  choose_lesson(tab, topic.number())
+  throw_at(tab, target, after: 100ms * (throw.tick / 12))
+  while headline(tab) == "It’s away…" { wait(500ms) }
+  wait(100ms)
+  tab
+}
+
 test "her face shows even at its furthest above the board, and below it" with test_tabs {
   set_time_limit(120s)
   way = each(1.0, -1.0)
   furthest = snatches().min_by(snatch => snatch.face.y * way) else panic("she stops some notes")
-  desk = Lesson(furthest.topic).room.friends[0].at.measured_in(1_000_000)
-  target = floor(desk.x, desk.y).toward(F64(furthest.throw.aim), tiles: 1.3)
-  tab = open_game()
-  tab.set_reduced_motion(true)
-  choose_lesson(tab, furthest.topic.number())
-  throw_at(tab, target, after: 100ms * (furthest.throw.tick / 12))
-  while headline(tab) == "It’s away…" { wait(500ms) }
-  wait(100ms)
+  tab = open_settled(furthest.topic, furthest.throw)
   nose = player.Place { x: furthest.face.x, y: furthest.face.y + 4.0 }
   expect looks_like(color(tab, nose), 0xfde0cd)
 }
 
 // Bricks, mortar and any blend of the two are opaque and warm, as no chalk, pin or cross is.
-fn is_walled(tab: BrowserTab, x: F64, y: F64) -> Bool {
-  paint = color(tab, board(x, y))
+fn is_brickwork(paint: test_tabs.TestColor) -> Bool {
   paint.a == 255 and paint.r > paint.g + 20 and paint.g > paint.b + 15 and paint.b > 60
 }
+
+fn is_walled(tab: BrowserTab, x: F64, y: F64) -> Bool { is_brickwork(color(tab, board(x, y))) }
 
 test "the board shows the wall that was hit, until Space takes the note back" with test_tabs {
   set_time_limit(120s)
@@ -249,5 +257,32 @@ test "a wall ends at its corners, and the fishbowl's miss shows none" with test_
   } else {
     // The back wall would lie along x = -2, and the left one along y = -2.
     expect not is_walled(tab, -1.9, -1.5) and not is_walled(tab, -8.0, -2.1)
+  }
+}
+
+test "however the room is turned, the board shows just the walls that were reached" with test_tabs {
+  set_time_limit(5m)
+
+  // These reach the left, back, right and front walls, a corner, a tattletale, and a gap.
+  (topic, tick, aim, walls) = each(
+    (Topic.circle, 180, 140, 1),
+    (Topic.square, 240, 310, 1),
+    (Topic.figure_eight, 120, 20, 1),
+    (Topic.wave, 240, 80, 1),
+    (Topic.triangle, 120, 211, 2),
+    (Topic.square, 240, 30, 0),
+    (Topic.dotted_line, 420, 300, 0),
+  )
+
+  (lesson, throw) = (Lesson(topic), Throw { thrower: 0, tick, aim })
+  missed = fly(lesson.figure, lesson.room, throw)
+  expect Wall.all.count(wall => wall.is_reached(missed.end())) == walls
+  tab = open_settled(topic, throw)
+  cross = on_board(lesson.figure.marks[missed.last_tick()].at)
+  samples =
+    labels.wall_samples(lesson, missed).filter(((place, _)) => (place - cross).length() > 14.0)
+  expect samples.any(((_, is_hit)) => is_hit == (walls > 0))
+  for (place, is_hit) in samples {
+    expect is_brickwork(color(tab, player.Place { x: place.x, y: place.y })) == is_hit
   }
 }

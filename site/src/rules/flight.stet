@@ -1,7 +1,7 @@
 // The one law of this classroom is that a thrown note copies the chalk.
 import ./figure { Figure }
 import ./geometry { Aim, Point, Projection, Turn }
-import ./room { Ending, Room, are_within }
+import ./room { Ending, Room, Wall, are_within }
 
 const ticks_of_grace = 3
 
@@ -52,6 +52,9 @@ pub fn fly(figure: Figure, room: Room, throw: Throw) -> Flight {
     some(ending) => result.ending == ending
     none => result.ending == :dropped and not figure.is_drawing(result.last_tick() + 1)
   }
+
+  // A wall is blamed just when there's one to show for it.
+  claim (result.ending is :hit_wall) == (any wall: Wall { wall.is_reached(result.end()) })
 
   board_to_floor = projection(figure, room, throw)
   var path = List<Point>()

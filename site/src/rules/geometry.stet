@@ -70,7 +70,7 @@ pub fn Projection.onto_floor(self, point: Point) -> Point {
 }
 
 // Twice a triangle's area, which is positive if going from a to b to c bends to the left.
-spec fn bend(a: Point, b: Point, c: Point) -> Int {
+pub spec fn bend(a: Point, b: Point, c: Point) -> Int {
   (b.x - a.x) * (c.y - a.y) - (b.y - a.y) * (c.x - a.x)
 }
 

@@ -1,5 +1,5 @@
 // Who sits where, and what a note meets at each point of the floor.
-import ./geometry { Point, squared_distance, tile }
+import ./geometry { Point, bend, squared_distance, tile }
 
 // The floor's size in tiles. The board is along its top edge.
 pub const width = 16
@@ -66,6 +66,26 @@ pub fn is_indoors(point: Point) -> Bool {
   claim result == (0 < point.x < 16 * tile and 0 < point.y < 9 * tile)
 
   0 < point.x < width * tile and 0 < point.y < depth * tile
+}
+
+// Each wall runs from corner to corner, with the room on its left.
+pub table Wall | from: Point | to: Point {
+  back | spot(0, 0) | spot(width, 0)
+  right | spot(width, 0) | spot(width, depth)
+  front | spot(width, depth) | spot(0, depth)
+  left | spot(0, depth) | spot(0, 0)
+}
+
+pub fn Wall.is_reached(self, point: Point) -> Bool {
+  // The point is on the line through the wall's corners, or past it.
+  claim result == (bend(@from, @to, point) <= 0)
+
+  match self {
+    :back => point.y <= 0
+    :right => point.x >= width * tile
+    :front => point.y >= depth * tile
+    :left => point.x <= 0
+  }
 }
 
 pub fn Room.addressee(self) -> Size { @friends.size - 1 }
