@@ -12,11 +12,6 @@ one has been tried only in Chromium.
     stet test --thorough --scripts   # needs Chromium and Python
     stet release                     # writes the site to site/dist
 
-## Questions for the owner
-
-- Should the wall be drawn on the board after a note hits it? Today the flight ends in a cross
-  there, and only the floor and the words show the wall.
-
 ## How to play
 
 Study the faint figure on the board, where one square is one tile of the floor. Point to aim, press,
@@ -42,6 +37,7 @@ them finer, and Space winds up as it goes down and throws as it comes up.
   squares along the figure, and straight across any gap.
 - Advice is given only where it works for a twentieth of a second, and needn't work a degree off.
 - The board shows whoever stopped a note, though the top of the picture may cut off part of them.
+  A wall that was hit is drawn there in brick, or both walls in a corner.
 - A pass back to an earlier friend is free, and the relay goes on from there.
 - Starting a lesson again is a clean go, with no misses and no peek. The arrow and pin are gone, so
   the throw is your own.
@@ -93,12 +89,15 @@ them finer, and Space winds up as it goes down and throws as it comes up.
 
 - *Proved:* whatever kind of miss it was, each frame from two seconds on asks for the whole flight,
   and for every tattletale and table, at the places that one map from floor to board gives them.
+  With them it asks for each wall that the note reached, starting from its corner, and for no other.
+  A flight blames a wall just when it has reached one.
 - *Only tested:* that this map lays the flight on the chalk, to half a pixel on generated throws, and
   the clock that counts those seconds. Page tests read back a miss on a tattletale, a table, a wall
   and a gap, with its cross and the circles beside it, and the figure that's sketched on the floor.
-  A sweep of misses from every desk checks that the pins' labels cover neither the flight, nor an
-  obstacle's middle, nor each other. Whatever stopped the note is drawn even past the board's edge,
-  though the top of the picture can still cut off part of it.
+  They also read a wall's direction, its length and the side that its thickness is on, and see a
+  tattletale who stopped the note drawn past the board's edge. A sweep of misses from every desk
+  checks that the pins' labels cover neither the flight, nor a wall that was hit, nor an obstacle's
+  middle, nor each other.
 
 **Advice is never wrong.**
 

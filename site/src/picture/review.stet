@@ -15,6 +15,9 @@ import ./pupils
 const seconds_before_lifting = 0.6
 const seconds_to_settle = 1.1
 
+// This is its size on the floor, before it's shrunk.
+const wall_thickness = 36.0
+
 // The tracing on its way to the board. The thrower's desk has moved from `desk` to `pin`.
 data Tracing { desk: Vector, pin: Vector, scale: F64, angle: F64 }
 
@@ -73,7 +76,7 @@ pub fn draw_flight_on_figure(pen: Pen, lesson: Lesson, missed: Flight, seconds: 
   })
 }
 
-// Where the flight, its pin and cross, and the class are once the tracing has settled.
+// Where the flight, its pin and cross, the class and any wall are once the tracing has settled.
 pub fn areas_on_board(lesson: Lesson, missed: Flight) -> List<Area> {
   tracing = Tracing(projection(lesson.figure, lesson.room, missed.throw), 1.0)
   ends = [missed.path[0], missed.end()]
@@ -82,6 +85,20 @@ pub fn areas_on_board(lesson: Lesson, missed: Flight) -> List<Area> {
   missed.path.map(point => Area.around(tracing.place(point), 10.0, 10.0))
     + ends.map(point => Area.around(tracing.place(point), 20.0, 20.0))
     + desks.map(point => Area.around(tracing.place(point), 36.0, 36.0))
+    + Wall.all
+      .filter(wall => wall.is_reached(missed.end()))
+      .flat_map(wall => areas_of(wall, tracing))
+}
+
+// Overlapping boxes along as much of a wall as is on the board.
+fn areas_of(wall: Wall, tracing: Tracing) -> List<Area> {
+  (from, to) = (tracing.place(wall.from), tracing.place(wall.to))
+  side = wall_thickness * tracing.scale
+  outward = (to - from).normalize_or_zero().perpendicular() * (side / 2.0)
+  steps = 32
+  List
+    .filled_by(steps + 1, i => Area.around(from.mix(to, F64(i) / F64(steps)) + outward, side, side))
+    .filter(area => area.overlaps(layout.board))
 }
 
 fn draw_path(pen: Pen, missed: Flight, tracing: Tracing) {
@@ -92,11 +109,19 @@ fn draw_path(pen: Pen, missed: Flight, tracing: Tracing) {
   pen.line(places, colors.blue_chalk, 5.0)
 }
 
-// The class shrinks with the flight, to show who was in the chalk's way.
+// The class shrinks with the flight, to show who or what was in the chalk's way.
 fn draw_class(pen: Pen, lesson: Lesson, missed: Flight, tracing: Tracing) {
   claim every hazard in lesson.room.hazards { Pen.at(place: tracing.place(hazard.at)) called }
   claim every wall in Wall.all {
     if wall.is_reached(missed.end()) { Pen.at(place: tracing.place(wall.from)) called }
+  }
+
+  claim before draw_wall(_, wall, _) { wall.is_reached(missed.end()) }
+
+  for wall in Wall.all {
+    if wall.is_reached(missed.end()) {
+      pen.inside(layout.board, () => draw_wall(pen, wall, tracing))
+    }
   }
 
   for hazard in lesson.room.hazards {
@@ -114,6 +139,28 @@ fn draw_class(pen: Pen, lesson: Lesson, missed: Flight, tracing: Tracing) {
       pen.at(tracing.place(friend.at), () => draw_friend(pen, friend.pupil), scale: tracing.scale)
     })
   }
+}
+
+fn draw_wall(pen: Pen, wall: Wall, tracing: Tracing) {
+  corner = tracing.place(wall.from)
+  length = (on_floor(wall.to) - on_floor(wall.from)).length()
+  angle = angle_of(tracing.place(wall.to) - corner)
+  pen.at(corner, () => draw_bricks(pen, length), scale: tracing.scale, angle: angle)
+}
+
+// The wall's inner face runs to the right from the origin, and its two courses lie below that.
+fn draw_bricks(pen: Pen, length: F64) {
+  (brick, mortar) = (layout.tile * 2.0 / 3.0, 3.0)
+  course = (wall_thickness - mortar) / 2.0
+  pen.inside(Area { left: 0.0, top: 0.0, width: length, height: wall_thickness }, () => {
+    pen.patch(0.0, 0.0, length, wall_thickness, 0.0, "#efc9a6")
+    for row in 0..2 {
+      for column in 0..=(length / brick).to_int_clamped() {
+        (left, top) = (brick * (F64(column) - F64(row) / 2.0), mortar + course * F64(row))
+        pen.patch(left, top, brick - mortar, course - mortar, 2.0, "#cf6f4e")
+      }
+    }
+  })
 }
 
 fn draw_friend(pen: Pen, pupil: room.Pupil) {

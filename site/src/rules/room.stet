@@ -69,11 +69,11 @@ pub fn is_indoors(point: Point) -> Bool {
 }
 
 // Each wall runs from corner to corner, with the room on its left.
-pub table Wall | from: Point | to: Point {
-  back | spot(0, 0) | spot(width, 0)
-  right | spot(width, 0) | spot(width, depth)
-  front | spot(width, depth) | spot(0, depth)
-  left | spot(0, depth) | spot(0, 0)
+pub table Wall | from: Point        | to: Point {
+  back         | spot(0, 0)         | spot(width, 0)
+  right        | spot(width, 0)     | spot(width, depth)
+  front        | spot(width, depth) | spot(0, depth)
+  left         | spot(0, depth)     | spot(0, 0)
 }
 
 pub fn Wall.is_reached(self, point: Point) -> Bool {
@@ -98,7 +98,7 @@ pub fn Room.meet(self, point: Point, thrower: Int) -> Ending? {
   claim match result {
     some(:caught(i)) =>
       is_clear and i != thrower and i < @friends.size and @friends[i].can_reach(point)
-    some(:stopped(hazard)) => @hazards.has(hazard) and hazard.covers(point)
+    some(:stopped(hazard)) => is_indoors(point) and @hazards.has(hazard) and hazard.covers(point)
     some(:hit_wall) => not is_indoors(point)
     some(:dropped) => false
     none => true
