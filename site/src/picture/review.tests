@@ -286,3 +286,16 @@ test "however the room is turned, the board shows just the walls that were reach
     expect is_brickwork(color(tab, player.Place { x: place.x, y: place.y })) == is_hit
   }
 }
+
+test "a flight along one dot of the dotted line shows from end to end" with test_tabs {
+  set_time_limit(120s)
+  tab = open_game()
+  choose_lesson(tab, 11)
+  throw_at(tab, floor(5.0, 3.0), after: 1.1s)
+  wait(2.2s)
+  expect tab.texts(test_tabs.css(".commentary p")) == [
+    "The note dropped after 0.2 tiles, with no more line to follow. "
+      + "Keep that aim, and let go 3.30 squares later.",
+  ]
+  for x in [-10.7, -10.6, -10.5] { expect is_traced(tab, x, -2.0) }
+}
