@@ -299,3 +299,26 @@ test "a flight along one dot of the dotted line shows from end to end" with test
   ]
   for x in [-10.7, -10.6, -10.5] { expect is_traced(tab, x, -2.0) }
 }
+
+test "nothing covers any part of a flight that's under a square long" with test_tabs {
+  set_time_limit(5m)
+
+  // These are a whole dot, the tail of a dash, and the very last point of a line. Then
+  // one is stopped as it doubles back, and one has the gold pin right where it began.
+  (topic, tick, aim) = each(
+    (Topic.dotted_line, 120, 90),
+    (Topic.dotted_line, 420, 0),
+    (Topic.line, 936, 13),
+    (Topic.star, 1008, 305),
+    (Topic.star, 132, 75),
+  )
+
+  (lesson, throw) = (Lesson(topic), Throw { thrower: 0, tick, aim })
+  missed = fly(lesson.figure, lesson.room, throw)
+  expect missed.path.size <= 40
+  tab = open_settled(topic, throw)
+  for mark in lesson.figure.marks[tick..missed.last_tick() + 1] {
+    place = mark.at.measured_in(1000)
+    expect is_traced(tab, place.x, place.y)
+  }
+}
