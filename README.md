@@ -38,6 +38,8 @@ them finer, and Space winds up as it goes down and throws as it comes up.
 - Advice is given only where it works for a twentieth of a second, and needn't work a degree off.
 - The board shows whoever stopped a note, though the top of the picture may cut off part of them.
   A wall that was hit is drawn there in brick, or both walls in a corner.
+- Where a flight is under a square long, its pin and cross stand aside, on stalks that point to its
+  two ends. So does a gold pin that would cover it.
 - A pass back to an earlier friend is free, and the relay goes on from there.
 - Starting a lesson again is a clean go, with no misses and no peek. The arrow and pin are gone, so
   the throw is your own.
@@ -90,14 +92,16 @@ them finer, and Space winds up as it goes down and throws as it comes up.
 - *Proved:* whatever kind of miss it was, each frame from two seconds on asks for the whole flight,
   and for every tattletale and table, at the places that one map from floor to board gives them.
   With them it asks for each wall that the note reached, starting from its corner, and for no other.
-  A flight blames a wall just when it has reached one.
+  A flight blames a wall just when it has reached one. A flight that's under a square long is asked
+  for again after the pins and the cross.
 - *Only tested:* that this map lays the flight on the chalk, to half a pixel on generated throws, and
   the clock that counts those seconds. Page tests read back a miss on a tattletale, a table, a wall
   and a gap, with its cross and the circles beside it, and the figure that's sketched on the floor.
   They also read a wall's direction, its length and the side that its thickness is on, and see a
   tattletale who stopped the note drawn past the board's edge. A sweep of misses from every desk
   checks that the pins' labels cover neither the flight, nor a wall that was hit, nor an obstacle's
-  middle, nor each other.
+  middle, nor each other, and that the pins and cross stand clear of just the short flights. Six of
+  those are read back on the page.
 
 **Advice is never wrong.**
 

@@ -39,9 +39,12 @@ pub table Pin | words: Str    | color: Str        | side: F64 {
   suggested   | "Let go here" | colors.gold       | -1.0
 }
 
-pub fn draw_pin(pen: Pen, mark: Mark, pin: Pin, label: Area) {
-  (head, middle) = (on_board(mark.at), label.middle())
-  pen.line([head, middle], pin.color, 2.0)
+// A pin's point is always on its mark, but its head may lean away from there.
+pub data Placing { head: Vector, label: Area }
+
+pub fn draw_pin(pen: Pen, mark: Mark, pin: Pin, placing: Placing) {
+  (head, middle) = (placing.head, placing.label.middle())
+  pen.line([on_board(mark.at), head, middle], pin.color, 2.0)
   pen.ball(head.x, head.y, 6.0, pin.color)
   pen.label(pin.words, middle.x, middle.y, pin.color, size: 14.0)
 }

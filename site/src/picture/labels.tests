@@ -37,17 +37,45 @@ fn distance(label: Area, place: Vector) -> F64 {
   (place - nearest).length()
 }
 
+// `heads` has the blue pin's, and then any gold one's. A head's radius is 7, and the flight's is 4.
+fn expect_plain_ends(round: Round, missed: Flight, heads: [Vector], cross: Vector) {
+  marks = round.lesson.figure.marks
+  flown = marks[missed.throw.tick..missed.last_tick() + 1].map(mark => on_board(mark.at))
+  (start, end) = (flown[0], flown[flown.size - 1])
+  if round.lesson.figure.squares_between(missed.throw.tick, missed.last_tick()) >= 1.0 {
+    expect heads[0] == start and cross == end
+    if round.suggestion() is some(throw) { expect heads[1] == on_board(marks[throw.tick].at) }
+    return
+  }
+
+  crossed = Area.around(cross, 19.0, 19.0)
+  expect (heads[0] - start).length() < 48.0 and (cross - end).length() < 48.0
+  expect heads.all(head => distance(crossed, head) > 7.0)
+  for place in flown {
+    expect distance(crossed, place) > 4.0 and heads.all(head => (head - place).length() >= 11.0)
+  }
+
+  for hazard in round.lesson.room.hazards {
+    expect distance(crossed, on_board_for(round.lesson, missed, hazard.at)) > 12.0
+  }
+}
+
 fn expect_legible(round: Round, missed: Flight) {
   marks = round.lesson.figure.marks
-  var shown: List<Area> = [for_release(round, missed)]
+  placed = for_miss(round, missed)
+  var shown: List<Area> = [placed.pin.label], heads: List<Vector> = [placed.pin.head]
   if round.suggestion() is some(throw) {
-    shown.push(for_suggestion(round, throw))
+    gold = for_suggestion(round, throw)
+    shown.push(gold.label)
+    heads.push(gold.head)
     apart = (shown[0].middle() - shown[1].middle()).abs()
     expect apart.x > 106.0 or apart.y > 21.0
     expect shown.all(label => distance(label, on_board(marks[throw.tick].at)) > 6.0)
   }
 
+  expect_plain_ends(round, missed, heads, placed.cross)
   for label in shown {
+    expect distance(label, placed.cross) > 8.0 and heads.all(head => distance(label, head) > 6.0)
     expect label.left >= 0.0 and label.top >= 0.0 and label.right() <= 1008.0
 
     // The teacher's words are below this.
@@ -81,5 +109,19 @@ test "after a miss from any desk, the labels are in view, and cover nothing that
     }
 
     play(edit start, answer.tick, answer.aim)
+  }
+}
+
+test "the marks move aside for just those throws at the dotted line that fly under a square" {
+  set_time_limit(120s)
+  var start = Round(Lesson(:dotted_line))
+  for tick in 0..start.lesson.figure.marks.size {
+    if start.chalk().hand == :drawing {
+      var round = copy start
+      play(edit round, tick, 0)
+      if round.phase is :missed(missed) { expect_legible(round, missed) }
+    }
+
+    start.advance()
   }
 }

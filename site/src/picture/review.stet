@@ -1,11 +1,12 @@
 // After a miss, a tracing of the flight lifts off the floor, shrinks, turns, and settles on the
 // figure that it copied. The whole figure is sketched on the floor too, under the flight.
 import vectors { vec2 }
+import ../rules/figure { ticks_a_square }
 import ../rules/flight { Flight, projection }
 import ../rules/geometry { Projection, Vector, angle_of, polar }
 import ../rules/lessons { Lesson }
 import ../rules/room { Hazard, Wall, catching_reach }
-import ./chalkwork
+import ./chalkwork { Placing }
 import ./colors
 import ./furniture
 import ./layout { length_on_floor, on_board, on_floor }
@@ -15,8 +16,16 @@ import ./pupils
 const seconds_before_lifting = 0.6
 const seconds_to_settle = 1.1
 
+pub const flight_width = 8.0
+
 // This is its size on the floor, before it's shrunk.
 const wall_thickness = 36.0
+
+// Where the pin and the cross go, once the tracing has settled.
+pub data Marks { pin: Placing, cross: Vector }
+
+// Whether a flight is under a square long, so that marks on its ends would hide it.
+pub fn is_short(flight: Flight) -> Bool { flight.last_tick() - flight.throw.tick < ticks_a_square }
 
 // The tracing on its way to the board. The thrower's desk has moved from `desk` to `pin`.
 data Tracing { desk: Vector, pin: Vector, scale: F64, angle: F64 }
@@ -56,7 +65,7 @@ pub fn draw_figure_on_floor(pen: Pen, lesson: Lesson, missed: Flight, seconds: F
   }))
 }
 
-pub fn draw_flight_on_figure(pen: Pen, lesson: Lesson, missed: Flight, seconds: F64, label: Area) {
+pub fn draw_flight_on_figure(pen: Pen, lesson: Lesson, missed: Flight, seconds: F64, marks: Marks) {
   // However the flight ended, within two seconds all of it is drawn by the settled tracing.
   spec on_figure =
     Tracing(projection(lesson.figure, lesson.room, missed.throw), progress_after(seconds))
@@ -71,12 +80,20 @@ pub fn draw_flight_on_figure(pen: Pen, lesson: Lesson, missed: Flight, seconds: 
   pen.faded(settled, () => draw_class(pen, lesson, missed, tracing))
   draw_path(pen, missed, tracing)
   pen.faded(settled, () => {
-    chalkwork.draw_pin(pen, lesson.figure.marks[missed.throw.tick], :released, label)
-    draw_cross(pen, tracing.place(missed.end()))
+    chalkwork.draw_pin(pen, lesson.figure.marks[missed.throw.tick], :released, marks.pin)
+    stalk = marks.cross - on_board(lesson.figure.marks[missed.last_tick()].at)
+    draw_cross(pen, tracing.place(missed.end()), stalk)
   })
 }
 
-// Where the flight, its pin and cross, the class and any wall are once the tracing has settled.
+// Goes over the flight again, on top of the stalks that point to it.
+pub fn retrace(pen: Pen, lesson: Lesson, missed: Flight, seconds: F64) {
+  progress = progress_after(seconds)
+  if progress == 0.0 { return }
+  draw_path(pen, missed, Tracing(projection(lesson.figure, lesson.room, missed.throw), progress))
+}
+
+// Where the flight, its two ends, the class and any wall are once the tracing has settled.
 pub fn areas_on_board(lesson: Lesson, missed: Flight) -> List<Area> {
   tracing = Tracing(projection(lesson.figure, lesson.room, missed.throw), 1.0)
   ends = [missed.path[0], missed.end()]
@@ -105,8 +122,12 @@ fn draw_path(pen: Pen, missed: Flight, tracing: Tracing) {
   claim Pen.line(places: missed.path.map(point => tracing.place(point))) called
 
   places = missed.path.map(point => tracing.place(point))
-  pen.line(places, colors.ballpoint, 8.0)
-  pen.line(places, colors.blue_chalk, 5.0)
+  for (color, width) in [(colors.ballpoint, flight_width), (colors.blue_chalk, 5.0)] {
+    pen.line(places, color, width)
+
+    // A note that's let go just as the chalk lifts goes nowhere, and such a line leaves no mark.
+    if places is [only] { pen.dot(only.x, only.y, width / 2.0, color) }
+  }
 }
 
 // The class shrinks with the flight, to show who or what was in the chalk's way.
@@ -186,8 +207,10 @@ fn draw_face(pen: Pen, pupil: room.Pupil, mood: pupils.Mood) {
   pen.at(middle, () => pupils.draw_head(pen, pupil, mood, gaze: middle), scale: 1.6)
 }
 
-fn draw_cross(pen: Pen, end: Vector) {
-  cross = "M{end.x - 6.0} {end.y - 6.0} l12 12 m0 -12 l-12 12"
+fn draw_cross(pen: Pen, end: Vector, stalk: Vector) {
+  middle = end + stalk
+  pen.line([end, middle], colors.berry, 2.5)
+  cross = "M{middle.x - 6.0} {middle.y - 6.0} l12 12 m0 -12 l-12 12"
   pen.stroke(cross, "white", 7.0)
   pen.stroke(cross, colors.berry, 3.5)
 }

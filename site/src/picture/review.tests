@@ -298,6 +298,10 @@ test "a flight along one dot of the dotted line shows from end to end" with test
       + "Keep that aim, and let go 3.30 squares later.",
   ]
   for x in [-10.7, -10.6, -10.5] { expect is_traced(tab, x, -2.0) }
+
+  // The pin's head is below the start and the cross is above the end, each on a stalk.
+  expect is_traced(tab, -10.85, -2.8) and color(tab, board(-10.7, -2.35)).a > 100
+  expect is_crossed(tab, -10.5, -1.08) and color(tab, board(-10.5, -1.65)).a > 100
 }
 
 test "nothing covers any part of a flight that's under a square long" with test_tabs {

@@ -60,6 +60,13 @@ pub fn draw(pen: Pen, round: Round, cues: Cues) {
       and review.draw_figure_on_floor(_, round.lesson, flight, cues.seconds_over) called
   }
 
+  // A short flight is gone over after its cross and both pins.
+  claim if round.phase is :missed(flight) and flight.path.size <= 40 {
+    (after review.draw_flight_on_figure(_, _, _, _, _) returned _ {
+      review.retrace(_, round.lesson, flight, cues.seconds_over) called
+    }) and (after chalkwork.draw_pin(_, _, _, _) returned _ { review.retrace called })
+  }
+
   figure = round.lesson.figure
   chalkwork.draw(pen, figure, round.tick)
   if round.suggestion() is some(throw) { aiming.draw_arrow(pen, round.desk(), throw.aim) }
@@ -68,13 +75,17 @@ pub fn draw(pen: Pen, round: Round, cues: Cues) {
   teacher.draw(pen, figure, round.tick, is_facing_class)
   seating.draw_players(pen, round)
   if round.phase is :missed(flight) {
-    label = labels.for_release(round, flight)
-    review.draw_flight_on_figure(pen, round.lesson, flight, cues.seconds_over, label)
+    marks = labels.for_miss(round, flight)
+    review.draw_flight_on_figure(pen, round.lesson, flight, cues.seconds_over, marks)
   }
 
   if round.suggestion() is some(throw) {
-    label = labels.for_suggestion(round, throw)
-    chalkwork.draw_pin(pen, figure.marks[throw.tick], :suggested, label)
+    placing = labels.for_suggestion(round, throw)
+    chalkwork.draw_pin(pen, figure.marks[throw.tick], :suggested, placing)
+  }
+
+  if round.phase is :missed(flight) and review.is_short(flight) {
+    review.retrace(pen, round.lesson, flight, cues.seconds_over)
   }
 
   draw_note(pen, round, cues)
