@@ -77,7 +77,7 @@ fn hides_short_flight(round: Round, missed: Flight, head: Vector) -> Bool {
 
 // Tries one side of the chalk's line at `mark`, then all round `from`, and then further out.
 fn find_room(piece: Piece, from: Vector, mark: Mark, side: F64, taken: [Area]) -> Area {
-  for stretch in [1.0, 1.5, 2.0, 3.0] {
+  for stretch in [1.0, 1.5, 2.0, 3.0, 4.0] {
     for degrees in [0, 30, -30, 60, -60, 90, -90, 120, -120, 150, -150, 180] {
       room = beside(piece, from, mark.heading + F64(degrees).to_radians(), side * stretch)
       if not taken.any(area => area.overlaps(room)) { return room }

@@ -125,3 +125,12 @@ test "the marks move aside for just those throws at the dotted line that fly und
     start.advance()
   }
 }
+
+test "the labels find room even when a long flight, the class and a wall crowd the board" {
+  var round = Round(Lesson(:square))
+  play(edit round, 416, 100)
+  play(edit round, 424, 19)
+  :missed(missed) = round.phase else panic("Otto's throw misses")
+  expect missed.ending == :hit_wall
+  expect_legible(round, missed)
+}
