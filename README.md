@@ -122,11 +122,21 @@ them finer, and Space winds up as it goes down and throws as it comes up.
 - *Only tested:* that the page records the stars that were earned, adds them up and saves them, even
   from two tabs at once.
 
+**Space and the pointer make the same throw, and one press never acts twice.**
+
+- *Only tested:* with both let go at the same aim and moment, with each held through everything that
+  might call it off, on a random walk of presses and releases, and with double clicks.
+
+**The game is heard just when Sound is on,** from the first throw.
+
+- *Only tested:* that each tune reaches the speaker at its moment, and none does with Sound off. The
+  tests listen through a fake speaker, so none hears the tones that the real one makes.
+
 **Where the proofs stop.** They're about calls that return, so they don't rule out a panic. "A frame
 asks for" means that the painting function is called with those places. Turning a place into pixels,
 the colors, what covers what, and the page's clock and controls are only tested, by page tests that
 play by pointer, touch and keys, and read back the words and chosen pixels. A script in test/ wipes
-the canvases, as a browser may, and sees them come back. No test listens to the sounds.
+the canvases, as a browser may, and sees them come back.
 
 ## The code
 

@@ -5,6 +5,9 @@ import ./game
 import ./help { Help }
 import ./keys
 import ./panel { Panel }
+import ./sound { BrowserSpeaker, Speaker }
+
+with Speaker = BrowserSpeaker {}
 
 view Page() {
   // A key that's pressed while nothing has the focus goes to the game.

@@ -27,14 +27,32 @@ pub fn wake() {
 }
 
 pub fn play(sound: Sound) {
-  context = @audio else return
+  if @audio is none { return }
   if not options.has_sound { return }
-  for i, pitch in pitches_of(sound) {
-    start = context.current_time + F64(i) * sound.seconds_a_note
-    end = start + 3.0 * sound.seconds_a_note
+  Speaker.pluck(pitches_of(sound), sound.seconds_a_note, sound.volume)
+}
+
+// This is a port so that a test can listen.
+pub port Speaker {
+  pluck(pitches: [F64], seconds_a_note: F64, volume: F64)
+}
+
+pub data BrowserSpeaker {}
+
+pub BrowserSpeaker is Speaker {
+  fn pluck(self, pitches: [F64], seconds_a_note: F64, volume: F64) {
+    start_tones(pitches, seconds_a_note, volume)
+  }
+}
+
+fn start_tones(pitches: [F64], seconds_a_note: F64, volume: F64) {
+  context = @audio else panic("nothing is played until the audio is awake")
+  for i, pitch in pitches {
+    start = context.current_time + F64(i) * seconds_a_note
+    end = start + 3.0 * seconds_a_note
     tone = OscillatorNode(context, frequency: pitch, type: :triangle)
     fade = GainNode(context)
-    fade.gain.set_value_at_time(sound.volume, start)
+    fade.gain.set_value_at_time(volume, start)
     fade.gain.exponential_ramp_to_value_at_time(0.001, end)
     tone.connect(fade)
     fade.connect(context.destination)

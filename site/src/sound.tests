@@ -1,0 +1,54 @@
+import test_tabs { wait }
+import ./player { choose_lesson, floor, headline, open_game, point_at, throw_at }
+
+shared type FakeSpeaker { heard: List<List<F64>> = [] }
+
+FakeSpeaker is Speaker {
+  fn pluck(edit self, pitches: [F64], seconds_a_note: F64, volume: F64) {
+    if seconds_a_note > 0.0 and volume > 0.0 { @heard.push(pitches) }
+  }
+}
+
+with test_tabs, Speaker = FakeSpeaker {}
+
+const tap: List<F64> = [1900.0, 1200.0]
+const throw: List<F64> = [392.0, 523.3, 784.0]
+const pass: List<F64> = [659.3, 880.0]
+const delivery: List<F64> = [523.3, 659.3, 784.0, 1046.5]
+const taunt: List<F64> = [392.0, 329.6, 440.0, 392.0, 329.6]
+
+test "a delivery and a miss each have their own tune, which is heard just when Sound is on" {
+  set_time_limit(120s)
+  has_sound = each(true, false)
+  (target, outcome, tune) =
+    each((floor(11.0, 5.0), "Delivered!", delivery), (floor(7.0, 8.0), "It hit the wall", taunt))
+
+  tab = open_game()
+  if not has_sound { tab.click("Sound") }
+  throw_at(tab, target, after: 2s)
+  while headline(tab) == "It’s away…" {
+    expect Speaker.heard == if has_sound { [throw] } else { [] }
+    wait(100ms)
+  }
+
+  expect headline(tab) == outcome
+  expect Speaker.heard == if has_sound { [throw, tune] } else { [] }
+}
+
+test "Space's throw, a pass and the chalk are heard too, until Sound is turned off" {
+  set_time_limit(120s)
+  tab = open_game()
+  choose_lesson(tab, 11)
+  point_at(tab, floor(5.0, 3.0))
+  wait(2.6s)
+  tab.press("space")
+  wait(1.2s)
+  expect Speaker.heard == [throw, pass]
+
+  // The chalk taps the board at 4.3 seconds, and again just after 5.
+  wait(1s)
+  expect Speaker.heard == [throw, pass, tap]
+  tab.click("Sound")
+  wait(500ms)
+  expect Speaker.heard == [throw, pass, tap]
+}
