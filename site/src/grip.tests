@@ -121,6 +121,28 @@ test "a release throws unless the hold was called off, and then it does nothing 
   }
 }
 
+test "leaving the window calls a held throw off, every time" {
+  set_time_limit(120s)
+  control = each(Control.all)
+  tab = aim_at_mina()
+  wait(1.5s)
+  for _ in 0..2 {
+    press(tab, control)
+    wait(300ms)
+
+    // The window loses the focus as its tab is hidden.
+    tab.hide()
+    tab.show()
+    wait(200ms)
+    release(tab, control)
+    expect headline(tab) == "Get the note to Mina" and tab.is_visible("0 misses")
+  }
+
+  press(tab, control)
+  release(tab, control)
+  expect headline(tab) == "It’s away…"
+}
+
 // To flip a control is to press it if it's up, and to release it if it's down.
 type Step = flip(Control) | flip_shift | repeat_space | escape
 
