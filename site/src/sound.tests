@@ -52,3 +52,12 @@ test "Space's throw, a pass and the chalk are heard too, until Sound is turned o
   wait(500ms)
   expect Speaker.heard == [throw, pass, tap]
 }
+
+test "Sound that was clicked off can be clicked on again" {
+  tab = open_game()
+  tab.click("Sound")
+  wait(1s)
+  tab.click("Sound")
+  throw_at(tab, floor(11.0, 5.0), after: 100ms)
+  expect tab.is_checked("Sound") and Speaker.heard == [throw]
+}
