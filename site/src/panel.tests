@@ -66,6 +66,24 @@ test "turning the sound off is remembered, and leaves the chalk's speed alone" {
   expect not tab.is_checked("Sound") and not tab.is_checked("Slow chalk")
 }
 
+test "a switch flips at every press, and only a click sends the focus back to the classroom" {
+  set_time_limit(120s)
+  switch = each("Slow chalk", "Sound")
+  tab = open_game()
+  for way in ["box", "box", "box", "words", "words", "words", "key", "key", "box"] {
+    was_on = tab.is_checked(switch)
+    match way {
+      "box" => tab.click(switch)
+      "words" => tab.click(css("label", text: switch))
+      else => tab.press_in(switch, "space")
+    }
+
+    wait(100ms)
+    expect tab.is_checked(switch) != was_on
+    expect if way == "key" { tab.is_focused(switch) } else { tab.is_focused(player.canvas()) }
+  }
+}
+
 test "the class waits while the rules are read" {
   tab = open_game()
   throw_at(tab, floor(0.5, 3.0), after: 1.5s)
