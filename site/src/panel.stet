@@ -21,10 +21,15 @@ pub view Panel() {
 view Switches() {
   // Someone who clicks a switch goes back to playing, but someone who tabbed to it keeps their
   // place.
-  <footer
-    class="switches row"
-    on.click={if event.click_count > 0 and not game.is_help_open { game.focus_classroom() }}
-  >
+  action go_back_to_playing() {
+    restart if running
+
+    // A click comes before its switch's change, which is lost if the page is drawn in between.
+    await sleep(0s)
+    if not game.is_help_open { game.focus_classroom() }
+  }
+
+  <footer class="switches row" on.click={if event.click_count > 0 { go_back_to_playing() }}>
     <Switch label="Slow chalk" is_on={options.is_slow} on.flip={options.set_slow(value)}/>
     <Switch label="Sound" is_on={options.has_sound} on.flip={options.set_sound(value)}/>
     <button class="small end" on.click={game.open_help()}>"Rules"</button>
