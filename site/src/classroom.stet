@@ -24,6 +24,8 @@ pub view Classroom() {
       on.pointermove={follow(event)}
       on.pointerup={release(event)}
       on.pointercancel={game.call_off(:pointer(event.id))}
+      // A finger that lifts would otherwise tap a dialog that has opened under it.
+      on.touchend={if game.is_help_open or game.is_note_open { event.prevent_default() }}
       on.mount={await paint_scene(element)}
     ></canvas>
   </div>

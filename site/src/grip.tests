@@ -121,6 +121,20 @@ test "a release throws unless the hold was called off, and then it does nothing 
   }
 }
 
+test "a finger whose throw the rules called off doesn't press the button that's now under it" {
+  tab = open_game()
+  tab.resize(390, 800)
+  tab.click("Rules")
+  button = tab.bounding_box("Got it")
+  tab.press("escape")
+  wait(1.1s)
+  room = tab.bounding_box(player.canvas())
+  tab.finger_down(player.canvas(), button.x + 20.0 - room.x, button.y + 20.0 - room.y)
+  tab.press_in("Rules", "enter")
+  tab.finger_up()
+  expect tab.is_visible("Got it")
+}
+
 test "leaving the window calls a held throw off, every time" {
   set_time_limit(120s)
   control = each(Control.all)
