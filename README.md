@@ -124,8 +124,8 @@ them finer, and Space winds up as it goes down and throws as it comes up.
 
 **Space and the pointer make the same throw, and one press never acts twice.**
 
-- *Only tested:* with both let go at the same aim and moment, with each held through everything that
-  might call it off, on a random walk of presses and releases, and with double clicks.
+- *Only tested:* with both let go at the same aim and moment, with each held through twelve kinds of
+  interruption, on a random walk of presses and releases, and with double clicks.
 
 **The game is heard just when Sound is on,** from the first throw.
 

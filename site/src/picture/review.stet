@@ -88,6 +88,10 @@ pub fn draw_flight_on_figure(pen: Pen, lesson: Lesson, missed: Flight, seconds: 
 
 // Goes over the flight again, on top of the stalks that point to it.
 pub fn retrace(pen: Pen, lesson: Lesson, missed: Flight, seconds: F64) {
+  spec on_figure =
+    Tracing(projection(lesson.figure, lesson.room, missed.throw), progress_after(seconds))
+  claim if seconds >= 2.0 { draw_path(_, missed, on_figure) called }
+
   progress = progress_after(seconds)
   if progress == 0.0 { return }
   draw_path(pen, missed, Tracing(projection(lesson.figure, lesson.room, missed.throw), progress))
