@@ -44,8 +44,41 @@ them finer, and Space winds up as it goes down and throws as it comes up.
 - Starting a lesson again is a clean go, with no misses and no peek. The arrow and pin are gone, so
   the throw is your own.
 - A lesson earns three stars with up to two misses and no peek, two with up to five misses, and
-  otherwise one. Every lesson is open from the start.
+  otherwise one. A sheet of tracing paper counts as a miss does. Every lesson is open from the start.
+- In a relay, the headline names the next friend along.
 - Stars, Sound and Slow chalk, which halves the speed, are kept in the browser.
+- On a small screen, the names and degrees in the picture grow to stay at least 9 px, and the
+  study's controls come straight after the picture.
+
+### Studying
+
+Study, or S, stops the class for free, so that you can pencil in a *plan*: a moment and an aim.
+Ready, S or Escape goes back to class, where you make the throw by hand.
+
+- Studying calls off a held throw, and after a miss it tries again first. In flight or after
+  delivery it does nothing. While you study, nothing throws or takes hold of the note. Advice and
+  Peek work as ever.
+- The plan starts as this desk's plan, or else the miss that you haven't yet tried again after, or
+  else the present aim and the next moment at which she's drawing.
+- Pressing or dragging on the board picks the figure's nearest point, and the earlier in a tie. On
+  the floor it aims. A drag keeps to the job that it began with, and a press on the wall does
+  nothing. Nor does one within half a second of closing the rules.
+- ↑ and ↓ step 1/20 s later and earlier, or 1/120 s with Shift. A step into a gap lands on its far
+  side, and steps stop at the figure's ends. Buttons step by 1/20 s and 1°.
+- S works wherever the focus is, outside a dialog, and so do the arrows while you study. With the
+  rules open, Escape only closes them.
+- The plan's time is that of a fresh lesson at normal speed.
+- From lesson 4, Trace lays the plan's whole flight on the floor, and the panel says how it would
+  end. It costs a sheet, which serves that desk whenever you study there, even after Rub out.
+- Back in class, the plan is a pencil pin and arrow, and the aim is held to it. ← and → turn the
+  plan of whoever has the note, or has just thrown it.
+- On Ready, and on trying again at a desk with a plan, she resumes 2 s before its moment. Whenever
+  the chalk nears it with the note in hand, 3, 2 and 1 show 1.5, 1 and 0.5 s before, each with a
+  beat. Slow chalk doubles these times.
+- Rub out removes the plan and ends any study. She goes on from where the chalk stands, and the aim
+  goes back to the place that you last pointed at.
+- Each desk keeps its own plan through misses and passes back. Starting a lesson clears all plans
+  and sheets.
 
 ## The rules it keeps
 
