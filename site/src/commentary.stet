@@ -7,19 +7,26 @@ import ./rules/round { Round }
 pub data Remark { headline: Text, detail: Text }
 
 pub fn remark_on(round: Round, is_held_back: Bool) -> Remark {
-  friends = round.lesson.room.friends
-  holder = friends[round.holder].pupil.label
-  addressee = friends[round.lesson.room.addressee()].pupil.label
+  addressee = name_at(round, round.lesson.room.addressee())
   (headline, detail) = match round.phase {
     :aiming if is_held_back => ("Not now!", "A note only flies while the chalk is on the board.")
-    :aiming if round.holder > 0 => ("{holder} has it! On to {addressee}", how_to_throw(round))
-    :aiming => ("Get the note to {addressee}", how_to_throw(round))
+    :aiming => (errand(round), how_to_throw(round))
     :flying(_) => ("It’s away…", "Wherever the chalk goes, the note goes.")
     :missed(flight) => return remark_on_miss(round.lesson.figure, flight, round.correction)
     :delivered => ("Delivered!", "{addressee} has the note, and Miss Tangent never saw a thing.")
   }
 
   Remark { headline, detail }
+}
+
+fn name_at(round: Round, desk: Int) -> Str { round.lesson.room.friends[desk].pupil.label }
+
+fn errand(round: Round) -> Text {
+  next = name_at(round, round.holder + 1)
+  addressee = round.lesson.room.addressee()
+  if round.holder > 0 { return "{name_at(round, round.holder)} has it! On to {next}" }
+  if addressee == 1 { return "Get the note to {next}" }
+  "Get the note to {name_at(round, addressee)}, by way of {next}"
 }
 
 fn how_to_throw(round: Round) -> Text {

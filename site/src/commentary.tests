@@ -80,3 +80,20 @@ test "a miss is blamed on whatever stopped the note" {
 
   expect remark_after(Lesson(topic), Throw { thrower: 0, tick: 120, aim }).headline == headline
 }
+
+test "in a relay, the headline names who's next at every desk" {
+  var round = Round(Lesson(:dotted_line)), headlines = List<Text>()
+  for answer in copy round.lesson.answers {
+    headlines.push(remark_on(round, false).headline)
+    while round.tick != answer.tick { round.advance() }
+    expect round.let_go(answer.aim)
+    while round.phase is :flying(_) { round.advance() }
+  }
+
+  expect headlines == [
+    "Get the note to Mina, by way of Felix",
+    "Felix has it! On to Juno",
+    "Juno has it! On to Otto",
+    "Otto has it! On to Mina",
+  ]
+}

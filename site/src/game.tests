@@ -54,7 +54,7 @@ test "letting go in a gap of the dotted line costs nothing" {
   throw_at(tab, floor(5.0, 3.0), after: 1.4s)
   expect headline(tab) == "Not now!"
   wait(1.6s)
-  expect headline(tab) == "Get the note to Mina" and tab.is_visible("0 misses")
+  expect headline(tab) == "Get the note to Mina, by way of Felix" and tab.is_visible("0 misses")
 }
 
 test "a note that's in the air can't be steered or thrown again" {
@@ -171,7 +171,7 @@ test "a relay's next throw can be wound up while the note is still in the air" {
   throw_at(tab, floor(5.0, 3.0), after: 2.6s)
   tab.pointer_down()
   wait(3.6s)
-  expect headline(tab) == "Felix has it! On to Mina"
+  expect headline(tab) == "Felix has it! On to Juno"
   tab.pointer_up()
   expect headline(tab) == "It’s away…"
 }
@@ -192,7 +192,7 @@ test "a throw that was wound up during a pass goes where you point from the catc
   throw_at(tab, floor(5.0, 7.0), after: 3.3s)
   expect player.aim(tab) == 90
   wait(1.5s)
-  expect headline(tab) == "Juno has it! On to Mina"
+  expect headline(tab) == "Juno has it! On to Otto"
 }
 
 // Whether the aim is toward a place on the floor, from the desk of a lesson's friend.

@@ -51,11 +51,11 @@ test "Space gets a relay's next throw ready in mid-flight, and a click can't tak
   point_at(tab, floor(5.0, 7.0))
   wait(2.9s)
   throw_at(tab, floor(5.0, 7.0), after: 0s)
-  expect headline(tab) == "Felix has it! On to Mina"
+  expect headline(tab) == "Felix has it! On to Juno"
   wait(200ms)
   tab.key_up("space")
   wait(1.5s)
-  expect headline(tab) == "Juno has it! On to Mina" and tab.is_visible("0 misses")
+  expect headline(tab) == "Juno has it! On to Otto" and tab.is_visible("0 misses")
 }
 
 test "Escape calls a held Space off, and a fresh tap throws" with test_tabs {
