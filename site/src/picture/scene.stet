@@ -28,7 +28,7 @@ pub fn draw(pen: Pen, round: Round, cues: Cues) {
     match round.phase {
       :flying(flight) => identical(place, layout.on_floor(image_of_chalk(round, flight.throw)))
       :missed(flight) => identical(place, layout.on_floor(flight.end()))
-      :aiming | :delivered => true
+      :aiming | :studying | :delivered => true
     }
   }
 
@@ -37,7 +37,7 @@ pub fn draw(pen: Pen, round: Round, cues: Cues) {
     match round.phase {
       :flying(flight) => path == flight.path[..round.tick - flight.throw.tick + 1]
       :missed(flight) => path == flight.path
-      :aiming | :delivered => true
+      :aiming | :studying | :delivered => true
     }
   }
 
@@ -94,7 +94,7 @@ pub fn draw(pen: Pen, round: Round, cues: Cues) {
 
 fn draw_trails(pen: Pen, round: Round, cues: Cues) {
   match round.phase {
-    :aiming => if round.landed.last() is some(flight) {
+    :aiming | :studying => if round.landed.last() is some(flight) {
       pen.faded(0.25, () => note.draw_trail(pen, flight.path))
     }
     :flying(flight) => {
@@ -113,7 +113,7 @@ fn draw_trails(pen: Pen, round: Round, cues: Cues) {
 
 fn draw_note(pen: Pen, round: Round, cues: Cues) {
   match round.phase {
-    :aiming => aiming.draw(pen, round, cues.aim, cues.is_wound_up)
+    :aiming | :studying => aiming.draw(pen, round, cues.aim, cues.is_wound_up)
     :flying(flight) => note.draw_in_air(pen, flight, round.tick - flight.throw.tick)
     :missed(flight) => note.draw_falling(pen, flight, cues.seconds_over)
     :delivered => {

@@ -84,7 +84,7 @@ fn mood_of(round: Round, position: Int) -> Mood {
   is_note_near = round.note().is_within(3 * tile, round.lesson.room.friends[position].at)
   match round.phase {
     :flying(_) if is_note_near and position != round.holder => :eager
-    :aiming | :flying(_) => :calm
+    :aiming | :studying | :flying(_) => :calm
     :missed(_) => :sorry
     :delivered => :glad
   }

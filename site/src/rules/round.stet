@@ -1,11 +1,15 @@
 // One go at a lesson, from the first stroke of chalk until the note is delivered.
 import ./correction { Correction, correct }
-import ./figure { Mark }
+import ./figure { Mark, ticks_a_second }
 import ./flight { Flight, Throw, fly, projection, works_by_hand }
 import ./geometry { Aim, Point }
 import ./lessons { Lesson, Topic }
+import ./moments
 
-pub type Phase = aiming | flying(Flight) | missed(Flight) | delivered
+// How long before a plan's moment she resumes.
+const ticks_of_run_up = 2 * ticks_a_second
+
+pub type Phase = aiming | studying | flying(Flight) | missed(Flight) | delivered
 
 pub type Stars = Int where 1 <= it <= 3
 
@@ -17,6 +21,9 @@ pub type Round {
   pub readonly landed: List<Flight> = [],
   pub readonly correction: Correction? = none,
   pub readonly has_peeked: Bool = false,
+
+  // The throw that's penciled in at each desk, by its position in the room's friends.
+  plans: Map<Size, Throw> = Map(),
 }
   claim @tick < @lesson.figure.marks.size and @holder < @lesson.room.friends.size
   claim (@phase is :delivered) == (@holder == @lesson.room.addressee())
@@ -25,6 +32,15 @@ pub type Round {
       and flight.throw.thrower == @holder
       and flight.throw.tick <= @tick <= flight.last_tick()
   }
+  claim if @phase is :missed(flight) {
+    flight.throw.thrower == @holder and @lesson.figure.is_drawing(flight.throw.tick)
+  }
+  // A plan's moment is always one when the chalk is drawing.
+  claim every desk, plan in @plans {
+    plan.thrower == desk and @lesson.figure.is_drawing(plan.tick)
+  }
+  // While you study, the chalk stands at the plan's moment.
+  claim if @phase is :studying { @plans.get(@holder) is some(plan) and plan.tick == @tick }
   // Advice is never left over from another desk.
   claim if @correction is some(advice) {
     advice.throw.thrower == @holder and works_by_hand(@lesson.figure, @lesson.room, advice.throw)
@@ -46,6 +62,7 @@ spec fn is_lawful(lesson: Lesson, flight: Flight) -> Bool {
 pub fn Round.new(take lesson: Lesson) -> Round {
   claim result.phase is :aiming and result.holder == 0 and result.tick == 0
   claim result.landed.is_empty() and not result.has_peeked and result.correction is none
+  claim result.plans.is_empty()
 
   Round { lesson }
 }
@@ -67,39 +84,53 @@ pub fn Round.note(self) -> Point {
   match @phase {
     :flying(flight) => flight.path[@tick - flight.throw.tick]
     :missed(flight) => flight.end()
-    :aiming | :delivered => @desk()
+    :aiming | :studying | :delivered => @desk()
   }
 }
 
-// The flight that a throw would take right now, or none if nobody can throw.
+// The plan of whoever has the note, or last had it.
+pub fn Round.plan(self) -> Throw? { @plans.get(@holder) }
+
+// A plan holds the aim, wherever the player points.
+pub fn Round.aim(self, pointed: Aim) -> Aim {
+  claim result == if @plans.get(@holder) is some(plan) { plan.aim } else { pointed }
+
+  @plan()?.aim else pointed
+}
+
+// The flight that a throw would take at this tick, or none if there can be no such throw.
 pub fn Round.foresee(self, aim: Aim) -> Flight? {
-  if @phase is not :aiming or @chalk().hand != :drawing { return none }
+  if @phase is not :aiming | :studying or @chalk().hand != :drawing { return none }
   fly(@lesson.figure, @lesson.room, Throw { thrower: @holder, tick: @tick, aim })
 }
 
 // Returns false if the note stays in the hand.
-pub fn Round.let_go(edit self, aim: Aim) -> Bool {
+pub fn Round.let_go(edit self, pointed: Aim) -> Bool {
   claim result == (old @phase is :aiming and old @chalk().hand == :drawing)
   claim if result {
     @phase is :flying(flight)
-      and flight.throw == Throw { thrower: old @holder, tick: old @tick, aim }
+      and flight.throw
+        == Throw { thrower: old @holder, tick: old @tick, aim: (old self).aim(pointed) }
       and flight == fly(@lesson.figure, @lesson.room, flight.throw)
       and identical(self, Round { ..old self, phase: @phase })
   } else {
     identical(self, old self)
   }
 
-  flight = @foresee(aim) else return false
+  if @phase is :studying { return false }
+  flight = @foresee(@aim(pointed)) else return false
   @phase = :flying(flight)
   true
 }
 
-// One tick passes. The teacher draws her figure over and over, and stops only when a throw is over.
+// One tick passes. The teacher draws her figure over and over, and stops only for a study, or when
+// a throw is over.
 pub fn Round.advance(edit self) {
   claim @holder == old @holder
     or (old @phase is :flying(flight) and flight.ending == :caught(@holder))
   claim identical(@lesson, old @lesson) and @has_peeked == old @has_peeked
-  claim if old @phase is :missed(_) | :delivered {
+  claim identical(@plans, old @plans)
+  claim if old @phase is :studying | :missed(_) | :delivered {
     identical(self, old self)
   } else {
     @tick == (old @tick + 1) % @lesson.figure.marks.size
@@ -124,7 +155,7 @@ pub fn Round.advance(edit self) {
   match @phase {
     :aiming => {}
     :flying(flight) => if @tick == flight.last_tick() { @land(copy flight) }
-    :missed(_) | :delivered => return
+    :studying | :missed(_) | :delivered => return
   }
 
   @tick = if @tick + 1 < @lesson.figure.marks.size { @tick + 1 } else { 0 }
@@ -150,16 +181,132 @@ pub fn Round.try_again(edit self) {
   claim identical(@lesson, old @lesson) and @holder == old @holder and @landed == old @landed
   claim @has_peeked == old @has_peeked and @correction == old @correction
   claim if old @phase is :missed(_) { @phase is :aiming } else { identical(self, old self) }
+  claim identical(@plans, old @plans)
+  claim if old @phase is :missed(_) {
+    if @plan() is some(plan) { @is_before(plan, ticks: 240) } else { @tick == 0 }
+  }
 
-  if @phase is not :missed(_) { return }
-  @phase = :aiming
-  @tick = 0
+  if @phase is :missed(_) { @resume() }
 }
 
-pub fn Round.can_peek(self) -> Bool { not @has_peeked and @phase is :aiming | :missed(_) }
+// Whether the chalk will reach a plan's moment in just so many ticks, even by way of her pause.
+spec fn Round.is_before(self, plan: Throw, ticks: Int) -> Bool {
+  (@tick + ticks - plan.tick) % @lesson.figure.marks.size == 0
+}
+
+fn Round.resume(edit self) {
+  proved require @phase is :studying | :missed(_)
+
+  @phase = :aiming
+  @tick = match @plan() {
+    some(plan) => (plan.tick - ticks_of_run_up).floor_mod(@lesson.figure.marks.size)
+    none => 0
+  }
+}
+
+// Whether nothing has changed but the clock, the phase and the plan at the desk that has the note.
+// So the note hasn't changed hands, and no star is lost.
+spec fn Round.only_replans(self, before: Round) -> Bool {
+  identical(self, Round { ..before, tick: @tick, phase: @phase, plans: @plans })
+    and every desk: Size {
+      desk == @holder or @plans.get(desk) == before.plans.get(desk)
+    }
+}
+
+pub fn Round.can_study(self) -> Bool { @phase is :aiming | :missed(_) }
+
+// Stops the class. After a miss, that also takes the note back.
+pub fn Round.study(edit self, pointed: Aim) {
+  claim @only_replans(old self)
+  claim if old @phase is :aiming | :missed(_) {
+    @phase is :studying
+      and @plan() == match ((old self).plan(), old @phase) {
+        (some(plan), _) => plan
+        (none, :missed(flight)) => flight.throw
+        (none, _) => Throw {
+          thrower: @holder,
+          tick: moments.upcoming(@lesson.figure, old @tick),
+          aim: pointed,
+        }
+      }
+  } else {
+    identical(self, old self)
+  }
+
+  if not @can_study() { return }
+  plan = @plan() else match @phase {
+    :missed(flight) => flight.throw
+    else => Throw { thrower: @holder, tick: moments.upcoming(@lesson.figure, @tick), aim: pointed }
+  }
+
+  @plans[@holder] = plan
+  @tick = plan.tick
+  @phase = :studying
+}
+
+// Moves the plan to the figure's nearest point.
+pub fn Round.pick_moment(edit self, point: Point) {
+  claim @only_replans(old self) and @phase == old @phase and @plan()?.aim == (old self).plan()?.aim
+  claim @tick
+    == if @phase is :studying { moments.nearest(@lesson.figure, point) } else { old @tick }
+
+  if @phase is :studying { @move_plan(moments.nearest(@lesson.figure, point)) }
+}
+
+pub fn Round.step_moment(edit self, ticks: Int) {
+  claim @only_replans(old self) and @phase == old @phase and @plan()?.aim == (old self).plan()?.aim
+  claim @tick
+    == if @phase is :studying { moments.step(@lesson.figure, old @tick, ticks) } else { old @tick }
+
+  if @phase is :studying { @move_plan(moments.step(@lesson.figure, @tick, ticks)) }
+}
+
+fn Round.move_plan(edit self, tick: Size) {
+  proved require @phase is :studying and @lesson.figure.is_drawing(tick)
+
+  plan = @plan() else panic("a study has a plan")
+  @plans[@holder] = Throw { ..plan, tick }
+  @tick = tick
+}
+
+// A plan can be turned in class, as well as in a study.
+pub fn Round.aim_plan(edit self, aim: Aim) {
+  claim @only_replans(old self) and @phase == old @phase and @tick == old @tick
+  claim if (old self).plan() is some(plan) {
+    @plan() == Throw { ..plan, aim }
+  } else {
+    @plan() is none
+  }
+
+  if @plan() is some(plan) { @plans[@holder] = Throw { ..plan, aim } }
+}
+
+// Goes back to class, in good time for the plan's moment.
+pub fn Round.ready(edit self) {
+  claim @only_replans(old self) and @plan() == (old self).plan()
+  claim if old @phase is :studying {
+    @phase is :aiming and @plan() is some(plan) and @is_before(plan, ticks: 240)
+  } else {
+    identical(self, old self)
+  }
+
+  if @phase is :studying { @resume() }
+}
+
+pub fn Round.rub_out(edit self) {
+  claim @only_replans(old self) and @plan() is none and @tick == old @tick
+  claim if old @phase is :studying { @phase is :aiming } else { @phase == old @phase }
+
+  if @phase is :studying { @phase = :aiming }
+  _ = @plans.swap_remove(@holder)
+}
+
+pub fn Round.can_peek(self) -> Bool {
+  not @has_peeked and @phase is :aiming | :studying | :missed(_)
+}
 
 pub fn Round.peek(edit self) {
-  claim @has_peeked == (old @has_peeked or @phase is :aiming | :missed(_))
+  claim @has_peeked == (old @has_peeked or @phase is :aiming | :studying | :missed(_))
   claim identical(self, Round { ..old self, has_peeked: @has_peeked })
 
   if @can_peek() { @has_peeked = true }
@@ -168,14 +315,14 @@ pub fn Round.peek(edit self) {
 // The answer if the player has peeked at it, or else the mend for their last miss.
 pub fn Round.suggestion(self) -> Throw? {
   claim if @phase is :missed(_) and @correction is some(advice) { result == advice.throw }
-  claim if @phase is :aiming and not @has_peeked { result == @correction?.throw }
+  claim if @phase is :aiming | :studying and not @has_peeked { result == @correction?.throw }
   claim if result is some(throw) and @lesson.has_every_answer() {
     throw.thrower == @holder and works_by_hand(@lesson.figure, @lesson.room, throw)
   }
 
   match @phase {
-    :aiming if @has_peeked => @lesson.answers[@holder]
-    :aiming | :missed(_) => @correction?.throw
+    :aiming | :studying if @has_peeked => @lesson.answers[@holder]
+    :aiming | :studying | :missed(_) => @correction?.throw
     :flying(_) | :delivered => none
   }
 }

@@ -1,3 +1,4 @@
+import ./geometry { aim_of }
 import ./lessons { Topic }
 
 // Waits for the throw's moment, lets go, and watches until the flight is over.
@@ -54,3 +55,65 @@ test "a pass back isn't a miss, and the lesson can still be won from there" {
 
 expect [0, 2, 3, 5, 6].map(misses => stars_for(misses, false)) == [3, 3, 2, 2, 1]
 expect [0, 5, 6].map(misses => stars_for(misses, true)) == [2, 2, 1]
+
+fn Round.wait(edit self, ticks: Int) {
+  for _ in 0..ticks { @advance() }
+}
+
+test "a study stops the clock and throws nothing, and Ready goes back two seconds" {
+  var round = Round(Lesson(:loops))
+  round.wait(360)
+  round.study(351)
+  round.wait(1200)
+  expect not round.let_go(351) and round.tick == 360
+  round.step_moment(18)
+  round.aim_plan(334)
+  round.ready()
+  expect round.tick == 138
+
+  // The plan's aim is used, and not the pointer's.
+  round.play(378, 68)
+  expect round.phase is :delivered and round.stars() == 3
+}
+
+test "a plan for the figure's start is led up to from the pause after it" {
+  var round = Round(Lesson(each(Topic.all)))
+  round.study(0)
+  round.ready()
+  expect round.chalk().hand == :lifted
+  round.wait(239)
+  expect round.chalk().hand == :poised
+  round.wait(1)
+  expect round.tick == 120 and round.chalk().hand == :drawing
+}
+
+test "a plan starts as the desk's own, or else the miss on show, or else the present throw" {
+  var round = Round(Lesson(:square))
+  round.play(240, 180)
+  round.study(45)
+  expect round.plan() == Throw { thrower: 0, tick: 240, aim: 180 } and round.misses() == 1
+  round.ready()
+  round.play(200, 45)
+  round.study(45)
+  expect round.plan() == Throw { thrower: 0, tick: 240, aim: 180 } and round.misses() == 2
+  round.step_moment(6)
+  round.rub_out()
+  round.wait(4)
+  round.study(45)
+  expect round.plan() == Throw { thrower: 0, tick: 250, aim: 45 }
+}
+
+test "each desk keeps its own plan through a pass back" {
+  var round = Round(Lesson(:heart))
+  for (tick, aim) in [(476, 298), (276, 90)] {
+    expect round.plan() is none
+    while round.tick != tick { round.advance() }
+    round.study(aim_of(aim))
+    round.ready()
+    round.play(tick, 0)
+  }
+
+  expect round.plan() == Throw { thrower: 0, tick: 476, aim: 298 }
+  round.play(476, 0)
+  expect round.plan() == Throw { thrower: 1, tick: 276, aim: 90 }
+}
