@@ -137,6 +137,26 @@ button:enabled:hover {
   --enamel: var(--pink);
 }
 
+.commentary.studying {
+  --enamel: #e3ecf7;
+}
+
+.commentary .row {
+  --gap: 0.4rem;
+}
+
+.held {
+  font-size: 0.85rem;
+  font-style: italic;
+}
+
+.reading {
+  font-weight: bold;
+  font-variant-numeric: tabular-nums;
+  text-align: center;
+  white-space: nowrap;
+}
+
 .commentary [role="status"] {
   display: grid;
   gap: 0.3rem;

@@ -13,9 +13,7 @@ view Page() {
   // A key that's pressed while nothing has the focus goes to the game.
   <main
     class="light"
-    on.keydown={
-      if event.target_is_self { keys.press(event) } else { keys.ignore_held_space(event) }
-    }
+    on.keydown={keys.press(event, is_on_control: not event.target_is_self)}
     on.keyup={keys.release(event)}
   >
     <h1>"Follow the Chalk"</h1>

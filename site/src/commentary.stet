@@ -1,6 +1,6 @@
 // Says in words what has just happened in a round.
 import ./rules/correction { Correction }
-import ./rules/figure { Figure }
+import ./rules/figure { Figure, ticks_a_second }
 import ./rules/flight { Flight, Throw }
 import ./rules/round { Round }
 
@@ -32,9 +32,18 @@ fn errand(round: Round) -> Text {
 fn how_to_throw(round: Round) -> Text {
   if round.suggestion() is some(throw) {
     "Aim along the gold arrow, at {throw.aim}°. Let go as the chalk reaches the gold pin."
+  } else if round.phase is :studying {
+    "The class is stopped. Press the board to pick a moment, and the floor to aim."
+  } else if round.plan() is some(_) {
+    "Press, then let go as the chalk reaches the pencil pin."
   } else {
     "Point to aim. Press, then let go as the chalk reaches the piece you need."
   }
+}
+
+// A plan is timed as a fresh lesson runs at normal speed.
+pub fn reading_of(plan: Throw) -> Text {
+  "{(F64(plan.tick) / F64(ticks_a_second)).to_fixed(2)} s, {plan.aim}°"
 }
 
 fn remark_on_miss(figure: Figure, flight: Flight, correction: Correction?) -> Remark {

@@ -22,10 +22,13 @@ type Target = angle(Aim) | place(Vector)
 
 var target = Target.angle(45)
 
-pub live aim: Aim = match @target {
+// What the aim is unless a plan holds it.
+live free_aim: Aim = match @target {
   :angle(degrees) => degrees
   :place(place) => layout.aim_from(@round.desk(), place)
 }
+
+pub live aim = @round.aim(@free_aim)
 
 // What's holding the note back, ready to throw.
 pub type Grip = space | pointer(id: Int)
@@ -47,6 +50,7 @@ pub live next_topic = if @topic.next() is some(next) {
 }
 
 live is_aiming = @round.phase is :aiming
+pub live is_studying = @round.phase is :studying
 pub live has_missed = @round.phase is :missed(_)
 pub live is_delivered = @round.phase is :delivered
 
@@ -69,7 +73,7 @@ task keep_time {
 }
 
 fn advance() {
-  if @has_missed or @is_delivered { return }
+  if @is_studying or @has_missed or @is_delivered { return }
   flights = @round.landed.size
   @round.advance()
   if @round.landed.size > flights {
@@ -104,6 +108,14 @@ task relax_on_escape {
   relax()
 }
 
+// With the rules open, Escape is theirs.
+task end_study_on_escape {
+  run while @is_studying and not @is_help_open
+
+  await Window.wait_for_key("Escape")
+  ready()
+}
+
 pub fn begin(chosen: Topic) {
   @round = Round(Lesson(chosen))
   @is_note_open = false
@@ -128,12 +140,15 @@ pub fn close_help() {
 
 pub fn aim_at(place: Vector) { @target = :place(place) }
 
-pub fn turn_by(degrees: Int) { @target = :angle(aim_of(@aim + degrees)) }
+pub fn turn_by(degrees: Int) {
+  turned = aim_of(@aim + degrees)
+  if @round.plan() is none { @target = :angle(turned) } else { @round.aim_plan(turned) }
+}
 
 // This is allowed while the note is in the air, so that a relay's next throw can be got ready.
 // Whatever takes hold first keeps the note, and nothing else can throw it or give it up.
 pub fn wind_up(holder: Grip) {
-  if @grip is none { @grip = holder }
+  if @grip is none and not @is_studying { @grip = holder }
 }
 
 pub fn call_off(holder: Grip) {
@@ -148,7 +163,7 @@ pub fn let_go(holder: Grip) {
   if not @is_aiming { return }
   sound.wake()
   hold_back.stop()
-  if @round.let_go(@aim) { sound.play(:thrown) } else { hold_back() }
+  if @round.let_go(@free_aim) { sound.play(:thrown) } else { hold_back() }
 }
 
 // While this runs, the player is told why the note stayed in their hand.
@@ -166,6 +181,26 @@ pub fn try_again() {
 pub fn peek() {
   @round.peek()
   try_again()
+}
+
+pub fn study() {
+  if not @round.can_study() { return }
+  @round.study(@free_aim)
+  hold_back.stop()
+  relax()
+  focus_classroom()
+}
+
+pub fn step_moment(ticks: Int) { @round.step_moment(ticks) }
+
+pub fn ready() {
+  @round.ready()
+  hand_back()
+}
+
+pub fn rub_out() {
+  @round.rub_out()
+  hand_back()
 }
 
 fn hand_back() {

@@ -1,8 +1,9 @@
 // The keyboard's way to play.
 import widgets/shortcuts { Command }
 import ./game
+import ./rules/correction { ticks_a_step }
 
-pub type Move = throw | call_off | turn(degrees: Int)
+pub type Move = throw | call_off | turn(degrees: Int) | study | step(ticks: Int)
 
 pub const commands: List<Command<Move>> = [
   Command { id: Move.turn(5), label: "Aim counterclockwise", keys: "left" },
@@ -11,15 +12,34 @@ pub const commands: List<Command<Move>> = [
   Command { id: Move.turn(-1), label: "One degree clockwise", keys: "shift+right" },
   Command { id: Move.throw, label: "Hold and let go to throw, or try again", keys: "space" },
   Command { id: Move.throw, label: "The same, while aiming finely", keys: "shift+space" },
-  Command { id: Move.call_off, label: "Call a held throw off", keys: "escape" },
+  Command { id: Move.call_off, label: "Call a held throw off, or end a study", keys: "escape" },
+  Command { id: Move.study, label: "Study, or go back to class", keys: "s" },
+  Command { id: Move.study, label: "The same, while stepping finely", keys: "shift+s" },
+  Command { id: Move.step(ticks_a_step), label: "Study 1/20 s later", keys: "up" },
+  Command { id: Move.step(-ticks_a_step), label: "Study 1/20 s earlier", keys: "down" },
+  Command { id: Move.step(1), label: "Study 1/120 s later", keys: "shift+up" },
+  Command { id: Move.step(-1), label: "Study 1/120 s earlier", keys: "shift+down" },
 ]
 
 var listener = shortcuts.Listener()
 
+// Whether the game takes a key. It leaves the others to the browser, or to the focused control.
+table is_taken(move: Move, is_studying: Bool, is_on_control: Bool) -> Bool {
+  :study               | _     | _     => true
+  :step(_) or :turn(_) | true  | _     => true
+  :step(_)             | false | _     => false
+  _                    | _     | false => true
+  _                    | _     | true  => false
+}
+
 // Escape is left to the game, which hears it wherever the focus is.
-pub fn press(key: KeyEvent) {
-  match @listener.press(key, commands) {
+pub fn press(key: KeyEvent, is_on_control: Bool = false) {
+  if is_on_control { ignore_held_space(key) }
+  taken = commands.filter(command => is_taken(command.id, game.is_studying, is_on_control))
+  match @listener.press(key, taken) {
     some(:turn(degrees)) => game.turn_by(degrees)
+    some(:step(ticks)) => game.step_moment(ticks)
+    some(:study) if not key.repeat => if game.is_studying { game.ready() } else { game.study() }
     some(:throw) if not key.repeat => if game.has_missed { game.move_on() } else { wind_up() }
     else => {}
   }

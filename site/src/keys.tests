@@ -17,7 +17,8 @@ test "every key of the game makes the same kind of move with Shift held" {
     if plain.id is :call_off { continue }
     expect commands.first_where(command => command.keys == "shift+{plain.keys}") is some(shifted)
       and match plain.id {
-        :throw | :call_off => shifted.id == plain.id
+        :throw | :call_off | :study => shifted.id == plain.id
+        :step(ticks) => shifted.id is :step(finer) and finer * ticks > 0
         :turn(degrees) => shifted.id is :turn(finer) and finer * degrees > 0
       }
   }
@@ -108,5 +109,6 @@ test "the rules give the keys" with test_tabs {
   tab.click("Rules")
   sheet = tab.texts(css("dialog dl")).join("")
   expect sheet.contains("Hold and let go to throw, or try again Space")
-  expect sheet.contains("Call a held throw off Esc")
+  expect sheet.contains("Call a held throw off, or end a study Esc")
+  expect sheet.contains("Study, or go back to class S") and sheet.contains("Study 1/120 s later")
 }

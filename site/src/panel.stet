@@ -3,6 +3,7 @@ import ./commentary
 import ./game
 import ./options
 import ./script { script_for }
+import ./study { Planner }
 import ./timetable { StarRow, Timetable }
 
 pub view Panel() {
@@ -46,13 +47,22 @@ view Switch(label: Str, is_on: Bool, on.flip: Bool) {
 view Commentary() {
   live remark = commentary.remark_on(game.round, game.hold_back.running)
 
-  <section class="commentary enamel" class.missed={game.has_missed}>
+  <section class="commentary enamel" class.missed={game.has_missed} class.studying={game.is_studying}>
     <div role="status">
       <h3>{@remark.headline}</h3>
       <p>{@remark.detail}</p>
     </div>
+    if game.round.plan() is some(plan) {
+      if game.is_studying {
+        <Planner plan={plan}/>
+      } else {
+        <p class="held">"The aim is held to your plan: {commentary.reading_of(plan)}."</p>
+      }
+    }
     <div class="row">
-      if game.has_missed {
+      if game.is_studying {
+        <button class="primary" on.click={game.ready()}>"Ready"</button>
+      } else if game.has_missed {
         <button class="primary" on.click={game.try_again()}>"Try again"</button>
       } else if game.is_delivered {
         <button class="primary" on.click={game.unfold_note()}>"Read the note"</button>
@@ -61,6 +71,14 @@ view Commentary() {
         <button data-tip="See the answer, for two stars at most" on.click={game.peek()}>
           "Peek"
         </button>
+      }
+      if game.round.can_study() {
+        <button data-tip="Stop the class for free" data-tip-keys="S" on.click={game.study()}>
+          "Study"
+        </button>
+      }
+      if game.round.plan() is some(_) and game.round.phase is not :flying(_) {
+        <button on.click={game.rub_out()}>"Rub out"</button>
       }
       <span class="misses end">
         <StarRow count={game.round.stars()}/>

@@ -49,6 +49,15 @@ pub fn throw_at(tab: BrowserTab, place: Place, after: Duration) {
 
 pub fn headline(tab: BrowserTab) -> Text { tab.texts(css(".commentary h3")).join("") }
 
+// The plan, as the panel reads while you study. It's empty in class.
+pub fn reading(tab: BrowserTab) -> Text { tab.texts(css(".reading")).join("") }
+
+pub fn tally(tab: BrowserTab) -> Text { tab.texts(css(".misses > :last-child")).join("") }
+
+pub fn press_times(tab: BrowserTab, key: Str, times: Int) {
+  for _ in 0..times { tab.press(key) }
+}
+
 pub fn aim(tab: BrowserTab) -> Int {
   label = tab.attribute(canvas(), "aria-label") else panic("the classroom has a label")
   label.words().list().filter_map(word => word.to_int())[0]
