@@ -150,7 +150,24 @@ button:enabled:hover {
   font-style: italic;
 }
 
+.planner {
+  display: flex;
+  align-items: center;
+  gap: 0.3rem;
+}
+
+.planner button {
+  flex: 0 1 2.75rem;
+  min-width: 0;
+  height: 2.75rem;
+  padding: 0;
+
+  /* Quick taps step, and don't zoom. */
+  touch-action: manipulation;
+}
+
 .reading {
+  flex: 1 0 6.5em;
   font-weight: bold;
   font-variant-numeric: tabular-nums;
   text-align: center;

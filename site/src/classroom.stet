@@ -8,6 +8,7 @@ import ./picture/layout
 import ./picture/pen { Pen }
 import ./picture/scene
 import ./picture/seating
+import ./rules/geometry { Vector }
 
 pub view Classroom() {
   <div class="classroom">
@@ -23,7 +24,7 @@ pub view Classroom() {
       on.pointerdown={press(event)}
       on.pointermove={follow(event)}
       on.pointerup={release(event)}
-      on.pointercancel={game.call_off(:pointer(event.id))}
+      on.pointercancel={forget(event)}
       // A finger that lifts would otherwise tap a dialog that has opened under it.
       on.touchend={if game.is_help_open or game.is_note_open { event.prevent_default() }}
       on.mount={await paint_scene(element)}
@@ -34,22 +35,31 @@ pub view Classroom() {
 fn press(event: PointerEvent) {
   if event.button != 0 or is_second_pointer(event) { return }
   follow(event)
-  if game.has_missed { game.move_on() } else { game.wind_up(:pointer(event.id)) }
+  match game.round.phase {
+    :studying => game.press_pencil(event.id, place_of(event))
+    :missed(_) => game.move_on()
+    else => game.wind_up(:pointer(event.id))
+  }
 }
 
 fn follow(event: PointerEvent) {
   if is_second_pointer(event) { return }
-  game.aim_at(vec2(event.x, event.y) * (layout.width / event.width))
+  game.aim_at(place_of(event))
+  game.move_pencil(event.id, place_of(event))
 }
+
+fn place_of(event: PointerEvent) -> Vector { vec2(event.x, event.y) * (layout.width / event.width) }
 
 // Letting go outside the picture calls the throw off.
 fn release(event: PointerEvent) {
   is_inside = 0.0 <= event.x <= event.width and 0.0 <= event.y <= event.height
-  if is_inside and not game.sit_out_double_click.running {
-    game.let_go(:pointer(event.id))
-  } else {
-    game.call_off(:pointer(event.id))
-  }
+  if is_inside and not game.sit_out_double_click.running { game.let_go(:pointer(event.id)) }
+  forget(event)
+}
+
+fn forget(event: PointerEvent) {
+  game.call_off(:pointer(event.id))
+  game.lift_pencil(event.id)
 }
 
 fn is_second_pointer(event: PointerEvent) -> Bool {

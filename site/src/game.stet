@@ -1,7 +1,7 @@
 // The state of play, and the clock that moves it.
 import storage
 import ./options
-import ./picture/layout
+import ./picture/layout { Surface }
 import ./rules/figure { ticks_a_second }
 import ./rules/geometry { Aim, Vector, aim_of }
 import ./rules/lessons { Lesson, Topic }
@@ -34,6 +34,11 @@ pub live aim = @round.aim(@free_aim)
 pub type Grip = space | pointer(id: Int)
 
 pub var grip: Grip? = none
+
+// A pointer that's working on the plan. It keeps to the surface that it was pressed on.
+data Pencil { pointer: Int, surface: Surface }
+
+var pencil: Pencil? = none
 
 // How long it is since the note missed or was delivered.
 pub var seconds_over = 0.0
@@ -155,7 +160,10 @@ pub fn call_off(holder: Grip) {
   if @grip == holder { relax() }
 }
 
-fn relax() { @grip = none }
+fn relax() {
+  @grip = none
+  @pencil = none
+}
 
 pub fn let_go(holder: Grip) {
   if @grip != holder { return }
@@ -180,15 +188,35 @@ pub fn try_again() {
 
 pub fn peek() {
   @round.peek()
-  try_again()
+  if @is_studying { focus_classroom() } else { try_again() }
 }
 
 pub fn study() {
   if not @round.can_study() { return }
   @round.study(@free_aim)
   hold_back.stop()
+  sit_out_double_click.stop()
   relax()
   focus_classroom()
+}
+
+pub fn press_pencil(pointer: Int, place: Vector) {
+  if sit_out_double_click.running or (@pencil is some(held) and held.pointer != pointer) { return }
+  @pencil = layout.surface_at(place).map(surface => Pencil { pointer, surface })
+  move_pencil(pointer, place)
+}
+
+pub fn move_pencil(pointer: Int, place: Vector) {
+  held = @pencil else return
+  if held.pointer != pointer or not @is_studying { return }
+  match held.surface {
+    :board => @round.pick_moment(layout.point_of_board(place))
+    :floor => @round.aim_plan(layout.aim_from(@round.desk(), place))
+  }
+}
+
+pub fn lift_pencil(pointer: Int) {
+  if @pencil?.pointer == pointer { @pencil = none }
 }
 
 pub fn step_moment(ticks: Int) { @round.step_moment(ticks) }

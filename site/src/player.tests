@@ -1,5 +1,6 @@
 // Helpers for tests that play the page. They have their own idea of where things are drawn.
 import test_tabs { BrowserTab, TestColor, css, open_blank_tab, wait }
+import ./rules/geometry { Point }
 
 pub const chalk = 0xfbfff8
 pub const blue_chalk = 0x7fc4ff
@@ -23,6 +24,8 @@ pub fn board(x: F64, y: F64) -> Place { Place { x: 504.0 + 24.0 * x, y: 116.0 - 
 // Tiles from the back left of the room.
 pub fn floor(x: F64, y: F64) -> Place { Place { x: 24.0 + 60.0 * x, y: 836.0 - 60.0 * y } }
 
+pub fn under(point: Point) -> Place { floor(F64(point.x) / 1000000.0, F64(point.y) / 1000000.0) }
+
 // The place that's so many tiles from this one, at an angle on the protractor.
 pub fn Place.toward(self, degrees: F64, tiles: F64 = 2.0) -> Place {
   angle = degrees.to_radians()
@@ -38,6 +41,8 @@ pub fn choose_lesson(tab: BrowserTab, number: Int) {
 pub fn point_at(tab: BrowserTab, place: Place) {
   tab.point_at(canvas(), place.x * scale(tab), place.y * scale(tab))
 }
+
+pub fn click_at(tab: BrowserTab, place: Place) { throw_at(tab, place, after: 0s) }
 
 // Winds up, waits, and lets go.
 pub fn throw_at(tab: BrowserTab, place: Place, after: Duration) {

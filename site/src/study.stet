@@ -1,7 +1,34 @@
 // The panel's part in a study.
+import icons { Icon }
 import ./commentary
+import ./game
+import ./rules/correction { ticks_a_step }
 import ./rules/flight { Throw }
 
 pub view Planner(plan: Throw) {
-  <output class="reading" aria-label="The plan">{commentary.reading_of(plan)}</output>
+  <div class="planner">
+    <Step label="1/20 s earlier" on.step={game.step_moment(-ticks_a_step)}>
+      <Icon name={icons.step_back}/>
+    </Step>
+    <Step label="1/20 s later" on.step={game.step_moment(ticks_a_step)}>
+      <Icon name={icons.step_forward}/>
+    </Step>
+    <output class="reading">{commentary.reading_of(plan)}</output>
+    <Step label="1° counterclockwise" on.step={game.turn_by(1)}>
+      <Icon name={icons.rotate_ccw}/>
+    </Step>
+    <Step label="1° clockwise" on.step={game.turn_by(-1)}><Icon name={icons.rotate_cw}/></Step>
+  </div>
+}
+
+view Step(label: Str, children: view(), on.step) {
+  // After a click, Space shouldn't step again. Someone who tabbed here keeps their place.
+  fn press(event: PointerEvent) {
+    on.step()
+    if event.click_count > 0 { game.focus_classroom() }
+  }
+
+  <button class="icon" aria-label={label} data-tip={label} on.click={press(event)}>
+    children()
+  </button>
 }

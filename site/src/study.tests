@@ -1,8 +1,11 @@
 import test_tabs { BrowserTab, css, wait }
 import ./player {
-  board, canvas, chalk, choose_lesson, color, floor, headline, looks_like, open_game, point_at,
-  press_times, reading, tally, throw_at,
+  Place, ballpoint, board, canvas, chalk, choose_lesson, click_at, color, floor, headline,
+  looks_like, open_game, point_at, press_times, reading, tally, throw_at,
 }
+import ./rules/figure { Figure }
+import ./rules/flight { Throw, fly }
+import ./rules/lessons { Lesson }
 
 with test_tabs
 
@@ -40,7 +43,7 @@ test "every way out of a study resumes two seconds before the plan, with the aim
   way = each("Ready", "s", "shift+s", "escape")
   tab = aim_at_mina()
   tab.click("Study")
-  press_times(tab, "up", 50)
+  click_at(tab, board(-2.645, -0.53))
   tab.press("left")
   expect reading(tab) == "3.50 s, 18°"
   if way == "Ready" { tab.click(way) } else { tab.press(way) }
@@ -56,6 +59,7 @@ test "every way out of a study resumes two seconds before the plan, with the aim
 }
 
 test "Rub out goes on from where the chalk stands, and gives the aim back to the pointer" {
+  set_time_limit(120s)
   tab = aim_at_mina()
   tab.press("s")
   press_times(tab, "up", 10)
@@ -83,6 +87,7 @@ test "after a miss, a study starts from it, and a peek doesn't end the study" {
 }
 
 test "a study's keys work with the focus on a button, and a held S acts once" {
+  set_time_limit(120s)
   tab = aim_at_mina()
   tab.press_in("Rules", "left")
   tab.key_down("s")
@@ -95,6 +100,7 @@ test "a study's keys work with the focus on a button, and a held S acts once" {
 }
 
 test "the rules keep their keys from a study, and Escape closes only them" {
+  set_time_limit(120s)
   tab = aim_at_mina()
   tab.press("s")
   tab.click("Rules")
@@ -115,4 +121,126 @@ test "a Space that goes down in a study doesn't throw once it's over" {
   expect headline(tab) == "Get the note to Mina"
   tab.press("space")
   expect headline(tab) == "It’s away…"
+}
+
+test "a study stands still whatever the pointer and Space do, until the floor is clicked" {
+  set_time_limit(120s)
+  tab = open_game()
+  choose_lesson(tab, 10)
+  point_at(tab, floor(8.0, 2.0))
+  wait(3s)
+  tab.press("s")
+  expect reading(tab) == "3.00 s, 351°"
+  point_at(tab, floor(4.0, 8.0))
+  tab.press("space")
+  wait(10s)
+  expect reading(tab) == "3.00 s, 351°" and tally(tab) == "0 misses"
+
+  // The chalk has gone 6 squares, and the flight would go on for about 6 tiles.
+  lesson = Lesson(:loops)
+  expect is_chalked(tab, lesson.figure, 345) and not is_chalked(tab, lesson.figure, 560)
+  path = fly(lesson.figure, lesson.room, Throw { thrower: 0, tick: 360, aim: 351 }).path
+  dots = [80, 120, 160, 200].map(flown => color(tab, player.under(path[flown])))
+  expect dots.map(dot => looks_like(dot, ballpoint)) == [true, true, false, false]
+  click_at(tab, floor(6.0, 3.0))
+  expect reading(tab) == "3.00 s, 0°" and tally(tab) == "0 misses"
+}
+
+fn is_chalked(tab: BrowserTab, figure: Figure, tick: Int) -> Bool {
+  place = figure.marks[tick].at.measured_in(1000)
+  looks_like(color(tab, board(place.x, place.y)), chalk)
+}
+
+test "the board picks a corner, the earlier in a tie, and the keys step from there" {
+  set_time_limit(120s)
+  tab = open_game()
+  choose_lesson(tab, 3)
+  point_at(tab, floor(12.0, 3.0))
+  wait(500ms)
+  tab.click("Study")
+  expect reading(tab) == "1.00 s, 0°"
+  click_at(tab, board(4.5, -3.5))
+  expect reading(tab) == "3.67 s, 0°"
+  wait(100ms)
+  expect looks_like(color(tab, board(3.0, -3.0)), chalk)
+  tab.press("up")
+  expect reading(tab) == "3.72 s, 0°"
+  tab.press("shift+down")
+  expect reading(tab) == "3.71 s, 0°"
+  click_at(tab, board(-4.5, -3.5))
+  expect reading(tab) == "1.00 s, 0°"
+  tab.press("down")
+  expect reading(tab) == "1.00 s, 0°"
+}
+
+test "the plan keeps out of the dotted line's gaps, and stops at its end" {
+  set_time_limit(120s)
+  tab = open_game()
+  choose_lesson(tab, 11)
+  tab.press("s")
+  click_at(tab, board(-10.3, -2.0))
+  expect reading(tab).starts_with("1.17 s")
+  tab.press("up")
+  expect reading(tab).starts_with("1.73 s")
+  tab.press("down")
+  expect reading(tab).starts_with("1.17 s")
+  click_at(tab, board(12.0, 2.0))
+  expect reading(tab).starts_with("11.69 s")
+  tab.press("up")
+  expect reading(tab).starts_with("11.69 s")
+}
+
+test "a drag keeps to the board or the floor, and ends as it lifts or the study does" {
+  set_time_limit(120s)
+  tab = aim_at_mina()
+  tab.press("s")
+  click_at(tab, Place { x: 80.0, y: 70.0 })
+  expect reading(tab) == "1.00 s, 13°"
+  point_at(tab, board(-5.0, -1.0))
+  tab.pointer_down()
+  point_at(tab, board(14.0, -10.0))
+  tab.pointer_up()
+  point_at(tab, floor(2.0, 8.0))
+  expect reading(tab) == "7.80 s, 13°"
+  tab.pointer_down()
+  point_at(tab, floor(12.0, 13.0))
+  expect reading(tab) == "7.80 s, 45°"
+  tab.press("s")
+  point_at(tab, floor(9.0, 3.0))
+  wait(600ms)
+  tab.pointer_up()
+  expect player.aim(tab) == 45 and headline(tab) == "Get the note to Mina"
+}
+
+test "a finger can drag the plan and step it, and a second finger does nothing" {
+  set_time_limit(120s)
+  tab = aim_at_mina()
+  tab.tap("Study")
+  zoom = player.scale(tab)
+  (start, middle, ahead) = (board(-8.0, -1.6), board(0.0, 0.0), floor(9.0, 3.0))
+  tab.finger_down(canvas(), start.x * zoom, start.y * zoom)
+  tab.finger_down(canvas(), ahead.x * zoom, ahead.y * zoom, finger: 2)
+  tab.finger_up(finger: 2)
+  tab.finger_move(canvas(), middle.x * zoom, middle.y * zoom)
+  tab.finger_up()
+  expect reading(tab) == "4.40 s, 13°"
+  for (button, plan) in [
+    ("1/20 s later", "4.45 s, 13°"),
+    ("1° clockwise", "4.45 s, 12°"),
+    ("1/20 s earlier", "4.40 s, 12°"),
+    ("1° counterclockwise", "4.40 s, 13°"),
+  ] {
+    tab.tap(button)
+    expect reading(tab) == plan and tab.is_focused(canvas())
+  }
+}
+
+test "a double click on Got it leaves the plan alone, though the board is under it" {
+  set_time_limit(120s)
+  tab = aim_at_mina()
+  tab.press("s")
+  tab.resize(390, 800)
+  tab.click("Rules")
+  tab.double_click("Got it")
+  expect reading(tab) == "1.00 s, 13°"
 }

@@ -21,6 +21,8 @@ pub const floor = Area {
 
 pub const board = Area { left: 168.0, top: 20.0, width: 28.0 * square, height: 8.0 * square }
 
+const frame = 10.0
+
 pub fn on_floor(point: Point) -> Vector {
   place = point.measured_in(geometry.tile) * tile
   vec2(floor.left + place.x, floor.bottom() - place.y)
@@ -29,6 +31,20 @@ pub fn on_floor(point: Point) -> Vector {
 pub fn on_board(point: Point) -> Vector {
   place = point.measured_in(geometry.square) * square
   vec2(board.left + board.width / 2.0 + place.x, board.top + board.height / 2.0 - place.y)
+}
+
+// This undoes `on_board`.
+pub fn point_of_board(place: Vector) -> Point {
+  way = (place - board.middle()) / square
+  Point.near(vec2(way.x, -way.y), geometry.square)
+}
+
+pub type Surface = board | floor
+
+// The board takes in its frame, and the floor its skirting. The rest is wall.
+pub fn surface_at(place: Vector) -> Surface? {
+  if place.y >= floor.top { return :floor }
+  if board.overlaps(Area.around(place, 2.0 * frame, 2.0 * frame)) { :board } else { none }
 }
 
 pub fn length_on_floor(length: Int) -> F64 { F64(length) / F64(geometry.tile) * tile }
