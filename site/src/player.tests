@@ -5,6 +5,8 @@ import ./rules/geometry { Point }
 pub const chalk = 0xfbfff8
 pub const blue_chalk = 0x7fc4ff
 pub const ballpoint = 0x2f55d4
+pub const gold = 0xffc933
+pub const graphite = 0x5b6070
 
 pub fn canvas() -> Text { css("#classroom") }
 
@@ -79,4 +81,16 @@ pub fn color(tab: BrowserTab, place: Place, layer: Str = "#classroom") -> TestCo
 pub fn looks_like(seen: TestColor, rgb: Int) -> Bool {
   gaps = [seen.r - (rgb >> 16), seen.g - ((rgb >> 8) & 255), seen.b - (rgb & 255)]
   seen.a > 200 and gaps.all(gap => gap.abs() < 20)
+}
+
+// Whether the pencil pin's silver ring is round this place, going by three points of it.
+pub fn shows_pencil_pin(tab: BrowserTab, place: Place) -> Bool {
+  ring = [90.0, 215.0, 325.0].map(degrees => place.toward(degrees, tiles: 11.0 / 60.0))
+  ring.all(point => looks_like(color(tab, point), 0xc3c9d6))
+}
+
+// Whether the pencil arrow's head is where it would be for this desk and aim.
+pub fn shows_pencil_arrow(tab: BrowserTab, desk: Place, degrees: F64) -> Bool {
+  head = [-2.8, 2.8].map(side => desk.toward(degrees + side, tiles: 3.22))
+  head.all(point => looks_like(color(tab, point), graphite))
 }

@@ -1,7 +1,7 @@
 import test_tabs { BrowserTab, css, wait }
 import ./player {
   Place, ballpoint, board, canvas, chalk, choose_lesson, click_at, color, floor, headline,
-  looks_like, open_game, point_at, press_times, reading, tally, throw_at,
+  looks_like, open_game, point_at, press_times, reading, shows_pencil_pin, tally, throw_at,
 }
 import ./rules/figure { Figure }
 import ./rules/flight { Throw, fly }
@@ -83,7 +83,7 @@ test "after a miss, a study starts from it, and a peek doesn't end the study" {
   wait(200ms)
   expect reading(tab) == "1.50 s, 180°" and tab.count(css(".misses .earned")) == 2
   expect tab.has_text(css(".commentary"), "Aim along the gold arrow, at 13°.")
-  expect looks_like(color(tab, board(-4.61, -0.92)), 0xffc933)
+  expect looks_like(color(tab, board(-4.61, -0.92)), player.gold)
 }
 
 test "a study's keys work with the focus on a button, and a held S acts once" {
@@ -136,9 +136,9 @@ test "a study stands still whatever the pointer and Space do, until the floor is
   wait(10s)
   expect reading(tab) == "3.00 s, 351°" and tally(tab) == "0 misses"
 
-  // The chalk has gone 6 squares, and the flight would go on for about 6 tiles.
+  // The chalk stands at tick 360, under the pin, and the flight would go on for over 5 tiles.
   lesson = Lesson(:loops)
-  expect is_chalked(tab, lesson.figure, 345) and not is_chalked(tab, lesson.figure, 560)
+  expect is_chalked(tab, lesson.figure, 320) and not is_chalked(tab, lesson.figure, 560)
   path = fly(lesson.figure, lesson.room, Throw { thrower: 0, tick: 360, aim: 351 }).path
   dots = [80, 120, 160, 200].map(flown => color(tab, player.under(path[flown])))
   expect dots.map(dot => looks_like(dot, ballpoint)) == [true, true, false, false]
@@ -162,7 +162,7 @@ test "the board picks a corner, the earlier in a tie, and the keys step from the
   click_at(tab, board(4.5, -3.5))
   expect reading(tab) == "3.67 s, 0°"
   wait(100ms)
-  expect looks_like(color(tab, board(3.0, -3.0)), chalk)
+  expect shows_pencil_pin(tab, board(4.0, -3.0)) and looks_like(color(tab, board(3.0, -3.0)), chalk)
   tab.press("up")
   expect reading(tab) == "3.72 s, 0°"
   tab.press("shift+down")
@@ -179,15 +179,20 @@ test "the plan keeps out of the dotted line's gaps, and stops at its end" {
   choose_lesson(tab, 11)
   tab.press("s")
   click_at(tab, board(-10.3, -2.0))
-  expect reading(tab).starts_with("1.17 s")
+  expect_plan(tab, "1.17 s", board(-10.5, -2.0))
   tab.press("up")
-  expect reading(tab).starts_with("1.73 s")
+  expect_plan(tab, "1.73 s", board(-9.5, -2.0))
   tab.press("down")
-  expect reading(tab).starts_with("1.17 s")
+  expect_plan(tab, "1.17 s", board(-10.5, -2.0))
   click_at(tab, board(12.0, 2.0))
-  expect reading(tab).starts_with("11.69 s")
+  expect_plan(tab, "11.69 s", board(11.0, 2.0))
   tab.press("up")
-  expect reading(tab).starts_with("11.69 s")
+  expect_plan(tab, "11.69 s", board(11.0, 2.0))
+}
+
+fn expect_plan(tab: BrowserTab, moment: Str, pin: Place) {
+  wait(100ms)
+  expect reading(tab).starts_with(moment) and shows_pencil_pin(tab, pin)
 }
 
 test "a drag keeps to the board or the floor, and ends as it lifts or the study does" {

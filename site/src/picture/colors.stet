@@ -17,3 +17,7 @@ pub const wood = "#e2b07a"
 // A note's flight is always blue, both on the floor and on the board.
 pub const ballpoint = "#2f55d4"
 pub const blue_chalk = "#7fc4ff"
+
+// A plan is in pencil, which is dark on the floor and shines on the board.
+pub const graphite = "#5b6070"
+pub const silver = "#c3c9d6"

@@ -1,13 +1,14 @@
 // Finds places for the pins, their labels and the cross, where they hide nothing that explains a
 // miss.
 import vectors { vec2 }
-import ../rules/figure { Mark }
+import ../rules/figure { Figure, Mark, ticks_a_square }
 import ../rules/flight { Flight, Throw }
 import ../rules/geometry { Vector }
 import ../rules/round { Round }
 import ./chalkwork { Pin, Placing }
 import ./layout { on_board }
 import ./pen { Area }
+import ./pencil
 import ./review
 
 // The room that each thing takes, and how far off it stands from what it points to. A label's is
@@ -32,6 +33,8 @@ pub fn for_suggestion(round: Round, throw: Throw) -> Placing {
     if hides_short_flight(round, missed, head) {
       head = find_room(:head, head, mark, Pin.suggested.side, taken).middle()
     }
+  } else if round.plan() is some(plan) {
+    taken = around_plan(round.lesson.figure, plan)
   }
 
   taken.push(Piece.head.at(head))
@@ -62,6 +65,13 @@ fn ends(round: Round, missed: Flight) -> (Vector, Vector) {
   cross = find_room(:cross, on_board(last.at), last, -Pin.released.side, taken)
   head = find_room(:head, on_board(first.at), first, Pin.released.side, taken + [cross])
   (head.middle(), cross.middle())
+}
+
+// The pencil pin, and the figure for four squares either side of it.
+fn around_plan(figure: Figure, plan: Throw) -> List<Area> {
+  nearby = figure.lines(plan.tick - 4 * ticks_a_square, plan.tick + 4 * ticks_a_square)
+  pencil.areas_of_pin(figure.marks[plan.tick])
+    + nearby.flat_map(line => line.map(point => Area.around(on_board(point), 6.0, 6.0)))
 }
 
 fn in_use(round: Round, missed: Flight) -> List<Area> {

@@ -9,6 +9,7 @@ import ./labels
 import ./layout
 import ./note
 import ./pen { Pen }
+import ./pencil
 import ./review
 import ./seating
 import ./speech
@@ -54,6 +55,14 @@ pub fn draw(pen: Pen, round: Round, cues: Cues) {
       and chalkwork.draw_pin(_, round.lesson.figure.marks[throw.tick], :suggested, _) called
   }
 
+  // The pencil ones are those of the plan, and show only while there is one.
+  claim if round.plan() is some(plan) {
+    pencil.draw_arrow(_, round.lesson.room.friends[round.holder].at, plan.aim) called
+      and pencil.draw_pin(_, round.lesson.figure.marks[plan.tick]) called
+  } else {
+    pencil.draw_arrow never called and pencil.draw_pin never called
+  }
+
   // Every kind of miss is reviewed, on the board and on the floor.
   claim if round.phase is :missed(flight) {
     review.draw_flight_on_figure(_, round.lesson, flight, cues.seconds_over, _) called
@@ -69,11 +78,16 @@ pub fn draw(pen: Pen, round: Round, cues: Cues) {
 
   figure = round.lesson.figure
   chalkwork.draw(pen, figure, round.tick)
+  if round.plan() is some(plan) { pencil.draw_arrow(pen, round.desk(), plan.aim) }
   if round.suggestion() is some(throw) { aiming.draw_arrow(pen, round.desk(), throw.aim) }
   draw_trails(pen, round, cues)
   is_facing_class = round.chalk().hand == :lifted or round.phase is :missed(_)
   teacher.draw(pen, figure, round.tick, is_facing_class)
   seating.draw_players(pen, round)
+
+  // The dots tint their piece of the figure, which shouldn't dull a pin that's on it.
+  if round.phase is :aiming | :studying { aiming.draw(pen, round, cues.aim, cues.is_wound_up) }
+  if round.plan() is some(plan) { pencil.draw_pin(pen, figure.marks[plan.tick]) }
   if round.phase is :missed(flight) {
     marks = labels.for_miss(round, flight)
     review.draw_flight_on_figure(pen, round.lesson, flight, cues.seconds_over, marks)
@@ -88,7 +102,7 @@ pub fn draw(pen: Pen, round: Round, cues: Cues) {
     review.retrace(pen, round.lesson, flight, cues.seconds_over)
   }
 
-  draw_note(pen, round, cues)
+  draw_thrown_note(pen, round, cues)
   speech.draw(pen, round, cues.is_held_back)
 }
 
@@ -111,9 +125,9 @@ fn draw_trails(pen: Pen, round: Round, cues: Cues) {
   }
 }
 
-fn draw_note(pen: Pen, round: Round, cues: Cues) {
+fn draw_thrown_note(pen: Pen, round: Round, cues: Cues) {
   match round.phase {
-    :aiming | :studying => aiming.draw(pen, round, cues.aim, cues.is_wound_up)
+    :aiming | :studying => {}
     :flying(flight) => note.draw_in_air(pen, flight, round.tick - flight.throw.tick)
     :missed(flight) => note.draw_falling(pen, flight, cues.seconds_over)
     :delivered => {
