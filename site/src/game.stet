@@ -86,6 +86,8 @@ fn advance() {
   } else if @round.lesson.figure.is_tap(@round.tick) {
     sound.play(:tap)
   }
+
+  if @round.is_on_beat() { sound.play(:beat) }
 }
 
 task reward_delivery {
@@ -194,6 +196,7 @@ pub fn peek() {
 pub fn study() {
   if not @round.can_study() { return }
   @round.study(@free_aim)
+  sound.wake()
   hold_back.stop()
   sit_out_double_click.stop()
   relax()

@@ -4,6 +4,7 @@ import ./options
 
 pub table Sound | seconds_a_note: F64 | volume: F64 {
   tap           | 0.012               | 0.06
+  beat          | 0.04                | 0.08
   thrown        | 0.03                | 0.1
   caught        | 0.08                | 0.16
   missed        | 0.16                | 0.18
@@ -13,6 +14,7 @@ pub table Sound | seconds_a_note: F64 | volume: F64 {
 // A miss gets the playground's oldest taunt.
 table pitches_of(sound: Sound) -> List<F64> {
   :tap       => [1900.0, 1200.0]
+  :beat      => [440.0]
   :thrown    => [392.0, 523.3, 784.0]
   :caught    => [659.3, 880.0]
   :missed    => [392.0, 329.6, 440.0, 392.0, 329.6]
@@ -21,7 +23,8 @@ table pitches_of(sound: Sound) -> List<F64> {
 
 var audio: AudioContext? = none
 
-// A browser allows sound only after a click or a key, so the room is silent until the first throw.
+// A browser allows sound only after a click or a key, so the room is silent until the first throw
+// or study.
 pub fn wake() {
   if @audio is none and window.supports("AudioContext") { @audio = AudioContext() }
 }

@@ -12,6 +12,7 @@ FakeSpeaker is Speaker {
 with test_tabs, Speaker = FakeSpeaker {}
 
 const tap: List<F64> = [1900.0, 1200.0]
+const beat: List<F64> = [440.0]
 const throw: List<F64> = [392.0, 523.3, 784.0]
 const pass: List<F64> = [659.3, 880.0]
 const delivery: List<F64> = [523.3, 659.3, 784.0, 1046.5]
@@ -60,4 +61,24 @@ test "Sound that was clicked off can be clicked on again" {
   tab.click("Sound")
   throw_at(tab, floor(11.0, 5.0), after: 100ms)
   expect tab.is_checked("Sound") and Speaker.heard == [throw]
+}
+
+test "a study is silent, and then the count has three beats, just when Sound is on" {
+  set_time_limit(120s)
+  has_sound = each(true, false)
+  tab = open_game()
+  if not has_sound { tab.click("Sound") }
+
+  // The plan is for the very tick at which the chalk taps the board.
+  tab.press("s")
+  wait(500ms)
+  tab.press("escape")
+  var heard = List<List<F64>>()
+  for next in [beat, beat, beat, tap] {
+    wait(400ms)
+    expect Speaker.heard == heard
+    wait(100ms)
+    if has_sound { heard.push(next) }
+    expect Speaker.heard == heard
+  }
 }

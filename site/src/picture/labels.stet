@@ -17,6 +17,7 @@ table Piece | width: F64 | height: F64 | across: F64 | down: F64 {
   label     | 110.0      | 24.0        | 70.0        | 26.0
   head      | 14.0       | 14.0        | 19.0        | 19.0
   cross     | 20.0       | 20.0        | 22.0        | 22.0
+  count     | 36.0       | 36.0        | 36.0        | 36.0
 }
 
 // They stay in the picture, and above the teacher's words.
@@ -52,6 +53,17 @@ pub fn for_miss(round: Round, missed: Flight) -> review.Marks {
   mark = round.lesson.figure.marks[missed.throw.tick]
   label = find_room(:label, head, mark, Pin.released.side, taken)
   review.Marks { pin: Placing { head, label }, cross }
+}
+
+pub fn for_count(round: Round, plan: Throw) -> Vector {
+  var taken = around_plan(round.lesson.figure, plan)
+  if round.suggestion() is some(throw) {
+    gold = for_suggestion(round, throw)
+    taken += [Piece.head.at(gold.head), gold.label]
+  }
+
+  mark = round.lesson.figure.marks[plan.tick]
+  find_room(:count, on_board(mark.at), mark, -1.0, taken).middle()
 }
 
 // Where a miss has its pin's head and its cross. They stand on either side of a short flight.
@@ -100,5 +112,5 @@ fn find_room(piece: Piece, from: Vector, mark: Mark, side: F64, taken: [Area]) -
 
 fn beside(piece: Piece, from: Vector, angle: F64, stretch: F64) -> Area {
   middle = from + vec2(piece.across * angle.sin(), piece.down * angle.cos()) * stretch
-  piece.at(vec2(middle.x, middle.y.clamp(highest, lowest)))
+  piece.at(vec2(middle.x, middle.y.clamp(max(highest, piece.height / 2.0), lowest)))
 }

@@ -134,3 +134,27 @@ test "the labels find room even when a long flight, the class and a wall crowd t
   expect missed.ending == :hit_wall
   expect_legible(round, missed)
 }
+
+test "the count stands by the pin, in view, and covers neither the chalk's way there nor advice" {
+  set_time_limit(120s)
+  var round = Round(Lesson(each(Topic.all)))
+  if each(false, true) { round.peek() }
+  round.study(0)
+  marks = copy round.lesson.figure.marks
+  for _ in 0..marks.size / 7 {
+    plan = round.plan() else panic("a study has a plan")
+    count = Area.around(for_count(round, plan), 34.0, 34.0)
+    expect count.top >= 0.0 and distance(count, on_board(marks[plan.tick].at)) < 60.0
+    for mark in marks[max(plan.tick - 160, 0)..=plan.tick] {
+      if mark.hand == :drawing { expect distance(count, on_board(mark.at)) > 2.0 }
+    }
+
+    if round.suggestion() is some(throw) {
+      gold = for_suggestion(round, throw)
+      expect not count.overlaps(gold.label) and distance(count, gold.head) > 6.0
+      expect distance(gold.label, on_board(marks[plan.tick].at)) > 12.0
+    }
+
+    round.step_moment(7)
+  }
+}

@@ -2,7 +2,8 @@
 // it.
 import math { pi }
 import ../rules/figure { Mark }
-import ../rules/geometry { Aim, Point, polar }
+import ../rules/geometry { Aim, Point, Vector, polar }
+import ../rules/round { Count }
 import ./colors
 import ./layout { angle_of_aim, on_board, on_floor }
 import ./pen { Area, Pen }
@@ -30,6 +31,20 @@ pub fn areas_of_pin(mark: Mark) -> List<Area> {
 // The pencil leans away from the chalk's line, and from the pointer that comes up to it.
 fn lean_at(mark: Mark) -> F64 {
   if (2.0 * mark.heading).sin() > 0.01 { -0.75 * pi } else { -0.25 * pi }
+}
+
+// Each number has its own enamel, so that a change is seen from the corner of the eye.
+table enamel_of(count: Count) -> Str {
+  3    => colors.pink
+  2    => colors.paper
+  else => colors.mint
+}
+
+pub fn draw_count(pen: Pen, count: Count, place: Vector) {
+  claim Pen.write(words: "{count}") called
+
+  pen.ball(place.x, place.y, 17.0, enamel_of(count))
+  pen.write("{count}", place.x, place.y + 1.0, 26.0)
 }
 
 pub fn draw_arrow(pen: Pen, desk: Point, aim: Aim) {

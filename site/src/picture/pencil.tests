@@ -1,10 +1,22 @@
 import test_tabs { wait }
 import ../player {
-  board, click_at, color, floor, gold, headline, looks_like, open_game, point_at,
-  shows_pencil_arrow, shows_pencil_pin,
+  Place, board, count_at, reading, click_at, color, floor, gold, headline, looks_like, open_game,
+  point_at, shows_pencil_arrow, shows_pencil_pin,
 }
+import ../rules/lessons { Lesson, Topic }
+import ../rules/round { Round }
+import ./labels
 
 with test_tabs
+
+// labels.tests checks that this is by the pin.
+pub fn place_of_count(topic: Topic, tick: Int) -> Place {
+  var round = Round(Lesson(topic))
+  while round.tick != tick { round.advance() }
+  round.study(0)
+  place = labels.for_count(round, round.plan() else panic("a study has a plan"))
+  Place { x: place.x, y: place.y }
+}
 
 test "the pencil pin and arrow show with the gold ones, even right on top of them" {
   set_time_limit(120s)
@@ -45,4 +57,34 @@ test "the pencil pin and arrow turn with the keys and outlast a miss, until they
   wait(100ms)
   expect headline(tab) == "It hit the wall" and not shows_pencil_pin(tab, pin)
   expect not shows_pencil_arrow(tab, desk, 275.0)
+}
+
+test "slow chalk doubles the count, nothing is thrown by itself, and Rub out clears the plan" {
+  set_time_limit(120s)
+  (desk, pin, beside_pin) = (floor(2.0, 3.0), board(-10.0, -2.0), place_of_count(:line, 120))
+  tab = open_game()
+  for switch in ["Slow chalk", "Sound"] { tab.click(switch) }
+  tab.press("s")
+  click_at(tab, floor(11.0, 5.0))
+  tab.press("escape")
+  expect tab.is_visible("The aim is held to your plan: 1.00 s, 13°.")
+  for count in [0, 3, 2, 1] {
+    wait(100ms)
+    expect count_at(tab, beside_pin) == count
+    wait(800ms)
+    expect count_at(tab, beside_pin) == count
+    expect not looks_like(color(tab, floor(2.0, 3.0).toward(13.0, tiles: 5.0)), player.ballpoint)
+    wait(100ms)
+  }
+
+  // The dots appear as the chalk comes down.
+  wait(100ms)
+  expect looks_like(color(tab, desk.toward(13.0, tiles: 5.0)), player.ballpoint)
+  expect count_at(tab, beside_pin) == 0 and headline(tab) == "Get the note to Mina"
+  expect shows_pencil_pin(tab, pin) and shows_pencil_arrow(tab, desk, 13.0)
+  tab.click("Rub out")
+  point_at(tab, floor(2.0, 8.0))
+  wait(100ms)
+  expect player.aim(tab) == 90 and not shows_pencil_pin(tab, pin)
+  expect not shows_pencil_arrow(tab, desk, 13.0) and not shows_pencil_arrow(tab, desk, 90.0)
 }

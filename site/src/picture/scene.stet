@@ -63,6 +63,12 @@ pub fn draw(pen: Pen, round: Round, cues: Cues) {
     pencil.draw_arrow never called and pencil.draw_pin never called
   }
 
+  claim if round.count() is some(count) {
+    pencil.draw_count(_, count, _) called
+  } else {
+    pencil.draw_count never called
+  }
+
   // Every kind of miss is reviewed, on the board and on the floor.
   claim if round.phase is :missed(flight) {
     review.draw_flight_on_figure(_, round.lesson, flight, cues.seconds_over, _) called
@@ -96,6 +102,10 @@ pub fn draw(pen: Pen, round: Round, cues: Cues) {
   if round.suggestion() is some(throw) {
     placing = labels.for_suggestion(round, throw)
     chalkwork.draw_pin(pen, figure.marks[throw.tick], :suggested, placing)
+  }
+
+  if round.count() is some(count) and round.plan() is some(plan) {
+    pencil.draw_count(pen, count, labels.for_count(round, plan))
   }
 
   if round.phase is :missed(flight) and review.is_short(flight) {

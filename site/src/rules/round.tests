@@ -117,3 +117,23 @@ test "each desk keeps its own plan through a pass back" {
   round.play(476, 0)
   expect round.plan() == Throw { thrower: 1, tick: 276, aim: 90 }
 }
+
+test "the count comes round with every drawing, but not in a study or in flight" {
+  var round = Round(Lesson(:line))
+  round.study(13)
+  expect round.count() is none
+  round.ready()
+  var beats = List<(Int, Count?)>()
+  for elapsed in 1..=1400 {
+    round.advance()
+    if round.is_on_beat() { beats.push((elapsed, round.count())) }
+  }
+
+  // A drawing takes 1117 ticks.
+  expect beats == [(60, 3), (120, 2), (180, 1), (1177, 3), (1237, 2), (1297, 1)]
+  round.study(13)
+  round.step_moment(200)
+  round.ready()
+  round.wait(100)
+  expect round.count() == 3 and round.let_go(13) and round.count() is none
+}
