@@ -11,6 +11,8 @@ const ticks_of_run_up = 2 * ticks_a_second
 
 const ticks_a_beat = ticks_a_second / 2
 
+const first_lesson_with_paper = 4
+
 pub type Count = Int where 1 <= it <= 3
 
 pub type Phase = aiming | studying | flying(Flight) | missed(Flight) | delivered
@@ -28,6 +30,9 @@ pub type Round {
 
   // The throw that's penciled in at each desk, by its position in the room's friends.
   plans: Map<Size, Throw> = Map(),
+
+  // The desks that have a sheet of tracing paper.
+  traced: Set<Size> = Set(),
 }
   claim @tick < @lesson.figure.marks.size and @holder < @lesson.room.friends.size
   claim (@phase is :delivered) == (@holder == @lesson.room.addressee())
@@ -66,7 +71,7 @@ spec fn is_lawful(lesson: Lesson, flight: Flight) -> Bool {
 pub fn Round.new(take lesson: Lesson) -> Round {
   claim result.phase is :aiming and result.holder == 0 and result.tick == 0
   claim result.landed.is_empty() and not result.has_peeked and result.correction is none
-  claim result.plans.is_empty()
+  claim result.plans.is_empty() and result.traced.is_empty()
 
   Round { lesson }
 }
@@ -121,6 +126,11 @@ pub fn Round.let_go(edit self, pointed: Aim) -> Bool {
     identical(self, old self)
   }
 
+  // Letting go at a plan's moment makes the very flight that's traced for it.
+  claim if result and @plan() is some(plan) and plan.tick == @tick {
+    @phase == :flying(fly(@lesson.figure, @lesson.room, plan))
+  }
+
   if @phase is :studying { return false }
   flight = @foresee(@aim(pointed)) else return false
   @phase = :flying(flight)
@@ -133,7 +143,7 @@ pub fn Round.advance(edit self) {
   claim @holder == old @holder
     or (old @phase is :flying(flight) and flight.ending == :caught(@holder))
   claim identical(@lesson, old @lesson) and @has_peeked == old @has_peeked
-  claim identical(@plans, old @plans)
+  claim identical(@plans, old @plans) and identical(@traced, old @traced)
   claim if old @phase is :studying | :missed(_) | :delivered {
     identical(self, old self)
   } else {
@@ -185,7 +195,7 @@ pub fn Round.try_again(edit self) {
   claim identical(@lesson, old @lesson) and @holder == old @holder and @landed == old @landed
   claim @has_peeked == old @has_peeked and @correction == old @correction
   claim if old @phase is :missed(_) { @phase is :aiming } else { identical(self, old self) }
-  claim identical(@plans, old @plans)
+  claim identical(@plans, old @plans) and identical(@traced, old @traced)
   claim if old @phase is :missed(_) {
     if @plan() is some(plan) { @is_before(plan, ticks: 240) } else { @tick == 0 }
   }
@@ -285,6 +295,38 @@ pub fn Round.aim_plan(edit self, aim: Aim) {
   if @plan() is some(plan) { @plans[@holder] = Throw { ..plan, aim } }
 }
 
+pub fn Round.can_trace(self) -> Bool {
+  @phase is :studying
+    and @lesson.topic.number() >= first_lesson_with_paper
+    and not @traced.has(@holder)
+}
+
+// A desk's first tracing costs a sheet, and nothing else changes.
+pub fn Round.take_sheet(edit self) {
+  spec is_offered =
+    (old @phase) is :studying and (old @lesson.topic) is not :line | :circle | :triangle
+  claim identical(self, Round { ..old self, traced: @traced })
+  claim every desk: Size {
+    @traced.has(desk) == ((old @traced).has(desk) or (is_offered and desk == @holder))
+  }
+
+  claim @sheets()
+    == old @sheets() + if is_offered and not (old @traced).has(@holder) { 1 } else { 0 }
+
+  if @can_trace() { @traced.add(@holder) }
+}
+
+// The plan's whole flight, which shows only in a study, at a desk that has a sheet.
+pub fn Round.tracing(self) -> Flight? {
+  claim (result is not none) == (@phase is :studying and @traced.has(@holder))
+  claim if result is some(flight) {
+    @plan() is some(plan) and flight == fly(@lesson.figure, @lesson.room, plan)
+  }
+
+  if @phase is not :studying or not @traced.has(@holder) { return none }
+  fly(@lesson.figure, @lesson.room, try @plan())
+}
+
 // Goes back to class, in good time for the plan's moment.
 pub fn Round.ready(edit self) {
   claim @only_replans(old self) and @plan() == (old self).plan()
@@ -363,14 +405,16 @@ pub fn Round.suggestion(self) -> Throw? {
 
 pub fn Round.misses(self) -> Int { @landed.count(flight => flight.ending is not :caught(_)) }
 
-pub fn Round.stars(self) -> Stars {
-  claim (result == 3) == (@misses() <= 2 and not @has_peeked)
-  claim (result == 1) == (@misses() > 5)
+pub fn Round.sheets(self) -> Int { @traced.size }
 
-  stars_for(@misses(), @has_peeked)
+pub fn Round.stars(self) -> Stars {
+  claim (result == 3) == (@misses() + @traced.size <= 2 and not @has_peeked)
+  claim (result == 1) == (@misses() + @traced.size > 5)
+
+  stars_for(@misses() + @sheets(), @has_peeked)
 }
 
-table stars_for(misses: Int, has_peeked: Bool) -> Stars {
+table stars_for(misses_and_sheets: Int, has_peeked: Bool) -> Stars {
   0..=2 | false => 3
   0..=5 | _     => 2
   _     | _     => 1

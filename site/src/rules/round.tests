@@ -1,4 +1,4 @@
-import ./geometry { aim_of }
+import ./geometry { Point, aim_of }
 import ./lessons { Topic }
 
 // Waits for the throw's moment, lets go, and watches until the flight is over.
@@ -136,4 +136,54 @@ test "the count comes round with every drawing, but not in a study or in flight"
   round.ready()
   round.wait(100)
   expect round.count() == 3 and round.let_go(13) and round.count() is none
+}
+
+test "there's tracing paper from the fourth lesson, at one sheet for a desk" {
+  topic = each(Topic.all)
+  var round = Round(Lesson(topic))
+  round.take_sheet()
+  expect round.sheets() == 0
+  for _ in 0..3 {
+    round.study(0)
+    round.take_sheet()
+    expect (round.tracing() is not none) == (topic.number() >= 4)
+    round.rub_out()
+    expect round.tracing() is none and round.sheets() == if topic.number() >= 4 { 1 } else { 0 }
+  }
+}
+
+type Pencilwork = pick(x: i16, y: i16) | step(i8) | turn(Aim) | trace | wait(u8) | start_over
+
+test "after any study, the note is where it was, and flies just as it was traced" (
+  topic: Topic,
+  work: List<Pencilwork>,
+  pointed: Aim,
+) {
+  var round = Round(Lesson(topic))
+  desk = round.note()
+  round.study(0)
+  for stroke in work {
+    match stroke {
+      :pick(x, y) => round.pick_moment(Point { x, y })
+      :step(ticks) => round.step_moment(ticks)
+      :turn(aim) => round.aim_plan(aim)
+      :trace => round.take_sheet()
+      :wait(ticks) => round.wait(ticks)
+      :start_over => {
+        round.rub_out()
+        round.study(pointed)
+      }
+    }
+
+    expect round.chalk().hand == :drawing and round.note() == desk and round.stars() == 3
+  }
+
+  round.take_sheet()
+  traced = round.tracing()
+  round.ready()
+  round.wait(240)
+  expect round.let_go(pointed)
+  if traced is some(flight) {
+    expect round.phase == :flying(flight) and round.sheets() == 1
+  }
 }
