@@ -166,6 +166,21 @@ button:enabled:hover {
   touch-action: manipulation;
 }
 
+/* The forecast takes the button's place, and moves nothing else. */
+.tracing-paper {
+  justify-content: center;
+  height: 2.5rem;
+}
+
+.tracing-paper:empty {
+  display: none;
+}
+
+.tracing-paper small {
+  font-weight: normal;
+  color: inherit;
+}
+
 .reading {
   flex: 1 0 6.5em;
   font-weight: bold;

@@ -34,7 +34,7 @@ fn how_to_throw(round: Round) -> Text {
     "Aim along the gold arrow, at {throw.aim}°. Let go as the chalk reaches the gold pin."
   } else if round.phase is :studying {
     "The class is stopped. Press the board to pick a moment, and the floor to aim."
-  } else if round.plan() is some(_) {
+  } else if round.plan() is not none {
     "Press, then let go as the chalk reaches the pencil pin."
   } else {
     "Point to aim. Press, then let go as the chalk reaches the piece you need."
@@ -44,6 +44,28 @@ fn how_to_throw(round: Round) -> Text {
 // A plan is timed as a fresh lesson runs at normal speed.
 pub fn reading_of(plan: Throw) -> Text {
   "{(F64(plan.tick) / F64(ticks_a_second)).to_fixed(2)} s, {plan.aim}°"
+}
+
+pub fn forecast(round: Round, traced: Flight) -> Text {
+  match traced.ending {
+    :caught(friend) => "{name_at(round, friend)} would catch it."
+    :stopped(hazard) => match hazard.obstacle {
+      :tattletale(pupil) => "{pupil.label} would tell."
+      :furniture(piece) => "It would hit {piece.label}."
+    }
+    :hit_wall => "It would hit the wall."
+    :dropped => "It would drop as the chalk lifts."
+  }
+}
+
+// Sheets are listed once there is one.
+pub fn tally(round: Round) -> Text {
+  misses = round.misses().with_noun("miss", "misses")
+  if round.sheets() == 0 {
+    misses
+  } else {
+    "{misses}, {round.sheets().with_noun("sheet", "sheets")}"
+  }
 }
 
 fn remark_on_miss(figure: Figure, flight: Flight, correction: Correction?) -> Remark {

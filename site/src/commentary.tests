@@ -81,6 +81,20 @@ test "a miss is blamed on whatever stopped the note" {
   expect remark_after(Lesson(topic), Throw { thrower: 0, tick: 120, aim }).headline == headline
 }
 
+test "a forecast names whoever would catch the note, or whatever would end it" {
+  (topic, tick, aim, words): (Topic, Size, Aim, Str) = each(
+    (Topic.square, 416, 100, "Otto would catch it."),
+    (Topic.square, 120, 0, "It would hit the fishbowl."),
+    (Topic.star, 120, 146, "Cecil would tell."),
+    (Topic.square, 120, 180, "It would hit the wall."),
+    (Topic.dotted_line, 120, 0, "It would drop as the chalk lifts."),
+  )
+
+  lesson = Lesson(topic)
+  traced = fly(lesson.figure, lesson.room, Throw { thrower: 0, tick, aim })
+  expect forecast(Round(lesson), traced) == words
+}
+
 test "in a relay, the headline names who's next at every desk" {
   var round = Round(Lesson(:dotted_line)), headlines = List<Text>()
   for answer in copy round.lesson.answers {

@@ -1,5 +1,6 @@
 // The note, unfolded, with its reply.
 import widgets/dialog
+import ./commentary
 import ./game
 import ./keys
 import ./script { script_for }
@@ -23,7 +24,7 @@ pub view Delivery() {
     <p class="handwriting reply">{@words.reply}</p>
     <div class="result">
       <StarRow count={game.round.stars()}/>
-      <p>"Delivered with {game.round.misses().with_noun("miss", "misses")}{@confession}."</p>
+      <p>"Delivered with {commentary.tally(game.round)}{@confession}."</p>
       if game.next_topic is none { <strong>"The bell rings. Class dismissed!"</strong> }
     </div>
     <footer class="row">

@@ -224,6 +224,11 @@ pub fn lift_pencil(pointer: Int) {
 
 pub fn step_moment(ticks: Int) { @round.step_moment(ticks) }
 
+pub fn take_sheet() {
+  @round.take_sheet()
+  focus_classroom()
+}
+
 pub fn ready() {
   @round.ready()
   hand_back()

@@ -3,7 +3,7 @@ import ./commentary
 import ./game
 import ./options
 import ./script { script_for }
-import ./study { Planner }
+import ./study { Planner, TracingPaper }
 import ./timetable { StarRow, Timetable }
 
 pub view Panel() {
@@ -55,6 +55,7 @@ view Commentary() {
     if game.round.plan() is some(plan) {
       if game.is_studying {
         <Planner plan={plan}/>
+        <TracingPaper/>
       } else {
         <p class="held">"The aim is held to your plan: {commentary.reading_of(plan)}."</p>
       }
@@ -82,7 +83,7 @@ view Commentary() {
       }
       <span class="misses end">
         <StarRow count={game.round.stars()}/>
-        <span>{game.round.misses().with_noun("miss", "misses")}</span>
+        <span>{commentary.tally(game.round)}</span>
       </span>
     </div>
   </section>

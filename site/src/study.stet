@@ -32,3 +32,18 @@ view Step(label: Str, children: view(), on.step) {
     children()
   </button>
 }
+
+pub view TracingPaper() {
+  <div class="tracing-paper row" aria-live="polite">
+    if game.round.tracing() is some(flight) {
+      <strong>{commentary.forecast(game.round, flight)}</strong>
+    } else if game.round.can_trace() {
+      <button
+        data-tip="See the whole flight. A sheet counts toward the stars as a miss does"
+        on.click={game.take_sheet()}
+      >
+        "Trace " <small>"costs a sheet"</small>
+      </button>
+    }
+  </div>
+}

@@ -158,7 +158,7 @@ test "the board picks a corner, the earlier in a tie, and the keys step from the
   point_at(tab, floor(12.0, 3.0))
   wait(500ms)
   tab.click("Study")
-  expect reading(tab) == "1.00 s, 0°"
+  expect reading(tab) == "1.00 s, 0°" and not tab.has_text(css(".commentary"), "Trace")
   click_at(tab, board(4.5, -3.5))
   expect reading(tab) == "3.67 s, 0°"
   wait(100ms)

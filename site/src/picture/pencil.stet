@@ -2,6 +2,7 @@
 // it.
 import math { pi }
 import ../rules/figure { Mark }
+import ../rules/flight { Flight }
 import ../rules/geometry { Aim, Point, Vector, polar }
 import ../rules/round { Count }
 import ./colors
@@ -55,4 +56,21 @@ pub fn draw_arrow(pen: Pen, desk: Point, aim: Aim) {
     pen.wash("M186 -21 L218 0 L186 21 Z", colors.graphite)
     pen.stroke(outline, colors.graphite, 2.4)
   })
+}
+
+pub fn draw_paper(pen: Pen) {
+  sheet = layout.floor
+  pen.patch(sheet.left, sheet.top, sheet.width, sheet.height, 0.0, "rgb(255 255 255 / 0.4)")
+}
+
+// The line ends in green if someone would catch the note, and otherwise in red. That mark is
+// wide enough to show round any dot that falls on it.
+pub fn draw_tracing(pen: Pen, flight: Flight) {
+  claim Pen.line called
+  claim before Pen.line(_, drawn, _, _) { identical(drawn, flight.path.map(on_floor)) }
+
+  (places, end) = (flight.path.map(on_floor), on_floor(flight.end()))
+  pen.line(places, "rgb(255 255 255 / 0.8)", 8.0)
+  pen.line(places, colors.graphite, 4.0)
+  pen.ball(end.x, end.y, 9.5, if flight.ending is :caught(_) { colors.green } else { colors.berry })
 }

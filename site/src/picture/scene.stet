@@ -63,6 +63,12 @@ pub fn draw(pen: Pen, round: Round, cues: Cues) {
     pencil.draw_arrow never called and pencil.draw_pin never called
   }
 
+  claim if round.tracing() is some(flight) {
+    pencil.draw_tracing(_, flight) called
+  } else {
+    pencil.draw_tracing never called
+  }
+
   claim if round.count() is some(count) {
     pencil.draw_count(_, count, _) called
   } else {
@@ -83,13 +89,16 @@ pub fn draw(pen: Pen, round: Round, cues: Cues) {
   }
 
   figure = round.lesson.figure
+  traced = round.tracing()
   chalkwork.draw(pen, figure, round.tick)
+  if traced is some(_) { pencil.draw_paper(pen) }
   if round.plan() is some(plan) { pencil.draw_arrow(pen, round.desk(), plan.aim) }
   if round.suggestion() is some(throw) { aiming.draw_arrow(pen, round.desk(), throw.aim) }
   draw_trails(pen, round, cues)
   is_facing_class = round.chalk().hand == :lifted or round.phase is :missed(_)
   teacher.draw(pen, figure, round.tick, is_facing_class)
   seating.draw_players(pen, round)
+  if traced is some(flight) { pencil.draw_tracing(pen, flight) }
 
   // The dots tint their piece of the figure, which shouldn't dull a pin that's on it.
   if round.phase is :aiming | :studying { aiming.draw(pen, round, cues.aim, cues.is_wound_up) }
