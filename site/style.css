@@ -151,13 +151,17 @@ button:enabled:hover {
 }
 
 .planner {
+  container-type: inline-size;
   display: flex;
+  flex-wrap: wrap;
+  justify-content: space-between;
   align-items: center;
   gap: 0.3rem;
 }
 
 .planner button {
-  flex: 0 1 2.75rem;
+  flex: 1 1 2.25rem;
+  max-width: 2.75rem;
   min-width: 0;
   height: 2.75rem;
   padding: 0;
@@ -182,11 +186,18 @@ button:enabled:hover {
 }
 
 .reading {
-  flex: 1 0 6.5em;
+  flex: 1 0 7.5em;
   font-weight: bold;
   font-variant-numeric: tabular-nums;
   text-align: center;
   white-space: nowrap;
+}
+
+@container (max-width: 18rem) {
+  .reading {
+    order: -1;
+    flex-basis: 100%;
+  }
 }
 
 .commentary [role="status"] {
@@ -352,5 +363,17 @@ dialog::backdrop {
   .classroom {
     position: relative;
     top: 0;
+  }
+}
+
+/* On a phone either way up, the study's controls come first, to be in view with the board. */
+@media (max-aspect-ratio: 1 / 1), (max-height: 34rem) {
+  .commentary {
+    order: -1;
+  }
+
+  .commentary.studying {
+    gap: 0.4rem;
+    padding: 0.6rem 0.75rem;
   }
 }

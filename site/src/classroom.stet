@@ -5,10 +5,12 @@ import ./game
 import ./keys
 import ./picture/backdrop
 import ./picture/layout
-import ./picture/pen { Pen }
+import ./picture/pen { Pen, usual_lettering }
 import ./picture/scene
 import ./picture/seating
 import ./rules/geometry { Vector }
+
+const least_lettering_in_pixels = 9.0
 
 pub view Classroom() {
   <div class="classroom">
@@ -85,9 +87,14 @@ fn paint_scene(canvas: HTMLCanvasElement) {
   loop {
     _ = fit_to_screen(context)
     context.clear_rect(0, 0, layout.width, layout.height)
-    scene.draw(Pen { context }, game.round, cues())
+    scene.draw(Pen { context, lettering: lettering_for(canvas) }, game.round, cues())
     _ = await Window.next_frame()
   }
+}
+
+fn lettering_for(canvas: HTMLCanvasElement) -> F64 {
+  least = least_lettering_in_pixels * layout.width / F64(canvas.client_width)
+  max(least.ceil(), usual_lettering)
 }
 
 fn cues() -> scene.Cues {

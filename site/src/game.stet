@@ -201,6 +201,7 @@ pub fn study() {
   sit_out_double_click.stop()
   relax()
   focus_classroom()
+  Window.scroll_into_view("commentary")
 }
 
 pub fn press_pencil(pointer: Int, place: Vector) {

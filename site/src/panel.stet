@@ -47,7 +47,7 @@ view Switch(label: Str, is_on: Bool, on.flip: Bool) {
 view Commentary() {
   live remark = commentary.remark_on(game.round, game.hold_back.running)
 
-  <section class="commentary enamel" class.missed={game.has_missed} class.studying={game.is_studying}>
+  <section id="commentary" class="commentary enamel" class.missed={game.has_missed} class.studying={game.is_studying}>
     <div role="status">
       <h3>{@remark.headline}</h3>
       <p>{@remark.detail}</p>

@@ -249,3 +249,26 @@ test "a double click on Got it leaves the plan alone, though the board is under 
   tab.double_click("Got it")
   expect reading(tab) == "1.00 s, 13°"
 }
+
+test "on a phone either way up, the whole board and every control of a study are in view" {
+  set_time_limit(120s)
+  (width, height) = each((390, 844), (390, 664), (844, 390))
+  tab = open_game()
+  tab.resize(width, height)
+  choose_lesson(tab, 11)
+  tab.tap("Study")
+  for _ in 0..2 {
+    wait(600ms)
+    room = tab.bounding_box(canvas())
+    expect room.y + board(0.0, 4.0).y * player.scale(tab) >= 0.0
+    expect room.y + room.height <= F64(height)
+      and not tab.overflows_horizontally(css(".commentary"))
+    for box in tab.bounding_boxes(css(".commentary :is(button, output, strong)")) {
+      expect box.y >= 0.0 and box.y + box.height <= F64(height) and box.width >= 36.0
+    }
+
+    if tab.count(css(".tracing-paper button")) > 0 { tab.tap(css(".tracing-paper button")) }
+  }
+
+  expect tally(tab) == "0 misses, 1 sheet" and not tab.overflows_horizontally(css("html"))
+}

@@ -7,7 +7,10 @@ import ./colors
 const outline_width = 1.8
 const typeface = "ui-rounded, 'Trebuchet MS', 'DejaVu Sans', sans-serif"
 
-pub data Pen { context: CanvasRenderingContext2D }
+// The size of names and degrees, unless the screen is small.
+pub const usual_lettering = 13.0
+
+pub data Pen { context: CanvasRenderingContext2D, lettering: F64 = usual_lettering }
 
 // Draws with the origin moved to `place`. The angle is clockwise, as the canvas has it.
 pub fn Pen.at(self, place: Vector, draw: fn(), scale: F64 = 1.0, angle: F64 = 0.0) {
@@ -145,7 +148,7 @@ pub fn Pen.write(self, words: Str, x: F64, y: F64, size: F64, color: Str = color
 }
 
 // Words on a little enamel plate.
-pub fn Pen.label(self, words: Str, x: F64, y: F64, color: Str, size: F64 = 13.0) {
+pub fn Pen.label(self, words: Str, x: F64, y: F64, color: Str, size: F64) {
   width = @width_of(words, size) + size * 1.1
   height = size * 1.5
   @block(x - width / 2.0, y - height / 2.0, width, height, height / 2.0, color)

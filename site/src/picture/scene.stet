@@ -97,11 +97,13 @@ pub fn draw(pen: Pen, round: Round, cues: Cues) {
   draw_trails(pen, round, cues)
   is_facing_class = round.chalk().hand == :lifted or round.phase is :missed(_)
   teacher.draw(pen, figure, round.tick, is_facing_class)
+  is_in_hand = round.phase is :aiming | :studying
+  if is_in_hand { aiming.draw_protractor(pen, round.desk()) }
   seating.draw_players(pen, round)
   if traced is some(flight) { pencil.draw_tracing(pen, flight) }
 
   // The dots tint their piece of the figure, which shouldn't dull a pin that's on it.
-  if round.phase is :aiming | :studying { aiming.draw(pen, round, cues.aim, cues.is_wound_up) }
+  if is_in_hand { aiming.draw(pen, round, cues.aim, cues.is_wound_up) }
   if round.plan() is some(plan) { pencil.draw_pin(pen, figure.marks[plan.tick]) }
   if round.phase is :missed(flight) {
     marks = labels.for_miss(round, flight)

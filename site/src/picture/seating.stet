@@ -5,7 +5,7 @@ import ../rules/round { Round }
 import ./colors
 import ./furniture
 import ./layout { length_on_floor, on_floor }
-import ./pen { Pen }
+import ./pen { Pen, usual_lettering }
 import ./pupils { Mood }
 
 // The part of the class that stays still for a whole lesson.
@@ -63,7 +63,7 @@ fn draw_tattletale(pen: Pen, round: Round, hazard: Hazard, pupil: Pupil) {
   furniture.draw_desk(pen)
   gaze = on_floor(round.note()) - on_floor(hazard.at)
   pupils.draw(pen, pupil, if has_note { :telling } else { :sly }, gaze)
-  pen.label(pupil.label, 0.0, 42.0, colors.pink)
+  draw_name(pen, pupil.label, colors.pink)
 }
 
 fn draw_friend(pen: Pen, round: Round, position: Int) {
@@ -74,10 +74,15 @@ fn draw_friend(pen: Pen, round: Round, position: Int) {
   gaze = on_floor(round.note()) - on_floor(friend.at)
   pupils.draw(pen, friend.pupil, mood_of(round, position), gaze)
   if is_addressee {
-    pen.label("To {friend.pupil.label}", 0.0, 42.0, colors.gold)
+    draw_name(pen, "To {friend.pupil.label}", colors.gold)
   } else {
-    pen.label(friend.pupil.label, 0.0, 42.0, colors.paper)
+    draw_name(pen, friend.pupil.label, colors.paper)
   }
+}
+
+// A larger plate grows downward, and so keeps off its pupil.
+fn draw_name(pen: Pen, name: Str, color: Str) {
+  pen.label(name, 0.0, 42.0 + 0.75 * (pen.lettering - usual_lettering), color, pen.lettering)
 }
 
 fn mood_of(round: Round, position: Int) -> Mood {
