@@ -34,6 +34,18 @@ pub view Help(on.close) {
         <strong>"Two misses are free. "</strong>
         "A third miss or a peek leaves you two stars, and a sixth miss leaves you one."
       </li>
+      <li>
+        <strong>"Study stops the class, for free. "</strong>
+        "Pencil in a plan: press the board to pick a moment, and the floor to aim. The arrow keys and the round buttons take small steps."
+      </li>
+      <li>
+        <strong>"From lesson 4, Trace shows the plan’s whole flight. "</strong>
+        "It costs a sheet, which counts toward the stars as a miss does, and serves that desk for the rest of the go."
+      </li>
+      <li>
+        <strong>"When you’re Ready, make the throw by hand. "</strong>
+        "The aim is held to your plan, and she resumes two seconds before it. Follow the count of 3, 2, 1, and let go as the chalk reaches the pencil pin. Each desk keeps its plan until you press Rub out."
+      </li>
     </ol>
     <shortcuts.Sheet commands={keys.commands}/>
   </dialog.Dialog>

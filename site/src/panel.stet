@@ -47,7 +47,12 @@ view Switch(label: Str, is_on: Bool, on.flip: Bool) {
 view Commentary() {
   live remark = commentary.remark_on(game.round, game.hold_back.running)
 
-  <section id="commentary" class="commentary enamel" class.missed={game.has_missed} class.studying={game.is_studying}>
+  <section
+    id="commentary"
+    class="commentary enamel"
+    class.missed={game.has_missed}
+    class.studying={game.is_studying}
+  >
     <div role="status">
       <h3>{@remark.headline}</h3>
       <p>{@remark.detail}</p>
@@ -78,7 +83,7 @@ view Commentary() {
           "Study"
         </button>
       }
-      if game.round.plan() is some(_) and game.round.phase is not :flying(_) {
+      if game.round.plan() is not none and game.round.phase is not :flying(_) {
         <button on.click={game.rub_out()}>"Rub out"</button>
       }
       <span class="misses end">

@@ -240,7 +240,7 @@ test "a finger can drag the plan and step it, and a second finger does nothing" 
   }
 }
 
-test "a double click on Got it leaves the plan alone, though the board is under it" {
+test "a double click on Got it leaves the plan alone, though the classroom is under it" {
   set_time_limit(120s)
   tab = aim_at_mina()
   tab.press("s")
@@ -271,4 +271,27 @@ test "on a phone either way up, the whole board and every control of a study are
   }
 
   expect tally(tab) == "0 misses, 1 sheet" and not tab.overflows_horizontally(css("html"))
+}
+
+test "a double click on any of a study's buttons acts once, and costs no more than it says" {
+  set_time_limit(120s)
+  tab = open_game()
+  tab.resize(each(390, 1280), 800)
+  choose_lesson(tab, 4)
+  for (button, is_studying) in [
+    ("Study", true), ("Ready", false), ("Study", true), ("Rub out", false),
+  ] {
+    wait(600ms)
+    tab.double_click(button)
+    expect (reading(tab) != "") == is_studying and tally(tab) == "0 misses"
+    expect tab.is_visible("Peek") and tab.is_visible("Lesson 4")
+  }
+}
+
+test "the rules explain studying" {
+  tab = open_game()
+  tab.click("Rules")
+  for words in ["Study stops the class", "It costs a sheet", "3, 2, 1", "Rub out"] {
+    expect tab.has_text(css("dialog ol"), words)
+  }
 }
