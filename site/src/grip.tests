@@ -74,6 +74,7 @@ table Interruption    | stops_space: Bool | stops_pointer: Bool {
   escape_over_tooltip | true              | true
   rules               | true              | true
   new_lesson          | true              | true
+  study               | true              | true
   focus_on_button     | true              | false
   focus_on_switch     | true              | false
   focus_off_and_back  | true              | false
@@ -97,6 +98,7 @@ fn interrupt(tab: BrowserTab, held: Control, interruption: Interruption) {
     }
     :rules => tab.press_in("Rules", "enter")
     :new_lesson => start_lesson(tab, 2)
+    :study => for key in ["s", "s"] { tab.press(key) }
     :focus_on_button => tab.press("tab")
     :focus_on_switch => tab.focus("Sound")
     :focus_off_and_back => for key in ["tab", "shift+tab"] { tab.press(key) }

@@ -38,6 +38,19 @@ test "S calls off a held throw, and does nothing in flight or after delivery" {
   expect headline(tab) == "Delivered!" and reading(tab) == "" and tally(tab) == "0 misses"
 }
 
+test "S in flight doesn't call off the next throw of a relay" {
+  set_time_limit(120s)
+  tab = open_game()
+  choose_lesson(tab, 11)
+  throw_at(tab, floor(5.0, 3.0), after: 2.6s)
+  tab.pointer_down()
+  tab.press("s")
+  wait(3.6s)
+  expect headline(tab) == "Felix has it! On to Juno"
+  tab.pointer_up()
+  expect headline(tab) == "It’s away…"
+}
+
 test "every way out of a study resumes two seconds before the plan, with the aim held to it" {
   set_time_limit(120s)
   way = each("Ready", "s", "shift+s", "escape")
