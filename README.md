@@ -27,9 +27,10 @@ them finer, and Space winds up as it goes down and throws as it comes up.
   So does lifting its pointer outside the picture, or for Space, moving the focus off the classroom,
   which Space focuses if nothing has the focus. That isn't a miss, and the release does nothing.
 - After a miss, a click or Space tries again, and that same press throws nothing. For half a second
-  after you start a lesson, try again or close the rules, a click throws nothing, in case it's half
-  of a double click.
-- The aim stays on the place that you last pointed at as the note changes desks.
+  after you start a lesson, try again, close the rules, end a study or rub out, a click throws
+  nothing, in case it's half of a double click.
+- The aim stays on the place that you last pointed at as the note changes desks, unless the new desk
+  has a plan.
 - Dots show the whole flight in the first three lessons, and its first four tiles after that.
 - After a miss the note goes back to whoever threw it. If a small change of aim or of timing would
   have worked, with a twentieth of a second in which to let go, a gold arrow and pin show it. Peek
@@ -76,7 +77,7 @@ Ready, S or Escape goes back to class, where you make the throw by hand.
   the chalk nears it with the note in hand, 3, 2 and 1 show 1.5, 1 and 0.5 s before, each with a
   beat. Slow chalk doubles these times.
 - Rub out removes the plan and ends any study. She goes on from where the chalk stands, and the aim
-  goes back to the place that you last pointed at.
+  goes back to the place that you last pointed at, or the angle that the keys had chosen before.
 - Each desk keeps its own plan through misses and passes back. Starting a lesson clears all plans
   and sheets.
 
@@ -147,9 +148,39 @@ Ready, S or Escape goes back to class, where you make the throw by hand.
 - *Only tested:* putting it into words. A test does just what they say, from every thrower's desk.
 - *Not promised:* that advice still works a degree off its aim.
 
+**A tracing is exactly the flight that its throw would make.**
+
+- *Proved:* there's a tracing just while you study at a desk that has a sheet. It's the flight of
+  that desk's plan, and letting go at the plan's moment makes that same flight, wherever you point.
+  Each frame asks for it as a line through every point of its path, and for no tracing when there's
+  none. Each frame asks for the pencil pin and arrow at the plan's moment and aim, and for neither
+  without a plan.
+- *Only tested:* the words that say how it would end, and that pencil and gold both show when one is
+  on the other.
+
+**A plan's moment is always one when the chalk is drawing.**
+
+- *Proved:* that holds for every desk's plan, whatever is done to a round, and in a study the chalk
+  stands at that moment. A plan starts, is picked on the board and steps as the rules above say.
+  Ready and trying again resume 240 ticks before it, at 120 ticks a second. With the note in hand,
+  the count is 3, 2 and 1 from 180, 120 and 60 ticks before it, and each frame asks for that number.
+- *Only tested:* turning a press into a point or an aim, the size of each key's and button's step,
+  the panel's reading, the beats, and that Slow chalk doubles the times. A sweep of every figure
+  checks that the count stands by the pin, and covers neither the chalk's way there nor the gold pin
+  that Peek gives the first thrower.
+
+**Studying never moves the note, and costs nothing but one sheet for each desk traced.**
+
+- *Proved:* in a study the clock stands still and letting go throws nothing. Starting a study,
+  changing the plan, Ready and Rub out change only the clock, the phase and that desk's plan, so the
+  note stays with its holder, or after a miss goes back to them. Trace adds a sheet just when it's
+  pressed in a study, from lesson 4, at a desk that has none, and changes nothing else. No tick or
+  new try loses a plan or a sheet, and a new round has none.
+- *Only tested:* that the page's keys, presses and buttons ask for those things.
+
 **A worse go never costs you stars.**
 
-- *Proved:* each flight that nobody catches is one miss, trying again forgets neither a miss nor a
+- *Proved:* each flight that nobody catches is one miss, trying again forgets no miss, sheet or
   peek, and the stars follow from those as above. Recording a result keeps that lesson's best, and
   changes no other's.
 - *Only tested:* that the page records the stars that were earned, adds them up and saves them, even
@@ -157,10 +188,10 @@ Ready, S or Escape goes back to class, where you make the throw by hand.
 
 **Space and the pointer make the same throw, and one press never acts twice.**
 
-- *Only tested:* with both let go at the same aim and moment, with each held through twelve kinds of
-  interruption, on a random walk of presses and releases, and with double clicks.
+- *Only tested:* with both let go at the same aim and moment, with each held through thirteen kinds
+  of interruption, on a random walk of presses and releases, and with double clicks.
 
-**The game is heard just when Sound is on,** from the first throw.
+**The game is heard just when Sound is on,** from the first throw or study.
 
 - *Only tested:* that each tune reaches the speaker at its moment, and none does with Sound off. The
   tests listen through a fake speaker, so none hears the tones that the real one makes.
@@ -169,13 +200,14 @@ Ready, S or Escape goes back to class, where you make the throw by hand.
 asks for" means that the painting function is called with those places. Turning a place into pixels,
 the colors, what covers what, and the page's clock and controls are only tested, by page tests that
 play by pointer, touch and keys, and read back the words and chosen pixels. A script in test/ wipes
-the canvases, as a browser may, and sees them come back.
+the canvases, as a browser may, and sees them come back. Another measures the names and degrees on a
+phone.
 
 ## The code
 
 | In site/src | |
 |-|-|
-| rules/ | Geometry, figures, flights, lessons and rounds, with their claims, and no vars or views |
+| rules/ | Geometry, figures, flights, lessons and rounds, with their plans and claims, and no vars or views |
 | picture/ | Functions that paint a round on a canvas, with claims on what each frame asks for |
 | game.stet, options.stet | The page's state and its clock |
 | script.stet, commentary.stet | The notes, and what's said about a throw |
@@ -186,7 +218,8 @@ an answer for its first thrower:
 
     stet eval site/src/rules/lessons.stet 'roomiest_throw(:wave, 0)'
 
-The page uses Stet's look, dialog, shortcuts and tooltips. It leaves three parts that might have
-fitted. Tabs select as the arrow keys move, which would throw away a round, so the lessons are
+The page uses Stet's look, icons, dialog, shortcuts and tooltips. It leaves three parts that might
+have fitted. Tabs select as the arrow keys move, which would throw away a round, so the lessons are
 buttons. Toasts go away, and a miss's explanation has to stay. extra/gestures reports taps and pans,
-where a throw needs the pointer's place and the instant that it lifts.
+where a throw needs the pointer's place and the instant that it lifts, and a plan follows one
+pointer from the instant that it's pressed.
