@@ -21,7 +21,10 @@ pub view Classroom() {
       aria-label="The classroom, with the note aimed at {game.aim} degrees"
       tabindex="0"
       autofocus
-      on.keydown={event.stop_propagation(); keys.press(event)}
+      on.keydown={
+        event.stop_propagation()
+        keys.press(event)
+      }
       on.blur={game.call_off(:space)}
       on.pointerdown={press(event)}
       on.pointermove={follow(event)}

@@ -98,5 +98,6 @@ pub fn shows_pencil_arrow(tab: BrowserTab, desk: Place, degrees: F64) -> Bool {
 // The count that's at this place, going by its enamel, or 0 if there's none.
 pub fn count_at(tab: BrowserTab, place: Place) -> Int {
   rim = color(tab, place.toward(0.0, tiles: 13.0 / 60.0))
-  [0xb9ead6, 0xfffdf6, 0xfbcbd6].find_where(enamel => looks_like(rim, enamel)).map(i => i + 1) else 0
+  [0xb9ead6, 0xfffdf6, 0xfbcbd6].find_where(enamel => looks_like(rim, enamel)).map(i => i + 1)
+    else 0
 }

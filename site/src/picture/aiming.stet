@@ -22,12 +22,14 @@ pub fn draw(pen: Pen, round: Round, aim: Aim, is_wound_up: Bool) {
     })
 
     growth = pen.lettering - usual_lettering
-    reading = polar(protractor_radius + 8.0 + growth, angle_of_aim(side_of_reading(aim, growth > 0.0)))
+    reading =
+      polar(protractor_radius + 8.0 + growth, angle_of_aim(side_of_reading(aim, growth > 0.0)))
     pen.label("{aim}°", reading.x, reading.y, colors.paper, pen.lettering)
   })
 }
 
-// The reading keeps out of the note's way. A large one would hide the name of whoever sits in front.
+// The reading keeps out of the note's way. A large one would hide the name of whoever sits in
+// front.
 table side_of_reading(aim: Aim, is_large: Bool) -> Aim {
   46..=134 | false => 180
   _        | false => 90

@@ -91,7 +91,7 @@ pub fn draw(pen: Pen, round: Round, cues: Cues) {
   figure = round.lesson.figure
   traced = round.tracing()
   chalkwork.draw(pen, figure, round.tick)
-  if traced is some(_) { pencil.draw_paper(pen) }
+  if traced is not none { pencil.draw_paper(pen) }
   if round.plan() is some(plan) { pencil.draw_arrow(pen, round.desk(), plan.aim) }
   if round.suggestion() is some(throw) { aiming.draw_arrow(pen, round.desk(), throw.aim) }
   draw_trails(pen, round, cues)
