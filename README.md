@@ -20,7 +20,7 @@ tables and walls stop it, and it sails over everyone else. On a keyboard, ← an
 them finer, and Space winds up as it goes down and throws as it comes up.
 
 - The teacher draws her figure over and over, so waiting costs nothing.
-- A throw while the chalk is up is refused, and isn't a miss.
+- A throw while the chalk is up is refused, unless a plan gives it grace, and isn't a miss.
 - Whichever takes hold of the note first, Space or a pointer, keeps it. Either may be pressed in
   mid-flight, to get a relay's next throw ready.
 - Escape calls a held throw off, as opening the rules, starting a lesson and leaving the window do.
@@ -76,6 +76,14 @@ Ready, S or Escape goes back to class, where you make the throw by hand.
 - On Ready, and on trying again at a desk with a plan, she resumes 2 s before its moment. Whenever
   the chalk nears it with the note in hand, 3, 2 and 1 show 1.5, 1 and 0.5 s before, each with a
   beat. Slow chalk doubles these times.
+- A plan has a free *grace*. Letting go within 1/10 s of its moment, early or late, makes the plan's
+  throw, even if the chalk is up. Exactly 1/10 s is within it, and Slow chalk doubles it. It holds
+  each time that the chalk comes round, whether or not the plan was traced or would be caught.
+- Such a note leaves at once, and the chalk goes on from the pencil pin, which is where it counts as
+  let go. While it flies the panel says "Just as you planned it.", even if you turn the plan. The
+  dots take no notice of the grace, and go on following the chalk.
+- A gold pin may be so near the pencil pin that the grace would take over the suggested throw, and
+  spoil it. Then, outside a study, the advice adds that the plan has to be moved there first.
 - Rub out removes the plan and ends any study. She goes on from where the chalk stands, and the aim
   goes back to the place that you last pointed at, or the angle that the keys had chosen before.
 - Each desk keeps its own plan through misses and passes back. Starting a lesson clears all plans
