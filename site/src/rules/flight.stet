@@ -3,7 +3,7 @@ import ./figure { Figure }
 import ./geometry { Aim, Point, Projection, Turn }
 import ./room { Ending, Room, Wall, are_within }
 
-const ticks_of_grace = 3
+const ticks_of_leeway = 3
 
 // `thrower` is a position in the room's friends, and `tick` is when they let go.
 pub data Throw { thrower: Size, tick: Size, aim: Aim }
@@ -104,9 +104,9 @@ pub fn is_forgiving(figure: Figure, room: Room, throw: Throw) -> Bool {
   claim result == works_by_hand(figure, room, throw)
 
   if not is_good(figure, room, throw) { return false }
-  for tick in max(throw.tick - ticks_of_grace, 0)..=throw.tick + ticks_of_grace {
+  for tick in max(throw.tick - ticks_of_leeway, 0)..=throw.tick + ticks_of_leeway {
     invariant every tried: Size {
-      if throw.tick - ticks_of_grace <= tried < tick {
+      if throw.tick - ticks_of_leeway <= tried < tick {
         reaches_later_friend(figure, room, Throw { ..throw, tick: tried })
       }
     }
