@@ -11,6 +11,9 @@ const ticks_of_run_up = 2 * ticks_a_second
 
 const ticks_a_beat = ticks_a_second / 2
 
+// How far from a plan's moment a release still makes the plan's throw.
+const ticks_of_grace = ticks_a_second / 10
+
 const first_lesson_with_paper = 4
 
 pub type Count = Int where 1 <= it <= 3
@@ -107,34 +110,68 @@ pub fn Round.aim(self, pointed: Aim) -> Aim {
   @plan()?.aim else pointed
 }
 
-// The flight that a throw would take at this tick, or none if there can be no such throw.
+// The flight that would copy the chalk from this tick on, or none if there can be no such flight.
 pub fn Round.foresee(self, aim: Aim) -> Flight? {
   if @phase is not :aiming | :studying or @chalk().hand != :drawing { return none }
   fly(@lesson.figure, @lesson.room, Throw { thrower: @holder, tick: @tick, aim })
 }
 
+// The moment that a release at this tick counts as. She pauses for longer than the grace at each
+// end of the figure, so it never reaches into another drawing.
+fn Round.moment_for(self, tick: Size) -> Size {
+  plan = @plan() else return tick
+  if (tick - plan.tick).abs() <= ticks_of_grace { plan.tick } else { tick }
+}
+
 // Returns false if the note stays in the hand.
 pub fn Round.let_go(edit self, pointed: Aim) -> Bool {
-  claim result == (old @phase is :aiming and old @chalk().hand == :drawing)
-  claim if result {
+  spec has_grace =
+    (old @plans).get(old @holder) is some(plan) and plan.tick - 12 <= old @tick <= plan.tick + 12
+  claim result == (old @phase is :aiming and (has_grace or old @chalk().hand == :drawing))
+  claim if not result { identical(self, old self) }
+
+  // Letting go near a plan's moment makes the very flight that's traced for it, from the pin.
+  claim if result and has_grace {
+    @plan() is some(plan)
+      and @tick == plan.tick
+      and @phase == :flying(fly(@lesson.figure, @lesson.room, plan))
+      and identical(self, Round { ..old self, tick: @tick, phase: @phase })
+  }
+
+  // Any other throw copies the chalk from where it is.
+  claim if result and not has_grace {
     @phase is :flying(flight)
       and flight.throw
         == Throw { thrower: old @holder, tick: old @tick, aim: (old self).aim(pointed) }
       and flight == fly(@lesson.figure, @lesson.room, flight.throw)
       and identical(self, Round { ..old self, phase: @phase })
-  } else {
-    identical(self, old self)
   }
 
-  // Letting go at a plan's moment makes the very flight that's traced for it.
-  claim if result and @plan() is some(plan) and plan.tick == @tick {
-    @phase == :flying(fly(@lesson.figure, @lesson.room, plan))
-  }
-
-  if @phase is :studying { return false }
+  if @phase is not :aiming { return false }
+  @tick = @moment_for(@tick)
   flight = @foresee(@aim(pointed)) else return false
   @phase = :flying(flight)
   true
+}
+
+spec fn Round.after_letting_go(self, pointed: Aim) -> Round {
+  var round = self
+  _ = round.let_go(pointed)
+  round
+}
+
+// Being a blink out leaves the round just as letting go on the dot does, wherever you point.
+pub proof fn grace_is_as_on_the_dot(round: Round, plan: Throw, pointed: Aim, elsewhere: Aim) {
+  require round.phase is :aiming and round.plan() == plan and (round.tick - plan.tick).abs() <= 12
+
+  spec on_the_dot = Round { ..round, tick: plan.tick }
+  claim identical(round.after_letting_go(pointed), on_the_dot.after_letting_go(elsewhere))
+}
+
+// Letting go again does nothing, though the grace may have put the chalk right on the pin.
+pub proof fn note_leaves_once(round: Round, pointed: Aim, elsewhere: Aim) {
+  spec released = round.after_letting_go(pointed)
+  claim identical(released.after_letting_go(elsewhere), released)
 }
 
 // One tick passes. The teacher draws her figure over and over, and stops only for a study, or when

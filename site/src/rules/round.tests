@@ -187,3 +187,52 @@ test "after any study, the note is where it was, and flies just as it was traced
     expect round.phase == :flying(flight) and round.sheets() == 1
   }
 }
+
+// Pencils in a plan, and goes back to class two seconds before it.
+fn Round.pencil_in(edit self, tick: Int, aim: Aim) {
+  @study(aim)
+  @step_moment(tick - @tick)
+  @ready()
+  expect @plan() == Throw { thrower: @holder, tick, aim }
+}
+
+test "a release within twelve ticks of a plan is on the dot, and any other is as without a plan" {
+  lesson = Lesson(each(Topic.all))
+  drawn = lesson.figure.marks.size
+  last = lesson.figure.marks.find_last_where(mark => mark.hand == :drawing) else panic("she draws")
+  (moment, drawings) = (each(120, lesson.answers[0].tick, last), each(0, 1))
+  var planned = Round(lesson), unplanned = Round(lesson)
+  planned.pencil_in(moment, 77)
+  planned.wait(drawings * drawn + 240)
+  var on_the_dot = copy planned
+  expect on_the_dot.let_go(0) and on_the_dot.tick == moment
+  planned.wait(drawn - 14)
+  unplanned.wait(moment - 14)
+  for late in -14..=14 {
+    var with_plan = copy planned, without = copy unplanned
+    expect without.let_go(77) == lesson.figure.is_drawing(moment + late)
+    expect without.tick == moment + late
+    expected = if late is -12..=12 { on_the_dot } else { without }
+    expect with_plan.let_go(200) == (expected.phase is :flying(_))
+    expect with_plan.phase == expected.phase and with_plan.tick == expected.tick
+    expect not with_plan.let_go(200)
+    planned.advance()
+    unplanned.advance()
+  }
+}
+
+test "the grace reaches into a gap of the dotted line, but only for the desk that has the plan" {
+  var round = Round(Lesson(:dotted_line))
+  round.pencil_in(140, 34)
+  round.wait(252)
+  expect round.chalk().hand == :lifted and round.let_go(0) and round.tick == 140
+  round.advance()
+  expect round.phase is :missed(flight) and flight.path.size == 1 and round.misses() == 1
+  round.study(0)
+  round.step_moment(312 - 140)
+  round.ready()
+  round.play(300, 0)
+  expect round.holder == 1
+  while round.tick != 318 { round.advance() }
+  expect round.let_go(90) and round.tick == 318
+}
