@@ -11,6 +11,7 @@ pub fn remark_on(round: Round, is_held_back: Bool) -> Remark {
   (headline, detail) = match round.phase {
     :aiming if is_held_back => ("Not now!", "A note only flies while the chalk is on the board.")
     :aiming | :studying => (errand(round), how_to_throw(round))
+    :flying(_) if round.is_flying_as_planned() => ("It’s away…", "Just as you planned it.")
     :flying(_) => ("It’s away…", "Wherever the chalk goes, the note goes.")
     :missed(flight) => return remark_on_miss(round.lesson.figure, flight, round.correction)
     :delivered => ("Delivered!", "{addressee} has the note, and Miss Tangent never saw a thing.")

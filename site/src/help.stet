@@ -44,7 +44,7 @@ pub view Help(on.close) {
       </li>
       <li>
         <strong>"When you’re Ready, make the throw by hand. "</strong>
-        "The aim is held to your plan, and she resumes two seconds before it. Follow the count of 3, 2, 1, and let go as the chalk reaches the pencil pin. Each desk keeps its plan until you press Rub out."
+        "The aim is held to your plan, and she resumes two seconds before it. Follow the count of 3, 2, 1, and let go as the chalk reaches the pencil pin. Within 1/10 s of it, early or late, is near enough, and makes the plan’s throw. Each desk keeps its plan until you press Rub out."
       </li>
     </ol>
     <shortcuts.Sheet commands={keys.commands}/>

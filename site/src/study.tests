@@ -304,7 +304,13 @@ test "a double click on any of a study's buttons acts once, and costs no more th
 test "the rules explain studying" {
   tab = open_game()
   tab.click("Rules")
-  for words in ["Study stops the class", "It costs a sheet", "3, 2, 1", "Rub out"] {
+  for words in [
+    "Study stops the class",
+    "It costs a sheet",
+    "3, 2, 1",
+    "Within 1/10 s",
+    "Rub out",
+  ] {
     expect tab.has_text(css("dialog ol"), words)
   }
 }

@@ -128,7 +128,7 @@ pub fn Round.let_go(edit self, pointed: Aim) -> Bool {
   spec has_grace =
     (old @plans).get(old @holder) is some(plan) and plan.tick - 12 <= old @tick <= plan.tick + 12
   claim result == (old @phase is :aiming and (has_grace or old @chalk().hand == :drawing))
-  claim if not result { identical(self, old self) }
+  claim if result { @is_flying_as_planned() == has_grace } else { identical(self, old self) }
 
   // Letting go near a plan's moment makes the very flight that's traced for it, from the pin.
   claim if result and has_grace {
@@ -172,6 +172,11 @@ pub proof fn grace_is_as_on_the_dot(round: Round, plan: Throw, pointed: Aim, els
 pub proof fn note_leaves_once(round: Round, pointed: Aim, elsewhere: Aim) {
   spec released = round.after_letting_go(pointed)
   claim identical(released.after_letting_go(elsewhere), released)
+}
+
+// Whether the note that's in the air was given the grace. Its plan may have been turned since.
+pub fn Round.is_flying_as_planned(self) -> Bool {
+  @phase is :flying(flight) and @plan()?.tick == flight.throw.tick
 }
 
 // One tick passes. The teacher draws her figure over and over, and stops only for a study, or when
