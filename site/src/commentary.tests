@@ -111,3 +111,51 @@ test "in a relay, the headline names who's next at every desk" {
     "Otto has it! On to Mina",
   ]
 }
+
+fn plan(edit round: Round, throw: Throw) {
+  round.study(throw.aim)
+  round.step_moment(throw.tick - round.tick)
+  round.ready()
+}
+
+// The plan holds the aim.
+fn throw_at(edit round: Round, tick: Int) {
+  while round.tick != tick { round.advance() }
+  expect round.let_go(0)
+  while round.phase is :flying(_) { round.advance() }
+}
+
+test "doing just what the advice says works by hand at a desk with a plan, despite its grace" {
+  set_time_limit(120s)
+  var warned = 0, unwarned = 0
+  for topic in Topic.all {
+    lesson = Lesson(topic)
+    for tick in 0..lesson.figure.marks.size by 4 {
+      if not lesson.figure.is_drawing(tick) { continue }
+      missed = Throw { ..lesson.answers[0], tick }
+      var round = Round(lesson)
+      plan(edit round, missed)
+      throw_at(edit round, tick)
+      words = remark_on(round, false).detail
+      if not words.contains("Keep that") { continue }
+      (advice, warning) = words.cut_text(" That’s near enough")
+      told = obey(lesson.figure, missed, advice)
+      round.try_again()
+      round.aim_plan(told.aim)
+      if warning is none {
+        unwarned += 1
+      } else {
+        warned += 1
+        plan(edit round, told)
+      }
+
+      for slip in [-3, 0, 3] {
+        var attempt = copy round
+        throw_at(edit attempt, told.tick + slip)
+        expect attempt.holder > 0
+      }
+    }
+  }
+
+  expect warned > 0 and unwarned > 0
+}

@@ -225,3 +225,25 @@ test "at sixty frames a second, the grace ends within a frame of a tenth of a se
   click_after(tab, delay)
   expect detail(tab) == words
 }
+
+test "advice that the grace would undo says to move the plan first, and then it works" {
+  set_time_limit(120s)
+  at_gold_pin = "Aim along the gold arrow, at 180°. Let go as the chalk reaches the gold pin."
+  warning = "That’s near enough to count as the pencil pin, so first Study, and move your plan to the gold one."
+  tab = study(4, floor(0.5, 1.0), after: 3s)
+  tab.click("Ready")
+  click_after(tab, 1.9s)
+  watch_flight(tab, as_planned)
+  expect detail(tab).ends_with("Keep that aim, and let go 0.30 squares sooner. {warning}")
+  tab.click("Try again")
+  expect detail(tab) == "{at_gold_pin} {warning}"
+  tab.press("s")
+  expect detail(tab) == at_gold_pin
+  player.click_at(tab, board(-3.0, 2.7))
+  expect reading(tab) == "2.90 s, 180°"
+  tab.click("Ready")
+  expect detail(tab) == at_gold_pin
+  click_after(tab, 2s)
+  watch_flight(tab, as_planned)
+  expect headline(tab).starts_with("Otto has it!") and tally(tab) == "1 miss"
+}

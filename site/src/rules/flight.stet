@@ -3,7 +3,8 @@ import ./figure { Figure }
 import ./geometry { Aim, Point, Projection, Turn }
 import ./room { Ending, Room, Wall, are_within }
 
-const ticks_of_leeway = 3
+// How far from its moment an answer or a piece of advice has to go on working.
+pub const ticks_of_leeway = 3
 
 // `thrower` is a position in the room's friends, and `tick` is when they let go.
 pub data Throw { thrower: Size, tick: Size, aim: Aim }

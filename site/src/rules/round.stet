@@ -1,7 +1,9 @@
 // One go at a lesson, from the first stroke of chalk until the note is delivered.
 import ./correction { Correction, correct }
 import ./figure { Mark, ticks_a_second }
-import ./flight { Flight, Throw, fly, projection, works_by_hand }
+import ./flight {
+  Flight, Throw, fly, is_good, projection, reaches_later_friend, ticks_of_leeway, works_by_hand,
+}
 import ./geometry { Aim, Point }
 import ./lessons { Lesson, Topic }
 import ./moments
@@ -443,6 +445,32 @@ pub fn Round.suggestion(self) -> Throw? {
     :aiming | :studying | :missed(_) => @correction?.throw
     :flying(_) | :delivered => none
   }
+}
+
+// Whether letting go at the gold pin could fall within the plan's grace, and fail because of that.
+pub fn Round.is_plan_in_the_way(self) -> Bool {
+  // Unless it is, the suggestion works by hand, whatever moment the release counts as.
+  claim if not result and @suggestion() is some(throw) and @lesson.has_every_answer() {
+    every tick: Size {
+      if throw.tick - 3 <= tick <= throw.tick + 3 {
+        reaches_later_friend(@lesson.figure, @lesson.room, Throw {
+          ..throw,
+          tick: @moment_for(tick),
+        })
+      }
+    }
+  }
+
+  // A plan that's on the gold pin, or well away from it, is never in the way.
+  claim if result and @lesson.has_every_answer() {
+    @suggestion() is some(throw)
+      and @plan() is some(plan)
+      and 3 < (throw.tick - plan.tick).abs() <= 15
+  }
+
+  (some(throw), some(plan)) = (@suggestion(), @plan()) else return false
+  (throw.tick - plan.tick).abs() <= ticks_of_grace + ticks_of_leeway
+    and not is_good(@lesson.figure, @lesson.room, Throw { ..throw, tick: plan.tick })
 }
 
 pub fn Round.misses(self) -> Int { @landed.count(flight => flight.ending is not :caught(_)) }

@@ -236,3 +236,21 @@ test "the grace reaches into a gap of the dotted line, but only for the desk tha
   while round.tick != 318 { round.advance() }
   expect round.let_go(90) and round.tick == 318
 }
+
+test "a plan is in the way of an answer just when its grace would spoil letting go at the gold pin" {
+  lesson = Lesson(each(Topic.all))
+  answer = lesson.answers[0]
+  for offset in -17..=17 {
+    if not lesson.figure.is_drawing(answer.tick + offset) { continue }
+    var round = Round(lesson), is_spoiled = false
+    round.peek()
+    round.pencil_in(answer.tick + offset, answer.aim)
+    for slip in -3..=3 {
+      var attempt = copy round
+      attempt.play(answer.tick + slip, answer.aim)
+      if attempt.holder == 0 { is_spoiled = true }
+    }
+
+    expect round.is_plan_in_the_way() == is_spoiled
+  }
+}
