@@ -173,7 +173,15 @@ pub fn let_go(holder: Grip) {
   if not @is_aiming { return }
   sound.wake()
   hold_back.stop()
-  if @round.let_go(@free_aim) { sound.play(:thrown) } else { hold_back() }
+  released = @round.tick
+  was_thrown = @round.let_go(@free_aim)
+
+  // The grace may hurry the chalk onto the board, or round a corner.
+  for tick in released + 1..=@round.tick {
+    if @round.lesson.figure.is_tap(tick) { sound.play(:tap) }
+  }
+
+  if was_thrown { sound.play(:thrown) } else { hold_back() }
 }
 
 // While this runs, the player is told why the note stayed in their hand.

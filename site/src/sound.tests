@@ -82,3 +82,13 @@ test "a study is silent, and then the count has three beats, just when Sound is 
     expect Speaker.heard == heard
   }
 }
+
+test "a throw that's given the grace sounds as it would on the dot, with one tap as the chalk lands" {
+  set_time_limit(120s)
+  tab = open_game()
+  tab.press("s")
+  tab.press("escape")
+  throw_at(tab, floor(11.0, 5.0), after: each(1.9s, 2s, 2.1s))
+  wait(300ms)
+  expect Speaker.heard == [beat, beat, beat, tap, throw]
+}
