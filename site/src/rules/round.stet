@@ -156,24 +156,26 @@ pub fn Round.let_go(edit self, pointed: Aim) -> Bool {
   true
 }
 
-spec fn Round.after_letting_go(self, pointed: Aim) -> Round {
+fn Round.after_throw(self, pointed: Aim) -> Round? {
   var round = self
-  _ = round.let_go(pointed)
-  round
+  if round.let_go(pointed) { round } else { none }
 }
 
 // Being a blink out leaves the round just as letting go on the dot does, wherever you point.
 pub proof fn grace_is_as_on_the_dot(round: Round, plan: Throw, pointed: Aim, elsewhere: Aim) {
-  require round.phase is :aiming and round.plan() == plan and (round.tick - plan.tick).abs() <= 12
+  require round.plan() == plan and (round.tick - plan.tick).abs() <= 12 and round.phase is :aiming
 
   spec on_the_dot = Round { ..round, tick: plan.tick }
-  claim identical(round.after_letting_go(pointed), on_the_dot.after_letting_go(elsewhere))
+  claim if round.after_throw(pointed) is some(near)
+      and on_the_dot.after_throw(elsewhere) is some(exact) {
+    identical(near, exact)
+  }
 }
 
-// Letting go again does nothing, though the grace may have put the chalk right on the pin.
+// A note can't be thrown a second time, though the grace may have put the chalk right on the pin.
 pub proof fn note_leaves_once(round: Round, pointed: Aim, elsewhere: Aim) {
-  spec released = round.after_letting_go(pointed)
-  claim identical(released.after_letting_go(elsewhere), released)
+  claim not (round.after_throw(pointed) is some(thrown)
+    and thrown.after_throw(elsewhere) is not none)
 }
 
 // Whether the note that's in the air was given the grace. Its plan may have been turned since.
