@@ -80,8 +80,9 @@ Ready, S or Escape goes back to class, where you make the throw by hand.
   throw, even if the chalk is up. Exactly 1/10 s is within it, and Slow chalk doubles it. It holds
   each time that the chalk comes round, whether or not the plan was traced or would be caught.
 - Such a note leaves at once, and the chalk goes on from the pencil pin, which is where it counts as
-  let go. While it flies the panel says "Just as you planned it.", even if you turn the plan. The
-  dots take no notice of the grace, and go on following the chalk.
+  let go. While it flies the panel says "Just as you planned it.", even if you turn the plan. If
+  the chalk is hurried past a tap, that's still heard. The dots take no notice of the grace, and go
+  on following the chalk.
 - A gold pin may be so near the pencil pin that the grace would take over the suggested throw, and
   spoil it. Then, outside a study, the advice adds that the plan has to be moved there first.
 - Rub out removes the plan and ends any study. She goes on from where the chalk stands, and the aim
@@ -153,7 +154,11 @@ Ready, S or Escape goes back to class, where you make the throw by hand.
   to 30 whole degrees, or just the moment by 1 to 30 whole twentieths of a second, gives such a
   throw. It stays while you aim again, unless you've peeked. Each frame asks for the gold arrow and
   pin at the suggested throw's aim and moment.
+- *Proved:* at a desk with a plan, letting go in that twentieth of a second at the suggested aim still
+  works, grace and all, unless the plan is found to be in the way. That's only ever so of a plan
+  that's 4 to 15 ticks from the gold pin, so moving it there always clears it.
 - *Only tested:* putting it into words. A test does just what they say, from every thrower's desk.
+  Another does so after plans that miss, from each lesson's first desk, and moves the plan when told.
 - *Not promised:* that advice still works a degree off its aim.
 
 **A tracing is exactly the flight that its throw would make.**
@@ -165,6 +170,18 @@ Ready, S or Escape goes back to class, where you make the throw by hand.
   without a plan.
 - *Only tested:* the words that say how it would end, and that pencil and gold both show when one is
   on the other.
+
+**A throw that's given the grace flies exactly as if it had been let go on the dot.**
+
+- *Proved:* with the note in hand, letting go within 12 ticks of this desk's plan is never refused.
+  It makes the plan's flight, puts the chalk at the plan's moment and changes nothing else, which
+  leaves the round just as letting go on the dot does. Any other release, and so every one at a desk
+  with no plan, throws from the present tick, or is refused just when the chalk is up.
+- *Proved:* nothing that's done to a round starts a flight but letting go, and letting go again in
+  flight throws nothing.
+- *Only tested:* that 12 ticks are 1/10 s on the page, or 1/5 s with Slow chalk, that the page lets
+  go once for each release of Space, a mouse or a finger, the words and the sounds. A release is
+  timed by the last frame that was drawn, as it is for any throw.
 
 **A plan's moment is always one when the chalk is drawing.**
 
