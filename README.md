@@ -92,14 +92,19 @@ Ready, S or Escape goes back to class, where you make the throw by hand.
 
 ## The rules it keeps
 
+A *tick* is one step of the game's clock, 1/120 s at normal speed. A *round* is one go at a lesson.
+"A frame asks for" something means that the function which paints it is called with the right
+places. The proofs stop there, and they don't rule out a panic. Turning a place into pixels, the
+colors, what covers what, and the page's clock and controls are only tested.
+
 **The flight is the chalk's exact path, enlarged and turned to your aim.**
 
-- *Proved:* at every tick a flying note is at the image of where the chalk is at that tick, under one
-  map that starts at the thrower's desk. Such a map enlarges every distance alike, never mirrors, and
-  rounds nothing. Each frame asks for the note at that place and no other, with the path so far as
-  its trail, and for the board and the teacher at the same tick.
+- *Proved:* each throw lays the board on the floor, with the chalk on the thrower's desk, and at
+  every tick the note is just where that puts the chalk. The figure is enlarged evenly, and is never
+  mirrored or rounded. Each frame asks for the note at that place and no other, with the path so far
+  as its trail, and for the board and the teacher at the same tick.
 - *Checked on every throw:* a square becomes a tile, to one part in a thousand.
-- *Only tested:* that the note sets off along your aim, since the map's angle is worked out with
+- *Only tested:* that the note sets off along your aim, since the angle is worked out with
   floats. Page tests watch the note sail straight, curl round the circle and snap at a corner, and
   check that the aim stays on a resting pointer in every lesson, and after each relay's first catch.
 
@@ -125,21 +130,20 @@ Ready, S or Escape goes back to class, where you make the throw by hand.
 **Every lesson can be won.**
 
 - *Proved:* each friend who can hold the note has a stored answer that reaches a friend further along
-  the relay, so no pass leads to a dead end. And peeking, and then making each throw that's
-  suggested, delivers the note without a miss. The build works both out for all twelve lessons.
+  the relay, so no pass leads to a dead end. In a round with no plans, peeking and then making each
+  suggested throw delivers the note without a miss. The build works both out for all twelve lessons.
 - *Only tested:* that the answers also win in a browser, which has its own sines and cosines, and
   that each still works when it's out by a tenth of a second and two degrees.
 
 **After a miss, the flight is laid over the figure to show why.**
 
-- *Proved:* whatever kind of miss it was, each frame from two seconds on asks for the whole flight,
-  and for every tattletale and table, at the places that one map from floor to board gives them.
-  With them it asks for each wall that the note reached, starting from its corner, and for no other.
-  A flight blames a wall just when it has reached one. A flight that's under a square long is asked
-  for again after the pins and the cross.
-- *Only tested:* that this map lays the flight on the chalk, to half a pixel on generated throws, and
-  the clock that counts those seconds. Page tests read back a miss on a tattletale, a table, a wall
-  and a gap, with its cross and the circles beside it, and the figure that's sketched on the floor.
+- *Proved:* from two seconds after any miss, each frame asks for the whole flight, as it's carried
+  from the floor to the board. One that's under a square long is asked for again, over the pins and
+  the cross. A wall is blamed just when the note has reached one, and no other wall is asked for.
+- *Only tested:* that the flight then lies on the chalk, to half a pixel on generated throws, and that
+  the tattletales, the tables and the wall that was hit are painted with it. The proof only takes the
+  pen to their places. Page tests read back a miss on a tattletale, a table, a wall and a gap, with
+  its cross and the circles beside it, and the figure that's sketched on the floor.
   They also read a wall's direction, its length and the side that its thickness is on, and see a
   tattletale who stopped the note drawn past the board's edge. A sweep of misses from every desk
   checks that the pins' labels cover neither the flight, nor a wall that was hit, nor an obstacle's
@@ -154,12 +158,14 @@ Ready, S or Escape goes back to class, where you make the throw by hand.
   to 30 whole degrees, or just the moment by 1 to 30 whole twentieths of a second, gives such a
   throw. It stays while you aim again, unless you've peeked. Each frame asks for the gold arrow and
   pin at the suggested throw's aim and moment.
-- *Proved:* at a desk with a plan, letting go in that twentieth of a second at the suggested aim still
-  works, grace and all, unless the plan is found to be in the way. That's only ever so of a plan
-  that's 4 to 15 ticks from the gold pin, so moving it there always clears it.
-- *Only tested:* putting it into words. A test does just what they say, from every thrower's desk.
-  Another does so after plans that miss, from each lesson's first desk, and moves the plan when told.
-- *Not promised:* that advice still works a degree off its aim.
+- *Proved:* at a desk whose plan has been turned to the gold arrow, the advice still works, or else
+  the game finds that the plan's grace is in its way. Only a plan that's 4 to 15 ticks from the gold
+  pin can be in the way, so moving it onto that pin always clears it.
+- *Only tested:* the words, including the warning to move such a plan. A test does just what they
+  say, from every thrower's desk. Another does so after plans that miss, from each lesson's first
+  desk, and moves the plan when told.
+- *Not promised:* that advice works a degree off its aim, or while a plan holds the aim elsewhere.
+  Pointing along the gold arrow doesn't turn a plan, and the advice doesn't say so.
 
 **A tracing is exactly the flight that its throw would make.**
 
@@ -173,12 +179,11 @@ Ready, S or Escape goes back to class, where you make the throw by hand.
 
 **A throw that's given the grace flies exactly as if it had been let go on the dot.**
 
-- *Proved:* with the note in hand, letting go within 12 ticks of this desk's plan is never refused.
-  It makes the plan's flight, puts the chalk at the plan's moment and changes nothing else, which
-  leaves the round just as letting go on the dot does. Any other release, and so every one at a desk
-  with no plan, throws from the present tick, or is refused just when the chalk is up.
-- *Proved:* nothing that's done to a round starts a flight but letting go, and letting go again in
-  flight throws nothing.
+- *Proved:* in class with the note in hand, letting go within 12 ticks of this desk's plan always
+  makes the plan's throw. The chalk goes on from the pencil pin, and all is just as if you had let go
+  on the dot. Any other release, and so every one at a desk with no plan, throws from where the chalk
+  is, or is refused if it's up.
+- *Proved:* only letting go starts a flight, and letting go again in flight throws nothing.
 - *Only tested:* that 12 ticks are 1/10 s on the page, or 1/5 s with Slow chalk, that the page lets
   go once for each release of Space, a mouse or a finger, the words and the sounds. A release is
   timed by the last frame that was drawn, as it is for any throw.
@@ -187,8 +192,8 @@ Ready, S or Escape goes back to class, where you make the throw by hand.
 
 - *Proved:* that holds for every desk's plan, whatever is done to a round, and in a study the chalk
   stands at that moment. A plan starts, is picked on the board and steps as the rules above say.
-  Ready and trying again resume 240 ticks before it, at 120 ticks a second. With the note in hand,
-  the count is 3, 2 and 1 from 180, 120 and 60 ticks before it, and each frame asks for that number.
+  Ready and trying again resume 240 ticks before it. With the note in hand, the count is 3, 2 and 1
+  from 180, 120 and 60 ticks before it, and each frame asks for that number.
 - *Only tested:* turning a press into a point or an aim, the size of each key's and button's step,
   the panel's reading, the beats, and that Slow chalk doubles the times. A sweep of every figure
   checks that the count stands by the pin, and covers neither the chalk's way there nor the gold pin
@@ -221,12 +226,9 @@ Ready, S or Escape goes back to class, where you make the throw by hand.
 - *Only tested:* that each tune reaches the speaker at its moment, and none does with Sound off. The
   tests listen through a fake speaker, so none hears the tones that the real one makes.
 
-**Where the proofs stop.** They're about calls that return, so they don't rule out a panic. "A frame
-asks for" means that the painting function is called with those places. Turning a place into pixels,
-the colors, what covers what, and the page's clock and controls are only tested, by page tests that
-play by pointer, touch and keys, and read back the words and chosen pixels. A script in test/ wipes
-the canvases, as a browser may, and sees them come back. Another measures the names and degrees on a
-phone.
+**How the page is tested.** Page tests play by pointer, touch and keys, and read back the words and
+chosen pixels. A script in test/ wipes the canvases, as a browser may, and sees them come back.
+Another measures the names and degrees on a phone.
 
 ## The code
 
