@@ -1,6 +1,8 @@
 // Helpers for tests that play the page. They have their own idea of where things are drawn.
 import test_tabs { BrowserTab, TestColor, css, open_blank_tab, wait }
+import ./rules/flight { Throw }
 import ./rules/geometry { Point }
+import ./rules/lessons { Lesson, Topic }
 
 pub const chalk = 0xfbfff8
 pub const blue_chalk = 0x7fc4ff
@@ -14,6 +16,13 @@ pub fn open_game() -> BrowserTab {
   tab = open_blank_tab()
   tab.set_frame_rate(10)
   tab.visit("/")
+  tab
+}
+
+pub fn open_lesson(number: Int, width: Int = 1366, height: Int = 768) -> BrowserTab {
+  tab = open_game()
+  tab.resize(width, height)
+  choose_lesson(tab, number)
   tab
 }
 
@@ -60,6 +69,24 @@ pub fn headline(tab: BrowserTab) -> Text { tab.texts(css(".commentary h3")).join
 pub fn reading(tab: BrowserTab) -> Text { tab.texts(css(".reading")).join("") }
 
 pub fn tally(tab: BrowserTab) -> Text { tab.texts(css(".misses > :last-child")).join("") }
+
+pub fn stars(tab: BrowserTab) -> Int { tab.count(css(".misses .earned")) }
+
+// Starts a study, and picks the plan on the board and the floor.
+pub fn pencil_in(tab: BrowserTab, topic: Topic, plan: Throw) {
+  lesson = Lesson(topic)
+  moment = lesson.figure.marks[plan.tick].at.measured_in(1000)
+  tab.press("s")
+  click_at(tab, board(moment.x, moment.y))
+  click_at(tab, under(lesson.room.friends[plan.thrower].at).toward(F64(plan.aim)))
+  expect reading(tab) == "{(F64(plan.tick) / 120.0).to_fixed(2)} s, {plan.aim}°"
+}
+
+pub fn let_go_after_two_seconds(tab: BrowserTab) {
+  wait(2s)
+  tab.press("space")
+  while headline(tab) == "It’s away…" { wait(500ms) }
+}
 
 pub fn press_times(tab: BrowserTab, key: Str, times: Int) {
   for _ in 0..times { tab.press(key) }

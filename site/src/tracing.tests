@@ -3,7 +3,7 @@ import test_tabs { BrowserTab, css, wait }
 import ./picture/pencil { place_of_count }
 import ./player {
   Place, board, choose_lesson, click_at, color, count_at, floor, gold, graphite, headline,
-  looks_like, open_game, point_at, press_times, reading, shows_pencil_pin, tally, throw_at, under,
+  let_go_after_two_seconds, looks_like, open_game, point_at, press_times, reading, shows_pencil_pin, stars, tally, throw_at, under,
 }
 import ./rules/flight { Throw, fly }
 import ./rules/lessons { Lesson, Topic }
@@ -16,19 +16,11 @@ const berry = 0xdc3568
 
 fn forecast(tab: BrowserTab) -> Text { tab.texts(css(".tracing-paper strong")).join("") }
 
-fn stars(tab: BrowserTab) -> Int { tab.count(css(".misses .earned")) }
-
 // Whether a throw's flight is drawn in pencil, from where the dots give out.
 fn shows_tracing(tab: BrowserTab, topic: Topic, throw: Throw) -> Bool {
   lesson = Lesson(topic)
   path = fly(lesson.figure, lesson.room, throw).path
   path[165..path.size - 10].chunks(60).all(part => looks_like(color(tab, under(part[0])), graphite))
-}
-
-fn let_go_after_two_seconds(tab: BrowserTab) {
-  wait(2s)
-  tab.press("space")
-  while headline(tab) == "It’s away…" { wait(500ms) }
 }
 
 test "a tracing follows the plan round Prudence, and the throw is then made by hand" {
