@@ -23,9 +23,12 @@ them finer, and Space winds up as it goes down and throws as it comes up.
 - A throw while the chalk is up is refused, unless a plan gives it grace, and isn't a miss.
 - Whichever takes hold of the note first, Space or a pointer, keeps it. Either may be pressed in
   mid-flight, to get a relay's next throw ready.
+- Outside a dialog, any press of a mouse or a finger leaves Space and the arrows to the game. Only
+  the keyboard puts the focus on a button or a switch, and then Space works that.
 - Escape calls a held throw off, as opening the rules, starting a lesson and leaving the window do.
   So does lifting its pointer outside the picture, or for Space, moving the focus off the classroom,
-  which Space focuses if nothing has the focus. That isn't a miss, and the release does nothing.
+  which Space focuses if nothing has the focus, or pressing a button. That isn't a miss, and the
+  release does nothing.
 - After a miss, a click or Space tries again, and that same press throws nothing. For half a second
   after you start a lesson, try again, close the rules, end a study or rub out, a click throws
   nothing, in case it's half of a double click.

@@ -45,6 +45,7 @@ h1 {
   align-self: start;
   position: sticky;
   top: 1rem;
+  scroll-margin: 0.25rem;
   aspect-ratio: 1008 / 860;
   border-radius: 14px;
   box-shadow: 0 0 0 2px var(--ink), 0 6px 0 2px rgb(61 44 71 / 0.18);

@@ -1,6 +1,7 @@
 import widgets/tooltips
 import ./classroom { Classroom }
 import ./delivery { Delivery }
+import ./focus
 import ./game
 import ./help { Help }
 import ./keys
@@ -15,6 +16,7 @@ view Page() {
     class="light"
     on.keydown={keys.press(event, is_on_control: not event.target_is_self)}
     on.keyup={keys.release(event)}
+    on.mount={focus.keep_from_pointers()}
   >
     <h1>"Follow the Chalk"</h1>
     <Classroom/>

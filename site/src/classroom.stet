@@ -13,7 +13,7 @@ import ./rules/geometry { Vector }
 const least_lettering_in_pixels = 9.0
 
 pub view Classroom() {
-  <div class="classroom">
+  <div id="room" class="classroom">
     <canvas aria-hidden="true" on.mount={await paint_backdrop(element)}></canvas>
     <canvas
       id="classroom"

@@ -109,7 +109,7 @@ test "any press on anything in the panel leaves the keys to the game, until Tab 
   study_afresh(tab)
   for box in tab.bounding_boxes(css(pressable)) {
     study_afresh(tab)
-    tab.focus("Peek")
+    tab.focus("Sound")
     make(tab, press, box.x + box.width / 2.0, box.y + box.height / 2.0)
     if tab.count(css("dialog")) > 0 { tab.press("escape") }
     expect tab.count(css(".panel :focus")) == 0

@@ -198,7 +198,7 @@ pub fn try_again() {
 
 pub fn peek() {
   @round.peek()
-  if @is_studying { focus_classroom() } else { try_again() }
+  if @is_studying { show_classroom() } else { try_again() }
 }
 
 pub fn study() {
@@ -208,7 +208,7 @@ pub fn study() {
   hold_back.stop()
   sit_out_double_click.stop()
   relax()
-  focus_classroom()
+  show_classroom()
   Window.scroll_into_view("commentary")
 }
 
@@ -235,7 +235,7 @@ pub fn step_moment(ticks: Int) { @round.step_moment(ticks) }
 
 pub fn take_sheet() {
   @round.take_sheet()
-  focus_classroom()
+  show_classroom()
 }
 
 pub fn ready() {
@@ -249,8 +249,13 @@ pub fn rub_out() {
 }
 
 fn hand_back() {
-  focus_classroom()
+  show_classroom()
   sit_out_double_click()
+}
+
+pub fn show_classroom() {
+  focus_classroom()
+  Window.scroll_into_view("room")
 }
 
 // While this runs, a click on the classroom may be the second half of one that did something else.
@@ -271,5 +276,8 @@ pub action focus_classroom() {
 
 // A click or a key that was meant for the flight shouldn't sweep away the miss before it's seen.
 pub fn move_on() {
-  if @seconds_over > 0.5 { try_again() }
+  if @seconds_over <= 0.5 { return }
+  @round.try_again()
+  focus_classroom()
+  sit_out_double_click()
 }
