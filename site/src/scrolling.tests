@@ -1,0 +1,44 @@
+// When the page scrolls by itself, and when it mustn't.
+import test_tabs { BoundingBox, BrowserTab, css, wait }
+import ./player { board, canvas, click_at, floor, open_lesson, reading }
+
+with test_tabs
+
+fn scrolled(tab: BrowserTab) -> F64 { -tab.bounding_box(css("main")).y }
+
+fn is_in_view(box: BoundingBox, height: Int) -> Bool {
+  box.y >= 0.0 and box.y + box.height <= F64(height)
+}
+
+// Taps the same place on the screen twice, whatever is there by the second time.
+fn tap_twice(tab: BrowserTab, button: Str) {
+  box = tab.bounding_box(button)
+  for _ in 0..2 {
+    tab.finger_down(css("main"), box.x + box.width / 2.0, box.y + box.height / 2.0 + scrolled(tab))
+    tab.finger_up()
+    wait(600ms)
+  }
+}
+
+test "on a scrolled phone, the step buttons stay under the finger" {
+  set_time_limit(120s)
+  tab = open_lesson(4, width: 390, height: 664)
+  tab.tap("Study")
+  click_at(tab, board(0.0, 3.0))
+  click_at(tab, floor(0.5, 1.0))
+  expect reading(tab) == "4.00 s, 180°"
+  words = css(".commentary [role=status] p")
+  tab.finger_down(words, 100.0, 10.0)
+  tab.finger_move(words, 100.0, -190.0)
+  tab.finger_up()
+  swiped = scrolled(tab)
+  expect tab.bounding_box(canvas()).y < -100.0
+  tap_twice(tab, "1/20 s later")
+  expect reading(tab) == "4.10 s, 180°" and scrolled(tab) == swiped
+  tap_twice(tab, "1° clockwise")
+  tap_twice(tab, "Trace costs a sheet")
+  expect reading(tab) == "4.10 s, 178°" and scrolled(tab) == swiped
+  expect player.tally(tab) == "0 misses, 1 sheet"
+  tab.tap("Ready")
+  expect is_in_view(tab.bounding_box(canvas()), 664)
+}
