@@ -42,3 +42,57 @@ test "on a scrolled phone, the step buttons stay under the finger" {
   tab.tap("Ready")
   expect is_in_view(tab.bounding_box(canvas()), 664)
 }
+
+// Leaves the element near the top of the window, or else the page at its end.
+fn scroll_down_to(tab: BrowserTab, target: Str) {
+  words = css(".commentary h3")
+  tab.hover(words)
+  tab.scroll_by(words, 0.0, tab.bounding_box(target).y - 20.0)
+  wait(600ms)
+}
+
+test "no control that works on the spot scrolls the page, or moves the step buttons" {
+  set_time_limit(5m)
+  (width, height) = each((390, 664), (375, 553), (844, 390))
+  way = each("tap", "click", "space")
+  tab = open_lesson(4, width, height)
+  tab.set_frame_rate(2)
+  tab.press("s")
+  steps = ["1/20 s later", "1/20 s earlier", "1° clockwise", "1° counterclockwise"]
+  for control in steps[..] + ["Trace costs a sheet", "Slow chalk", "Sound"] {
+    scroll_down_to(tab, control)
+    before = (scrolled(tab), tab.bounding_box(css(".planner")))
+    expect before.0 > 0.0
+    match way {
+      "tap" => tab.tap(control)
+      "click" => tab.click(control)
+      else => tab.press_in(control, "space")
+    }
+
+    wait(600ms)
+    expect (scrolled(tab), tab.bounding_box(css(".planner"))) == before
+  }
+
+  expect player.tally(tab) == "0 misses, 1 sheet"
+}
+
+test "a study brings its controls into view, and every way back to class brings the classroom" {
+  set_time_limit(5m)
+  (width, height) = each((390, 664), (844, 390))
+  tab = open_lesson(4, width, height)
+  tab.set_frame_rate(2)
+  for (way_in, way_out) in [
+    ("Study", "Ready"),
+    ("s", "s"),
+    ("s", "escape"),
+    ("Study", "Rub out"),
+    ("s", "Lesson 4, The Square, 0 stars"),
+  ] {
+    scroll_down_to(tab, "Rules")
+    if way_in == "s" { tab.press(way_in) } else { tab.tap(way_in) }
+    expect tab.bounding_boxes(css(".planner button")).all(box => is_in_view(box, height))
+    scroll_down_to(tab, css(".planner"))
+    if way_out is "s" | "escape" { tab.press(way_out) } else { tab.tap(way_out) }
+    expect reading(tab) == "" and is_in_view(tab.bounding_box(canvas()), height)
+  }
+}
