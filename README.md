@@ -53,6 +53,8 @@ them finer, and Space winds up as it goes down and throws as it comes up.
 - Stars, Sound and Slow chalk, which halves the speed, are kept in the browser.
 - On a small screen, the names and degrees in the picture grow to stay at least 9 px, and the
   study's controls come straight after the picture.
+- Study scrolls its controls into view. Ready, Rub out, Try again, Peek, starting a lesson and
+  closing the rules bring the classroom. The step buttons, Trace and the switches never scroll.
 
 ### Studying
 

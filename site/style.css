@@ -142,6 +142,11 @@ button:enabled:hover {
   --enamel: #e3ecf7;
 }
 
+/* Trace can add a line to the study, and a browser would scroll to keep what's below it still. */
+.panel:has(.studying) {
+  overflow-anchor: none;
+}
+
 .commentary .row {
   --gap: 0.4rem;
 }

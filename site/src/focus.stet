@@ -19,6 +19,7 @@ fn is_on_control(event: Event) -> Bool {
   event.target_element?.closest(".panel :is(button, label)") is not none
 }
 
-fn give_to_classroom() {
+// This never scrolls, which would move a button from under the finger that's tapping it.
+pub fn give_to_classroom() {
   if document.get_element_by_id("classroom") is some(canvas) { canvas.focus(prevent_scroll: true) }
 }

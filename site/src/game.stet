@@ -1,5 +1,6 @@
 // The state of play, and the clock that moves it.
 import storage
+import ./focus
 import ./options
 import ./picture/layout { Surface }
 import ./rules/figure { ticks_a_second }
@@ -235,7 +236,7 @@ pub fn step_moment(ticks: Int) { @round.step_moment(ticks) }
 
 pub fn take_sheet() {
   @round.take_sheet()
-  show_classroom()
+  focus_classroom()
 }
 
 pub fn ready() {
@@ -253,7 +254,7 @@ fn hand_back() {
   sit_out_double_click()
 }
 
-pub fn show_classroom() {
+fn show_classroom() {
   focus_classroom()
   Window.scroll_into_view("room")
 }
@@ -271,7 +272,7 @@ pub action focus_classroom() {
 
   // A dialog that's closing gives the focus back to where it was, so this waits for that.
   await next_draw()
-  Window.focus("classroom")
+  focus.give_to_classroom()
 }
 
 // A click or a key that was meant for the flight shouldn't sweep away the miss before it's seen.

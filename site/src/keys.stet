@@ -48,7 +48,7 @@ pub fn press(key: KeyEvent, is_on_control: Bool = false) {
 // The classroom takes the focus if nothing has it, so that it hears when the focus moves on.
 fn wind_up() {
   game.wind_up(:space)
-  game.focus_classroom()
+  Window.focus("classroom")
 }
 
 pub fn release(key: KeyEvent) {

@@ -27,7 +27,7 @@ view Switches() {
 
     // A click comes before its switch's change, which is lost if the page is drawn in between.
     await sleep(0s)
-    if not game.is_help_open { game.show_classroom() }
+    if not game.is_help_open { game.focus_classroom() }
   }
 
   <footer class="switches row" on.click={if event.click_count > 0 { go_back_to_playing() }}>

@@ -22,15 +22,7 @@ pub view Planner(plan: Throw) {
 }
 
 view Step(label: Str, children: view(), on.step) {
-  // After a click, Space shouldn't step again. Someone who tabbed here keeps their place.
-  fn press(event: PointerEvent) {
-    on.step()
-    if event.click_count > 0 { game.show_classroom() }
-  }
-
-  <button class="icon" aria-label={label} data-tip={label} on.click={press(event)}>
-    children()
-  </button>
+  <button class="icon" aria-label={label} data-tip={label} on.click={on.step()}>children()</button>
 }
 
 pub view TracingPaper() {

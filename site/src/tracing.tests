@@ -3,7 +3,8 @@ import test_tabs { BrowserTab, css, wait }
 import ./picture/pencil { place_of_count }
 import ./player {
   Place, board, choose_lesson, click_at, color, count_at, floor, gold, graphite, headline,
-  let_go_after_two_seconds, looks_like, open_game, point_at, press_times, reading, shows_pencil_pin, stars, tally, throw_at, under,
+  let_go_after_two_seconds, looks_like, open_game, point_at, press_times, reading, shows_pencil_pin,
+  stars, tally, throw_at, under,
 }
 import ./rules/flight { Throw, fly }
 import ./rules/lessons { Lesson, Topic }
