@@ -51,6 +51,9 @@ them finer, and Space winds up as it goes down and throws as it comes up.
   otherwise one. A sheet of tracing paper counts as a miss does. Every lesson is open from the start.
 - In a relay, the headline names the next friend along.
 - Stars, Sound and Slow chalk, which halves the speed, are kept in the browser.
+- The least window is 320×256 px. From there up, the classroom is at least 240 px wide and fits in
+  the window whole, and nothing needs scrolling sideways. The panel goes underneath it in a window
+  that's upright, or under 568 px wide.
 - On a small screen, the names and degrees in the picture grow to stay at least 9 px, and the
   study's controls come straight after the picture.
 - Study scrolls its controls into view. Ready, Rub out, Try again, Peek, starting a lesson and

@@ -355,9 +355,10 @@ dialog::backdrop {
   50% { scale: 1 0.5 }
 }
 
-@media (max-aspect-ratio: 1 / 1) {
+/* The panel goes underneath in an upright window, or where it would leave the classroom under 240px. */
+@media (max-aspect-ratio: 1 / 1), (width < calc(20.5rem + 240px)) {
   main {
-    grid-template: "title" "room" "panel" / minmax(0, 78dvh);
+    grid-template: "title" "room" "panel" / minmax(0, max(78dvh, 240px));
     padding: 0.75rem 0.4rem;
   }
 
@@ -373,7 +374,7 @@ dialog::backdrop {
 }
 
 /* On a phone either way up, the study's controls come first, to be in view with the board. */
-@media (max-aspect-ratio: 1 / 1), (max-height: 34rem) {
+@media (max-aspect-ratio: 1 / 1), (width < calc(20.5rem + 240px)), (max-height: 34rem) {
   .commentary {
     order: -1;
   }

@@ -210,7 +210,10 @@ pub fn study() {
   sit_out_double_click.stop()
   relax()
   show_classroom()
+
+  // The last of these wins, in a window that's too short for them all.
   Window.scroll_into_view("commentary")
+  Window.scroll_into_view("buttons")
 }
 
 pub fn press_pencil(pointer: Int, place: Vector) {

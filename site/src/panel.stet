@@ -65,7 +65,7 @@ view Commentary() {
         <p class="held">"The aim is held to your plan: {commentary.reading_of(plan)}."</p>
       }
     }
-    <div class="row">
+    <div id="buttons" class="row">
       if game.is_studying {
         <button class="primary" on.click={game.ready()}>"Ready"</button>
       } else if game.has_missed {

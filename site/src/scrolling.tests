@@ -78,7 +78,7 @@ test "no control that works on the spot scrolls the page, or moves the step butt
 
 test "a study brings its controls into view, and every way back to class brings the classroom" {
   set_time_limit(5m)
-  (width, height) = each((390, 664), (844, 390))
+  (width, height) = each((390, 664), (844, 390), (412, 400), (320, 256))
   tab = open_lesson(4, width, height)
   tab.set_frame_rate(2)
   for (way_in, way_out) in [
@@ -90,7 +90,7 @@ test "a study brings its controls into view, and every way back to class brings 
   ] {
     scroll_down_to(tab, "Rules")
     if way_in == "s" { tab.press(way_in) } else { tab.tap(way_in) }
-    expect tab.bounding_boxes(css(".planner button")).all(box => is_in_view(box, height))
+    expect tab.bounding_boxes(css(".commentary button")).all(box => is_in_view(box, height))
     scroll_down_to(tab, css(".planner"))
     if way_out is "s" | "escape" { tab.press(way_out) } else { tab.tap(way_out) }
     expect reading(tab) == "" and is_in_view(tab.bounding_box(canvas()), height)
