@@ -1,7 +1,7 @@
 // Letting go near enough to the pencil pin.
 import test_tabs { BrowserTab, css, wait }
 import ./player {
-  Place, ballpoint, blue_chalk, board, canvas, chalk, choose_lesson, color, floor, headline,
+  Place, ballpoint, blue_chalk, board, canvas, chalk, choose_lesson, color, detail, floor, headline,
   looks_like, open_game, point_at, reading, tally, under,
 }
 import ./rules/flight { Throw, fly }
@@ -11,8 +11,6 @@ with test_tabs
 
 const as_planned = "Just as you planned it."
 const unplanned = "Wherever the chalk goes, the note goes."
-
-fn detail(tab: BrowserTab) -> Text { tab.texts(css(".commentary [role=status] p")).join("") }
 
 fn study(lesson: Int, target: Place, after: Duration) -> BrowserTab {
   tab = open_game()

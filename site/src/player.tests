@@ -65,6 +65,8 @@ pub fn throw_at(tab: BrowserTab, place: Place, after: Duration) {
 
 pub fn headline(tab: BrowserTab) -> Text { tab.texts(css(".commentary h3")).join("") }
 
+pub fn detail(tab: BrowserTab) -> Text { tab.texts(css(".commentary [role=status] p")).join("") }
+
 // The plan, as the panel reads while you study. It's empty in class.
 pub fn reading(tab: BrowserTab) -> Text { tab.texts(css(".reading")).join("") }
 

@@ -1,0 +1,52 @@
+// Following the advice at a desk that has a plan.
+import test_tabs { BrowserTab }
+import ./player { detail, headline, let_go_after_two_seconds, open_lesson, pencil_in, tally }
+import ./rules/flight { Throw }
+import ./rules/lessons { Topic }
+
+with test_tabs
+
+fn throw_plan(topic: Topic, tick: Size, aim: Int) -> BrowserTab {
+  tab = open_lesson(topic.number())
+  pencil_in(tab, topic, Throw { thrower: 0, tick, aim })
+  tab.click("Ready")
+  let_go_after_two_seconds(tab)
+  tab
+}
+
+test "a peek says to turn the plan until it has the gold arrow's aim, and then it works" {
+  set_time_limit(120s)
+  at_gold_pin = "Aim along the gold arrow, at 100°. Let go as the chalk reaches the gold pin."
+  tab = open_lesson(4)
+  pencil_in(tab, :square, Throw { thrower: 0, tick: 416, aim: 45 })
+  tab.click("Peek")
+  expect detail(tab) == at_gold_pin
+  tab.click("Ready")
+  player.point_at(tab, player.floor(2.0, 1.0).toward(100.0))
+  expect detail(tab)
+    == "{at_gold_pin} Your plan holds the aim, so first Study, and turn it to 100°."
+  pencil_in(tab, :square, Throw { thrower: 0, tick: 416, aim: 100 })
+  tab.click("Ready")
+  expect detail(tab) == at_gold_pin
+  let_go_after_two_seconds(tab)
+  expect headline(tab).starts_with("Otto has it!") and tally(tab) == "0 misses"
+}
+
+test "advice on aim says to turn the plan, from the miss until the plan is rubbed out" {
+  set_time_limit(120s)
+  at_gold_pin = "Aim along the gold arrow, at 63°. Let go as the chalk reaches the gold pin."
+  turn_it = "Your plan holds the aim, so first Study, and turn it to 63°."
+  tab = throw_plan(:square, 416, 45)
+  expect headline(tab) == "Prudence told on you"
+  expect detail(tab).ends_with("Keep that moment, and aim 18° further counterclockwise. {turn_it}")
+  tab.click("Try again")
+  expect detail(tab) == "{at_gold_pin} {turn_it}"
+  tab.click("Rub out")
+  expect detail(tab) == at_gold_pin
+}
+
+test "advice that keeps the plan's aim adds nothing" {
+  set_time_limit(120s)
+  tab = throw_plan(:square, 240, 180)
+  expect detail(tab).ends_with("Keep that aim, and let go 2.55 squares later.")
+}
