@@ -1,7 +1,9 @@
+import random
 import ./rules/figure { Figure }
 import ./rules/flight { Throw, fly, is_good }
 import ./rules/geometry { Aim, aim_of }
 import ./rules/lessons { Lesson, Topic }
+import ./rules/moments
 
 fn remark_after(lesson: Lesson, throw: Throw) -> Remark {
   missed = fly(lesson.figure, lesson.room, throw)
@@ -114,14 +116,15 @@ test "in a relay, the headline names who's next at every desk" {
 
 fn plan(edit round: Round, throw: Throw) {
   round.study(throw.aim)
+  round.aim_plan(throw.aim)
   round.step_moment(throw.tick - round.tick)
   round.ready()
 }
 
-// The plan holds the aim.
-fn throw_at(edit round: Round, tick: Int) {
+// A plan holds the aim, wherever you point.
+fn throw_at(edit round: Round, tick: Int, pointed: Aim = 0) {
   while round.tick != tick { round.advance() }
-  expect round.let_go(0)
+  expect round.let_go(pointed)
   while round.phase is :flying(_) { round.advance() }
 }
 
@@ -158,4 +161,102 @@ test "doing just what the advice says works by hand at a desk with a plan, despi
   }
 
   expect warned > 0 and unwarned > 0
+}
+
+// The throw that the words ask for, if they give any advice.
+fn told_throw(round: Round) -> Throw? {
+  words = remark_on(round, false).detail
+  if round.phase is :missed(flight) {
+    (advice, _) = (try words.cut_text("Keep that").1).cut_text(". ")
+    return obey(round.lesson.figure, flight.throw, "{advice.strip_suffix(".") else advice}.")
+  }
+
+  Throw { ..(try round.suggestion()), aim: try degrees_after(words, "gold arrow, at ") }
+}
+
+fn degrees_after(words: Str, lead: Str) -> Int? {
+  (try words.cut_text(lead).1).cut_text("°").0.to_int()
+}
+
+// Goes back to class, by way of a study only if the words say so.
+fn prepare_as_told(edit round: Round, told: Throw) {
+  words = remark_on(round, false).detail
+  if words.contains("first Study") { round.study(told.aim) }
+  if degrees_after(words, "turn it to ") is some(aim) { round.aim_plan(aim) }
+  if words.contains("move your plan to the gold one") {
+    pin = round.suggestion() else panic("there's a gold pin to move it to")
+    round.step_moment(pin.tick - round.tick)
+  }
+
+  round.ready()
+  round.try_again()
+}
+
+fn expect_advice_works(before: Round, first_told: Throw) {
+  var round = before, told = first_told
+  prepare_as_told(edit round, told)
+
+  // After a miss, a peek's answer comes back in the advice's place.
+  if round.has_peeked {
+    told = told_throw(round) else panic("a peek gives an answer")
+    prepare_as_told(edit round, told)
+  }
+
+  for slip in [-3, 0, 3] {
+    var attempt = copy round
+    throw_at(edit attempt, told.tick + slip, pointed: told.aim)
+    expect attempt.holder > round.holder
+  }
+}
+
+type Move = plan | throw | throw_plan | turn | nudge | try_again | rub_out | peek
+
+// `near` is a throw that's close enough to a good one to be worth advice.
+fn make(edit round: Round, move: Move, near: Throw) {
+  match move {
+    :plan => plan(edit round, near)
+    :throw | :throw_plan => {
+      if move is :throw_plan { plan(edit round, near) } else { round.try_again() }
+      throw_at(edit round, near.tick, pointed: near.aim)
+    }
+    :turn => round.aim_plan(near.aim)
+    :nudge => if round.plan() is some(planned) {
+      plan(edit round, Throw {
+        ..planned,
+        tick: planned.tick + (near.tick - planned.tick).clamp(-9, 9),
+      })
+    }
+    :try_again => round.try_again()
+    :rub_out => round.rub_out()
+    :peek => if round.misses() > 2 { round.peek() }
+  }
+}
+
+test "whatever has been planned, thrown or peeked at, doing just what the panel says works" {
+  set_time_limit(5m)
+  var rng = random.new(1), endings = Set<(Bool, Bool)>()
+  for topic in Topic.all {
+    lesson = Lesson(topic)
+    var round = Round(lesson)
+    for _ in 0..150 {
+      answer = lesson.answers[round.holder]
+      stray = rng.below(3) * 20
+      tick = if rng.below(8) == 0 { 0 } else { answer.tick - stray + rng.below(2 * stray + 1) }
+      near = Throw {
+        ..answer,
+        tick: moments.upcoming(lesson.figure, tick),
+        aim: aim_of(answer.aim - 25 + rng.below(51)),
+      }
+
+      make(edit round, Move.all[rng.below(Move.all.size)], near)
+      if round.phase is :delivered or round.misses() > 5 { round = Round(lesson) }
+      told = told_throw(round) else continue
+      expect_advice_works(round, told)
+      words = remark_on(round, false).detail
+      endings.add((words.contains("move your plan"), words.contains("turn it to")))
+    }
+  }
+
+  // It was told to move its plan, to turn it, to do both, and to do neither.
+  expect endings.size == 4
 }
