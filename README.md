@@ -93,6 +93,8 @@ Ready, S or Escape goes back to class, where you make the throw by hand.
   on following the chalk.
 - A gold pin may be so near the pencil pin that the grace would take over the suggested throw, and
   spoil it. Then, outside a study, the advice adds that the plan has to be moved there first.
+- Pointing in class doesn't turn a plan. So outside a study, advice or a peek that asks for another
+  aim adds that the plan has to be turned first, and to what angle. It may need both.
 - Rub out removes the plan and ends any study. She goes on from where the chalk stands, and the aim
   goes back to the place that you last pointed at, or the angle that the keys had chosen before.
 - Each desk keeps its own plan through misses and passes back. Starting a lesson clears all plans
@@ -172,8 +174,7 @@ colors, what covers what, and the page's clock and controls are only tested.
 - *Only tested:* the words, including the warning to move such a plan. A test does just what they
   say, from every thrower's desk. Another does so after plans that miss, from each lesson's first
   desk, and moves the plan when told.
-- *Not promised:* that advice works a degree off its aim, or while a plan holds the aim elsewhere.
-  Pointing along the gold arrow doesn't turn a plan, and the advice doesn't say so.
+- *Not promised:* that advice works a degree off its aim.
 
 **A tracing is exactly the flight that its throw would make.**
 

@@ -50,3 +50,14 @@ test "advice that keeps the plan's aim adds nothing" {
   tab = throw_plan(:square, 240, 180)
   expect detail(tab).ends_with("Keep that aim, and let go 2.55 squares later.")
 }
+
+test "a plan that has to be both moved and turned is told both" {
+  set_time_limit(120s)
+  tab = throw_plan(:square, 360, 180)
+  tab.press("left")
+  expect detail(tab).ends_with(
+    "Keep that aim, and let go 0.30 squares sooner. That’s near enough to count as the pencil pin, "
+      + "so first Study, and move your plan to the gold one. "
+      + "Your plan holds the aim, so first Study, and turn it to 180°."
+  )
+}

@@ -10,13 +10,13 @@ pub fn remark_on(round: Round, is_held_back: Bool) -> Remark {
   addressee = name_at(round, round.lesson.room.addressee())
   (headline, detail) = match round.phase {
     :aiming if is_held_back => ("Not now!", "A note only flies while the chalk is on the board.")
-    :aiming => (errand(round), with_warning(round, how_to_throw(round)))
+    :aiming => (errand(round), with_warnings(round, how_to_throw(round)))
     :studying => (errand(round), how_to_throw(round))
     :flying(_) if round.is_flying_as_planned() => ("It’s away…", "Just as you planned it.")
     :flying(_) => ("It’s away…", "Wherever the chalk goes, the note goes.")
     :missed(flight) => {
       miss = remark_on_miss(round.lesson.figure, flight, round.correction)
-      (miss.headline, with_warning(round, miss.detail))
+      (miss.headline, with_warnings(round, miss.detail))
     }
     :delivered => ("Delivered!", "{addressee} has the note, and Miss Tangent never saw a thing.")
   }
@@ -24,11 +24,19 @@ pub fn remark_on(round: Round, is_held_back: Bool) -> Remark {
   Remark { headline, detail }
 }
 
-// A study has no warning, which would move its buttons about as the plan steps.
-fn with_warning(round: Round, advice: Str) -> Text {
-  if not round.is_plan_in_the_way() { return advice }
-  "{advice} That’s near enough to count as the pencil pin, "
-    + "so first Study, and move your plan to the gold one."
+// A study has no warnings, which would move its buttons about as the plan steps.
+fn with_warnings(round: Round, advice: Str) -> Text {
+  var words: Text = advice
+  if round.is_plan_in_the_way() {
+    words += " That’s near enough to count as the pencil pin, "
+      + "so first Study, and move your plan to the gold one."
+  }
+
+  if round.aim_to_turn_plan_to() is some(aim) {
+    words += " Your plan holds the aim, so first Study, and turn it to {aim}°."
+  }
+
+  words
 }
 
 fn name_at(round: Round, desk: Int) -> Str { round.lesson.room.friends[desk].pupil.label }

@@ -139,24 +139,10 @@ test "doing just what the advice says works by hand at a desk with a plan, despi
       var round = Round(lesson)
       plan(edit round, missed)
       throw_at(edit round, tick)
-      words = remark_on(round, false).detail
-      if not words.contains("Keep that") { continue }
-      (advice, warning) = words.cut_text(" That’s near enough")
-      told = obey(lesson.figure, missed, advice)
-      round.try_again()
-      round.aim_plan(told.aim)
-      if warning is none {
-        unwarned += 1
-      } else {
-        warned += 1
-        plan(edit round, told)
-      }
-
-      for slip in [-3, 0, 3] {
-        var attempt = copy round
-        throw_at(edit attempt, told.tick + slip)
-        expect attempt.holder > 0
-      }
+      told = told_throw(round) else continue
+      expect_advice_works(round, told)
+      is_warned = remark_on(round, false).detail.contains("That’s near enough")
+      if is_warned { warned += 1 } else { unwarned += 1 }
     }
   }
 
@@ -209,9 +195,20 @@ fn expect_advice_works(before: Round, first_told: Throw) {
   }
 }
 
-type Move = plan | throw | throw_plan | turn | nudge | try_again | rub_out | peek
+type Move = plan | throw | throw_plan | turn | try_again | rub_out | peek
 
-// `near` is a throw that's close enough to a good one to be worth advice.
+// A throw that's like the gold one or the answer, though it may be at the figure's very start.
+fn draw_near(edit rng: random.Rng, round: Round) -> Throw {
+  good = round.suggestion() else round.lesson.answers[round.holder]
+  (ticks, degrees) = ([0, 15, 15, 60][rng.below(4)], [0, 25][rng.below(2)])
+  tick = if rng.below(8) == 0 { 0 } else { good.tick - ticks + rng.below(2 * ticks + 1) }
+  Throw {
+    ..good,
+    tick: moments.upcoming(round.lesson.figure, tick),
+    aim: aim_of(good.aim - degrees + rng.below(2 * degrees + 1)),
+  }
+}
+
 fn make(edit round: Round, move: Move, near: Throw) {
   match move {
     :plan => plan(edit round, near)
@@ -220,12 +217,6 @@ fn make(edit round: Round, move: Move, near: Throw) {
       throw_at(edit round, near.tick, pointed: near.aim)
     }
     :turn => round.aim_plan(near.aim)
-    :nudge => if round.plan() is some(planned) {
-      plan(edit round, Throw {
-        ..planned,
-        tick: planned.tick + (near.tick - planned.tick).clamp(-9, 9),
-      })
-    }
     :try_again => round.try_again()
     :rub_out => round.rub_out()
     :peek => if round.misses() > 2 { round.peek() }
@@ -238,16 +229,8 @@ test "whatever has been planned, thrown or peeked at, doing just what the panel 
   for topic in Topic.all {
     lesson = Lesson(topic)
     var round = Round(lesson)
-    for _ in 0..150 {
-      answer = lesson.answers[round.holder]
-      stray = rng.below(3) * 20
-      tick = if rng.below(8) == 0 { 0 } else { answer.tick - stray + rng.below(2 * stray + 1) }
-      near = Throw {
-        ..answer,
-        tick: moments.upcoming(lesson.figure, tick),
-        aim: aim_of(answer.aim - 25 + rng.below(51)),
-      }
-
+    for _ in 0..400 {
+      near = draw_near(edit rng, round)
       make(edit round, Move.all[rng.below(Move.all.size)], near)
       if round.phase is :delivered or round.misses() > 5 { round = Round(lesson) }
       told = told_throw(round) else continue

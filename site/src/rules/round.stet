@@ -475,6 +475,30 @@ pub fn Round.is_plan_in_the_way(self) -> Bool {
     and not is_good(@lesson.figure, @lesson.room, Throw { ..throw, tick: plan.tick })
 }
 
+// The gold arrow's aim, if the plan holds the aim elsewhere.
+pub fn Round.aim_to_turn_plan_to(self) -> Aim? {
+  claim result == match (@suggestion(), @plan()) {
+    (some(throw), some(plan)) if plan.aim != throw.aim => some(throw.aim)
+    else => none
+  }
+
+  wanted = (try @suggestion()).aim
+  if @aim(wanted) == wanted { none } else { wanted }
+}
+
+// Unless the plan has to be moved or turned first, pointing along the gold arrow and letting go at
+// the gold pin sends the note further along.
+pub proof fn suggestion_can_be_followed(round: Round, throw: Throw) {
+  require round.lesson.has_every_answer() and round.suggestion() == throw
+  require not round.is_plan_in_the_way() and round.aim_to_turn_plan_to() is none
+  require round.phase is :aiming and (round.tick - throw.tick).abs() <= 3
+
+  claim round.after_throw(throw.aim) is some(thrown)
+    and thrown.phase is :flying(flight)
+    and flight.ending is :caught(friend)
+    and friend > round.holder
+}
+
 pub fn Round.misses(self) -> Int { @landed.count(flight => flight.ending is not :caught(_)) }
 
 pub fn Round.sheets(self) -> Int { @traced.size }
