@@ -61,3 +61,26 @@ test "a plan that has to be both moved and turned is told both" {
       + "Your plan holds the aim, so first Study, and turn it to 180°."
   )
 }
+
+test "a plan for the chalk's first moment gets advice on aim, which delivers the note" {
+  set_time_limit(120s)
+  (aim, outcome, turn) = each((21, "Straight into the globe", 8), (47, "It hit the wall", 34))
+  tab = throw_plan(:line, 120, aim)
+  expect headline(tab) == outcome
+  expect detail(tab).ends_with(
+    "Keep that moment, and aim {turn}° further clockwise. "
+      + "Your plan holds the aim, so first Study, and turn it to 13°."
+  )
+
+  pencil_in(tab, :line, Throw { thrower: 0, tick: 120, aim: 13 })
+  tab.click("Ready")
+  let_go_after_two_seconds(tab)
+  expect headline(tab) == "Delivered!" and tally(tab) == "1 miss"
+}
+
+test "a plan that's 31° from any that would work gets no advice" {
+  set_time_limit(120s)
+  tab = throw_plan(:line, 120, 48)
+  expect headline(tab) == "It hit the wall"
+  expect detail(tab).ends_with("The board shows the piece you borrowed.")
+}
