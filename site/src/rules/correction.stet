@@ -1,5 +1,5 @@
 // Works out the small change that would have saved a near miss.
-import ./flight { Throw, is_forgiving, works_by_hand }
+import ./flight { Throw, is_forgiving, reaches_later_friend, works_by_hand }
 import ./geometry { aim_of }
 import ./lessons { Lesson }
 
@@ -13,6 +13,18 @@ const spare_steps = 4
 pub type Nudge = sooner | later | counterclockwise | clockwise
 
 pub data Correction { nudge: Nudge, steps: Int, throw: Throw }
+
+// Whether no turn of 1 to 30 whole degrees, either way, would get the note further along.
+pub spec fn is_beyond_turning(lesson: Lesson, missed: Throw) -> Bool {
+  every steps in 1..=30 {
+    not reaches_later_friend(lesson.figure, lesson.room, nudged(missed, :clockwise, steps))
+      and not reaches_later_friend(
+        lesson.figure,
+        lesson.room,
+        nudged(missed, :counterclockwise, steps),
+      )
+  }
+}
 
 pub fn correct(lesson: Lesson, missed: Throw) -> Correction? {
   // Advice is never wrong.

@@ -1,5 +1,5 @@
 // One go at a lesson, from the first stroke of chalk until the note is delivered.
-import ./correction { Correction, correct }
+import ./correction { Correction, correct, is_beyond_turning }
 import ./figure { Mark, ticks_a_second }
 import ./flight {
   Flight, Throw, fly, is_good, projection, reaches_later_friend, ticks_of_leeway, works_by_hand,
@@ -210,6 +210,13 @@ pub fn Round.advance(edit self) {
   // The advice after a miss is for that very throw.
   claim if old @phase is :flying(flight) and @phase is :missed(_) {
     @correction == correct(@lesson, flight.throw)
+  }
+
+  // A plan that a small turn would save is never left without a gold arrow.
+  claim if old @phase is :flying(flight)
+      and @phase is :missed(_)
+      and @plan()?.tick == flight.throw.tick {
+    @suggestion() is not none or is_beyond_turning(@lesson, flight.throw)
   }
 
   match @phase {
