@@ -39,7 +39,7 @@ them finer, and Space winds up as it goes down and throws as it comes up.
   have worked, with a twentieth of a second in which to let go, a gold arrow and pin show it. Peek
   shows an answer, which from then on takes the advice's place while you aim. Advice on timing counts
   squares along the figure, and straight across any gap.
-- Advice is given only where it works for a twentieth of a second, and needn't work a degree off.
+- Advice is given only where it works for a twentieth of a second, which may be by a plan's grace.
 - The board shows whoever stopped a note, though the top of the picture may cut off part of them.
   A wall that was hit is drawn there in brick, or both walls in a corner.
 - Where a flight is under a square long, its pin and cross stand aside, on stalks that point to its
@@ -93,6 +93,9 @@ Ready, S or Escape goes back to class, where you make the throw by hand.
   on following the chalk.
 - A gold pin may be so near the pencil pin that the grace would take over the suggested throw, and
   spoil it. Then, outside a study, the advice adds that the plan has to be moved there first.
+- Where a plan's throw misses and no advice would work by hand, as at the chalk's first moment, there
+  is advice on aim if a turn of up to 30° would save the plan. It relies on the grace, so it shows
+  only while the desk has a plan near enough to the gold pin to make it work.
 - Pointing in class doesn't turn a plan. So outside a study, advice or a peek that asks for another
   aim adds that the plan has to be turned first, and to what angle. It may need both.
 - Rub out removes the plan and ends any study. She goes on from where the chalk stands, and the aim

@@ -1,5 +1,5 @@
 // Following the advice at a desk that has a plan.
-import test_tabs { BrowserTab }
+import test_tabs { BrowserTab, wait }
 import ./player { detail, headline, let_go_after_two_seconds, open_lesson, pencil_in, tally }
 import ./rules/flight { Throw }
 import ./rules/lessons { Topic }
@@ -83,4 +83,26 @@ test "a plan that's 31° from any that would work gets no advice" {
   tab = throw_plan(:line, 120, 48)
   expect headline(tab) == "It hit the wall"
   expect detail(tab).ends_with("The board shows the piece you borrowed.")
+}
+
+// The gold arrow and pin of a throw at 13°, from where the line begins.
+fn gold_marks(tab: BrowserTab) -> Int {
+  wait(100ms)
+  places = [player.floor(2.0, 3.0).toward(13.0), player.board(-10.0, -2.0)]
+  places.count(place => player.looks_like(player.color(tab, place), player.gold))
+}
+
+test "advice that relies on the grace goes when the plan is moved out of reach, or rubbed out" {
+  set_time_limit(120s)
+  tab = throw_plan(:line, 120, 21)
+  tab.press("s")
+  tab.press("up")
+  expect detail(tab).starts_with("Aim along the gold arrow, at 13°.") and gold_marks(tab) == 2
+  player.press_times(tab, "up", 2)
+  expect detail(tab).starts_with("The class is stopped.") and gold_marks(tab) == 0
+  player.press_times(tab, "down", 3)
+  tab.click("Ready")
+  expect detail(tab).ends_with("turn it to 13°.") and gold_marks(tab) == 2
+  tab.click("Rub out")
+  expect detail(tab).starts_with("Point to aim.") and gold_marks(tab) == 0
 }

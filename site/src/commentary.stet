@@ -15,7 +15,7 @@ pub fn remark_on(round: Round, is_held_back: Bool) -> Remark {
     :flying(_) if round.is_flying_as_planned() => ("It’s away…", "Just as you planned it.")
     :flying(_) => ("It’s away…", "Wherever the chalk goes, the note goes.")
     :missed(flight) => {
-      miss = remark_on_miss(round.lesson.figure, flight, round.correction)
+      miss = remark_on_miss(round.lesson.figure, flight, round.advice())
       (miss.headline, with_warnings(round, miss.detail))
     }
     :delivered => ("Delivered!", "{addressee} has the note, and Miss Tangent never saw a thing.")

@@ -1,5 +1,5 @@
 // Works out the small change that would have saved a near miss.
-import ./flight { Throw, is_forgiving, reaches_later_friend, works_by_hand }
+import ./flight { Throw, is_forgiving, is_good, reaches_later_friend, works_by_hand }
 import ./geometry { aim_of }
 import ./lessons { Lesson }
 
@@ -12,10 +12,15 @@ const spare_steps = 4
 
 pub type Nudge = sooner | later | counterclockwise | clockwise
 
-pub data Correction { nudge: Nudge, steps: Int, throw: Throw }
+// Whether a throw works for anyone who lets go near its moment, or relies on a plan's grace.
+pub type Timing = by_hand | by_grace
+
+pub data Correction { nudge: Nudge, steps: Int, throw: Throw, timing: Timing }
 
 // Whether no turn of 1 to 30 whole degrees, either way, would get the note further along.
 pub spec fn is_beyond_turning(lesson: Lesson, missed: Throw) -> Bool {
+  opaque
+
   every steps in 1..=30 {
     not reaches_later_friend(lesson.figure, lesson.room, nudged(missed, :clockwise, steps))
       and not reaches_later_friend(
@@ -29,7 +34,8 @@ pub spec fn is_beyond_turning(lesson: Lesson, missed: Throw) -> Bool {
 pub fn correct(lesson: Lesson, missed: Throw) -> Correction? {
   // Advice is never wrong.
   claim if result is some(found) {
-    works_by_hand(lesson.figure, lesson.room, found.throw)
+    found.timing == :by_hand
+      and works_by_hand(lesson.figure, lesson.room, found.throw)
       and found.throw == nudged(missed, found.nudge, found.steps)
   }
 
@@ -42,39 +48,79 @@ pub fn correct(lesson: Lesson, missed: Throw) -> Correction? {
     }
   }
 
+  search(lesson, missed, :by_hand)
+}
+
+// A plan's grace lands on the very tick, so a turn can save it where nothing works by hand.
+pub fn correct_plan(lesson: Lesson, missed: Throw) -> Correction? {
+  spec usual = correct(lesson, missed)
+  claim if usual is not none { result == usual }
+  claim if usual is none and result is some(found) {
+    found.timing == :by_grace
+      and found.nudge is :clockwise | :counterclockwise
+      and found.throw.tick == missed.tick
+      and found.throw == nudged(missed, found.nudge, found.steps)
+      and reaches_later_friend(lesson.figure, lesson.room, found.throw)
+  }
+
+  claim if result is none { is_beyond_turning(lesson, missed) }
+
+  correct(lesson, missed) else search(lesson, missed, :by_grace)
+}
+
+spec fn saves(lesson: Lesson, missed: Throw, nudge: Nudge, steps: Int, timing: Timing) -> Bool {
+  changed = nudged(missed, nudge, steps)
+  match timing {
+    :by_hand => works_by_hand(lesson.figure, lesson.room, changed)
+    :by_grace => nudge is :clockwise | :counterclockwise
+      and reaches_later_friend(lesson.figure, lesson.room, changed)
+  }
+}
+
+fn search(lesson: Lesson, missed: Throw, timing: Timing) -> Correction? {
+  claim match result {
+    some(found) => saves(lesson, missed, found.nudge, found.steps, timing)
+      and found.throw == nudged(missed, found.nudge, found.steps)
+      and found.timing == timing
+    none => every steps in 1..=30 {
+      every nudge: Nudge { not saves(lesson, missed, nudge, steps, timing) }
+    }
+  }
+
   for steps in 1..=most_steps {
     invariant every fewer in 1..steps {
-      every tried: Nudge {
-        not works_by_hand(lesson.figure, lesson.room, nudged(missed, tried, fewer))
-      }
+      every tried: Nudge { not saves(lesson, missed, tried, fewer, timing) }
     }
 
     for nudge in Nudge.all {
-      nearest = attempt(lesson, missed, nudge, steps) else continue
+      nearest = attempt(lesson, missed, nudge, steps, timing) else continue
       leeway = steps_to_spare(lesson, missed, nearest)
-      return attempt(lesson, missed, nudge, steps + leeway / 2) else nearest
+      return attempt(lesson, missed, nudge, steps + leeway / 2, timing) else nearest
     }
   }
 
   none
 }
 
-fn attempt(lesson: Lesson, missed: Throw, nudge: Nudge, steps: Int) -> Correction? {
+fn attempt(lesson: Lesson, missed: Throw, nudge: Nudge, steps: Int, timing: Timing) -> Correction? {
   spec changed = nudged(missed, nudge, steps)
-  claim (result is none) == not works_by_hand(lesson.figure, lesson.room, changed)
-  claim if result is some(found) { found == Correction { nudge, steps, throw: changed } }
+  claim (result is none) == not saves(lesson, missed, nudge, steps, timing)
+  claim if result is some(found) { found == Correction { nudge, steps, throw: changed, timing } }
 
   throw = nudged(missed, nudge, steps)
-  if is_forgiving(lesson.figure, lesson.room, throw) {
-    Correction { nudge, steps, throw }
-  } else {
-    none
+  works = match timing {
+    :by_hand => is_forgiving(lesson.figure, lesson.room, throw)
+    :by_grace =>
+      nudge is :clockwise | :counterclockwise and is_good(lesson.figure, lesson.room, throw)
   }
+
+  if works { Correction { nudge, steps, throw, timing } } else { none }
 }
 
 fn steps_to_spare(lesson: Lesson, missed: Throw, nearest: Correction) -> Int {
   for extra in 1..=2 * spare_steps {
-    if attempt(lesson, missed, nearest.nudge, nearest.steps + extra) is none { return extra - 1 }
+    further = attempt(lesson, missed, nearest.nudge, nearest.steps + extra, nearest.timing)
+    if further is none { return extra - 1 }
   }
 
   2 * spare_steps

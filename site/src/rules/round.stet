@@ -1,5 +1,5 @@
 // One go at a lesson, from the first stroke of chalk until the note is delivered.
-import ./correction { Correction, correct, is_beyond_turning }
+import ./correction { Correction, correct, correct_plan, is_beyond_turning }
 import ./figure { Mark, ticks_a_second }
 import ./flight {
   Flight, Throw, fly, is_good, projection, reaches_later_friend, ticks_of_leeway, works_by_hand,
@@ -57,7 +57,10 @@ pub type Round {
   claim if @phase is :studying { @plans.get(@holder) is some(plan) and plan.tick == @tick }
   // Advice is never left over from another desk.
   claim if @correction is some(advice) {
-    advice.throw.thrower == @holder and works_by_hand(@lesson.figure, @lesson.room, advice.throw)
+    advice.throw.thrower == @holder and match advice.timing {
+      :by_hand => works_by_hand(@lesson.figure, @lesson.room, advice.throw)
+      :by_grace => reaches_later_friend(@lesson.figure, @lesson.room, advice.throw)
+    }
   }
 
 // Whether a flight is between this lesson's friends, and copies its chalk.
@@ -209,14 +212,21 @@ pub fn Round.advance(edit self) {
 
   // The advice after a miss is for that very throw.
   claim if old @phase is :flying(flight) and @phase is :missed(_) {
-    @correction == correct(@lesson, flight.throw)
+    @correction
+      == if @plan()?.tick == flight.throw.tick {
+        correct_plan(@lesson, flight.throw)
+      } else {
+        correct(@lesson, flight.throw)
+      }
   }
 
   // A plan that a small turn would save is never left without a gold arrow.
-  claim if old @phase is :flying(flight)
-      and @phase is :missed(_)
-      and @plan()?.tick == flight.throw.tick {
-    @suggestion() is not none or is_beyond_turning(@lesson, flight.throw)
+  claim if @suggestion() returns gold {
+    if old @phase is :flying(flight)
+        and @phase is :missed(_)
+        and @plan()?.tick == flight.throw.tick {
+      gold is not none or is_beyond_turning(@lesson, flight.throw)
+    }
   }
 
   match @phase {
@@ -236,7 +246,12 @@ fn Round.land(edit self, take flight: Flight) {
     @correction = none
     @phase = if friend == @lesson.room.addressee() { :delivered } else { :aiming }
   } else {
-    @correction = correct(@lesson, flight.throw)
+    @correction = if @is_flying_as_planned() {
+      correct_plan(@lesson, flight.throw)
+    } else {
+      correct(@lesson, flight.throw)
+    }
+
     @phase = :missed(flight)
   }
 
@@ -441,17 +456,58 @@ pub fn Round.peek(edit self) {
   if @can_peek() { @has_peeked = true }
 }
 
+// Whether a throw reaches a later friend all through the twentieth of a second around its moment,
+// with any grace that this desk's plan gives.
+spec fn Round.works_as_planned(self, throw: Throw) -> Bool {
+  every tick: Size {
+    if throw.tick - 3 <= tick <= throw.tick + 3 {
+      reaches_later_friend(@lesson.figure, @lesson.room, Throw { ..throw, tick: @moment_for(tick) })
+    }
+  }
+}
+
+// The mend for the last miss. One that relies on a plan's grace is given only while it works.
+pub fn Round.advice(self) -> Correction? {
+  claim result == match @correction {
+    some(found) if found.timing == :by_hand or @works_as_planned(found.throw) => some(found)
+    else => none
+  }
+
+  claim if @correction is some(found) and @plan()?.tick == found.throw.tick { result == found }
+
+  found = try @correction
+  if found.timing == :by_hand or @plan()?.tick == found.throw.tick { return found }
+  throw = found.throw
+  for tick in max(throw.tick - ticks_of_leeway, 0)..=throw.tick + ticks_of_leeway {
+    invariant every tried: Size {
+      if throw.tick - ticks_of_leeway <= tried < tick {
+        reaches_later_friend(@lesson.figure, @lesson.room, Throw {
+          ..throw,
+          tick: @moment_for(tried),
+        })
+      }
+    }
+
+    if not is_good(@lesson.figure, @lesson.room, Throw { ..throw, tick: @moment_for(tick) }) {
+      return none
+    }
+  }
+
+  found
+}
+
 // The answer if the player has peeked at it, or else the mend for their last miss.
 pub fn Round.suggestion(self) -> Throw? {
-  claim if @phase is :missed(_) and @correction is some(advice) { result == advice.throw }
-  claim if @phase is :aiming | :studying and not @has_peeked { result == @correction?.throw }
+  claim if @phase is :missed(_) and @advice() is some(advice) { result == advice.throw }
+  claim if @phase is :aiming | :studying and not @has_peeked { result == @advice()?.throw }
   claim if result is some(throw) and @lesson.has_every_answer() {
-    throw.thrower == @holder and works_by_hand(@lesson.figure, @lesson.room, throw)
+    throw.thrower == @holder
+      and (works_by_hand(@lesson.figure, @lesson.room, throw) or @works_as_planned(throw))
   }
 
   match @phase {
     :aiming | :studying if @has_peeked => @lesson.answers[@holder]
-    :aiming | :studying | :missed(_) => @correction?.throw
+    :aiming | :studying | :missed(_) => @advice()?.throw
     :flying(_) | :delivered => none
   }
 }
@@ -460,14 +516,7 @@ pub fn Round.suggestion(self) -> Throw? {
 pub fn Round.is_plan_in_the_way(self) -> Bool {
   // Unless it is, the suggestion works by hand, whatever moment the release counts as.
   claim if not result and @suggestion() is some(throw) and @lesson.has_every_answer() {
-    every tick: Size {
-      if throw.tick - 3 <= tick <= throw.tick + 3 {
-        reaches_later_friend(@lesson.figure, @lesson.room, Throw {
-          ..throw,
-          tick: @moment_for(tick),
-        })
-      }
-    }
+    @works_as_planned(throw)
   }
 
   // A plan that's on the gold pin, or well away from it, is never in the way.
@@ -500,10 +549,12 @@ pub proof fn suggestion_can_be_followed(round: Round, throw: Throw) {
   require not round.is_plan_in_the_way() and round.aim_to_turn_plan_to() is none
   require round.phase is :aiming and (round.tick - throw.tick).abs() <= 3
 
-  claim round.after_throw(throw.aim) is some(thrown)
-    and thrown.phase is :flying(flight)
-    and flight.ending is :caught(friend)
-    and friend > round.holder
+  claim if round.after_throw(throw.aim) returns outcome {
+    outcome is some(thrown)
+      and thrown.phase is :flying(flight)
+      and flight.ending is :caught(friend)
+      and friend > round.holder
+  }
 }
 
 pub fn Round.misses(self) -> Int { @landed.count(flight => flight.ending is not :caught(_)) }

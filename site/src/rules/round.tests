@@ -254,3 +254,44 @@ test "a plan is in the way of an answer just when its grace would spoil letting 
     expect round.is_plan_in_the_way() == is_spoiled
   }
 }
+
+// The fewest degrees that a throw has to turn, either way, to get further along.
+fn least_turn(lesson: Lesson, throw: Throw) -> Int? {
+  for degrees in 1..=30 {
+    for aim in [aim_of(throw.aim + degrees), aim_of(throw.aim - degrees)] {
+      ending = fly(lesson.figure, lesson.room, Throw { ..throw, aim }).ending
+      if ending is :caught(friend) and friend > throw.thrower { return degrees }
+    }
+  }
+
+  none
+}
+
+test "a plan's miss gets the advice that it would by hand, or else any turn that would save it" {
+  set_time_limit(120s)
+  var turned = 0
+  for topic in Topic.all {
+    lesson = Lesson(topic)
+    for tick in [120, 121, 160, 240, 360, 480] {
+      if not lesson.figure.is_drawing(tick) { continue }
+      for aim in 0..360 by 15 {
+        var planned = Round(lesson), by_hand = Round(lesson)
+        planned.pencil_in(tick, aim)
+        planned.play(tick, aim)
+        by_hand.play(tick, aim)
+        expect planned.phase == by_hand.phase
+        :missed(flight) = planned.phase else continue
+        if by_hand.advice() is none and least_turn(lesson, flight.throw) is some(degrees) {
+          expect planned.advice() is some(advice)
+            and advice.throw.tick == tick
+            and degrees <= advice.steps <= degrees + 4
+          turned += 1
+        } else {
+          expect planned.advice() == by_hand.advice()
+        }
+      }
+    }
+  }
+
+  expect turned > 0
+}
