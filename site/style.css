@@ -211,6 +211,16 @@ button:enabled:hover {
   gap: 0.3rem;
 }
 
+.commentary [role="status"] p,
+[data-in-waiting]::after {
+  grid-area: 2 / 1;
+}
+
+[data-in-waiting]::after {
+  content: attr(data-in-waiting);
+  visibility: hidden;
+}
+
 .misses {
   display: grid;
   justify-items: end;

@@ -4,6 +4,8 @@ import ./rules/figure { Figure, ticks_a_second }
 import ./rules/flight { Flight, Throw }
 import ./rules/round { Round }
 
+const how_to_study = "The class is stopped. Press the board to pick a moment, and the floor to aim."
+
 pub data Remark { headline: Text, detail: Text }
 
 pub fn remark_on(round: Round, is_held_back: Bool) -> Remark {
@@ -51,14 +53,26 @@ fn errand(round: Round) -> Text {
 
 fn how_to_throw(round: Round) -> Text {
   if round.suggestion() is some(throw) {
-    "Aim along the gold arrow, at {throw.aim}°. Let go as the chalk reaches the gold pin."
+    how_to_follow(throw)
   } else if round.phase is :studying {
-    "The class is stopped. Press the board to pick a moment, and the floor to aim."
+    how_to_study
   } else if round.plan() is not none {
     "Press, then let go as the chalk reaches the pencil pin."
   } else {
     "Point to aim. Press, then let go as the chalk reaches the piece you need."
   }
+}
+
+fn how_to_follow(throw: Throw) -> Text {
+  "Aim along the gold arrow, at {throw.aim}°. Let go as the chalk reaches the gold pin."
+}
+
+// Advice that relies on the grace comes and goes as a study's plan steps. These are the words that
+// aren't showing, which the panel leaves room for, so that the step buttons stay put.
+pub fn words_in_waiting(round: Round) -> Text? {
+  found = try round.correction
+  if round.phase is not :studying or found.timing != :by_grace { return none }
+  if round.advice() is none { how_to_follow(found.throw) } else { how_to_study }
 }
 
 // A plan is timed as a fresh lesson runs at normal speed.

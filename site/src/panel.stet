@@ -53,7 +53,7 @@ view Commentary() {
     class.missed={game.has_missed}
     class.studying={game.is_studying}
   >
-    <div role="status">
+    <div role="status" data-in-waiting={commentary.words_in_waiting(game.round)}>
       <h3>{@remark.headline}</h3>
       <p>{@remark.detail}</p>
     </div>

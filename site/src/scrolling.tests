@@ -1,6 +1,7 @@
 // When the page scrolls by itself, and when it mustn't.
 import test_tabs { BoundingBox, BrowserTab, css, wait }
 import ./player { board, canvas, click_at, floor, open_lesson, reading }
+import ./rules/flight { Throw }
 
 with test_tabs
 
@@ -94,5 +95,26 @@ test "a study brings its controls into view, and every way back to class brings 
     scroll_down_to(tab, css(".planner"))
     if way_out is "s" | "escape" { tab.press(way_out) } else { tab.tap(way_out) }
     expect reading(tab) == "" and is_in_view(tab.bounding_box(canvas()), height)
+  }
+}
+
+test "the step buttons stay put when a step takes the advice away, wherever the words wrap" {
+  set_time_limit(5m)
+  tab = open_lesson(1)
+  player.pencil_in(tab, :line, Throw { thrower: 0, tick: 120, aim: 21 })
+  tab.click("Ready")
+  player.let_go_after_two_seconds(tab)
+  tab.press("s")
+  tab.press("up")
+
+  // The panel's width follows this window's height.
+  for height in 310..=440 by 8 {
+    tab.resize(440, height)
+    before = tab.bounding_box(css(".planner"))
+    expect player.detail(tab).starts_with("Aim along the gold arrow")
+    tab.press("up")
+    expect player.detail(tab).starts_with("The class is stopped")
+    expect tab.bounding_box(css(".planner")) == before
+    tab.press("down")
   }
 }
