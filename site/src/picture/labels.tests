@@ -158,3 +158,22 @@ test "the count stands by the pin, in view, and covers neither the chalk's way t
     round.step_moment(7)
   }
 }
+
+test "the labels also find room for advice that relies on a plan's grace" {
+  set_time_limit(120s)
+  var advised = 0
+  for topic in Topic.all {
+    for aim in 0..360 by 10 {
+      var round = Round(Lesson(topic))
+      round.study(aim)
+      round.ready()
+      play(edit round, 120, aim)
+      if round.phase is :missed(missed) and round.advice()?.timing == :by_grace {
+        expect_legible(round, missed)
+        advised += 1
+      }
+    }
+  }
+
+  expect advised > 0
+}
