@@ -34,7 +34,8 @@ them finer, and Space winds up as it goes down and throws as it comes up.
   nothing, in case it's half of a double click.
 - The aim stays on the place that you last pointed at as the note changes desks, unless the new desk
   has a plan.
-- Dots show the whole flight in the first three lessons, and its first four tiles after that.
+- Dots show the whole flight from where the chalk is in the first three lessons, and its first four
+  tiles after that.
 - After a miss the note goes back to whoever threw it. If a small change of aim or of timing would
   have worked, with a twentieth of a second in which to let go, a gold arrow and pin show it. Peek
   shows an answer, which from then on takes the advice's place while you aim. Advice on timing counts
@@ -74,8 +75,8 @@ Ready, S or Escape goes back to class, where you make the throw by hand.
   nothing. Nor does one within half a second of closing the rules.
 - ↑ and ↓ step 1/20 s later and earlier, or 1/120 s with Shift. A step into a gap lands on its far
   side, and steps stop at the figure's ends. Buttons step by 1/20 s and 1°.
-- S works wherever the focus is, outside a dialog, and so do the arrows while you study. With the
-  rules open, Escape only closes them.
+- The letter S works wherever the focus is, outside a dialog, and so do the arrows while you study.
+  With the rules open, a tap of Escape only closes them.
 - The plan's time is that of a fresh lesson at normal speed.
 - From lesson 4, Trace lays the plan's whole flight on the floor, and the panel says how it would
   end. It costs a sheet, which serves that desk whenever you study there, even after Rub out.
@@ -85,7 +86,7 @@ Ready, S or Escape goes back to class, where you make the throw by hand.
   the chalk nears it with the note in hand, 3, 2 and 1 show 1.5, 1 and 0.5 s before, each with a
   beat. Slow chalk doubles these times.
 - A plan has a free *grace*. Letting go within 1/10 s of its moment, early or late, makes the plan's
-  throw, even if the chalk is up. Exactly 1/10 s is within it, and Slow chalk doubles it. It holds
+  throw, even if the chalk is up. That's measured to a frame, and Slow chalk doubles it. It holds
   each time that the chalk comes round, whether or not the plan was traced or would be caught.
 - Such a note leaves at once, and the chalk goes on from the pencil pin, which is where it counts as
   let go. While it flies the panel says "Just as you planned it.", even if you turn the plan. If
@@ -102,6 +103,21 @@ Ready, S or Escape goes back to class, where you make the throw by hand.
   goes back to the place that you last pointed at, or the angle that the keys had chosen before.
 - Each desk keeps its own plan through misses and passes back. Starting a lesson clears all plans
   and sheets.
+
+### Limits
+
+REVIEWS.md has the inputs for these.
+
+- After a miss, a double click on the Rules' Got it can also try again, which sweeps away the miss's
+  explanation.
+- An Escape that's held until it repeats closes the rules, and then ends a study too.
+- Space has no half second's guard, as a click has. At a desk with a plan, two quick taps after a
+  miss try again and then throw, which can cost another miss.
+- S goes by the letter and not the key, so it does nothing in a layout such as Russian.
+- The grace can spoil a throw that the dots show arriving, since it makes the plan's throw instead.
+- The grace's edges are exact only to a frame. At 60 frames a second, a release that's 99 ms late
+  may not get it, and one that's 114 ms late may.
+- Advice needn't work a degree off its aim.
 
 ## The rules it keeps
 
@@ -167,16 +183,23 @@ colors, what covers what, and the page's clock and controls are only tested.
 
 - *Proved:* the throw that's suggested after a miss is from the same desk, and reaches a friend
   further along, and never an earlier one. It does so at every tick of the twentieth of a second
-  around its moment, as each stored answer does. There is advice whenever changing just the aim by 1
-  to 30 whole degrees, or just the moment by 1 to 30 whole twentieths of a second, gives such a
-  throw. It stays while you aim again, unless you've peeked. Each frame asks for the gold arrow and
-  pin at the suggested throw's aim and moment.
+  around its moment, as each stored answer does, though it may need the plan's grace to. There is
+  advice whenever changing just the aim by 1 to 30 whole degrees, or just the moment by 1 to 30 whole
+  twentieths of a second, gives such a throw without the grace. It stays while you aim again, unless
+  you've peeked. Each frame asks for the gold arrow and pin at the suggested throw's aim and moment.
+- *Proved:* a plan's miss gets that same advice if there is any. If not, it gets advice on aim
+  whenever turning the plan by 1 to 30 whole degrees would get the note further along. That advice
+  is given just while it works with the desk's plan.
 - *Proved:* at a desk whose plan has been turned to the gold arrow, the advice still works, or else
   the game finds that the plan's grace is in its way. Only a plan that's 4 to 15 ticks from the gold
   pin can be in the way, so moving it onto that pin always clears it.
-- *Only tested:* the words, including the warning to move such a plan. A test does just what they
-  say, from every thrower's desk. Another does so after plans that miss, from each lesson's first
-  desk, and moves the plan when told.
+- *Proved:* the game finds that a plan has to be turned just when its aim isn't the gold arrow's. If
+  it has to be neither turned nor moved, pointing along the arrow and letting go within 3 ticks of
+  the gold pin throws the note, and a friend further along catches it.
+- *Only tested:* the words, including the warnings to move or turn a plan, and the room that advice
+  leaves to spare. A test does just what the words say, from every thrower's desk. Another does so
+  after random plans, throws and peeks in every lesson, and studies only when told. Once you've
+  peeked, it goes by the answer that comes back in the advice's place.
 - *Not promised:* that advice works a degree off its aim.
 
 **A tracing is exactly the flight that its throw would make.**
@@ -228,10 +251,21 @@ colors, what covers what, and the page's clock and controls are only tested.
 - *Only tested:* that the page records the stars that were earned, adds them up and saves them, even
   from two tabs at once.
 
-**Space and the pointer make the same throw, and one press never acts twice.**
+**Space and the pointer make the same throw, and one press never throws twice.**
 
 - *Only tested:* with both let go at the same aim and moment, with each held through thirteen kinds
   of interruption, on a random walk of presses and releases, and with double clicks.
+
+**Outside a dialog, Space never presses a button that only a pointer has been on.**
+
+- *Only tested:* with seven kinds of press on each kind of control that shows in a study, with
+  double clicks on Ready, Try again, Rub out and Peek, and after Read the note. No test makes a
+  finger's long press.
+
+**The classroom fits every window from 320×256, and a step never moves the page.**
+
+- *Only tested:* the layout in a hundred windows, and the step buttons, Trace and the switches by
+  finger, mouse and key on three scrolled screens. Phones are emulated.
 
 **The game is heard just when Sound is on,** from the first throw or study.
 
@@ -250,7 +284,7 @@ Another measures the names and degrees on a phone.
 | picture/ | Functions that paint a round on a canvas, with claims on what each frame asks for |
 | game.stet, options.stet | The page's state and its clock |
 | script.stet, commentary.stet | The notes, and what's said about a throw |
-| the rest | Views, keys and sound |
+| the rest | Views, keys, the focus and sound |
 
 To add a lesson, add a case to `Topic` and fill in the tables that the compiler points to. This finds
 an answer for its first thrower:
