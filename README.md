@@ -94,9 +94,9 @@ Ready, S or Escape goes back to class, where you make the throw by hand.
   on following the chalk.
 - A gold pin may be so near the pencil pin that the grace would take over the suggested throw, and
   spoil it. Then, outside a study, the advice adds that the plan has to be moved there first.
-- Where a plan's throw misses and no advice would work by hand, as at the chalk's first moment, there
-  is advice on aim if a turn of up to 30° would save the plan. It relies on the grace, so it shows
-  only while the desk has a plan near enough to the gold pin to make it work.
+- Where a plan's throw misses and no advice would work by hand, as at the chalk's first moment,
+  there is advice on aim if a turn of up to 30° would save the plan. It relies on the grace, so it
+  shows only while the desk has a plan near enough to the gold pin to make it work.
 - Pointing in class doesn't turn a plan. So outside a study, advice or a peek that asks for another
   aim adds that the plan has to be turned first, and to what angle. It may need both.
 - Rub out removes the plan and ends any study. She goes on from where the chalk stands, and the aim
@@ -184,9 +184,10 @@ colors, what covers what, and the page's clock and controls are only tested.
 - *Proved:* the throw that's suggested after a miss is from the same desk, and reaches a friend
   further along, and never an earlier one. It does so at every tick of the twentieth of a second
   around its moment, as each stored answer does, though it may need the plan's grace to. There is
-  advice whenever changing just the aim by 1 to 30 whole degrees, or just the moment by 1 to 30 whole
-  twentieths of a second, gives such a throw without the grace. It stays while you aim again, unless
-  you've peeked. Each frame asks for the gold arrow and pin at the suggested throw's aim and moment.
+  advice whenever changing just the aim by 1 to 30 whole degrees, or just the moment by 1 to 30
+  whole twentieths of a second, gives such a throw without the grace. It stays while you aim again,
+  unless you've peeked. Each frame asks for the gold arrow and pin at the suggested throw's aim and
+  moment.
 - *Proved:* a plan's miss gets that same advice if there is any. If not, it gets advice on aim
   whenever turning the plan by 1 to 30 whole degrees would get the note further along. That advice
   is given just while it works with the desk's plan.

@@ -365,7 +365,7 @@ dialog::backdrop {
   50% { scale: 1 0.5 }
 }
 
-/* The panel goes underneath in an upright window, or where it would leave the classroom under 240px. */
+/* The panel goes underneath if the window is upright, or has no room for 240px beside it. */
 @media (max-aspect-ratio: 1 / 1), (width < calc(20.5rem + 240px)) {
   main {
     grid-template: "title" "room" "panel" / minmax(0, max(78dvh, 240px));

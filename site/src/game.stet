@@ -279,6 +279,7 @@ pub action focus_classroom() {
 }
 
 // A click or a key that was meant for the flight shouldn't sweep away the miss before it's seen.
+// This doesn't scroll, since a finger may be on the classroom.
 pub fn move_on() {
   if @seconds_over <= 0.5 { return }
   @round.try_again()
