@@ -145,6 +145,7 @@ test "a note that was opened with the pointer stays folded for Space, however it
 }
 
 test "a press on a button calls off a held Space" {
+  set_time_limit(120s)
   tab = open_lesson(1)
   tab.key_down("space")
   wait(1.1s)

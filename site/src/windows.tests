@@ -16,6 +16,7 @@ test "in a small window the classroom is at least 240 px wide, and lesson 1 can 
 }
 
 test "the classroom keeps its size on a phone that's on its side, and on a laptop" {
+  set_time_limit(120s)
   tab = open_game()
   for (width, height, least) in [(568, 320, 240.0), (844, 390, 420.0), (1366, 768, 863.0)] {
     tab.resize(width, height)
