@@ -106,7 +106,7 @@ Ready, S or Escape goes back to class, where you make the throw by hand.
 
 ### Limits
 
-REVIEWS.md has the inputs for these.
+REVIEWS.md has the inputs for all but the last two of these.
 
 - After a miss, a double click on the Rules' Got it can also try again, which sweeps away the miss's
   explanation.
@@ -118,6 +118,9 @@ REVIEWS.md has the inputs for these.
 - The grace's edges are exact only to a frame. At 60 frames a second, a release that's 99 ms late
   may not get it, and one that's 114 ms late may.
 - Advice needn't work a degree off its aim.
+- In a study on a phone that's scrolled far down, Peek brings the classroom under the finger, so the
+  second tap of a double tap can turn the plan.
+- Once you've peeked, the words after a miss can name one angle and the next study another.
 
 ## The rules it keeps
 
