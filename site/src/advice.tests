@@ -1,16 +1,17 @@
 // Following the advice at a desk that has a plan.
-import test_tabs { BrowserTab, wait }
-import ./player { detail, headline, let_go_after_two_seconds, open_lesson, pencil_in, tally }
+import test_tabs { BrowserTab, css, wait }
+import ./player {
+  detail, headline, let_go_after_two_seconds, open_lesson, pencil_in, stars, tally, throw_plan,
+}
 import ./rules/flight { Throw }
 import ./rules/lessons { Topic }
 
 with test_tabs
 
-fn throw_plan(topic: Topic, tick: Size, aim: Int) -> BrowserTab {
+fn open_and_throw(topic: Topic, tick: Size, aim: Int) -> BrowserTab {
   tab = open_lesson(topic.number())
   pencil_in(tab, topic, Throw { thrower: 0, tick, aim })
-  tab.click("Ready")
-  let_go_after_two_seconds(tab)
+  throw_plan(tab)
   tab
 }
 
@@ -36,7 +37,7 @@ test "advice on aim says to turn the plan, from the miss until the plan is rubbe
   set_time_limit(120s)
   at_gold_pin = "Aim along the gold arrow, at 63°. Let go as the chalk reaches the gold pin."
   turn_it = "Your plan holds the aim, so first Study, and turn it to 63°."
-  tab = throw_plan(:square, 416, 45)
+  tab = open_and_throw(:square, 416, 45)
   expect headline(tab) == "Prudence told on you"
   expect detail(tab).ends_with("Keep that moment, and aim 18° further counterclockwise. {turn_it}")
   tab.click("Try again")
@@ -47,13 +48,13 @@ test "advice on aim says to turn the plan, from the miss until the plan is rubbe
 
 test "advice that keeps the plan's aim adds nothing" {
   set_time_limit(120s)
-  tab = throw_plan(:square, 240, 180)
+  tab = open_and_throw(:square, 240, 180)
   expect detail(tab).ends_with("Keep that aim, and let go 2.55 squares later.")
 }
 
 test "a plan that has to be both moved and turned is told both" {
   set_time_limit(120s)
-  tab = throw_plan(:square, 360, 180)
+  tab = open_and_throw(:square, 360, 180)
   tab.press("left")
   expect detail(tab).ends_with(
     "Keep that aim, and let go 0.30 squares sooner. That’s near enough to count as the pencil pin, "
@@ -65,7 +66,7 @@ test "a plan that has to be both moved and turned is told both" {
 test "a plan for the chalk's first moment gets advice on aim, which delivers the note" {
   set_time_limit(120s)
   (aim, outcome, turn) = each((21, "Straight into the globe", 8), (47, "It hit the wall", 34))
-  tab = throw_plan(:line, 120, aim)
+  tab = open_and_throw(:line, 120, aim)
   expect headline(tab) == outcome
   expect detail(tab).ends_with(
     "Keep that moment, and aim {turn}° further clockwise. "
@@ -80,7 +81,7 @@ test "a plan for the chalk's first moment gets advice on aim, which delivers the
 
 test "a plan that's 31° from any that would work gets no advice" {
   set_time_limit(120s)
-  tab = throw_plan(:line, 120, 48)
+  tab = open_and_throw(:line, 120, 48)
   expect headline(tab) == "It hit the wall"
   expect detail(tab).ends_with("The board shows the piece you borrowed.")
 }
@@ -94,7 +95,7 @@ fn gold_marks(tab: BrowserTab) -> Int {
 
 test "advice that relies on the grace goes when the plan is moved out of reach, or rubbed out" {
   set_time_limit(120s)
-  tab = throw_plan(:line, 120, 21)
+  tab = open_and_throw(:line, 120, 21)
   tab.press("s")
   tab.press("up")
   expect detail(tab).starts_with("Aim along the gold arrow, at 13°.") and gold_marks(tab) == 2
@@ -105,4 +106,69 @@ test "advice that relies on the grace goes when the plan is moved out of reach, 
   expect detail(tab).ends_with("turn it to 13°.") and gold_marks(tab) == 2
   tab.click("Rub out")
   expect detail(tab).starts_with("Point to aim.") and gold_marks(tab) == 0
+}
+
+test "rubbing out a plan that missed keeps advice that also works by hand" {
+  set_time_limit(120s)
+  turn_it = " Your plan holds the aim, so first Study, and turn it to 279°."
+  tab = open_and_throw(:triangle, 576, 310)
+  words = detail(tab)
+  expect headline(tab) == "Prudence told on you"
+  expect words.ends_with("Keep that moment, and aim 31° further clockwise.{turn_it}")
+  tab.click("Rub out")
+  expect detail(tab) + turn_it == words
+  tab.click("Try again")
+  expect detail(tab)
+    == "Aim along the gold arrow, at 279°. Let go as the chalk reaches the gold pin."
+}
+
+test "rubbing out a plan that missed keeps the miss on show, but not advice that needs the grace" {
+  set_time_limit(120s)
+  buttons = css(".commentary button")
+  tab = open_lesson(1)
+  pencil_in(tab, :line, Throw { thrower: 0, tick: 120, aim: 21 })
+  tab.click("Ready")
+  wait(2s)
+  tab.press("space")
+  expect headline(tab) == "It’s away…"
+  while headline(tab) == "It’s away…" {
+    expect tab.count(buttons) == 0
+    wait(500ms)
+  }
+
+  expect headline(tab) == "Straight into the globe"
+  expect tab.texts(buttons) == ["Try again", "Peek", "Study", "Rub out"]
+  tab.click("Rub out")
+  expect headline(tab) == "Straight into the globe"
+  expect detail(tab)
+    == "After 12.2 tiles, the chalk led the note into the globe. "
+      + "The board shows the piece you borrowed."
+}
+
+test "after a miss, the arrow keys can turn the plan as advised, with no study" {
+  set_time_limit(120s)
+  tab = open_and_throw(:line, 120, 21)
+  tab.press("right")
+  expect tab.is_visible("The aim is held to your plan: 1.00 s, 16°.")
+  expect detail(tab).ends_with("turn it to 13°.")
+  player.press_times(tab, "shift+right", 3)
+  expect detail(tab).ends_with("Keep that moment, and aim 8° further clockwise.")
+  tab.click("Try again")
+  let_go_after_two_seconds(tab)
+  expect headline(tab) == "Delivered!" and tally(tab) == "1 miss" and stars(tab) == 3
+}
+
+test "after a peek, a miss gives its own advice and a study the answer, and the advice works" {
+  set_time_limit(120s)
+  tab = open_lesson(4)
+  pencil_in(tab, :square, Throw { thrower: 0, tick: 416, aim: 45 })
+  tab.click("Peek")
+  throw_plan(tab)
+  expect headline(tab) == "Prudence told on you" and detail(tab).ends_with("turn it to 63°.")
+  pencil_in(tab, :square, Throw { thrower: 0, tick: 416, aim: 63 })
+  expect detail(tab)
+    == "Aim along the gold arrow, at 100°. Let go as the chalk reaches the gold pin."
+  throw_plan(tab)
+  expect headline(tab).starts_with("Otto has it!") and tally(tab) == "1 miss" and stars(tab) == 2
+  expect detail(tab).starts_with("Aim along the gold arrow, at 82°.")
 }

@@ -1,5 +1,8 @@
 import test_tabs { BrowserTab, css, wait }
-import ./player { canvas, choose_lesson, floor, headline, open_game, throw_at }
+import ./player {
+  canvas, choose_lesson, floor, headline, open_game, pencil_in, throw_at, throw_plan,
+}
+import ./rules/flight { Throw }
 import ./rules/lessons { Topic }
 
 with test_tabs
@@ -81,11 +84,15 @@ test "two tabs whose notes are in the air together both keep their stars" {
   for tab in [first, second] { expect tab.texts(css(".total")) == ["6 of 36 stars"] }
 }
 
+fn give_one_star_each(tab: BrowserTab, topics: [Topic]) {
+  best = topics.map(topic => "\"{topic.name}\":1").join(",")
+  tab.store(:local, "report-card", `{"best":{` + best + `}}`)
+}
+
 test "a better go raises a lesson's stars, even once the whole term is won" {
   set_time_limit(120s)
   tab = open_game()
-  one_star_each = Topic.all.map(topic => "\"{topic.name}\":1").join(",")
-  tab.store(:local, "report-card", `{"best":{` + one_star_each + `}}`)
+  give_one_star_each(tab, Topic.all)
   tab.reload()
   expect title(tab) == "The Straight Line" and tab.texts(css(".total")) == ["12 of 36 stars"]
   throw_at(tab, floor(11.0, 5.0), after: 1.1s)
@@ -106,4 +113,30 @@ test "a Space that's been held since the throw doesn't skip the note" {
   expect title(tab) == "The Straight Line" and tab.is_visible("Mina writes back")
   tab.press("space")
   expect title(tab) == "The Circle"
+}
+
+test "the last lesson's note rings the bell if every lesson is won, or leads to one that isn't" {
+  set_time_limit(180s)
+  is_term_won = each(true, false)
+  tab = player.open_lesson(12)
+  give_one_star_each(tab, Topic.all[..11].filter(topic => is_term_won or topic.number() != 5))
+  for plan in [
+    Throw { thrower: 0, tick: 476, aim: 298 },
+    Throw { thrower: 1, tick: 456, aim: 260 },
+  ] {
+    pencil_in(tab, :heart, plan)
+    throw_plan(tab)
+  }
+
+  wait(1.5s)
+  expect tab.is_visible("The bell rings. Class dismissed!") == is_term_won
+  expect tab.texts(css("dialog button"))
+    == ["Play it again", if is_term_won { "Fold it up" } else { "Next lesson" }]
+  tab.press("space")
+  expect tab.count(css("dialog")) == 0
+  if is_term_won {
+    expect ["Lesson 12", "Read the note", "14 of 36 stars"].all(words => tab.is_visible(words))
+  } else {
+    expect tab.is_visible("Lesson 5") and headline(tab) == "Get the note to Juno"
+  }
 }

@@ -90,6 +90,11 @@ pub fn let_go_after_two_seconds(tab: BrowserTab) {
   while headline(tab) == "It’s away…" { wait(500ms) }
 }
 
+pub fn throw_plan(tab: BrowserTab) {
+  tab.click("Ready")
+  let_go_after_two_seconds(tab)
+}
+
 pub fn press_times(tab: BrowserTab, key: Str, times: Int) {
   for _ in 0..times { tab.press(key) }
 }

@@ -1,6 +1,6 @@
 // When the page scrolls by itself, and when it mustn't.
 import test_tabs { BoundingBox, BrowserTab, css, wait }
-import ./player { board, canvas, click_at, floor, open_lesson, reading }
+import ./player { Place, board, canvas, click_at, floor, headline, open_lesson, reading, scale }
 import ./rules/flight { Throw }
 
 with test_tabs
@@ -9,6 +9,22 @@ fn scrolled(tab: BrowserTab) -> F64 { -tab.bounding_box(css("main")).y }
 
 fn is_in_view(box: BoundingBox, height: Int) -> Bool {
   box.y >= 0.0 and box.y + box.height <= F64(height)
+}
+
+// Swipes 200 px on the panel's words.
+fn swipe_up(tab: BrowserTab) {
+  words = css(".commentary [role=status] p")
+  tab.finger_down(words, 100.0, 10.0)
+  tab.finger_move(words, 100.0, -190.0)
+  tab.finger_up()
+}
+
+// This goes by <main>, since a step on the canvas would first scroll it into view.
+fn touch(tab: BrowserTab, place: Place, held_for: Duration = 0s) {
+  (room, zoom) = (tab.bounding_box(canvas()), scale(tab))
+  tab.finger_down(css("main"), room.x + place.x * zoom, room.y + place.y * zoom + scrolled(tab))
+  wait(held_for)
+  tab.finger_up()
 }
 
 // Taps the same place on the screen twice, whatever is there by the second time.
@@ -28,10 +44,7 @@ test "on a scrolled phone, the step buttons stay under the finger" {
   click_at(tab, board(0.0, 3.0))
   click_at(tab, floor(0.5, 1.0))
   expect reading(tab) == "4.00 s, 180°"
-  words = css(".commentary [role=status] p")
-  tab.finger_down(words, 100.0, 10.0)
-  tab.finger_move(words, 100.0, -190.0)
-  tab.finger_up()
+  swipe_up(tab)
   swiped = scrolled(tab)
   expect tab.bounding_box(canvas()).y < -100.0
   tap_twice(tab, "1/20 s later")
@@ -116,5 +129,31 @@ test "the step buttons stay put when a step takes the advice away, wherever the 
     expect player.detail(tab).starts_with("The class is stopped")
     expect tab.bounding_box(css(".planner")) == before
     tab.press("down")
+  }
+}
+
+test "after a miss on a scrolled phone, a button brings the classroom, but a tap or Space doesn't" {
+  set_time_limit(120s)
+  way = each("floor", "space", "Try again", "Got it")
+  tab = open_lesson(1, width: 390, height: 664)
+  touch(tab, floor(0.5, 3.0), held_for: 2s)
+  wait(1.7s)
+  expect headline(tab) == "It hit the wall"
+  swipe_up(tab)
+  swiped = scrolled(tab)
+  expect not is_in_view(tab.bounding_box(canvas()), 664)
+  match way {
+    "floor" => touch(tab, floor(8.0, 1.0))
+    "space" => tab.press("space")
+    "Got it" => for button in ["Rules", "Got it"] { tab.tap(button) }
+    else => tab.tap(way)
+  }
+
+  wait(600ms)
+  expect headline(tab) == if way == "Got it" { "It hit the wall" } else { "Get the note to Mina" }
+  if way is "floor" | "space" {
+    expect scrolled(tab) == swiped
+  } else {
+    expect is_in_view(tab.bounding_box(canvas()), 664)
   }
 }
