@@ -1,0 +1,114 @@
+// Which throw the gold arrow and pin show, and whether the desk's plan would spoil it.
+part of round
+
+pub fn Round.can_peek(self) -> Bool {
+  not @has_peeked and @phase is :aiming | :studying | :missed(_)
+}
+
+pub fn Round.peek(edit self) {
+  claim @has_peeked == (old @has_peeked or @phase is :aiming | :studying | :missed(_))
+  claim identical(self, Round { ..old self, has_peeked: @has_peeked })
+
+  if @can_peek() { @has_peeked = true }
+}
+
+// Whether a throw reaches a later friend all through the twentieth of a second around its moment,
+// with any grace that this desk's plan gives.
+spec fn Round.works_as_planned(self, throw: Throw) -> Bool {
+  every tick: Size {
+    if throw.tick - 3 <= tick <= throw.tick + 3 {
+      reaches_later_friend(@lesson.figure, @lesson.room, Throw { ..throw, tick: @moment_for(tick) })
+    }
+  }
+}
+
+// The mend for the last miss. One that relies on a plan's grace is given only while it works.
+pub fn Round.advice(self) -> Correction? {
+  claim result == match @correction {
+    some(found) if found.timing == :by_hand or @works_as_planned(found.throw) => some(found)
+    else => none
+  }
+
+  claim if @correction is some(found) and @plan()?.tick == found.throw.tick { result == found }
+
+  found = try @correction
+  if found.timing == :by_hand or @plan()?.tick == found.throw.tick { return found }
+  throw = found.throw
+  for tick in max(throw.tick - ticks_of_leeway, 0)..=throw.tick + ticks_of_leeway {
+    invariant every tried: Size {
+      if throw.tick - ticks_of_leeway <= tried < tick {
+        reaches_later_friend(@lesson.figure, @lesson.room, Throw {
+          ..throw,
+          tick: @moment_for(tried),
+        })
+      }
+    }
+
+    if not is_good(@lesson.figure, @lesson.room, Throw { ..throw, tick: @moment_for(tick) }) {
+      return none
+    }
+  }
+
+  found
+}
+
+// The answer if the player has peeked at it, or else the mend for their last miss.
+pub fn Round.suggestion(self) -> Throw? {
+  claim if @phase is :missed(_) and @advice() is some(advice) { result == advice.throw }
+  claim if @phase is :aiming | :studying and not @has_peeked { result == @advice()?.throw }
+  claim if result is some(throw) and @lesson.has_every_answer() {
+    throw.thrower == @holder
+      and (works_by_hand(@lesson.figure, @lesson.room, throw) or @works_as_planned(throw))
+  }
+
+  match @phase {
+    :aiming | :studying if @has_peeked => @lesson.answers[@holder]
+    :aiming | :studying | :missed(_) => @advice()?.throw
+    :flying(_) | :delivered => none
+  }
+}
+
+// Whether letting go at the gold pin could fall within the plan's grace, and fail because of that.
+pub fn Round.is_plan_in_the_way(self) -> Bool {
+  // Unless it is, the suggestion works by hand, whatever moment the release counts as.
+  claim if not result and @suggestion() is some(throw) and @lesson.has_every_answer() {
+    @works_as_planned(throw)
+  }
+
+  // A plan that's on the gold pin, or well away from it, is never in the way.
+  claim if result and @lesson.has_every_answer() {
+    @suggestion() is some(throw)
+      and @plan() is some(plan)
+      and 3 < (throw.tick - plan.tick).abs() <= 15
+  }
+
+  (some(throw), some(plan)) = (@suggestion(), @plan()) else return false
+  (throw.tick - plan.tick).abs() <= ticks_of_grace + ticks_of_leeway
+    and not is_good(@lesson.figure, @lesson.room, Throw { ..throw, tick: plan.tick })
+}
+
+// The gold arrow's aim, if the plan holds the aim elsewhere.
+pub fn Round.aim_to_turn_plan_to(self) -> Aim? {
+  claim result == match (@suggestion(), @plan()) {
+    (some(throw), some(plan)) if plan.aim != throw.aim => some(throw.aim)
+    else => none
+  }
+
+  wanted = (try @suggestion()).aim
+  if @aim(wanted) == wanted { none } else { wanted }
+}
+
+// Unless the plan has to be moved or turned first, pointing along the gold arrow and letting go at
+// the gold pin sends the note further along.
+pub proof fn suggestion_can_be_followed(round: Round, throw: Throw) {
+  require round.lesson.has_every_answer() and round.suggestion() == throw
+  require not round.is_plan_in_the_way() and round.aim_to_turn_plan_to() is none
+  require round.phase is :aiming and (round.tick - throw.tick).abs() <= 3
+
+  claim if round.after_throw(throw.aim) returns outcome {
+    outcome is some(thrown)
+      and thrown.phase is :flying(flight)
+      and flight.ending is :caught(friend)
+      and friend > round.holder
+  }
+}
