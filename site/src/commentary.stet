@@ -1,5 +1,5 @@
 // Says in words what has just happened in a round.
-import ./rules/correction { Correction }
+import ./rules/advice { Advice }
 import ./rules/figure { Figure, ticks_a_second }
 import ./rules/flight { Flight, Throw }
 import ./rules/round { Round }
@@ -17,7 +17,7 @@ pub fn remark_on(round: Round, is_held_back: Bool) -> Remark {
     :flying(_) if round.is_flying_as_planned() => ("It’s away…", "Just as you planned it.")
     :flying(_) => ("It’s away…", "Wherever the chalk goes, the note goes.")
     :missed(flight) => {
-      miss = remark_on_miss(round.lesson.figure, flight, round.advice())
+      miss = remark_on_miss(round.lesson.figure, flight, round.valid_advice())
       (miss.headline, with_warnings(round, miss.detail))
     }
     :delivered => ("Delivered!", "{addressee} has the note, and Miss Tangent never saw a thing.")
@@ -52,7 +52,7 @@ fn errand(round: Round) -> Text {
 }
 
 fn how_to_throw(round: Round) -> Text {
-  if round.suggestion() is some(throw) {
+  if round.gold_throw() is some(throw) {
     how_to_follow(throw)
   } else if round.phase is :studying {
     how_to_study
@@ -70,9 +70,9 @@ fn how_to_follow(throw: Throw) -> Text {
 // Advice that relies on the grace comes and goes as a study's plan steps. These are the words that
 // aren't showing, which the panel leaves room for, so that the step buttons stay put.
 pub fn words_in_waiting(round: Round) -> Text? {
-  found = try round.correction
+  found = try round.found_advice
   if round.phase is not :studying or found.timing != :by_grace { return none }
-  if round.advice() is none { how_to_follow(found.throw) } else { how_to_study }
+  if round.valid_advice() is none { how_to_follow(found.throw) } else { how_to_study }
 }
 
 // A plan is timed as a fresh lesson runs at normal speed.
@@ -102,7 +102,7 @@ pub fn tally(round: Round) -> Text {
   }
 }
 
-fn remark_on_miss(figure: Figure, flight: Flight, correction: Correction?) -> Remark {
+fn remark_on_miss(figure: Figure, flight: Flight, advice: Advice?) -> Remark {
   flown = figure.squares_between(flight.throw.tick, flight.last_tick())
   tiles = "{flown.round_to(1).to_fixed(1)} tiles"
   (headline, detail) = match flight.ending {
@@ -119,18 +119,18 @@ fn remark_on_miss(figure: Figure, flight: Flight, correction: Correction?) -> Re
     :caught(_) => panic("a catch isn't a miss")
   }
 
-  advice = correction.map(found => advise(figure, flight.throw, found))
+  next_time = advice.map(found => advise(figure, flight.throw, found))
     else "The board shows the piece you borrowed."
-  Remark { headline, detail: "{detail} {advice}" }
+  Remark { headline, detail: "{detail} {next_time}" }
 }
 
 // Time is told by how far the chalk goes, since that's the same when the chalk is slowed.
 // A step is 0.15 squares, so rounding to tenths could name a moment that just misses.
-fn advise(figure: Figure, missed: Throw, correction: Correction) -> Text {
-  squares = figure.squares_between(missed.tick, correction.throw.tick).to_fixed(2)
-  match correction.nudge {
-    :sooner | :later => "Keep that aim, and let go {squares} squares {correction.nudge.name}."
+fn advise(figure: Figure, missed: Throw, advice: Advice) -> Text {
+  squares = figure.squares_between(missed.tick, advice.throw.tick).to_fixed(2)
+  match advice.nudge {
+    :sooner | :later => "Keep that aim, and let go {squares} squares {advice.nudge.name}."
     :clockwise | :counterclockwise =>
-      "Keep that moment, and aim {correction.steps}° further {correction.nudge.name}."
+      "Keep that moment, and aim {advice.steps}° further {advice.nudge.name}."
   }
 }

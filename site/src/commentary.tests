@@ -7,7 +7,7 @@ import ./rules/moments
 
 fn remark_after(lesson: Lesson, throw: Throw) -> Remark {
   missed = fly(lesson.figure, lesson.room, throw)
-  remark_on_miss(lesson.figure, missed, correction.correct(lesson, throw))
+  remark_on_miss(lesson.figure, missed, advice.advice_for(lesson, throw))
 }
 
 // Counts squares along the board as a player would, straight across any gap. `way` is 1 or -1.
@@ -157,7 +157,7 @@ fn told_throw(round: Round) -> Throw? {
     return obey(round.lesson.figure, flight.throw, "{advice.strip_suffix(".") else advice}.")
   }
 
-  Throw { ..(try round.suggestion()), aim: try degrees_after(words, "gold arrow, at ") }
+  Throw { ..(try round.gold_throw()), aim: try degrees_after(words, "gold arrow, at ") }
 }
 
 fn degrees_after(words: Str, lead: Str) -> Int? {
@@ -170,7 +170,7 @@ fn prepare_as_told(edit round: Round, told: Throw) {
   if words.contains("first Study") { round.study(told.aim) }
   if degrees_after(words, "turn it to ") is some(aim) { round.aim_plan(aim) }
   if words.contains("move your plan to the gold one") {
-    pin = round.suggestion() else panic("there's a gold pin to move it to")
+    pin = round.gold_throw() else panic("there's a gold pin to move it to")
     round.step_moment(pin.tick - round.tick)
   }
 
@@ -199,7 +199,7 @@ type Move = plan | throw | throw_plan | turn | try_again | rub_out | peek
 
 // A throw that's like the gold one or the answer, though it may be at the figure's very start.
 fn draw_near(edit rng: random.Rng, round: Round) -> Throw {
-  good = round.suggestion() else round.lesson.answers[round.holder]
+  good = round.gold_throw() else round.lesson.answers[round.holder]
   (ticks, degrees) = ([0, 15, 15, 60][rng.below(4)], [0, 25][rng.below(2)])
   tick = if rng.below(8) == 0 { 0 } else { good.tick - ticks + rng.below(2 * ticks + 1) }
   Throw {

@@ -1,7 +1,7 @@
 // The keyboard's way to play.
 import widgets/shortcuts { Command }
 import ./game
-import ./rules/correction { ticks_a_step }
+import ./rules/advice { ticks_a_step }
 
 pub type Move = throw | call_off | turn(degrees: Int) | study | step(ticks: Int)
 

@@ -2,7 +2,7 @@
 import icons { Icon }
 import ./commentary
 import ./game
-import ./rules/correction { ticks_a_step }
+import ./rules/advice { ticks_a_step }
 import ./rules/flight { Throw }
 
 pub view Planner(plan: Throw) {

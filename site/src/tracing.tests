@@ -26,7 +26,7 @@ fn shows_tracing(tab: BrowserTab, topic: Topic, throw: Throw) -> Bool {
 
 test "a tracing follows the plan round Prudence, and the throw is then made by hand" {
   set_time_limit(180s)
-  (first, mended) =
+  (first, turned) =
     (Throw { thrower: 0, tick: 360, aim: 351 }, Throw { thrower: 0, tick: 378, aim: 334 })
   tab = open_game()
   choose_lesson(tab, 10)
@@ -42,14 +42,14 @@ test "a tracing follows the plan round Prudence, and the throw is then made by h
   for (key, times) in [("up", 3), ("right", 3), ("shift+right", 2)] { press_times(tab, key, times) }
   wait(100ms)
   expect reading(tab) == "3.15 s, 334°" and forecast(tab) == "Otto would catch it."
-  expect shows_tracing(tab, :loops, mended) and looks_like(color(tab, floor(13.3, 2.7)), green)
+  expect shows_tracing(tab, :loops, turned) and looks_like(color(tab, floor(13.3, 2.7)), green)
   tab.click("Ready")
   for count in [0, 3, 2, 1] {
     if count > 0 { expect count_at(tab, place_of_count(:loops, 378)) == count }
     wait(400ms)
     expect count_at(tab, place_of_count(:loops, 378)) == count
     if count == 1 {
-      expect forecast(tab) == "" and not shows_tracing(tab, :loops, mended)
+      expect forecast(tab) == "" and not shows_tracing(tab, :loops, turned)
       point_at(tab, floor(4.0, 8.0))
       tab.pointer_down()
     }

@@ -36,7 +36,7 @@ pub fn highlight(pen: Pen, figure: Figure, from: Int, to: Int) {
 // The two pins' labels try opposite sides of the line, since they're often close together.
 pub table Pin | words: Str    | color: Str        | side: F64 {
   released    | "You let go"  | colors.blue_chalk | 1.0
-  suggested   | "Let go here" | colors.gold       | -1.0
+  gold        | "Let go here" | colors.gold       | -1.0
 }
 
 // A pin's point is always on its mark, but its head may lean away from there.

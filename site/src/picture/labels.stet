@@ -26,26 +26,26 @@ const lowest = 233.0
 
 fn Piece.at(self, middle: Vector) -> Area { Area.around(middle, @width, @height) }
 
-pub fn for_suggestion(round: Round, throw: Throw) -> Placing {
+pub fn for_gold_pin(round: Round, throw: Throw) -> Placing {
   mark = round.lesson.figure.marks[throw.tick]
   var head = on_board(mark.at), taken = List<Area>()
   if round.phase is :missed(missed) {
     taken = in_use(round, missed)
     if hides_short_flight(round, missed, head) {
-      head = find_room(:head, head, mark, Pin.suggested.side, taken).middle()
+      head = find_room(:head, head, mark, Pin.gold.side, taken).middle()
     }
   } else if round.plan() is some(plan) {
     taken = around_plan(round.lesson.figure, plan)
   }
 
   taken.push(Piece.head.at(head))
-  Placing { head, label: find_room(:label, head, mark, Pin.suggested.side, taken) }
+  Placing { head, label: find_room(:label, head, mark, Pin.gold.side, taken) }
 }
 
 pub fn for_miss(round: Round, missed: Flight) -> review.Marks {
   var taken = in_use(round, missed)
-  if round.suggestion() is some(throw) {
-    gold = for_suggestion(round, throw)
+  if round.gold_throw() is some(throw) {
+    gold = for_gold_pin(round, throw)
     taken += [Piece.head.at(gold.head), gold.label]
   }
 
@@ -57,8 +57,8 @@ pub fn for_miss(round: Round, missed: Flight) -> review.Marks {
 
 pub fn for_count(round: Round, plan: Throw) -> Vector {
   var taken = around_plan(round.lesson.figure, plan)
-  if round.suggestion() is some(throw) {
-    gold = for_suggestion(round, throw)
+  if round.gold_throw() is some(throw) {
+    gold = for_gold_pin(round, throw)
     taken += [Piece.head.at(gold.head), gold.label]
   }
 
@@ -73,7 +73,7 @@ fn ends(round: Round, missed: Flight) -> (Vector, Vector) {
   if not review.is_short(missed) { return (on_board(first.at), on_board(last.at)) }
 
   var taken = review.areas_on_board(round.lesson, missed)
-  if round.suggestion() is some(throw) { taken.push(Piece.head.at(on_board(marks[throw.tick].at))) }
+  if round.gold_throw() is some(throw) { taken.push(Piece.head.at(on_board(marks[throw.tick].at))) }
   cross = find_room(:cross, on_board(last.at), last, -Pin.released.side, taken)
   head = find_room(:head, on_board(first.at), first, Pin.released.side, taken + [cross])
   (head.middle(), cross.middle())

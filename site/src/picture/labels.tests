@@ -44,7 +44,7 @@ fn expect_plain_ends(round: Round, missed: Flight, heads: [Vector], cross: Vecto
   (start, end) = (flown[0], flown[flown.size - 1])
   if round.lesson.figure.squares_between(missed.throw.tick, missed.last_tick()) >= 1.0 {
     expect heads[0] == start and cross == end
-    if round.suggestion() is some(throw) { expect heads[1] == on_board(marks[throw.tick].at) }
+    if round.gold_throw() is some(throw) { expect heads[1] == on_board(marks[throw.tick].at) }
     return
   }
 
@@ -64,8 +64,8 @@ fn expect_legible(round: Round, missed: Flight) {
   marks = round.lesson.figure.marks
   placed = for_miss(round, missed)
   var shown: List<Area> = [placed.pin.label], heads: List<Vector> = [placed.pin.head]
-  if round.suggestion() is some(throw) {
-    gold = for_suggestion(round, throw)
+  if round.gold_throw() is some(throw) {
+    gold = for_gold_pin(round, throw)
     shown.push(gold.label)
     heads.push(gold.head)
     apart = (shown[0].middle() - shown[1].middle()).abs()
@@ -149,8 +149,8 @@ test "the count stands by the pin, in view, and covers neither the chalk's way t
       if mark.hand == :drawing { expect distance(count, on_board(mark.at)) > 2.0 }
     }
 
-    if round.suggestion() is some(throw) {
-      gold = for_suggestion(round, throw)
+    if round.gold_throw() is some(throw) {
+      gold = for_gold_pin(round, throw)
       expect not count.overlaps(gold.label) and distance(count, gold.head) > 6.0
       expect distance(gold.label, on_board(marks[plan.tick].at)) > 12.0
     }
@@ -168,7 +168,7 @@ test "the labels also find room for advice that relies on a plan's grace" {
       round.study(aim)
       round.ready()
       play(edit round, 120, aim)
-      if round.phase is :missed(missed) and round.advice()?.timing == :by_grace {
+      if round.phase is :missed(missed) and round.valid_advice()?.timing == :by_grace {
         expect_legible(round, missed)
         advised += 1
       }

@@ -49,10 +49,10 @@ pub fn draw(pen: Pen, round: Round, cues: Cues) {
       and is_looking == (round.chalk().hand == :lifted or round.phase is :missed(_))
   }
 
-  // The gold arrow and pin are those of the suggested throw.
-  claim if round.suggestion() is some(throw) {
+  // The gold arrow and pin are those of the gold throw.
+  claim if round.gold_throw() is some(throw) {
     aiming.draw_arrow(_, round.lesson.room.friends[round.holder].at, throw.aim) called
-      and chalkwork.draw_pin(_, round.lesson.figure.marks[throw.tick], :suggested, _) called
+      and chalkwork.draw_pin(_, round.lesson.figure.marks[throw.tick], :gold, _) called
   }
 
   // The pencil ones are those of the plan, and show only while there is one.
@@ -93,7 +93,7 @@ pub fn draw(pen: Pen, round: Round, cues: Cues) {
   chalkwork.draw(pen, figure, round.tick)
   if traced is not none { pencil.draw_paper(pen) }
   if round.plan() is some(plan) { pencil.draw_arrow(pen, round.desk(), plan.aim) }
-  if round.suggestion() is some(throw) { aiming.draw_arrow(pen, round.desk(), throw.aim) }
+  if round.gold_throw() is some(throw) { aiming.draw_arrow(pen, round.desk(), throw.aim) }
   draw_trails(pen, round, cues)
   is_facing_class = round.chalk().hand == :lifted or round.phase is :missed(_)
   teacher.draw(pen, figure, round.tick, is_facing_class)
@@ -110,9 +110,9 @@ pub fn draw(pen: Pen, round: Round, cues: Cues) {
     review.draw_flight_on_figure(pen, round.lesson, flight, cues.seconds_over, marks)
   }
 
-  if round.suggestion() is some(throw) {
-    placing = labels.for_suggestion(round, throw)
-    chalkwork.draw_pin(pen, figure.marks[throw.tick], :suggested, placing)
+  if round.gold_throw() is some(throw) {
+    placing = labels.for_gold_pin(round, throw)
+    chalkwork.draw_pin(pen, figure.marks[throw.tick], :gold, placing)
   }
 
   if round.count() is some(count) and round.plan() is some(plan) {

@@ -1,6 +1,6 @@
 // One go at a lesson, from the first stroke of chalk until the note is delivered. This file has
 // the clock and the throw, and its parts have the rest.
-import ./correction { Correction, correct, correct_plan, is_beyond_turning }
+import ./advice { Advice, advice_for, advice_for_plan, is_beyond_turning }
 import ./figure { Mark, ticks_a_second }
 import ./flight {
   Flight, Throw, fly, is_good, projection, reaches_later_friend, ticks_of_leeway, works_by_hand,
@@ -19,7 +19,7 @@ pub type Round {
   pub readonly holder: Size = 0,
   pub readonly phase: Phase = :aiming,
   pub readonly landed: List<Flight> = [],
-  pub readonly correction: Correction? = none,
+  pub readonly found_advice: Advice? = none,
   pub readonly has_peeked: Bool = false,
 
   // The throw that's penciled in at each desk, by its position in the room's friends.
@@ -45,7 +45,7 @@ pub type Round {
   // While you study, the chalk stands at the plan's moment.
   claim if @phase is :studying { @plans.get(@holder) is some(plan) and plan.tick == @tick }
   // Advice is never left over from another desk.
-  claim if @correction is some(advice) {
+  claim if @found_advice is some(advice) {
     advice.throw.thrower == @holder and match advice.timing {
       :by_hand => works_by_hand(@lesson.figure, @lesson.room, advice.throw)
       :by_grace => reaches_later_friend(@lesson.figure, @lesson.room, advice.throw)
@@ -67,7 +67,7 @@ spec fn is_lawful(lesson: Lesson, flight: Flight) -> Bool {
 
 pub fn Round.new(take lesson: Lesson) -> Round {
   claim result.phase is :aiming and result.holder == 0 and result.tick == 0
-  claim result.landed.is_empty() and not result.has_peeked and result.correction is none
+  claim result.landed.is_empty() and not result.has_peeked and result.found_advice is none
   claim result.plans.is_empty() and result.traced.is_empty()
 
   Round { lesson }
@@ -152,21 +152,21 @@ pub fn Round.advance(edit self) {
       @phase == :missed(flight) and @misses() == old @misses() + 1
     }
   } else {
-    @phase == old @phase and @landed == old @landed and @correction == old @correction
+    @phase == old @phase and @landed == old @landed and @found_advice == old @found_advice
   }
 
   // The advice after a miss is for that very throw.
   claim if old @phase is :flying(flight) and @phase is :missed(_) {
-    @correction
+    @found_advice
       == if @plan()?.tick == flight.throw.tick {
-        correct_plan(@lesson, flight.throw)
+        advice_for_plan(@lesson, flight.throw)
       } else {
-        correct(@lesson, flight.throw)
+        advice_for(@lesson, flight.throw)
       }
   }
 
   // A plan that a small turn would save is never left without a gold arrow.
-  claim if @suggestion() returns gold {
+  claim if @gold_throw() returns gold {
     if old @phase is :flying(flight)
         and @phase is :missed(_)
         and @plan()?.tick == flight.throw.tick {
@@ -188,13 +188,13 @@ fn Round.land(edit self, take flight: Flight) {
 
   if flight.ending is :caught(friend) {
     @holder = friend
-    @correction = none
+    @found_advice = none
     @phase = if friend == @lesson.room.addressee() { :delivered } else { :aiming }
   } else {
-    @correction = if @is_flying_as_planned() {
-      correct_plan(@lesson, flight.throw)
+    @found_advice = if @is_flying_as_planned() {
+      advice_for_plan(@lesson, flight.throw)
     } else {
-      correct(@lesson, flight.throw)
+      advice_for(@lesson, flight.throw)
     }
 
     @phase = :missed(flight)
@@ -206,7 +206,7 @@ fn Round.land(edit self, take flight: Flight) {
 // After a miss the note goes back to whoever threw it, so a relay keeps the passes it has made.
 pub fn Round.try_again(edit self) {
   claim identical(@lesson, old @lesson) and @holder == old @holder and @landed == old @landed
-  claim @has_peeked == old @has_peeked and @correction == old @correction
+  claim @has_peeked == old @has_peeked and @found_advice == old @found_advice
   claim if old @phase is :missed(_) { @phase is :aiming } else { identical(self, old self) }
   claim identical(@plans, old @plans) and identical(@traced, old @traced)
   claim if old @phase is :missed(_) {

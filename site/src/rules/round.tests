@@ -281,13 +281,13 @@ test "a plan's miss gets the advice that it would by hand, or else any turn that
         by_hand.play(tick, aim)
         expect planned.phase == by_hand.phase
         :missed(flight) = planned.phase else continue
-        if by_hand.advice() is none and least_turn(lesson, flight.throw) is some(degrees) {
-          expect planned.advice() is some(advice)
+        if by_hand.valid_advice() is none and least_turn(lesson, flight.throw) is some(degrees) {
+          expect planned.valid_advice() is some(advice)
             and advice.throw.tick == tick
             and degrees <= advice.steps <= degrees + 4
           turned += 1
         } else {
-          expect planned.advice() == by_hand.advice()
+          expect planned.valid_advice() == by_hand.valid_advice()
         }
       }
     }

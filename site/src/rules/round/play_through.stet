@@ -2,14 +2,14 @@
 // throws are good.
 part of round
 
-// Peeks, and then makes each throw that's suggested. A throw comes round within one drawing of the
+// Peeks, and then makes each gold throw. A throw comes round within one drawing of the
 // figure, and is over within another.
 fn is_won_by_peeking(topic: Topic) -> Bool {
   var round = Round(Lesson(topic))
   round.peek()
   friends = round.lesson.room.friends.size
   for _ in 0..2 * friends * round.lesson.figure.marks.size {
-    if round.suggestion() is some(throw) and throw.tick == round.tick {
+    if round.gold_throw() is some(throw) and throw.tick == round.tick {
       _ = round.let_go(throw.aim)
     }
 

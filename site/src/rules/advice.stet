@@ -1,4 +1,4 @@
-// Works out the small change that would have saved a near miss.
+// Finds advice, which is the small change that would have saved a near miss.
 import ./flight { Throw, is_forgiving, is_good, reaches_later_friend, works_by_hand }
 import ./geometry { aim_of }
 import ./lessons { Lesson }
@@ -7,7 +7,7 @@ import ./lessons { Lesson }
 pub const ticks_a_step = 6
 const most_steps = 30
 
-// The first throw that works only just does, so a correction goes up to this much further.
+// The first throw that works only just does, so advice goes up to this much further.
 const spare_steps = 4
 
 pub type Nudge = sooner | later | counterclockwise | clockwise
@@ -15,7 +15,7 @@ pub type Nudge = sooner | later | counterclockwise | clockwise
 // Whether a throw works for anyone who lets go near its moment, or relies on a plan's grace.
 pub type Timing = by_hand | by_grace
 
-pub data Correction { nudge: Nudge, steps: Int, throw: Throw, timing: Timing }
+pub data Advice { nudge: Nudge, steps: Int, throw: Throw, timing: Timing }
 
 // Whether no turn of 1 to 30 whole degrees, either way, would get the note further along.
 pub spec fn is_beyond_turning(lesson: Lesson, missed: Throw) -> Bool {
@@ -31,7 +31,7 @@ pub spec fn is_beyond_turning(lesson: Lesson, missed: Throw) -> Bool {
   }
 }
 
-pub fn correct(lesson: Lesson, missed: Throw) -> Correction? {
+pub fn advice_for(lesson: Lesson, missed: Throw) -> Advice? {
   // Advice is never wrong.
   claim if result is some(found) {
     found.timing == :by_hand
@@ -52,8 +52,8 @@ pub fn correct(lesson: Lesson, missed: Throw) -> Correction? {
 }
 
 // A plan's grace lands on the very tick, so a turn can save it where nothing works by hand.
-pub fn correct_plan(lesson: Lesson, missed: Throw) -> Correction? {
-  spec usual = correct(lesson, missed)
+pub fn advice_for_plan(lesson: Lesson, missed: Throw) -> Advice? {
+  spec usual = advice_for(lesson, missed)
   claim if usual is not none { result == usual }
   claim if usual is none and result is some(found) {
     found.timing == :by_grace
@@ -65,7 +65,7 @@ pub fn correct_plan(lesson: Lesson, missed: Throw) -> Correction? {
 
   claim if result is none { is_beyond_turning(lesson, missed) }
 
-  correct(lesson, missed) else search(lesson, missed, :by_grace)
+  advice_for(lesson, missed) else search(lesson, missed, :by_grace)
 }
 
 spec fn saves(lesson: Lesson, missed: Throw, nudge: Nudge, steps: Int, timing: Timing) -> Bool {
@@ -77,7 +77,7 @@ spec fn saves(lesson: Lesson, missed: Throw, nudge: Nudge, steps: Int, timing: T
   }
 }
 
-fn search(lesson: Lesson, missed: Throw, timing: Timing) -> Correction? {
+fn search(lesson: Lesson, missed: Throw, timing: Timing) -> Advice? {
   claim match result {
     some(found) => saves(lesson, missed, found.nudge, found.steps, timing)
       and found.throw == nudged(missed, found.nudge, found.steps)
@@ -102,10 +102,10 @@ fn search(lesson: Lesson, missed: Throw, timing: Timing) -> Correction? {
   none
 }
 
-fn attempt(lesson: Lesson, missed: Throw, nudge: Nudge, steps: Int, timing: Timing) -> Correction? {
+fn attempt(lesson: Lesson, missed: Throw, nudge: Nudge, steps: Int, timing: Timing) -> Advice? {
   spec changed = nudged(missed, nudge, steps)
   claim (result is none) == not saves(lesson, missed, nudge, steps, timing)
-  claim if result is some(found) { found == Correction { nudge, steps, throw: changed, timing } }
+  claim if result is some(found) { found == Advice { nudge, steps, throw: changed, timing } }
 
   throw = nudged(missed, nudge, steps)
   works = match timing {
@@ -114,10 +114,10 @@ fn attempt(lesson: Lesson, missed: Throw, nudge: Nudge, steps: Int, timing: Timi
       nudge is :clockwise | :counterclockwise and is_good(lesson.figure, lesson.room, throw)
   }
 
-  if works { Correction { nudge, steps, throw, timing } } else { none }
+  if works { Advice { nudge, steps, throw, timing } } else { none }
 }
 
-fn steps_to_spare(lesson: Lesson, missed: Throw, nearest: Correction) -> Int {
+fn steps_to_spare(lesson: Lesson, missed: Throw, nearest: Advice) -> Int {
   for extra in 1..=2 * spare_steps {
     further = attempt(lesson, missed, nearest.nudge, nearest.steps + extra, nearest.timing)
     if further is none { return extra - 1 }
