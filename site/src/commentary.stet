@@ -71,7 +71,7 @@ fn how_to_follow(throw: Throw) -> Text {
 // aren't showing, which the panel leaves room for, so that the step buttons stay put.
 pub fn words_in_waiting(round: Round) -> Text? {
   found = try round.found_advice
-  if round.phase is not :studying or found.timing != :by_grace { return none }
+  if round.phase is not :studying or not found.needs_grace { return none }
   if round.valid_advice() is none { how_to_follow(found.throw) } else { how_to_study }
 }
 

@@ -168,7 +168,7 @@ test "the labels also find room for advice that relies on a plan's grace" {
       round.study(aim)
       round.ready()
       play(edit round, 120, aim)
-      if round.phase is :missed(missed) and round.valid_advice()?.timing == :by_grace {
+      if round.phase is :missed(missed) and round.valid_advice()?.needs_grace == true {
         expect_legible(round, missed)
         advised += 1
       }

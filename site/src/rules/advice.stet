@@ -12,10 +12,10 @@ const spare_steps = 4
 
 pub type Nudge = sooner | later | counterclockwise | clockwise
 
-// Whether a throw works for anyone who lets go near its moment, or relies on a plan's grace.
-pub type Timing = by_hand | by_grace
+const turns = [Nudge.counterclockwise, Nudge.clockwise]
 
-pub data Advice { nudge: Nudge, steps: Int, throw: Throw, timing: Timing }
+// Most advice works for anyone who lets go near its moment. The rest needs a plan's grace.
+pub data Advice { nudge: Nudge, steps: Int, throw: Throw, needs_grace: Bool }
 
 // Whether no turn of 1 to 30 whole degrees, either way, would get the note further along.
 pub spec fn is_beyond_turning(lesson: Lesson, missed: Throw) -> Bool {
@@ -34,7 +34,7 @@ pub spec fn is_beyond_turning(lesson: Lesson, missed: Throw) -> Bool {
 pub fn advice_for(lesson: Lesson, missed: Throw) -> Advice? {
   // Advice is never wrong.
   claim if result is some(found) {
-    found.timing == :by_hand
+    not found.needs_grace
       and works_by_hand(lesson.figure, lesson.room, found.throw)
       and found.throw == nudged(missed, found.nudge, found.steps)
   }
@@ -48,7 +48,9 @@ pub fn advice_for(lesson: Lesson, missed: Throw) -> Advice? {
     }
   }
 
-  search(lesson, missed, :by_hand)
+  (nudge, steps) =
+    try search(missed, Nudge.all, throw => is_forgiving(lesson.figure, lesson.room, throw))
+  Advice { nudge, steps, throw: nudged(missed, nudge, steps), needs_grace: false }
 }
 
 // A plan's grace lands on the very tick, so a turn can save it where nothing works by hand.
@@ -56,7 +58,7 @@ pub fn advice_for_plan(lesson: Lesson, missed: Throw) -> Advice? {
   spec usual = advice_for(lesson, missed)
   claim if usual is not none { result == usual }
   claim if usual is none and result is some(found) {
-    found.timing == :by_grace
+    found.needs_grace
       and found.nudge is :clockwise | :counterclockwise
       and found.throw.tick == missed.tick
       and found.throw == nudged(missed, found.nudge, found.steps)
@@ -65,62 +67,39 @@ pub fn advice_for_plan(lesson: Lesson, missed: Throw) -> Advice? {
 
   claim if result is none { is_beyond_turning(lesson, missed) }
 
-  advice_for(lesson, missed) else search(lesson, missed, :by_grace)
+  if advice_for(lesson, missed) is some(by_hand) { return by_hand }
+  (nudge, steps) = try search(missed, turns, throw => is_good(lesson.figure, lesson.room, throw))
+  Advice { nudge, steps, throw: nudged(missed, nudge, steps), needs_grace: true }
 }
 
-spec fn saves(lesson: Lesson, missed: Throw, nudge: Nudge, steps: Int, timing: Timing) -> Bool {
-  changed = nudged(missed, nudge, steps)
-  match timing {
-    :by_hand => works_by_hand(lesson.figure, lesson.room, changed)
-    :by_grace => nudge is :clockwise | :counterclockwise
-      and reaches_later_friend(lesson.figure, lesson.room, changed)
-  }
-}
-
-fn search(lesson: Lesson, missed: Throw, timing: Timing) -> Advice? {
+// Finds the nudge that works in the fewest steps, and goes halfway into the room that it leaves.
+fn search(missed: Throw, nudges: [Nudge], works: fn(Throw) -> Bool) -> (Nudge, Int)? {
   claim match result {
-    some(found) => saves(lesson, missed, found.nudge, found.steps, timing)
-      and found.throw == nudged(missed, found.nudge, found.steps)
-      and found.timing == timing
+    some((nudge, steps)) => nudges.has(nudge) and works(nudged(missed, nudge, steps))
     none => every steps in 1..=30 {
-      every nudge: Nudge { not saves(lesson, missed, nudge, steps, timing) }
+      every nudge in nudges { not works(nudged(missed, nudge, steps)) }
     }
   }
 
   for steps in 1..=most_steps {
     invariant every fewer in 1..steps {
-      every tried: Nudge { not saves(lesson, missed, tried, fewer, timing) }
+      every tried in nudges { not works(nudged(missed, tried, fewer)) }
     }
 
-    for nudge in Nudge.all {
-      nearest = attempt(lesson, missed, nudge, steps, timing) else continue
-      leeway = steps_to_spare(lesson, missed, nearest)
-      return attempt(lesson, missed, nudge, steps + leeway / 2, timing) else nearest
+    for nudge in nudges {
+      if not works(nudged(missed, nudge, steps)) { continue }
+      return (nudge, steps + steps_to_spare(missed, nudge, steps, works) / 2)
     }
   }
 
   none
 }
 
-fn attempt(lesson: Lesson, missed: Throw, nudge: Nudge, steps: Int, timing: Timing) -> Advice? {
-  spec changed = nudged(missed, nudge, steps)
-  claim (result is none) == not saves(lesson, missed, nudge, steps, timing)
-  claim if result is some(found) { found == Advice { nudge, steps, throw: changed, timing } }
+fn steps_to_spare(missed: Throw, nudge: Nudge, steps: Int, works: fn(Throw) -> Bool) -> Int {
+  claim result >= 0 and every extra in 1..=result { works(nudged(missed, nudge, steps + extra)) }
 
-  throw = nudged(missed, nudge, steps)
-  works = match timing {
-    :by_hand => is_forgiving(lesson.figure, lesson.room, throw)
-    :by_grace =>
-      nudge is :clockwise | :counterclockwise and is_good(lesson.figure, lesson.room, throw)
-  }
-
-  if works { Advice { nudge, steps, throw, timing } } else { none }
-}
-
-fn steps_to_spare(lesson: Lesson, missed: Throw, nearest: Advice) -> Int {
   for extra in 1..=2 * spare_steps {
-    further = attempt(lesson, missed, nearest.nudge, nearest.steps + extra, nearest.timing)
-    if further is none { return extra - 1 }
+    if not works(nudged(missed, nudge, steps + extra)) { return extra - 1 }
   }
 
   2 * spare_steps

@@ -46,10 +46,12 @@ pub type Round {
   claim if @phase is :studying { @plans.get(@holder) is some(plan) and plan.tick == @tick }
   // Advice is never left over from another desk.
   claim if @found_advice is some(advice) {
-    advice.throw.thrower == @holder and match advice.timing {
-      :by_hand => works_by_hand(@lesson.figure, @lesson.room, advice.throw)
-      :by_grace => reaches_later_friend(@lesson.figure, @lesson.room, advice.throw)
-    }
+    advice.throw.thrower == @holder
+      and if advice.needs_grace {
+        reaches_later_friend(@lesson.figure, @lesson.room, advice.throw)
+      } else {
+        works_by_hand(@lesson.figure, @lesson.room, advice.throw)
+      }
   }
 
 // Whether a flight is between this lesson's friends, and copies its chalk.

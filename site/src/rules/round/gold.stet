@@ -28,14 +28,14 @@ spec fn Round.works_as_planned(self, throw: Throw) -> Bool {
 // Advice that relies on a plan's grace lapses when the plan is moved away or rubbed out.
 pub fn Round.valid_advice(self) -> Advice? {
   claim result == match @found_advice {
-    some(found) if found.timing == :by_hand or @works_as_planned(found.throw) => some(found)
+    some(found) if not found.needs_grace or @works_as_planned(found.throw) => some(found)
     else => none
   }
 
   claim if @found_advice is some(found) and @plan()?.tick == found.throw.tick { result == found }
 
   found = try @found_advice
-  if found.timing == :by_hand or @plan()?.tick == found.throw.tick { return found }
+  if not found.needs_grace or @plan()?.tick == found.throw.tick { return found }
   throw = found.throw
   for tick in max(throw.tick - ticks_of_leeway, 0)..=throw.tick + ticks_of_leeway {
     invariant every tried: Size {
