@@ -104,15 +104,31 @@ pub fn is_good(figure: Figure, room: Room, throw: Throw) -> Bool {
 pub fn is_forgiving(figure: Figure, room: Room, throw: Throw) -> Bool {
   claim result == works_by_hand(figure, room, throw)
 
-  if not is_good(figure, room, throw) { return false }
+  is_good(figure, room, throw) and is_good_throughout(figure, room, throw, tick => tick)
+}
+
+// Whether every release within the leeway of a throw's moment is good. `moment_for` gives the
+// moment that a release counts as, which a plan's grace can change.
+pub fn is_good_throughout(
+  figure: Figure,
+  room: Room,
+  throw: Throw,
+  moment_for: fn(Size) -> Size,
+) -> Bool {
+  claim result == every tick: Size {
+    if throw.tick - 3 <= tick <= throw.tick + 3 {
+      reaches_later_friend(figure, room, Throw { ..throw, tick: moment_for(tick) })
+    }
+  }
+
   for tick in max(throw.tick - ticks_of_leeway, 0)..=throw.tick + ticks_of_leeway {
     invariant every tried: Size {
       if throw.tick - ticks_of_leeway <= tried < tick {
-        reaches_later_friend(figure, room, Throw { ..throw, tick: tried })
+        reaches_later_friend(figure, room, Throw { ..throw, tick: moment_for(tried) })
       }
     }
 
-    if not is_good(figure, room, Throw { ..throw, tick }) { return false }
+    if not is_good(figure, room, Throw { ..throw, tick: moment_for(tick) }) { return false }
   }
 
   true

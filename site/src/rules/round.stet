@@ -3,7 +3,8 @@
 import ./advice { Advice, advice_for, advice_for_plan, is_beyond_turning }
 import ./figure { Mark, ticks_a_second }
 import ./flight {
-  Flight, Throw, fly, is_good, projection, reaches_later_friend, ticks_of_leeway, works_by_hand,
+  Flight, Throw, fly, is_good, is_good_throughout, projection, reaches_later_friend,
+  ticks_of_leeway, works_by_hand,
 }
 import ./geometry { Aim, Point }
 import ./lessons { Lesson, Topic }

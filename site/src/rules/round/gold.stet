@@ -36,23 +36,9 @@ pub fn Round.valid_advice(self) -> Advice? {
 
   found = try @found_advice
   if not found.needs_grace or @plan()?.tick == found.throw.tick { return found }
-  throw = found.throw
-  for tick in max(throw.tick - ticks_of_leeway, 0)..=throw.tick + ticks_of_leeway {
-    invariant every tried: Size {
-      if throw.tick - ticks_of_leeway <= tried < tick {
-        reaches_later_friend(@lesson.figure, @lesson.room, Throw {
-          ..throw,
-          tick: @moment_for(tried),
-        })
-      }
-    }
-
-    if not is_good(@lesson.figure, @lesson.room, Throw { ..throw, tick: @moment_for(tick) }) {
-      return none
-    }
-  }
-
-  found
+  still_works =
+    is_good_throughout(@lesson.figure, @lesson.room, found.throw, tick => @moment_for(tick))
+  if still_works { found } else { none }
 }
 
 // A miss that's on show has its own advice, even after a peek.
