@@ -127,10 +127,10 @@ pub fn Round.let_go(edit self, pointed: Aim) -> Bool {
       and identical(self, Round { ..old self, phase: @phase })
   }
 
-  if @phase is not :aiming { return false }
-  @tick = @moment_for(@tick)
-  flight = @foresee(@aim(pointed)) else return false
-  @phase = :flying(flight)
+  throw = Throw { thrower: @holder, tick: @moment_for(@tick), aim: @aim(pointed) }
+  if @phase is not :aiming or not @lesson.figure.is_drawing(throw.tick) { return false }
+  @tick = throw.tick
+  @phase = :flying(fly(@lesson.figure, @lesson.room, throw))
   true
 }
 
