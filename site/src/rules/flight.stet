@@ -1,10 +1,13 @@
 // The one law of this classroom is that a thrown note copies the chalk.
-import ./figure { Figure }
+import ./figure { Figure, ticks_a_second }
 import ./geometry { Aim, Point, Projection, Turn }
 import ./room { Ending, Room, Wall, are_within }
 
 // How far from its moment an answer or a piece of advice has to go on working.
 pub const ticks_of_leeway = 3
+
+// How far from a plan's moment a release still makes the plan's throw.
+pub const ticks_of_grace = ticks_a_second / 10
 
 // `thrower` is a position in the room's friends, and `tick` is when they let go.
 pub data Throw { thrower: Size, tick: Size, aim: Aim }
@@ -73,6 +76,16 @@ pub fn fly(figure: Figure, room: Room, throw: Throw) -> Flight {
   }
 }
 
+// The moment that a release at this tick counts as. She pauses for longer than the grace at each
+// end of the figure, so it never reaches into another drawing.
+pub fn moment_for(tick: Size, plan: Throw?) -> Size {
+  if plan is some(planned) and (tick - planned.tick).abs() <= ticks_of_grace {
+    planned.tick
+  } else {
+    tick
+  }
+}
+
 // Whether a throw can be made, and brings the note to a friend who's further along the relay.
 // Claims use this and not `is_good`, so that they don't share a slip in it.
 pub spec fn reaches_later_friend(figure: Figure, room: Room, throw: Throw) -> Bool {
@@ -93,6 +106,15 @@ pub spec fn works_by_hand(figure: Figure, room: Room, throw: Throw) -> Bool {
   }
 }
 
+// The same, at a desk whose plan may give some of those ticks its grace.
+pub spec fn works_with_grace(figure: Figure, room: Room, throw: Throw, plan: Throw?) -> Bool {
+  every tick: Size {
+    if throw.tick - 3 <= tick <= throw.tick + 3 {
+      reaches_later_friend(figure, room, Throw { ..throw, tick: moment_for(tick, plan) })
+    }
+  }
+}
+
 pub fn is_good(figure: Figure, room: Room, throw: Throw) -> Bool {
   claim result == reaches_later_friend(figure, room, throw)
 
@@ -101,34 +123,19 @@ pub fn is_good(figure: Figure, room: Room, throw: Throw) -> Bool {
     and friend > throw.thrower
 }
 
-pub fn is_forgiving(figure: Figure, room: Room, throw: Throw) -> Bool {
-  claim result == works_by_hand(figure, room, throw)
-
-  is_good(figure, room, throw) and is_good_throughout(figure, room, throw, tick => tick)
-}
-
-// Whether every release within the leeway of a throw's moment is good. `moment_for` gives the
-// moment that a release counts as, which a plan's grace can change.
-pub fn is_good_throughout(
-  figure: Figure,
-  room: Room,
-  throw: Throw,
-  moment_for: fn(Size) -> Size,
-) -> Bool {
-  claim result == every tick: Size {
-    if throw.tick - 3 <= tick <= throw.tick + 3 {
-      reaches_later_friend(figure, room, Throw { ..throw, tick: moment_for(tick) })
-    }
-  }
+// Whether every release within the leeway of a throw's moment is good, given the desk's plan.
+pub fn is_forgiving(figure: Figure, room: Room, throw: Throw, plan: Throw? = none) -> Bool {
+  claim result == works_with_grace(figure, room, throw, plan)
+  claim if plan is none { result == works_by_hand(figure, room, throw) }
 
   for tick in max(throw.tick - ticks_of_leeway, 0)..=throw.tick + ticks_of_leeway {
     invariant every tried: Size {
       if throw.tick - ticks_of_leeway <= tried < tick {
-        reaches_later_friend(figure, room, Throw { ..throw, tick: moment_for(tried) })
+        reaches_later_friend(figure, room, Throw { ..throw, tick: moment_for(tried, plan) })
       }
     }
 
-    if not is_good(figure, room, Throw { ..throw, tick: moment_for(tick) }) { return false }
+    if not is_good(figure, room, Throw { ..throw, tick: moment_for(tick, plan) }) { return false }
   }
 
   true

@@ -3,8 +3,8 @@
 import ./advice { Advice, advice_for, advice_for_plan, is_beyond_turning }
 import ./figure { Mark, ticks_a_second }
 import ./flight {
-  Flight, Throw, fly, is_good, is_good_throughout, projection, reaches_later_friend,
-  ticks_of_leeway, works_by_hand,
+  Flight, Throw, fly, is_good, is_forgiving, moment_for, ticks_of_grace, works_with_grace,
+  projection, reaches_later_friend, ticks_of_leeway, works_by_hand,
 }
 import ./geometry { Aim, Point }
 import ./lessons { Lesson, Topic }
@@ -127,7 +127,7 @@ pub fn Round.let_go(edit self, pointed: Aim) -> Bool {
       and identical(self, Round { ..old self, phase: @phase })
   }
 
-  throw = Throw { thrower: @holder, tick: @moment_for(@tick), aim: @aim(pointed) }
+  throw = Throw { thrower: @holder, tick: moment_for(@tick, @plan()), aim: @aim(pointed) }
   if @phase is not :aiming or not @lesson.figure.is_drawing(throw.tick) { return false }
   @tick = throw.tick
   @phase = :flying(fly(@lesson.figure, @lesson.room, throw))

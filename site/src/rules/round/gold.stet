@@ -15,14 +15,8 @@ pub fn Round.peek(edit self) {
   if @can_peek() { @has_peeked = true }
 }
 
-// Whether a throw reaches a later friend all through the twentieth of a second around its moment,
-// with any grace that this desk's plan gives.
 spec fn Round.works_as_planned(self, throw: Throw) -> Bool {
-  every tick: Size {
-    if throw.tick - 3 <= tick <= throw.tick + 3 {
-      reaches_later_friend(@lesson.figure, @lesson.room, Throw { ..throw, tick: @moment_for(tick) })
-    }
-  }
+  works_with_grace(@lesson.figure, @lesson.room, throw, @plan())
 }
 
 // Advice that relies on a plan's grace lapses when the plan is moved away or rubbed out.
@@ -36,9 +30,7 @@ pub fn Round.valid_advice(self) -> Advice? {
 
   found = try @found_advice
   if not found.needs_grace or @plan()?.tick == found.throw.tick { return found }
-  still_works =
-    is_good_throughout(@lesson.figure, @lesson.room, found.throw, tick => @moment_for(tick))
-  if still_works { found } else { none }
+  if is_forgiving(@lesson.figure, @lesson.room, found.throw, plan: @plan()) { found } else { none }
 }
 
 // A miss that's on show has its own advice, even after a peek.

@@ -1,15 +1,6 @@
-// A release that's within a blink of a plan's moment makes the plan's throw.
+// A release that's within a blink of a plan's moment makes the plan's throw. `flight.moment_for`
+// says how near that is, and this says what follows from it.
 part of round
-
-// How far from a plan's moment a release still makes the plan's throw.
-const ticks_of_grace = ticks_a_second / 10
-
-// The moment that a release at this tick counts as. She pauses for longer than the grace at each
-// end of the figure, so it never reaches into another drawing.
-fn Round.moment_for(self, tick: Size) -> Size {
-  plan = @plan() else return tick
-  if (tick - plan.tick).abs() <= ticks_of_grace { plan.tick } else { tick }
-}
 
 // Whether the note that's in the air was given the grace. Its plan may have been turned since.
 pub fn Round.is_flying_as_planned(self) -> Bool {
