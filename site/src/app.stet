@@ -16,7 +16,10 @@ view Page() {
     class="light"
     on.keydown={keys.press(event, is_on_control: not event.target_is_self)}
     on.keyup={keys.release(event)}
-    on.mount={focus.keep_from_pointers()}
+    on.mount={
+      focus.keep_from_pointers()
+      keys.call_off_space_at_controls()
+    }
   >
     <h1>"Follow the Chalk"</h1>
     <Classroom/>

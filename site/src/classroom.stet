@@ -42,7 +42,7 @@ fn press(event: PointerEvent) {
   follow(event)
   match game.round.phase {
     :studying => game.press_pencil(event.id, place_of(event))
-    :missed(_) => game.move_on()
+    :missed(_) => game.try_again_once_seen()
     else => game.wind_up(:pointer(event.id))
   }
 }
@@ -58,7 +58,7 @@ fn place_of(event: PointerEvent) -> Vector { vec2(event.x, event.y) * (layout.wi
 // Letting go outside the picture calls the throw off.
 fn release(event: PointerEvent) {
   is_inside = 0.0 <= event.x <= event.width and 0.0 <= event.y <= event.height
-  if is_inside and not game.sit_out_double_click.running { game.let_go(:pointer(event.id)) }
+  if is_inside and not game.guard_against_double_click.running { game.let_go(:pointer(event.id)) }
   forget(event)
 }
 
@@ -106,7 +106,7 @@ fn cues() -> scene.Cues {
   scene.Cues {
     aim: game.aim,
     is_wound_up: game.grip is not none,
-    is_held_back: game.hold_back.running,
+    was_refused: game.show_refusal.running,
     seconds_over: if is_still { 60.0 } else { game.seconds_over },
   }
 }

@@ -8,10 +8,10 @@ const how_to_study = "The class is stopped. Press the board to pick a moment, an
 
 pub data Remark { headline: Text, detail: Text }
 
-pub fn remark_on(round: Round, is_held_back: Bool) -> Remark {
+pub fn remark_on(round: Round, was_refused: Bool) -> Remark {
   addressee = name_at(round, round.lesson.room.addressee())
   (headline, detail) = match round.phase {
-    :aiming if is_held_back => ("Not now!", "A note only flies while the chalk is on the board.")
+    :aiming if was_refused => ("Not now!", "A note only flies while the chalk is on the board.")
     :aiming => (errand(round), with_warnings(round, how_to_throw(round)))
     :studying => (errand(round), how_to_throw(round))
     :flying(_) if round.is_flying_as_planned() => ("It’s away…", "Just as you planned it.")

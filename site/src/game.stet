@@ -127,9 +127,10 @@ task end_study_on_escape {
 pub fn begin(chosen: Topic) {
   @round = Round(Lesson(chosen))
   @is_note_open = false
-  hold_back.stop()
+  show_refusal.stop()
   relax()
-  hand_back()
+  refocus_and_guard()
+  focus.scroll_to_classroom()
 }
 
 pub fn unfold_note() { @is_note_open = true }
@@ -143,7 +144,8 @@ pub fn open_help() {
 
 pub fn close_help() {
   @is_help_open = false
-  hand_back()
+  refocus_and_guard()
+  focus.scroll_to_classroom()
 }
 
 pub fn aim_at(place: Vector) { @target = :place(place) }
@@ -173,7 +175,7 @@ pub fn let_go(holder: Grip) {
   relax()
   if not @is_aiming { return }
   sound.wake()
-  hold_back.stop()
+  show_refusal.stop()
   released = @round.tick
   was_thrown = @round.let_go(@free_aim)
 
@@ -182,42 +184,58 @@ pub fn let_go(holder: Grip) {
     if @round.lesson.figure.is_tap(tick) { sound.play(:tap) }
   }
 
-  if was_thrown { sound.play(:thrown) } else { hold_back() }
+  if was_thrown { sound.play(:thrown) } else { show_refusal() }
 }
 
 // While this runs, the player is told why the note stayed in their hand.
-pub action hold_back() {
+pub action show_refusal() {
   restart if running
 
   await sleep(1.5s)
 }
 
 pub fn try_again() {
+  try_again_without_scrolling()
+  focus.scroll_to_classroom()
+}
+
+// This is for a click or Space on the classroom, which mustn't scroll from under a finger. One
+// that was meant for the flight shouldn't sweep away the miss before it's seen.
+pub fn try_again_once_seen() {
+  if @seconds_over > 0.5 { try_again_without_scrolling() }
+}
+
+fn try_again_without_scrolling() {
   @round.try_again()
-  hand_back()
+  refocus_and_guard()
 }
 
 pub fn peek() {
   @round.peek()
-  if @is_studying { show_classroom() } else { try_again() }
+  if @is_studying {
+    focus.give_to_classroom_after_draw()
+    focus.scroll_to_classroom()
+  } else {
+    try_again()
+  }
 }
 
 pub fn study() {
   if not @round.can_study() { return }
   @round.study(@free_aim)
   sound.wake()
-  hold_back.stop()
-  sit_out_double_click.stop()
+  show_refusal.stop()
+  guard_against_double_click.stop()
   relax()
-  show_classroom()
-
-  // The last of these wins, in a window that's too short for them all.
-  Window.scroll_into_view("commentary")
-  Window.scroll_into_view("buttons")
+  focus.give_to_classroom_after_draw()
+  focus.scroll_to_study()
 }
 
 pub fn press_pencil(pointer: Int, place: Vector) {
-  if sit_out_double_click.running or (@pencil is some(held) and held.pointer != pointer) { return }
+  if guard_against_double_click.running or (@pencil is some(held) and held.pointer != pointer) {
+    return
+  }
+
   @pencil = layout.surface_at(place).map(surface => Pencil { pointer, surface })
   move_pencil(pointer, place)
 }
@@ -235,54 +253,37 @@ pub fn lift_pencil(pointer: Int) {
   if @pencil?.pointer == pointer { @pencil = none }
 }
 
+// The step buttons stay, so someone who tabbed to one keeps the focus there, to press it again.
 pub fn step_moment(ticks: Int) { @round.step_moment(ticks) }
 
+// The forecast takes Trace's place, so someone who tabbed to it would be left with no focus.
 pub fn take_sheet() {
   @round.take_sheet()
-  focus_classroom()
+  focus.give_to_classroom_after_draw()
 }
 
 pub fn ready() {
   @round.ready()
-  hand_back()
+  refocus_and_guard()
+  focus.scroll_to_classroom()
 }
 
 pub fn rub_out() {
   @round.rub_out()
-  hand_back()
+  refocus_and_guard()
+  focus.scroll_to_classroom()
 }
 
-fn hand_back() {
-  show_classroom()
-  sit_out_double_click()
-}
-
-fn show_classroom() {
-  focus_classroom()
-  Window.scroll_into_view("room")
+// After a button is pressed, Space should throw the note and not press the button again, and a
+// second click shouldn't throw it.
+fn refocus_and_guard() {
+  focus.give_to_classroom_after_draw()
+  guard_against_double_click()
 }
 
 // While this runs, a click on the classroom may be the second half of one that did something else.
-pub action sit_out_double_click() {
+pub action guard_against_double_click() {
   restart if running
 
   await sleep(500ms)
-}
-
-// After a button is pressed, Space should throw the note and not press the button again.
-pub action focus_classroom() {
-  restart if running
-
-  // A dialog that's closing gives the focus back to where it was, so this waits for that.
-  await next_draw()
-  focus.give_to_classroom()
-}
-
-// A click or a key that was meant for the flight shouldn't sweep away the miss before it's seen.
-// This doesn't scroll, since a finger may be on the classroom.
-pub fn move_on() {
-  if @seconds_over <= 0.5 { return }
-  @round.try_again()
-  focus_classroom()
-  sit_out_double_click()
 }

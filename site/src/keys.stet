@@ -1,5 +1,7 @@
 // The keyboard's way to play.
+import browser
 import widgets/shortcuts { Command }
+import ./focus
 import ./game
 import ./rules/advice { ticks_a_step }
 
@@ -40,7 +42,11 @@ pub fn press(key: KeyEvent, is_on_control: Bool = false) {
     some(:turn(degrees)) => game.turn_by(degrees)
     some(:step(ticks)) => game.step_moment(ticks)
     some(:study) if not key.repeat => if game.is_studying { game.ready() } else { game.study() }
-    some(:throw) if not key.repeat => if game.has_missed { game.move_on() } else { wind_up() }
+    some(:throw) if not key.repeat => if game.has_missed {
+      game.try_again_once_seen()
+    } else {
+      wind_up()
+    }
     else => {}
   }
 }
@@ -48,11 +54,16 @@ pub fn press(key: KeyEvent, is_on_control: Bool = false) {
 // The classroom takes the focus if nothing has it, so that it hears when the focus moves on.
 fn wind_up() {
   game.wind_up(:space)
-  Window.focus("classroom")
+  focus.give_to_classroom_and_scroll()
 }
 
 pub fn release(key: KeyEvent) {
   if key.key == " " { game.let_go(:space) }
+}
+
+// A control that a pointer presses doesn't take the focus, so the classroom hears no blur.
+pub fn call_off_space_at_controls() {
+  document.on_mousedown(event => if focus.is_on_control(event) { game.call_off(:space) })
 }
 
 // A Space that's still held when a button gets the focus would press it on the way up.

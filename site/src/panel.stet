@@ -1,5 +1,6 @@
 // The words and buttons beside the classroom.
 import ./commentary
+import ./focus
 import ./game
 import ./options
 import ./script { script_for }
@@ -20,17 +21,17 @@ pub view Panel() {
 }
 
 view Switches() {
-  // Someone who clicks a switch goes back to playing, but someone who tabbed to it keeps their
-  // place.
-  action go_back_to_playing() {
+  // A label focuses its switch as it's clicked, which is too late for `focus.keep_from_pointers` to
+  // stop. Someone who tabbed to a switch keeps their place, since a key's click has a count of 0.
+  action refocus_after_click() {
     restart if running
 
     // A click comes before its switch's change, which is lost if the page is drawn in between.
     await sleep(0s)
-    if not game.is_help_open { game.focus_classroom() }
+    if not game.is_help_open { focus.give_to_classroom_after_draw() }
   }
 
-  <footer class="switches row" on.click={if event.click_count > 0 { go_back_to_playing() }}>
+  <footer class="switches row" on.click={if event.click_count > 0 { refocus_after_click() }}>
     <Switch label="Slow chalk" is_on={options.is_slow} on.flip={options.set_slow(value)}/>
     <Switch label="Sound" is_on={options.has_sound} on.flip={options.set_sound(value)}/>
     <button class="small end" on.click={game.open_help()}>"Rules"</button>
@@ -45,7 +46,7 @@ view Switch(label: Str, is_on: Bool, on.flip: Bool) {
 }
 
 view Commentary() {
-  live remark = commentary.remark_on(game.round, game.hold_back.running)
+  live remark = commentary.remark_on(game.round, game.show_refusal.running)
 
   <section
     id="commentary"

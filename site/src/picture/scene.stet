@@ -16,7 +16,7 @@ import ./speech
 import ./teacher
 
 // All that a frame shows beyond the round itself. `seconds_over` is the time since a throw ended.
-pub data Cues { aim: Aim, is_wound_up: Bool, is_held_back: Bool, seconds_over: F64 }
+pub data Cues { aim: Aim, is_wound_up: Bool, was_refused: Bool, seconds_over: F64 }
 
 spec fn image_of_chalk(round: Round, throw: Throw) -> Point {
   projection(round.lesson.figure, round.lesson.room, throw).onto_floor(round.chalk().at)
@@ -124,7 +124,7 @@ pub fn draw(pen: Pen, round: Round, cues: Cues) {
   }
 
   draw_thrown_note(pen, round, cues)
-  speech.draw(pen, round, cues.is_held_back)
+  speech.draw(pen, round, cues.was_refused)
 }
 
 fn draw_trails(pen: Pen, round: Round, cues: Cues) {

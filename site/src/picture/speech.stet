@@ -8,7 +8,7 @@ import ./layout { on_floor }
 import ./pen { Pen }
 import ./teacher
 
-pub fn draw(pen: Pen, round: Round, is_held_back: Bool) {
+pub fn draw(pen: Pen, round: Round, was_refused: Bool) {
   mouth = teacher.place(round.lesson.figure, round.tick) + vec2(0.0, 20.0)
   if round.phase is :missed(flight) {
     say(pen, mouth, scolding(flight.ending))
@@ -17,7 +17,7 @@ pub fn draw(pen: Pen, round: Round, is_held_back: Bool) {
       side = if flight.end().x < hazard.at.x { 1.0 } else { -1.0 }
       draw_bubble(pen, on_floor(hazard.at), side, "Miss!")
     }
-  } else if is_held_back and round.chalk().hand == :lifted {
+  } else if was_refused and round.chalk().hand == :lifted {
     say(pen, mouth, "Hands on desks, please.")
   }
 }
