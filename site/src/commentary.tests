@@ -4,6 +4,7 @@ import ./rules/flight { Throw, fly, is_good }
 import ./rules/geometry { Aim, aim_of }
 import ./rules/lessons { Lesson, Topic }
 import ./rules/moments
+import ./rules/playing { make_plan, play }
 
 fn remark_after(lesson: Lesson, throw: Throw) -> Remark {
   missed = fly(lesson.figure, lesson.room, throw)
@@ -101,9 +102,7 @@ test "in a relay, the headline names who's next at every desk" {
   var round = Round(Lesson(:dotted_line)), headlines = List<Text>()
   for answer in copy round.lesson.answers {
     headlines.push(remark_on(round, false).headline)
-    while round.tick != answer.tick { round.advance() }
-    expect round.let_go(answer.aim)
-    while round.phase is :flying(_) { round.advance() }
+    play(edit round, answer.tick, answer.aim)
   }
 
   expect headlines == [
@@ -114,20 +113,6 @@ test "in a relay, the headline names who's next at every desk" {
   ]
 }
 
-fn plan(edit round: Round, throw: Throw) {
-  round.study(throw.aim)
-  round.aim_plan(throw.aim)
-  round.step_moment(throw.tick - round.tick)
-  round.ready()
-}
-
-// A plan holds the aim, wherever you point.
-fn throw_at(edit round: Round, tick: Int, pointed: Aim = 0) {
-  while round.tick != tick { round.advance() }
-  expect round.let_go(pointed)
-  while round.phase is :flying(_) { round.advance() }
-}
-
 test "doing just what the advice says works by hand at a desk with a plan, despite its grace" {
   set_time_limit(120s)
   var warned = 0, unwarned = 0
@@ -135,10 +120,9 @@ test "doing just what the advice says works by hand at a desk with a plan, despi
     lesson = Lesson(topic)
     for tick in 0..lesson.figure.marks.size by 4 {
       if not lesson.figure.is_drawing(tick) { continue }
-      missed = Throw { ..lesson.answers[0], tick }
       var round = Round(lesson)
-      plan(edit round, missed)
-      throw_at(edit round, tick)
+      make_plan(edit round, tick, lesson.answers[0].aim)
+      play(edit round, tick, 0)
       told = told_throw(round) else continue
       expect_advice_works(round, told)
       is_warned = remark_on(round, false).detail.contains("That’s near enough")
@@ -190,7 +174,7 @@ fn expect_advice_works(before: Round, first_told: Throw) {
 
   for slip in [-3, 0, 3] {
     var attempt = copy round
-    throw_at(edit attempt, told.tick + slip, pointed: told.aim)
+    play(edit attempt, told.tick + slip, told.aim)
     expect attempt.holder > round.holder
   }
 }
@@ -211,10 +195,15 @@ fn draw_near(edit rng: random.Rng, round: Round) -> Throw {
 
 fn make(edit round: Round, move: Move, near: Throw) {
   match move {
-    :plan => plan(edit round, near)
+    :plan => make_plan(edit round, near.tick, near.aim)
     :throw | :throw_plan => {
-      if move is :throw_plan { plan(edit round, near) } else { round.try_again() }
-      throw_at(edit round, near.tick, pointed: near.aim)
+      if move is :throw_plan {
+        make_plan(edit round, near.tick, near.aim)
+      } else {
+        round.try_again()
+      }
+
+      play(edit round, near.tick, near.aim)
     }
     :turn => round.aim_plan(near.aim)
     :try_again => round.try_again()

@@ -1,6 +1,6 @@
 // Whole goes with tracing paper, from the first study to the stars.
 import test_tabs { BrowserTab, css, wait }
-import ./picture/pencil { place_of_count }
+import ./picture/measuring { place_of_count }
 import ./player {
   Place, board, choose_lesson, click_at, color, count_at, floor, gold, graphite, headline,
   let_go_after_two_seconds, looks_like, open_game, point_at, press_times, reading, shows_pencil_pin,

@@ -1,36 +1,6 @@
-import ../rules/flight { projection }
-import ../rules/geometry { Aim, Point, Vector }
 import ../rules/lessons { Lesson, Topic }
-
-fn play(edit round: Round, tick: Int, aim: Aim) {
-  while round.tick != tick { round.advance() }
-  expect round.let_go(aim)
-  while round.phase is :flying(_) { round.advance() }
-}
-
-// The place on the board that a flight's projection takes to this point of the floor.
-pub fn on_board_for(lesson: Lesson, missed: Flight, point: Point) -> Vector {
-  laid = projection(lesson.figure, lesson.room, missed.throw)
-  turn_back = vec2(F64(laid.turn.cos), -F64(laid.turn.sin)) / 1000.0
-  squares = (point.measured_in(1_000_000) - laid.desk.measured_in(1_000_000)).rotate(turn_back)
-  on_board(laid.chalk) + vec2(squares.x, -squares.y) * 24.0
-}
-
-// Places on the board that are a quarter of a tile into a wall, one for each tile along it, with
-// whether the note reached that wall.
-pub fn wall_samples(lesson: Lesson, missed: Flight) -> List<(Vector, Bool)> {
-  end = missed.end().measured_in(1_000_000)
-  var samples = List<(Vector, Bool)>()
-  for along in List.filled_by(16, i => F64(i) + 0.5) {
-    samples += [(vec2(along, -0.25), end.y <= 0.0), (vec2(along, 9.25), end.y >= 9.0)]
-    if along > 9.0 { continue }
-    samples += [(vec2(-0.25, along), end.x <= 0.0), (vec2(16.25, along), end.x >= 16.0)]
-  }
-
-  samples
-    .map(((tiles, is_hit)) => (on_board_for(lesson, missed, Point.near(tiles, 1_000_000)), is_hit))
-    .filter(((place, _)) => 170.0 < place.x < 838.0 and 22.0 < place.y < 210.0)
-}
+import ../rules/playing { make_plan, play }
+import ./measuring { on_board_for, wall_samples }
 
 fn distance(label: Area, place: Vector) -> F64 {
   nearest = place.max(vec2(label.left, label.top)).min(vec2(label.right(), label.bottom()))
@@ -165,8 +135,7 @@ test "the labels also find room for advice that relies on a plan's grace" {
   for topic in Topic.all {
     for aim in 0..360 by 10 {
       var round = Round(Lesson(topic))
-      round.study(aim)
-      round.ready()
+      make_plan(edit round, 120, aim)
       play(edit round, 120, aim)
       if round.phase is :missed(missed) and round.valid_advice()?.needs_grace == true {
         expect_legible(round, missed)

@@ -3,20 +3,9 @@ import ../player {
   Place, board, count_at, reading, click_at, color, floor, gold, headline, looks_like, open_game,
   point_at, shows_pencil_arrow, shows_pencil_pin,
 }
-import ../rules/lessons { Lesson, Topic }
-import ../rules/round { Round }
-import ./labels
+import ./measuring { place_of_count }
 
 with test_tabs
-
-// labels.tests checks that this is by the pin.
-pub fn place_of_count(topic: Topic, tick: Int) -> Place {
-  var round = Round(Lesson(topic))
-  while round.tick != tick { round.advance() }
-  round.study(0)
-  place = labels.for_count(round, round.plan() else panic("a study has a plan"))
-  Place { x: place.x, y: place.y }
-}
 
 test "the pencil pin and arrow show with the gold ones, even right on top of them" {
   set_time_limit(120s)

@@ -6,7 +6,7 @@ import ../player {
 import ../rules/flight { Throw, fly }
 import ../rules/geometry { Aim }
 import ../rules/lessons { Topic }
-import ./labels
+import ./measuring { wall_samples }
 
 test "a settled tracing lies on the chalk that it copied, to within half a pixel" (
   topic: Topic,
@@ -279,8 +279,7 @@ test "however the room is turned, the board shows just the walls that were reach
   expect Wall.all.count(wall => wall.is_reached(missed.end())) == walls
   tab = open_settled(topic, throw)
   cross = on_board(lesson.figure.marks[missed.last_tick()].at)
-  samples =
-    labels.wall_samples(lesson, missed).filter(((place, _)) => (place - cross).length() > 14.0)
+  samples = wall_samples(lesson, missed).filter(((place, _)) => (place - cross).length() > 14.0)
   expect samples.any(((_, is_hit)) => is_hit == (walls > 0))
   for (place, is_hit) in samples {
     expect is_brickwork(color(tab, player.Place { x: place.x, y: place.y })) == is_hit

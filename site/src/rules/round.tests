@@ -1,18 +1,12 @@
 import ./geometry { Point, aim_of }
 import ./lessons { Topic }
-
-// Waits for the throw's moment, lets go, and watches until the flight is over.
-fn Round.play(edit self, tick: Int, aim: Aim) {
-  while @tick != tick { @advance() }
-  expect @let_go(aim)
-  while @phase is :flying(_) { @advance() }
-}
+import ./playing { make_plan, play, wait_for_tick }
 
 test "playing the answers wins every lesson" {
   var round = Round(Lesson(each(Topic.all)))
   while round.phase is :aiming {
     answer = round.lesson.answers[round.holder]
-    round.play(answer.tick, answer.aim)
+    play(edit round, answer.tick, answer.aim)
   }
 
   expect round.phase is :delivered and round.stars() == 3
@@ -28,7 +22,7 @@ test "a note can't be thrown before the chalk touches, or while it's in the air"
 
 test "the note drops on the tick that the chalk lifts, and then the clock stands still" {
   var round = Round(Lesson(:line))
-  round.play(900, 13)
+  play(edit round, 900, 13)
   expect round.phase is :missed(flight) and flight.ending == :dropped
   round.advance()
   expect round.tick == 937 and round.chalk().hand == :lifted and round.misses() == 1
@@ -36,8 +30,8 @@ test "the note drops on the tick that the chalk lifts, and then the clock stands
 
 test "a miss in a relay gives the note back to the friend who threw it" {
   var round = Round(Lesson(:square))
-  round.play(416, 100)
-  round.play(120, 270)
+  play(edit round, 416, 100)
+  play(edit round, 120, 270)
   round.try_again()
   expect round.phase is :aiming and round.holder == 1 and round.tick == 0
   expect round.landed.size == 2 and round.misses() == 1
@@ -45,11 +39,11 @@ test "a miss in a relay gives the note back to the friend who threw it" {
 
 test "a pass back isn't a miss, and the lesson can still be won from there" {
   var round = Round(Lesson(:heart))
-  round.play(476, 298)
-  round.play(276, 90)
+  play(edit round, 476, 298)
+  play(edit round, 276, 90)
   expect round.phase is :aiming and round.holder == 0 and round.misses() == 0
-  round.play(476, 298)
-  round.play(456, 260)
+  play(edit round, 476, 298)
+  play(edit round, 456, 260)
   expect round.phase is :delivered and round.stars() == 3
 }
 
@@ -72,7 +66,7 @@ test "a study stops the clock and throws nothing, and Ready goes back two second
   expect round.tick == 138
 
   // The plan's aim is used, and not the pointer's.
-  round.play(378, 68)
+  play(edit round, 378, 68)
   expect round.phase is :delivered and round.stars() == 3
 }
 
@@ -89,11 +83,11 @@ test "a plan for the figure's start is led up to from the pause after it" {
 
 test "a plan starts as the desk's own, or else the miss on show, or else the present throw" {
   var round = Round(Lesson(:square))
-  round.play(240, 180)
+  play(edit round, 240, 180)
   round.study(45)
   expect round.plan() == Throw { thrower: 0, tick: 240, aim: 180 } and round.misses() == 1
   round.ready()
-  round.play(200, 45)
+  play(edit round, 200, 45)
   round.study(45)
   expect round.plan() == Throw { thrower: 0, tick: 240, aim: 180 } and round.misses() == 2
   round.step_moment(6)
@@ -107,14 +101,14 @@ test "each desk keeps its own plan through a pass back" {
   var round = Round(Lesson(:heart))
   for (tick, aim) in [(476, 298), (276, 90)] {
     expect round.plan() is none
-    while round.tick != tick { round.advance() }
+    wait_for_tick(edit round, tick)
     round.study(aim_of(aim))
     round.ready()
-    round.play(tick, 0)
+    play(edit round, tick, 0)
   }
 
   expect round.plan() == Throw { thrower: 0, tick: 476, aim: 298 }
-  round.play(476, 0)
+  play(edit round, 476, 0)
   expect round.plan() == Throw { thrower: 1, tick: 276, aim: 90 }
 }
 
@@ -188,21 +182,13 @@ test "after any study, the note is where it was, and flies just as it was traced
   }
 }
 
-// Pencils in a plan, and goes back to class two seconds before it.
-fn Round.pencil_in(edit self, tick: Int, aim: Aim) {
-  @study(aim)
-  @step_moment(tick - @tick)
-  @ready()
-  expect @plan() == Throw { thrower: @holder, tick, aim }
-}
-
 test "a release within twelve ticks of a plan is on the dot, and any other is as without a plan" {
   lesson = Lesson(each(Topic.all))
   drawn = lesson.figure.marks.size
   last = lesson.figure.marks.find_last_where(mark => mark.hand == :drawing) else panic("she draws")
   (moment, drawings) = (each(120, lesson.answers[0].tick, last), each(0, 1))
   var planned = Round(lesson), unplanned = Round(lesson)
-  planned.pencil_in(moment, 77)
+  make_plan(edit planned, moment, 77)
   planned.wait(drawings * drawn + 240)
   var on_the_dot = copy planned
   expect on_the_dot.let_go(0) and on_the_dot.tick == moment
@@ -223,7 +209,7 @@ test "a release within twelve ticks of a plan is on the dot, and any other is as
 
 test "the grace reaches into a gap of the dotted line, but only for the desk that has the plan" {
   var round = Round(Lesson(:dotted_line))
-  round.pencil_in(140, 34)
+  make_plan(edit round, 140, 34)
   round.wait(252)
   expect round.chalk().hand == :lifted and round.let_go(0) and round.tick == 140
   round.advance()
@@ -231,9 +217,9 @@ test "the grace reaches into a gap of the dotted line, but only for the desk tha
   round.study(0)
   round.step_moment(312 - 140)
   round.ready()
-  round.play(300, 0)
+  play(edit round, 300, 0)
   expect round.holder == 1
-  while round.tick != 318 { round.advance() }
+  wait_for_tick(edit round, 318)
   expect round.let_go(90) and round.tick == 318
 }
 
@@ -244,10 +230,10 @@ test "a plan is in the way of an answer just when its grace would spoil letting 
     if not lesson.figure.is_drawing(answer.tick + offset) { continue }
     var round = Round(lesson), is_spoiled = false
     round.peek()
-    round.pencil_in(answer.tick + offset, answer.aim)
+    make_plan(edit round, answer.tick + offset, answer.aim)
     for slip in -3..=3 {
       var attempt = copy round
-      attempt.play(answer.tick + slip, answer.aim)
+      play(edit attempt, answer.tick + slip, answer.aim)
       if attempt.holder == 0 { is_spoiled = true }
     }
 
@@ -276,9 +262,9 @@ test "a plan's miss gets the advice that it would by hand, or else any turn that
       if not lesson.figure.is_drawing(tick) { continue }
       for aim in 0..360 by 15 {
         var planned = Round(lesson), by_hand = Round(lesson)
-        planned.pencil_in(tick, aim)
-        planned.play(tick, aim)
-        by_hand.play(tick, aim)
+        make_plan(edit planned, tick, aim)
+        play(edit planned, tick, aim)
+        play(edit by_hand, tick, aim)
         expect planned.phase == by_hand.phase
         :missed(flight) = planned.phase else continue
         if by_hand.valid_advice() is none and least_turn(lesson, flight.throw) is some(degrees) {
