@@ -1,7 +1,8 @@
 // Following the advice at a desk that has a plan.
 import test_tabs { BrowserTab, css, wait }
 import ./player {
-  detail, headline, let_go_after_two_seconds, open_lesson, pencil_in, stars, tally, throw_plan,
+  board, color, detail, floor, gold, headline, is_flying, let_go_after_two_seconds, looks_like,
+  open_study, pencil_in, point_at, press_times, stars, tally, throw_plan,
 }
 import ./rules/flight { Throw }
 import ./rules/lessons { Topic }
@@ -9,8 +10,7 @@ import ./rules/lessons { Topic }
 with test_tabs
 
 fn open_and_throw(topic: Topic, tick: Size, aim: Int) -> BrowserTab {
-  tab = open_lesson(topic.number())
-  pencil_in(tab, topic, Throw { thrower: 0, tick, aim })
+  tab = open_study(topic, tick, aim)
   throw_plan(tab)
   tab
 }
@@ -18,12 +18,11 @@ fn open_and_throw(topic: Topic, tick: Size, aim: Int) -> BrowserTab {
 test "a peek says to turn the plan until it has the gold arrow's aim, and then it works" {
   set_time_limit(120s)
   at_gold_pin = "Aim along the gold arrow, at 100°. Let go as the chalk reaches the gold pin."
-  tab = open_lesson(4)
-  pencil_in(tab, :square, Throw { thrower: 0, tick: 416, aim: 45 })
+  tab = open_study(:square, 416, 45)
   tab.click("Peek")
   expect detail(tab) == at_gold_pin
   tab.click("Ready")
-  player.point_at(tab, player.floor(2.0, 1.0).toward(100.0))
+  point_at(tab, floor(2.0, 1.0).toward(100.0))
   expect detail(tab)
     == "{at_gold_pin} Your plan holds the aim, so first Study, and turn it to 100°."
   pencil_in(tab, :square, Throw { thrower: 0, tick: 416, aim: 100 })
@@ -74,8 +73,7 @@ test "a plan for the chalk's first moment gets advice on aim, which delivers the
   )
 
   pencil_in(tab, :line, Throw { thrower: 0, tick: 120, aim: 13 })
-  tab.click("Ready")
-  let_go_after_two_seconds(tab)
+  throw_plan(tab)
   expect headline(tab) == "Delivered!" and tally(tab) == "1 miss"
 }
 
@@ -89,8 +87,8 @@ test "a plan that's 31° from any that would work gets no advice" {
 // The gold arrow and pin of a throw at 13°, from where the line begins.
 fn gold_marks(tab: BrowserTab) -> Int {
   wait(100ms)
-  places = [player.floor(2.0, 3.0).toward(13.0), player.board(-10.0, -2.0)]
-  places.count(place => player.looks_like(player.color(tab, place), player.gold))
+  places = [floor(2.0, 3.0).toward(13.0), board(-10.0, -2.0)]
+  places.count(place => looks_like(color(tab, place), gold))
 }
 
 test "advice that relies on the grace goes when the plan is moved out of reach, or rubbed out" {
@@ -99,9 +97,9 @@ test "advice that relies on the grace goes when the plan is moved out of reach, 
   tab.press("s")
   tab.press("up")
   expect detail(tab).starts_with("Aim along the gold arrow, at 13°.") and gold_marks(tab) == 2
-  player.press_times(tab, "up", 2)
+  press_times(tab, "up", 2)
   expect detail(tab).starts_with("The class is stopped.") and gold_marks(tab) == 0
-  player.press_times(tab, "down", 3)
+  press_times(tab, "down", 3)
   tab.click("Ready")
   expect detail(tab).ends_with("turn it to 13°.") and gold_marks(tab) == 2
   tab.click("Rub out")
@@ -125,13 +123,12 @@ test "rubbing out a plan that missed keeps advice that also works by hand" {
 test "rubbing out a plan that missed keeps the miss on show, but not advice that needs the grace" {
   set_time_limit(120s)
   buttons = css(".commentary button")
-  tab = open_lesson(1)
-  pencil_in(tab, :line, Throw { thrower: 0, tick: 120, aim: 21 })
+  tab = open_study(:line, 120, 21)
   tab.click("Ready")
   wait(2s)
   tab.press("space")
-  expect headline(tab) == "It’s away…"
-  while headline(tab) == "It’s away…" {
+  expect is_flying(tab)
+  while is_flying(tab) {
     expect tab.count(buttons) == 0
     wait(500ms)
   }
@@ -151,7 +148,7 @@ test "after a miss, the arrow keys can turn the plan as advised, with no study" 
   tab.press("right")
   expect tab.is_visible("The aim is held to your plan: 1.00 s, 16°.")
   expect detail(tab).ends_with("turn it to 13°.")
-  player.press_times(tab, "shift+right", 3)
+  press_times(tab, "shift+right", 3)
   expect detail(tab).ends_with("Keep that moment, and aim 8° further clockwise.")
   tab.click("Try again")
   let_go_after_two_seconds(tab)
@@ -160,8 +157,7 @@ test "after a miss, the arrow keys can turn the plan as advised, with no study" 
 
 test "after a peek, a miss gives its own advice and a study the answer, and the advice works" {
   set_time_limit(120s)
-  tab = open_lesson(4)
-  pencil_in(tab, :square, Throw { thrower: 0, tick: 416, aim: 45 })
+  tab = open_study(:square, 416, 45)
   tab.click("Peek")
   throw_plan(tab)
   expect headline(tab) == "Prudence told on you" and detail(tab).ends_with("turn it to 63°.")

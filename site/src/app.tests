@@ -1,5 +1,7 @@
 import test_tabs { BrowserTab, css, wait }
-import ./player { canvas, choose_lesson, floor, headline, open_game, throw_at }
+import ./player {
+  canvas, desk_of, floor, headline, is_flying, open_game, open_lesson, point_at, stars, throw_at,
+}
 import ./rules/lessons { Lesson, Topic }
 
 with test_tabs
@@ -28,11 +30,11 @@ fn play_answers(tab: BrowserTab, lesson: Lesson) {
   for answer in lesson.answers {
     ticks_to_wait = (answer.tick - 12 * frame).floor_mod(drawing)
     frames_to_wait = (ticks_to_wait + 6) / 12
-    desk = lesson.room.friends[answer.thrower].at.measured_in(1_000_000)
-    throw_at(tab, floor(desk.x, desk.y).toward(F64(answer.aim)), after: 100ms * frames_to_wait)
+    target = desk_of(lesson, answer.thrower).toward(F64(answer.aim))
+    throw_at(tab, target, after: 100ms * frames_to_wait)
     frame += frames_to_wait
-    expect headline(tab) == "It’s away…"
-    while headline(tab) == "It’s away…" {
+    expect is_flying(tab)
+    while is_flying(tab) {
       wait(500ms)
       frame += 5
     }
@@ -43,8 +45,7 @@ fn play_answers(tab: BrowserTab, lesson: Lesson) {
 test "every lesson can be won on the page, by pointer" {
   set_time_limit(10m)
   lesson = Lesson(each(Topic.all))
-  tab = open_game()
-  choose_lesson(tab, lesson.topic.number())
+  tab = open_lesson(lesson.topic.number())
   play_answers(tab, lesson)
   expect headline(tab) == "Delivered!" and tab.is_visible("0 misses")
   expect tab.count(css(".slate:nth-of-type({lesson.topic.number()}) .earned")) == 3
@@ -74,7 +75,7 @@ test "whatever hands the note back to you, a double click on it tries no throw" 
   tab.resize(each(390, 1280), 800)
   bring_up(tab, control)
   tab.double_click(control)
-  expect headline(tab) == "Get the note to Mina" and tab.count(css(".misses .earned")) == 3
+  expect headline(tab) == "Get the note to Mina" and stars(tab) == 3
 }
 
 test "a Space that's held from mid-flight presses nothing that turns up afterward" {
@@ -82,7 +83,7 @@ test "a Space that's held from mid-flight presses nothing that turns up afterwar
   (target, outcome) =
     each((floor(11.0, 5.0), "Mina writes back"), (floor(0.5, 3.0), "It hit the wall"))
   tab = open_game()
-  player.point_at(tab, target)
+  point_at(tab, target)
   wait(1.1s)
   tab.press("space")
   tab.key_down("space")

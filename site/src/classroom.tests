@@ -1,7 +1,7 @@
-import test_tabs { wait }
+import test_tabs { BrowserTab, wait }
 import ./player {
-  backdrop, board, chalk, choose_lesson, color, floor, looks_like, open_game, open_lesson, throw_at,
-  headline,
+  Place, backdrop, board, chalk, choose_lesson, color, floor, headline, looks_like, open_game,
+  open_lesson, tally, throw_at,
 }
 
 with test_tabs
@@ -43,8 +43,8 @@ test "the furniture is moved for each lesson" {
 }
 
 // Her face is at this height, somewhere along the wall.
-fn is_teacher_looking(tab: test_tabs.BrowserTab, from: F64 = 300.0) -> Bool {
-  places = List.filled_by(60, i => player.Place { x: from + 8.0 * F64(i), y: 235.0 })
+fn is_teacher_looking(tab: BrowserTab, from: F64 = 300.0) -> Bool {
+  places = List.filled_by(60, i => Place { x: from + 8.0 * F64(i), y: 235.0 })
   places.any(place => looks_like(color(tab, place), 0xf3c9a8))
 }
 
@@ -59,19 +59,18 @@ test "the teacher turns around when the chalk lifts" {
 
 test "she looks round at a gap in the dotted line, goes back to her board, and turns at any miss" {
   set_time_limit(120s)
-  tab = open_game()
-  choose_lesson(tab, 11)
+  tab = open_lesson(11)
   wait(5.5s)
   expect is_teacher_looking(tab)
   throw_at(tab, floor(0.5, 1.0), after: 500ms)
   expect not is_teacher_looking(tab)
   wait(800ms)
-  expect player.headline(tab) == "It hit the wall" and is_teacher_looking(tab)
+  expect headline(tab) == "It hit the wall" and is_teacher_looking(tab)
 }
 
 // A bubble is on her right while she's at the left of the board. This is just under its words.
-fn has_bubble(tab: test_tabs.BrowserTab) -> Bool {
-  places = List.filled_by(10, i => player.Place { x: 300.0 + 12.0 * F64(i), y: 271.0 })
+fn has_bubble(tab: BrowserTab) -> Bool {
+  places = List.filled_by(10, i => Place { x: 300.0 + 12.0 * F64(i), y: 271.0 })
   places.all(place => looks_like(color(tab, place), 0xfffdf6))
 }
 
@@ -81,6 +80,6 @@ test "a refused throw isn't a miss, and she scolds it only if she's facing the c
   tab = open_lesson(11)
   throw_at(tab, floor(5.0, 3.0), after: moment)
   wait(100ms)
-  expect headline(tab) == "Not now!" and player.tally(tab) == "0 misses"
+  expect headline(tab) == "Not now!" and tally(tab) == "0 misses"
   expect is_teacher_looking(tab, from: 140.0) == is_in_gap and has_bubble(tab) == is_in_gap
 }

@@ -1,6 +1,7 @@
 import test_tabs { BrowserTab, css, wait }
 import ./player {
-  canvas, choose_lesson, floor, headline, open_game, pencil_in, throw_at, throw_plan,
+  aim_at_mina, canvas, choose_lesson, floor, headline, is_flying, open_game, open_lesson, pencil_in,
+  stars, stars_on_note, throw_at, throw_plan,
 }
 import ./rules/flight { Throw }
 import ./rules/lessons { Topic }
@@ -15,7 +16,7 @@ test "a delivered note is unfolded, and its stars outlast a reload" {
   wait(4.5s)
   expect tab.is_visible("Is it just me, or did this note copy the chalk?")
   expect tab.is_visible("Mina writes back") and tab.is_visible("Delivered with 0 misses.")
-  expect tab.count(css("dialog .earned")) == 3
+  expect stars_on_note(tab) == 3
   tab.click("Next lesson")
   expect title(tab) == "The Circle" and tab.is_focused(canvas()) and tab.count(css("dialog")) == 0
   tab.reload()
@@ -57,14 +58,14 @@ test "the third miss and the sixth each cost a star, but the best go is the one 
   tab = open_game()
   tab.store(:local, "report-card", `{"best":{"line":2,"circle":3}}`)
   choose_lesson(tab, 1)
-  for stars in [3, 3, 2, 2, 2, 1] {
+  for left in [3, 3, 2, 2, 2, 1] {
     miss_and_try_again(tab)
-    expect tab.count(css(".misses .earned")) == stars
+    expect stars(tab) == left
   }
 
   throw_at(tab, floor(11.0, 5.0), after: 1.1s)
   wait(4.5s)
-  expect tab.is_visible("Delivered with 6 misses.") and tab.count(css("dialog .earned")) == 1
+  expect tab.is_visible("Delivered with 6 misses.") and stars_on_note(tab) == 1
   tab.click("Play it again")
   expect title(tab) == "The Straight Line" and tab.is_visible("0 misses")
   tab.reload()
@@ -78,7 +79,7 @@ test "two tabs whose notes are in the air together both keep their stars" {
   choose_lesson(second, 2)
   throw_at(first, floor(11.0, 5.0), after: 1.1s)
   throw_at(second, floor(5.0, 5.0).toward(298.0), after: 700ms)
-  expect headline(first) == "It’s away…" and headline(second) == "It’s away…"
+  expect is_flying(first) and is_flying(second)
   wait(2.5s)
   first.reload()
   for tab in [first, second] { expect tab.texts(css(".total")) == ["6 of 36 stars"] }
@@ -102,8 +103,7 @@ test "a better go raises a lesson's stars, even once the whole term is won" {
 }
 
 test "a Space that's been held since the throw doesn't skip the note" {
-  tab = open_game()
-  player.point_at(tab, floor(11.0, 5.0))
+  tab = aim_at_mina()
   wait(1.5s)
   tab.press("space")
   tab.key_down("space")
@@ -118,7 +118,7 @@ test "a Space that's been held since the throw doesn't skip the note" {
 test "the last lesson's note rings the bell if every lesson is won, or leads to one that isn't" {
   set_time_limit(180s)
   is_term_won = each(true, false)
-  tab = player.open_lesson(12)
+  tab = open_lesson(12)
   give_one_star_each(tab, Topic.all[..11].filter(topic => is_term_won or topic.number() != 5))
   for plan in [
     Throw { thrower: 0, tick: 476, aim: 298 },

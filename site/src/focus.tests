@@ -1,8 +1,8 @@
 // Where Space and the arrows go after a mouse or a finger has been on the page.
 import test_tabs { BrowserTab, css, wait }
 import ./player {
-  canvas, floor, headline, let_go_after_two_seconds, open_lesson, pencil_in, point_at, stars, tally,
-  throw_at,
+  choose_lesson_by_key, floor, headline, is_flying, open_lesson, open_study, pencil_in, point_at,
+  stars, tally, throw_at, throw_plan, wait_for_landing,
 }
 import ./rules/flight { Throw }
 
@@ -15,16 +15,14 @@ fn slide_off(tab: BrowserTab) {
 
 test "after a double click on Ready, a held Space makes the relay's last throw" {
   set_time_limit(120s)
-  tab = open_lesson(4)
-  pencil_in(tab, :square, Throw { thrower: 0, tick: 348, aim: 180 })
-  tab.click("Ready")
-  let_go_after_two_seconds(tab)
+  tab = open_study(:square, 348, 180)
+  throw_plan(tab)
   pencil_in(tab, :square, Throw { thrower: 1, tick: 404, aim: 82 })
   tab.double_click("Ready")
   tab.key_down("space")
   wait(2s)
   tab.key_up("space")
-  while headline(tab) == "It’s away…" { wait(500ms) }
+  wait_for_landing(tab)
   expect tab.is_visible("Lesson 4") and headline(tab) == "Delivered!" and tally(tab) == "0 misses"
 }
 
@@ -37,7 +35,7 @@ test "after a double click on Try again, Space throws and doesn't peek" {
   tab.double_click("Try again")
   wait(1.5s)
   tab.press("space")
-  expect headline(tab) == "It’s away…" and stars(tab) == 3
+  expect is_flying(tab) and stars(tab) == 3
 }
 
 test "after a double click on Rub out or Peek, Space throws" {
@@ -48,7 +46,7 @@ test "after a double click on Rub out or Peek, Space throws" {
   tab.double_click(button)
   wait(1.5s)
   tab.press("space")
-  expect tab.is_visible("Lesson 4") and headline(tab) == "It’s away…"
+  expect tab.is_visible("Lesson 4") and is_flying(tab)
 }
 
 test "after sliding off Peek, Space throws and doesn't peek" {
@@ -59,7 +57,7 @@ test "after sliding off Peek, Space throws and doesn't peek" {
   slide_off(tab)
   wait(2s)
   tab.press("space")
-  expect headline(tab) == "It’s away…" and stars(tab) == 3
+  expect is_flying(tab) and stars(tab) == 3
 }
 
 test "after tabbing to Peek, Space peeks and throws nothing" {
@@ -93,7 +91,7 @@ fn make(tab: BrowserTab, press: Press, x: F64, y: F64) {
 
 // A study has the most controls. The wait is so that no press counts as half of a double one.
 fn study_afresh(tab: BrowserTab) {
-  tab.press_in(css(".slate:nth-of-type(4)"), "enter")
+  choose_lesson_by_key(tab, 4)
   tab.press("s")
   wait(600ms)
 }

@@ -1,7 +1,8 @@
 import test_tabs { BrowserTab, becomes_true, css, open_blank_tab, wait }
 import ./player {
-  ballpoint, blue_chalk, board, canvas, choose_lesson, color, floor, headline, looks_like,
-  open_game, point_at, throw_at,
+  aim_at_mina, ballpoint, blue_chalk, board, canvas, choose_lesson, choose_lesson_by_key, color,
+  desk_of, floor, headline, is_flying, looks_like, open_game, open_lesson, point_at, throw_at,
+  wait_for_landing,
 }
 import ./rules/lessons { Lesson, Topic }
 
@@ -10,7 +11,7 @@ with test_tabs
 test "a note that's thrown at Mina while the line is ruled flies straight to her" {
   tab = open_game()
   throw_at(tab, floor(11.0, 5.0), after: 1.5s)
-  expect player.aim(tab) == 13 and headline(tab) == "It’s away…"
+  expect player.aim(tab) == 13 and is_flying(tab)
   wait(2s)
   expect looks_like(color(tab, floor(5.9, 3.9)), ballpoint)
 
@@ -33,24 +34,21 @@ test "the dots show where a throw would go, but only while one can be made" {
 }
 
 test "from the fourth lesson on, the dots stop after four tiles" {
-  tab = open_game()
-  choose_lesson(tab, 4)
+  tab = open_lesson(4)
   point_at(tab, floor(2.0, 8.0))
   wait(1.2s)
   expect looks_like(color(tab, floor(2.0, 3.5)), ballpoint) and color(tab, floor(2.0, 5.5)).a == 0
 }
 
 test "the third lesson is the last whose dots show the whole flight" {
-  tab = open_game()
-  choose_lesson(tab, 3)
+  tab = open_lesson(3)
   point_at(tab, floor(12.0, 3.0))
   wait(1.7s)
   expect looks_like(color(tab, floor(10.9, 5.6)), ballpoint)
 }
 
 test "letting go in a gap of the dotted line costs nothing" {
-  tab = open_game()
-  choose_lesson(tab, 11)
+  tab = open_lesson(11)
   throw_at(tab, floor(5.0, 3.0), after: 1.4s)
   expect headline(tab) == "Not now!"
   wait(1.6s)
@@ -99,8 +97,7 @@ test "a click after a miss takes the note back, unless it comes too soon to be m
 }
 
 test "letting go outside the picture calls the throw off" {
-  tab = open_game()
-  point_at(tab, floor(11.0, 5.0))
+  tab = aim_at_mina()
   tab.pointer_down()
   wait(1.5s)
   point_at(tab, floor(18.0, 5.0))
@@ -121,7 +118,7 @@ test "a second finger neither aims nor throws, and a canceled touch doesn't thro
   tab.cancel_touch()
   expect player.aim(tab) == first_aim and headline(tab) == "Get the note to Mina"
   tab.tap(canvas())
-  expect headline(tab) == "It’s away…"
+  expect is_flying(tab)
 }
 
 test "the arrow keys aim and Space throws, but holding Space doesn't skip the miss" {
@@ -140,15 +137,14 @@ test "the arrow keys aim and Space throws, but holding Space doesn't skip the mi
   tab.click("Try again")
   wait(1.5s)
   tab.press("space")
-  expect headline(tab) == "It’s away…"
+  expect is_flying(tab)
 }
 
 test "after a miss, the flight is laid over the figure, and the figure under the flight" {
   set_time_limit(120s)
 
   // With 2.9 squares to go, the note flies 2.9 tiles right, and then snaps up toward Prudence.
-  tab = open_game()
-  choose_lesson(tab, 3)
+  tab = open_lesson(3)
   throw_at(tab, floor(12.0, 3.0), after: 2.7s)
   wait(3.5s)
   expect headline(tab) == "Prudence told on you"
@@ -166,14 +162,13 @@ test "the keys still work after a click on the panel's words" {
 }
 
 test "a relay's next throw can be wound up while the note is still in the air" {
-  tab = open_game()
-  choose_lesson(tab, 11)
+  tab = open_lesson(11)
   throw_at(tab, floor(5.0, 3.0), after: 2.6s)
   tab.pointer_down()
   wait(3.6s)
   expect headline(tab) == "Felix has it! On to Juno"
   tab.pointer_up()
-  expect headline(tab) == "It’s away…"
+  expect is_flying(tab)
 }
 
 test "changing lessons in mid-flight leaves nothing of the old throw" {
@@ -186,8 +181,7 @@ test "changing lessons in mid-flight leaves nothing of the old throw" {
 
 test "a throw that was wound up during a pass goes where you point from the catcher's desk" {
   // Juno is straight up the room from Felix, and at 63 degrees from your own desk.
-  tab = open_game()
-  choose_lesson(tab, 11)
+  tab = open_lesson(11)
   throw_at(tab, floor(5.0, 3.0), after: 2.6s)
   throw_at(tab, floor(5.0, 7.0), after: 3.3s)
   expect player.aim(tab) == 90
@@ -207,7 +201,7 @@ test "the aim stays on a resting pointer as the note starts from each lesson's d
   tab = open_game()
   point_at(tab, floor(9.5, 6.0))
   for topic in Topic.all {
-    tab.press_in(css(".slate:nth-of-type({topic.number()})"), "enter")
+    choose_lesson_by_key(tab, topic.number())
     expect is_aimed_at(tab, 9.5, 6.0, Lesson(topic), holder: 0)
   }
 }
@@ -215,12 +209,11 @@ test "the aim stays on a resting pointer as the note starts from each lesson's d
 test "the aim stays on a resting pointer as the note is caught, in every relay" {
   set_time_limit(120s)
   lesson = Lesson(each(Topic.all.filter(topic => Lesson(topic).answers.size > 1)))
-  (answer, desk) = (lesson.answers[0], lesson.room.friends[0].at.measured_in(1_000_000))
-  tab = open_game()
-  choose_lesson(tab, lesson.topic.number())
-  throw_at(tab, floor(desk.x, desk.y).toward(F64(answer.aim)), after: 100ms * (answer.tick / 12))
+  answer = lesson.answers[0]
+  tab = open_lesson(lesson.topic.number())
+  throw_at(tab, desk_of(lesson, 0).toward(F64(answer.aim)), after: 100ms * (answer.tick / 12))
   point_at(tab, floor(9.5, 6.0))
-  while headline(tab) == "It’s away…" { wait(500ms) }
+  wait_for_landing(tab)
   expect is_aimed_at(tab, 9.5, 6.0, lesson, holder: 1)
 
   // The keys go on from there.

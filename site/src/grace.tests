@@ -1,8 +1,8 @@
 // Letting go near enough to the pencil pin.
-import test_tabs { BrowserTab, css, wait }
+import test_tabs { BrowserTab, wait }
 import ./player {
-  Place, ballpoint, blue_chalk, board, canvas, chalk, choose_lesson, color, detail, floor, headline,
-  looks_like, open_game, point_at, reading, tally, under,
+  Place, ballpoint, blue_chalk, board, canvas, chalk, click_at, color, detail, floor, headline,
+  is_flying, looks_like, open_study, point_at, reading, stars_on_note, tally, throw_at, under,
 }
 import ./rules/flight { Throw, fly }
 import ./rules/lessons { Lesson, Topic }
@@ -12,31 +12,19 @@ with test_tabs
 const as_planned = "Just as you planned it."
 const unplanned = "Wherever the chalk goes, the note goes."
 
-fn study(lesson: Int, target: Place, after: Duration) -> BrowserTab {
-  tab = open_game()
-  choose_lesson(tab, lesson)
-  point_at(tab, target)
-  wait(after)
-  tab.press("s")
-  tab
-}
-
 // This plan just makes the square's corner, and a tenth of a second later it would hit the wall.
 fn study_pass_to_otto() -> BrowserTab {
-  tab = study(4, floor(0.5, 1.0), after: 2.9s)
-  expect reading(tab) == "2.90 s, 180°"
+  tab = open_study(:square, 348, 180)
   tab.click("Trace costs a sheet")
   expect tab.is_visible("Otto would catch it.")
   tab
 }
 
-fn click_after(tab: BrowserTab, delay: Duration) {
-  player.throw_at(tab, floor(0.5, 1.0), after: delay)
-}
+fn click_after(tab: BrowserTab, delay: Duration) { throw_at(tab, floor(0.5, 1.0), after: delay) }
 
 fn watch_flight(tab: BrowserTab, words: Str) {
-  expect headline(tab) == "It’s away…"
-  while headline(tab) == "It’s away…" {
+  expect is_flying(tab)
+  while is_flying(tab) {
     expect detail(tab) == words
     wait(300ms)
   }
@@ -88,8 +76,7 @@ test "two tenths late, the note copies the chalk from there, and hits the wall" 
 test "Space that's a tenth early makes an untraced plan's throw, but two tenths early doesn't" {
   set_time_limit(120s)
   delay = each(1.9s, 1.8s)
-  tab = study(10, floor(4.0, 2.0), after: 3s)
-  expect reading(tab) == "3.00 s, 333°"
+  tab = open_study(:loops, 360, 333)
   tab.click("Ready")
   tab.key_down("space")
   wait(delay)
@@ -99,7 +86,7 @@ test "Space that's a tenth early makes an untraced plan's throw, but two tenths 
     expect headline(tab) == "Delivered!" and tally(tab) == "0 misses"
     expect shows_trail(tab, path_to(13.3, 3.1, :loops, 360, 333))
     wait(1.5s)
-    expect tab.count(css("dialog .earned")) == 3
+    expect stars_on_note(tab) == 3
   } else {
     watch_flight(tab, unplanned)
     expect headline(tab) == "Prudence told on you"
@@ -108,8 +95,7 @@ test "Space that's a tenth early makes an untraced plan's throw, but two tenths 
 
 test "just before the chalk comes down, the note flies, and the chalk goes on from the pin" {
   set_time_limit(120s)
-  tab = study(1, floor(11.0, 5.0), after: 0s)
-  expect reading(tab) == "1.00 s, 13°"
+  tab = open_study(:line, 120, 13)
   tab.click("Ready")
   click_after(tab, 1.9s)
 
@@ -123,7 +109,7 @@ test "just before the chalk comes down, the note flies, and the chalk goes on fr
 
 test "sooner than that it's refused, and isn't thrown as the chalk passes the pin" {
   set_time_limit(120s)
-  tab = study(1, floor(11.0, 5.0), after: 0s)
+  tab = open_study(:line, 120, 13)
   tab.click("Ready")
   click_after(tab, 1.8s)
   for _ in 0..8 {
@@ -138,8 +124,7 @@ test "sooner than that it's refused, and isn't thrown as the chalk passes the pi
 
 test "a plan that misses is reviewed as if it were let go on the pencil pin" {
   set_time_limit(120s)
-  tab = study(4, floor(0.5, 1.0), after: 2s)
-  expect reading(tab) == "2.00 s, 180°"
+  tab = open_study(:square, 240, 180)
   tab.click("Ready")
   click_after(tab, 2.1s)
   watch_flight(tab, as_planned)
@@ -216,7 +201,7 @@ test "at sixty frames a second, the grace ends within a frame of a tenth of a se
   (delay, words) =
     each((1883ms, unplanned), (1900ms, as_planned), (2100ms, as_planned), (2117ms, unplanned))
 
-  tab = study(4, floor(0.5, 1.0), after: 2.9s)
+  tab = open_study(:square, 348, 180)
   tab.set_frame_rate(60)
   wait(100ms)
   tab.click("Ready")
@@ -228,7 +213,7 @@ test "advice that the grace would undo says to move the plan first, and then it 
   set_time_limit(120s)
   at_gold_pin = "Aim along the gold arrow, at 180°. Let go as the chalk reaches the gold pin."
   warning = "That’s near enough to count as the pencil pin, so first Study, and move your plan to the gold one."
-  tab = study(4, floor(0.5, 1.0), after: 3s)
+  tab = open_study(:square, 360, 180)
   tab.click("Ready")
   click_after(tab, 1.9s)
   watch_flight(tab, as_planned)
@@ -237,7 +222,7 @@ test "advice that the grace would undo says to move the plan first, and then it 
   expect detail(tab) == "{at_gold_pin} {warning}"
   tab.press("s")
   expect detail(tab) == at_gold_pin
-  player.click_at(tab, board(-3.0, 2.7))
+  click_at(tab, board(-3.0, 2.7))
   expect reading(tab) == "2.90 s, 180°"
   tab.click("Ready")
   expect detail(tab) == at_gold_pin

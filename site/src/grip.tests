@@ -1,7 +1,10 @@
 // Space and the pointer are two ways to hold the note, and these tests hold both to the same rules.
 import random
-import test_tabs { BrowserTab, css, wait }
-import ./player { choose_lesson, color, floor, headline, looks_like, open_game, point_at }
+import test_tabs { BrowserTab, wait }
+import ./player {
+  aim_at_mina, canvas, choose_lesson, choose_lesson_by_key, color, floor, headline, is_flying,
+  looks_like, open_game, point_at, wait_for_landing,
+}
 
 with test_tabs
 
@@ -13,17 +16,6 @@ fn press(tab: BrowserTab, control: Control) {
 
 fn release(tab: BrowserTab, control: Control) {
   if control == :space { tab.key_up("space") } else { tab.pointer_up() }
-}
-
-// This uses Enter, since Space and the pointer may both be held.
-fn start_lesson(tab: BrowserTab, number: Int) {
-  tab.press_in(css(".slate:nth-of-type({number})"), "enter")
-}
-
-fn aim_at_mina() -> BrowserTab {
-  tab = open_game()
-  point_at(tab, floor(11.0, 5.0))
-  tab
 }
 
 test "Space and the pointer, let go at the same aim and moment, make the same throw" {
@@ -45,7 +37,7 @@ test "Space and the pointer, let go at the same aim and moment, make the same th
 
   wait(moment)
   for (tab, control) in players { release(tab, control) }
-  while headline(pointed) == "It’s away…" { wait(200ms) }
+  wait_for_landing(pointed)
   expect keyed.is_visible("1 miss") and keyed.screen() == pointed.screen()
 }
 
@@ -83,9 +75,9 @@ table Interruption    | stops_space: Bool | stops_pointer: Bool {
 fn interrupt(tab: BrowserTab, held: Control, interruption: Interruption) {
   match interruption {
     :shift => tab.press("shift")
-    :other_control => if held == :space { tab.click(player.canvas()) } else { tab.press("space") }
+    :other_control => if held == :space { tab.click(canvas()) } else { tab.press("space") }
     :canceled_touch => {
-      tab.finger_down(player.canvas(), 600.0, 400.0)
+      tab.finger_down(canvas(), 600.0, 400.0)
       tab.cancel_touch()
     }
     :escape => tab.press("escape")
@@ -97,7 +89,7 @@ fn interrupt(tab: BrowserTab, held: Control, interruption: Interruption) {
       tab.press("escape")
     }
     :rules => tab.press_in("Rules", "enter")
-    :new_lesson => start_lesson(tab, 2)
+    :new_lesson => choose_lesson_by_key(tab, 2)
     :study => for key in ["s", "s"] { tab.press(key) }
     :focus_on_button => tab.press("tab")
     :focus_on_switch => tab.focus("Sound")
@@ -119,7 +111,7 @@ test "a release throws unless the hold was called off, and then it does nothing 
   if (if control == :space { interruption.stops_space } else { interruption.stops_pointer }) {
     expect tab.screen() == before
   } else {
-    expect headline(tab) == "It’s away…"
+    expect is_flying(tab)
   }
 }
 
@@ -130,8 +122,8 @@ test "a finger whose throw the rules called off doesn't press the button that's 
   button = tab.bounding_box("Got it")
   tab.press("escape")
   wait(1.1s)
-  room = tab.bounding_box(player.canvas())
-  tab.finger_down(player.canvas(), button.x + 20.0 - room.x, button.y + 20.0 - room.y)
+  room = tab.bounding_box(canvas())
+  tab.finger_down(canvas(), button.x + 20.0 - room.x, button.y + 20.0 - room.y)
   tab.press_in("Rules", "enter")
   tab.finger_up()
   expect tab.is_visible("Got it")
@@ -156,7 +148,7 @@ test "leaving the window calls a held throw off, every time" {
 
   press(tab, control)
   release(tab, control)
-  expect headline(tab) == "It’s away…"
+  expect is_flying(tab)
 }
 
 // To flip a control is to press it if it's up, and to release it if it's down.
@@ -177,10 +169,10 @@ test "in any order of presses, only the release of the one that took the note th
         release(tab, control)
         down.swap_remove(control)
         if holder == control {
-          expect headline(tab) == "It’s away…"
+          expect is_flying(tab)
           throwers.add(control)
           holder = none
-          start_lesson(tab, 1)
+          choose_lesson_by_key(tab, 1)
           wait(1.1s)
         }
       }

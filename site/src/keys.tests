@@ -1,5 +1,7 @@
 import test_tabs { css, wait }
-import ./player { choose_lesson, floor, headline, open_game, point_at, throw_at }
+import ./player {
+  aim_at_mina, floor, headline, is_flying, open_game, open_lesson, point_at, stars, throw_at,
+}
 
 test "Space throws while Shift is still held for a fine aim" with test_tabs {
   tab = open_game()
@@ -8,7 +10,7 @@ test "Space throws while Shift is still held for a fine aim" with test_tabs {
   wait(1.5s)
   tab.press("space")
   tab.key_up("shift")
-  expect player.aim(tab) == 46 and headline(tab) == "It’s away…"
+  expect player.aim(tab) == 46 and is_flying(tab)
 }
 
 test "every key of the game makes the same kind of move with Shift held" {
@@ -26,8 +28,7 @@ test "every key of the game makes the same kind of move with Shift held" {
 
 test "a held Space throws as it comes up, whatever Shift and its repeats do" with test_tabs {
   set_time_limit(120s)
-  tab = open_game()
-  choose_lesson(tab, 3)
+  tab = open_lesson(3)
   point_at(tab, floor(12.0, 3.0))
   wait(1.1s)
   tab.key_down("space")
@@ -44,8 +45,7 @@ test "a held Space throws as it comes up, whatever Shift and its repeats do" wit
 test "Space gets a relay's next throw ready in mid-flight, and a click can't take it"
     with test_tabs {
   set_time_limit(120s)
-  tab = open_game()
-  choose_lesson(tab, 11)
+  tab = open_lesson(11)
   throw_at(tab, floor(5.0, 3.0), after: 2.6s)
   wait(300ms)
   tab.key_down("space")
@@ -61,8 +61,7 @@ test "Space gets a relay's next throw ready in mid-flight, and a click can't tak
 
 test "Escape calls a held Space off, and a fresh tap throws" with test_tabs {
   set_time_limit(120s)
-  tab = open_game()
-  point_at(tab, floor(11.0, 5.0))
+  tab = aim_at_mina()
   wait(1.5s)
   tab.key_down("space")
   wait(300ms)
@@ -87,7 +86,7 @@ test "a Space that goes down with nothing focused throws, unless the focus then 
   tab.press(key)
   tab.key_repeat("space")
   tab.key_up("space")
-  expect headline(tab) == outcome and tab.count(css(".misses .earned")) == 3
+  expect headline(tab) == outcome and stars(tab) == 3
 }
 
 test "a Space that goes down on a button still presses it, however long it's held" with test_tabs {

@@ -1,9 +1,10 @@
 import test_tabs { css, wait }
-import ./player { board, choose_lesson, color, floor, headline, looks_like, open_game, throw_at }
+import ./player {
+  board, canvas, choose_lesson, color, floor, gold, headline, is_flying, looks_like, open_game,
+  open_lesson, stars, stars_on_note, throw_at,
+}
 
 with test_tabs
-
-const gold = 0xffc933
 
 test "a note that's thrown too late drops, and the advice delivers it" {
   set_time_limit(120s)
@@ -25,15 +26,14 @@ test "a note that's thrown too late drops, and the advice delivers it" {
 
 test "a peek shows each throw of a relay, and costs a star" {
   set_time_limit(120s)
-  tab = open_game()
-  choose_lesson(tab, 12)
+  tab = open_lesson(12)
   tab.click("Peek")
   expect tab.has_text(css(".commentary p"), "at 298°")
   wait(200ms)
   expect looks_like(color(tab, floor(3.29, 2.57)), gold)
   throw_at(tab, floor(3.88, 1.47), after: 3.8s)
   wait(3.5s)
-  expect headline(tab) == "It’s away…"
+  expect is_flying(tab)
   wait(1s)
   expect headline(tab) == "Mina has it! On to Prudence"
   expect tab.has_text(css(".commentary p"), "at 260°")
@@ -42,7 +42,7 @@ test "a peek shows each throw of a relay, and costs a star" {
   throw_at(tab, floor(7.13, 2.08), after: 6.2s)
   wait(6s)
   expect tab.is_visible("Delivered with 0 misses and a peek at the answer.")
-  expect tab.is_visible("Prudence writes back") and tab.count(css("dialog .earned")) == 2
+  expect tab.is_visible("Prudence writes back") and stars_on_note(tab) == 2
   tab.press("escape")
   expect tab.is_visible("Lesson 12, The Heart, 2 stars") and tab.is_visible("2 of 36 stars")
 }
@@ -50,12 +50,12 @@ test "a peek shows each throw of a relay, and costs a star" {
 test "slow chalk takes twice as long to touch the board, and is remembered" {
   tab = open_game()
   tab.click("Slow chalk")
-  expect tab.is_focused(player.canvas())
+  expect tab.is_focused(canvas())
   tab.reload()
   throw_at(tab, floor(11.0, 5.0), after: 1.7s)
   expect headline(tab) == "Not now!"
   throw_at(tab, floor(11.0, 5.0), after: 500ms)
-  expect headline(tab) == "It’s away…"
+  expect is_flying(tab)
 }
 
 test "turning the sound off is remembered, and leaves the chalk's speed alone" {
@@ -80,7 +80,7 @@ test "a switch flips at every press, and only a click sends the focus back to th
 
     wait(100ms)
     expect tab.is_checked(switch) != was_on
-    expect if way == "key" { tab.is_focused(switch) } else { tab.is_focused(player.canvas()) }
+    expect if way == "key" { tab.is_focused(switch) } else { tab.is_focused(canvas()) }
   }
 }
 
@@ -90,7 +90,7 @@ test "the class waits while the rules are read" {
   tab.click("Rules")
   wait(1s)
   tab.click("Got it")
-  expect headline(tab) == "It’s away…" and tab.is_focused(player.canvas())
+  expect is_flying(tab) and tab.is_focused(canvas())
   wait(1s)
   expect headline(tab) == "It hit the wall"
 }
@@ -120,7 +120,7 @@ test "nothing happens behind the rules at any stage of a throw, even when a fing
   tab = open_game()
   wait(1.1s)
   if flown > 0s { throw_at(tab, target, after: 0s) }
-  tab.finger_down(player.canvas(), 600.0, 400.0)
+  tab.finger_down(canvas(), 600.0, 400.0)
   wait(flown)
   expect headline(tab) == stage
   tab.press_in("Rules", "enter")
@@ -140,7 +140,7 @@ test "a double click on Got it doesn't throw the note, though the classroom is u
 
   // A press that's made at once still counts, if it's held.
   throw_at(tab, floor(11.0, 5.0), after: 600ms)
-  expect headline(tab) == "It’s away…"
+  expect is_flying(tab)
 }
 
 test "starting a lesson again is a clean go, with no misses, peek, arrow or pin" {
@@ -153,10 +153,10 @@ test "starting a lesson again is a clean go, with no misses, peek, arrow or pin"
   wait(800ms)
   tab.click("Peek")
   wait(200ms)
-  expect tab.is_visible("1 miss") and tab.count(css(".misses .earned")) == 2
+  expect tab.is_visible("1 miss") and stars(tab) == 2
   expect advice.all(place => looks_like(color(tab, place), gold))
   choose_lesson(tab, 1)
   wait(200ms)
-  expect tab.is_visible("0 misses") and tab.count(css(".misses .earned")) == 3
+  expect tab.is_visible("0 misses") and stars(tab) == 3
   expect not advice.any(place => looks_like(color(tab, place), gold))
 }

@@ -8,6 +8,7 @@ pub const chalk = 0xfbfff8
 pub const blue_chalk = 0x7fc4ff
 pub const ballpoint = 0x2f55d4
 pub const gold = 0xffc933
+pub const berry = 0xdc3568
 pub const graphite = 0x5b6070
 
 pub fn canvas() -> Text { css("#classroom") }
@@ -23,6 +24,20 @@ pub fn open_lesson(number: Int, width: Int = 1366, height: Int = 768) -> Browser
   tab = open_game()
   tab.resize(width, height)
   choose_lesson(tab, number)
+  tab
+}
+
+// Opens lesson 1, with the pointer on the friend who's to have the note.
+pub fn aim_at_mina() -> BrowserTab {
+  tab = open_game()
+  point_at(tab, floor(11.0, 5.0))
+  tab
+}
+
+// Opens a lesson, and stays in the study of a plan for its first desk.
+pub fn open_study(topic: Topic, tick: Size, aim: Int) -> BrowserTab {
+  tab = open_lesson(topic.number())
+  pencil_in(tab, topic, Throw { thrower: 0, tick, aim })
   tab
 }
 
@@ -43,10 +58,17 @@ pub fn Place.toward(self, degrees: F64, tiles: F64 = 2.0) -> Place {
   Place { x: @x + 60.0 * tiles * angle.cos(), y: @y - 60.0 * tiles * angle.sin() }
 }
 
+pub fn desk_of(lesson: Lesson, friend: Int) -> Place { under(lesson.room.friends[friend].at) }
+
 pub fn scale(tab: BrowserTab) -> F64 { tab.bounding_box(canvas()).width / 1008.0 }
 
 pub fn choose_lesson(tab: BrowserTab, number: Int) {
   tab.click(css(".slate:nth-of-type({number})"))
+}
+
+// This leaves the pointer where it is, and works while it or Space is held.
+pub fn choose_lesson_by_key(tab: BrowserTab, number: Int) {
+  tab.press_in(css(".slate:nth-of-type({number})"), "enter")
 }
 
 pub fn point_at(tab: BrowserTab, place: Place) {
@@ -74,20 +96,28 @@ pub fn tally(tab: BrowserTab) -> Text { tab.texts(css(".misses > :last-child")).
 
 pub fn stars(tab: BrowserTab) -> Int { tab.count(css(".misses .earned")) }
 
+pub fn stars_on_note(tab: BrowserTab) -> Int { tab.count(css("dialog .earned")) }
+
+pub fn is_flying(tab: BrowserTab) -> Bool { headline(tab) == "It’s away…" }
+
+pub fn wait_for_landing(tab: BrowserTab) {
+  while is_flying(tab) { wait(500ms) }
+}
+
 // Starts a study, and picks the plan on the board and the floor.
 pub fn pencil_in(tab: BrowserTab, topic: Topic, plan: Throw) {
   lesson = Lesson(topic)
   moment = lesson.figure.marks[plan.tick].at.measured_in(1000)
   tab.press("s")
   click_at(tab, board(moment.x, moment.y))
-  click_at(tab, under(lesson.room.friends[plan.thrower].at).toward(F64(plan.aim)))
+  click_at(tab, desk_of(lesson, plan.thrower).toward(F64(plan.aim)))
   expect reading(tab) == "{(F64(plan.tick) / 120.0).to_fixed(2)} s, {plan.aim}°"
 }
 
 pub fn let_go_after_two_seconds(tab: BrowserTab) {
   wait(2s)
   tab.press("space")
-  while headline(tab) == "It’s away…" { wait(500ms) }
+  wait_for_landing(tab)
 }
 
 pub fn throw_plan(tab: BrowserTab) {

@@ -1,7 +1,9 @@
 // When the page scrolls by itself, and when it mustn't.
 import test_tabs { BoundingBox, BrowserTab, css, wait }
-import ./player { Place, board, canvas, click_at, floor, headline, open_lesson, reading, scale }
-import ./rules/flight { Throw }
+import ./player {
+  Place, board, canvas, click_at, detail, floor, headline, open_lesson, open_study, reading, scale,
+  tally, throw_plan,
+}
 
 with test_tabs
 
@@ -52,7 +54,7 @@ test "on a scrolled phone, the step buttons stay under the finger" {
   tap_twice(tab, "1° clockwise")
   tap_twice(tab, "Trace costs a sheet")
   expect reading(tab) == "4.10 s, 178°" and scrolled(tab) == swiped
-  expect player.tally(tab) == "0 misses, 1 sheet"
+  expect tally(tab) == "0 misses, 1 sheet"
   tab.tap("Ready")
   expect is_in_view(tab.bounding_box(canvas()), 664)
 }
@@ -87,7 +89,7 @@ test "no control that works on the spot scrolls the page, or moves the step butt
     expect (scrolled(tab), tab.bounding_box(css(".planner"))) == before
   }
 
-  expect player.tally(tab) == "0 misses, 1 sheet"
+  expect tally(tab) == "0 misses, 1 sheet"
 }
 
 test "a study brings its controls into view, and every way back to class brings the classroom" {
@@ -113,10 +115,8 @@ test "a study brings its controls into view, and every way back to class brings 
 
 test "the step buttons stay put when a step takes the advice away, wherever the words wrap" {
   set_time_limit(5m)
-  tab = open_lesson(1)
-  player.pencil_in(tab, :line, Throw { thrower: 0, tick: 120, aim: 21 })
-  tab.click("Ready")
-  player.let_go_after_two_seconds(tab)
+  tab = open_study(:line, 120, 21)
+  throw_plan(tab)
   tab.press("s")
   tab.press("up")
 
@@ -124,9 +124,9 @@ test "the step buttons stay put when a step takes the advice away, wherever the 
   for height in 310..=440 by 8 {
     tab.resize(440, height)
     before = tab.bounding_box(css(".planner"))
-    expect player.detail(tab).starts_with("Aim along the gold arrow")
+    expect detail(tab).starts_with("Aim along the gold arrow")
     tab.press("up")
-    expect player.detail(tab).starts_with("The class is stopped")
+    expect detail(tab).starts_with("The class is stopped")
     expect tab.bounding_box(css(".planner")) == before
     tab.press("down")
   }

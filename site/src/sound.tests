@@ -1,5 +1,5 @@
 import test_tabs { wait }
-import ./player { choose_lesson, floor, headline, open_game, point_at, throw_at }
+import ./player { floor, headline, is_flying, open_game, open_lesson, point_at, throw_at }
 
 shared type FakeSpeaker { heard: List<List<F64>> = [] }
 
@@ -27,7 +27,7 @@ test "a delivery and a miss each have their own tune, which is heard just when S
   tab = open_game()
   if not has_sound { tab.click("Sound") }
   throw_at(tab, target, after: 2s)
-  while headline(tab) == "It’s away…" {
+  while is_flying(tab) {
     expect Speaker.heard == if has_sound { [throw] } else { [] }
     wait(100ms)
   }
@@ -38,8 +38,7 @@ test "a delivery and a miss each have their own tune, which is heard just when S
 
 test "Space's throw, a pass and the chalk are heard too, until Sound is turned off" {
   set_time_limit(120s)
-  tab = open_game()
-  choose_lesson(tab, 11)
+  tab = open_lesson(11)
   point_at(tab, floor(5.0, 3.0))
   wait(2.6s)
   tab.press("space")

@@ -1,19 +1,14 @@
 import test_tabs { BrowserTab, css, wait }
 import ./player {
-  Place, ballpoint, board, canvas, chalk, choose_lesson, click_at, color, floor, headline,
-  looks_like, open_game, point_at, press_times, reading, shows_pencil_pin, tally, throw_at,
+  Place, aim_at_mina, ballpoint, board, canvas, chalk, click_at, color, floor, gold, headline,
+  is_flying, looks_like, open_game, open_lesson, point_at, press_times, reading, scale,
+  shows_pencil_pin, stars, tally, throw_at, under,
 }
 import ./rules/figure { Figure }
 import ./rules/flight { Throw, fly }
 import ./rules/lessons { Lesson }
 
 with test_tabs
-
-fn aim_at_mina() -> BrowserTab {
-  tab = open_game()
-  point_at(tab, floor(11.0, 5.0))
-  tab
-}
 
 test "S calls off a held throw, and does nothing in flight or after delivery" {
   set_time_limit(120s)
@@ -32,7 +27,7 @@ test "S calls off a held throw, and does nothing in flight or after delivery" {
   tab.press("space")
   wait(1s)
   tab.press("s")
-  expect headline(tab) == "It’s away…" and reading(tab) == ""
+  expect is_flying(tab) and reading(tab) == ""
   wait(2s)
   tab.press("s")
   expect headline(tab) == "Delivered!" and reading(tab) == "" and tally(tab) == "0 misses"
@@ -40,15 +35,14 @@ test "S calls off a held throw, and does nothing in flight or after delivery" {
 
 test "S in flight doesn't call off the next throw of a relay" {
   set_time_limit(120s)
-  tab = open_game()
-  choose_lesson(tab, 11)
+  tab = open_lesson(11)
   throw_at(tab, floor(5.0, 3.0), after: 2.6s)
   tab.pointer_down()
   tab.press("s")
   wait(3.6s)
   expect headline(tab) == "Felix has it! On to Juno"
   tab.pointer_up()
-  expect headline(tab) == "It’s away…"
+  expect is_flying(tab)
 }
 
 test "every way out of a study resumes two seconds before the plan, with the aim held to it" {
@@ -94,9 +88,9 @@ test "after a miss, a study starts from it, and a peek doesn't end the study" {
   expect reading(tab) == "1.50 s, 180°" and tally(tab) == "1 miss"
   tab.click("Peek")
   wait(200ms)
-  expect reading(tab) == "1.50 s, 180°" and tab.count(css(".misses .earned")) == 2
+  expect reading(tab) == "1.50 s, 180°" and stars(tab) == 2
   expect tab.has_text(css(".commentary"), "Aim along the gold arrow, at 13°.")
-  expect looks_like(color(tab, board(-4.61, -0.92)), player.gold)
+  expect looks_like(color(tab, board(-4.61, -0.92)), gold)
 }
 
 test "a study's keys work with the focus on a button, and a held S acts once" {
@@ -133,13 +127,12 @@ test "a Space that goes down in a study doesn't throw once it's over" {
   tab.key_up("space")
   expect headline(tab) == "Get the note to Mina"
   tab.press("space")
-  expect headline(tab) == "It’s away…"
+  expect is_flying(tab)
 }
 
 test "a study stands still whatever the pointer and Space do, until the floor is clicked" {
   set_time_limit(120s)
-  tab = open_game()
-  choose_lesson(tab, 10)
+  tab = open_lesson(10)
   point_at(tab, floor(8.0, 2.0))
   wait(3s)
   tab.press("s")
@@ -153,7 +146,7 @@ test "a study stands still whatever the pointer and Space do, until the floor is
   lesson = Lesson(:loops)
   expect is_chalked(tab, lesson.figure, 320) and not is_chalked(tab, lesson.figure, 560)
   path = fly(lesson.figure, lesson.room, Throw { thrower: 0, tick: 360, aim: 351 }).path
-  dots = [80, 120, 160, 200].map(flown => color(tab, player.under(path[flown])))
+  dots = [80, 120, 160, 200].map(flown => color(tab, under(path[flown])))
   expect dots.map(dot => looks_like(dot, ballpoint)) == [true, true, false, false]
   click_at(tab, floor(6.0, 3.0))
   expect reading(tab) == "3.00 s, 0°" and tally(tab) == "0 misses"
@@ -166,8 +159,7 @@ fn is_chalked(tab: BrowserTab, figure: Figure, tick: Int) -> Bool {
 
 test "the board picks a corner, the earlier in a tie, and the keys step from there" {
   set_time_limit(120s)
-  tab = open_game()
-  choose_lesson(tab, 3)
+  tab = open_lesson(3)
   point_at(tab, floor(12.0, 3.0))
   wait(500ms)
   tab.click("Study")
@@ -188,8 +180,7 @@ test "the board picks a corner, the earlier in a tie, and the keys step from the
 
 test "the plan keeps out of the dotted line's gaps, and stops at its end" {
   set_time_limit(120s)
-  tab = open_game()
-  choose_lesson(tab, 11)
+  tab = open_lesson(11)
   tab.press("s")
   click_at(tab, board(-10.3, -2.0))
   expect_plan(tab, "1.17 s", board(-10.5, -2.0))
@@ -234,7 +225,7 @@ test "a finger can drag the plan and step it, and a second finger does nothing" 
   set_time_limit(120s)
   tab = aim_at_mina()
   tab.tap("Study")
-  zoom = player.scale(tab)
+  zoom = scale(tab)
   (start, middle, ahead) = (board(-8.0, -1.6), board(0.0, 0.0), floor(9.0, 3.0))
   tab.finger_down(canvas(), start.x * zoom, start.y * zoom)
   tab.finger_down(canvas(), ahead.x * zoom, ahead.y * zoom, finger: 2)
@@ -266,14 +257,12 @@ test "a double click on Got it leaves the plan alone, though the classroom is un
 test "on a phone either way up, the whole board and every control of a study are in view" {
   set_time_limit(120s)
   (width, height) = each((390, 844), (390, 664), (844, 390))
-  tab = open_game()
-  tab.resize(width, height)
-  choose_lesson(tab, 11)
+  tab = open_lesson(11, width, height)
   tab.tap("Study")
   for _ in 0..2 {
     wait(600ms)
     room = tab.bounding_box(canvas())
-    expect room.y + board(0.0, 4.0).y * player.scale(tab) >= 0.0
+    expect room.y + board(0.0, 4.0).y * scale(tab) >= 0.0
     expect room.y + room.height <= F64(height)
       and not tab.overflows_horizontally(css(".commentary"))
     for box in tab.bounding_boxes(css(".commentary :is(button, output, strong)")) {
@@ -288,9 +277,7 @@ test "on a phone either way up, the whole board and every control of a study are
 
 test "a double click on any of a study's buttons acts once, and costs no more than it says" {
   set_time_limit(120s)
-  tab = open_game()
-  tab.resize(each(390, 1280), 800)
-  choose_lesson(tab, 4)
+  tab = open_lesson(4, width: each(390, 1280), height: 800)
   for (button, is_studying) in [
     ("Study", true), ("Ready", false), ("Study", true), ("Rub out", false),
   ] {

@@ -2,9 +2,9 @@
 import test_tabs { BrowserTab, css, wait }
 import ./picture/measuring { place_of_count }
 import ./player {
-  Place, board, choose_lesson, click_at, color, count_at, floor, gold, graphite, headline,
-  let_go_after_two_seconds, looks_like, open_game, point_at, press_times, reading, shows_pencil_pin,
-  stars, tally, throw_at, under,
+  berry, board, choose_lesson, click_at, color, count_at, floor, gold, graphite, headline,
+  looks_like, open_lesson, point_at, press_times, reading, shows_pencil_pin, stars, stars_on_note,
+  tally, throw_at, throw_plan, under, wait_for_landing,
 }
 import ./rules/flight { Throw, fly }
 import ./rules/lessons { Lesson, Topic }
@@ -13,7 +13,6 @@ with test_tabs
 
 const trace_button = "Trace costs a sheet"
 const green = 0x17956f
-const berry = 0xdc3568
 
 fn forecast(tab: BrowserTab) -> Text { tab.texts(css(".tracing-paper strong")).join("") }
 
@@ -28,8 +27,7 @@ test "a tracing follows the plan round Prudence, and the throw is then made by h
   set_time_limit(180s)
   (first, turned) =
     (Throw { thrower: 0, tick: 360, aim: 351 }, Throw { thrower: 0, tick: 378, aim: 334 })
-  tab = open_game()
-  choose_lesson(tab, 10)
+  tab = open_lesson(10)
   point_at(tab, floor(8.0, 2.0))
   wait(3s)
   tab.press("s")
@@ -59,17 +57,15 @@ test "a tracing follows the plan round Prudence, and the throw is then made by h
 
   tab.pointer_up()
   expect player.aim(tab) == 334
-  while headline(tab) == "It’s away…" { wait(500ms) }
+  wait_for_landing(tab)
   wait(1.5s)
-  expect tab.is_visible("Delivered with 0 misses, 1 sheet.")
-    and tab.count(css("dialog .earned")) == 3
+  expect tab.is_visible("Delivered with 0 misses, 1 sheet.") and stars_on_note(tab) == 3
 }
 
 test "a miss is studied and traced, and the sheet lasts until the lesson starts again" {
   set_time_limit(180s)
   (missed_at, advised_at) = (board(-3.0, 0.0), board(-3.0, 2.55))
-  tab = open_game()
-  choose_lesson(tab, 4)
+  tab = open_lesson(4)
   throw_at(tab, floor(0.5, 1.0), after: 2s)
   wait(800ms)
   expect headline(tab) == "It hit the wall"
@@ -84,8 +80,7 @@ test "a miss is studied and traced, and the sheet lasts until the lesson starts 
   expect reading(tab) == "2.85 s, 180°" and forecast(tab) == "Otto would catch it."
   expect looks_like(color(tab, advised_at), gold) and shows_pencil_pin(tab, advised_at)
   press_times(tab, "down", 17)
-  tab.click("Ready")
-  let_go_after_two_seconds(tab)
+  throw_plan(tab)
   expect headline(tab) == "It hit the wall"
     and tally(tab) == "2 misses, 1 sheet"
     and stars(tab) == 2
@@ -108,15 +103,13 @@ test "a miss is studied and traced, and the sheet lasts until the lesson starts 
 test "in a relay, each desk has its own plan and its own sheet, through a pass back" {
   set_time_limit(180s)
   first_pin = board(-7.55, -2.0)
-  tab = open_game()
-  choose_lesson(tab, 11)
+  tab = open_lesson(11)
   expect headline(tab) == "Get the note to Mina, by way of Felix"
   point_at(tab, floor(5.0, 3.0))
   wait(2.6s)
   tab.press("s")
   tab.click(trace_button)
-  tab.click("Ready")
-  let_go_after_two_seconds(tab)
+  throw_plan(tab)
   expect headline(tab) == "Felix has it! On to Juno" and not shows_pencil_pin(tab, first_pin)
   point_at(tab, floor(5.0, 7.0))
   expect player.aim(tab) == 90 and tab.count(css(".held")) == 0
@@ -126,8 +119,7 @@ test "in a relay, each desk has its own plan and its own sheet, through a pass b
   expect reading(tab) == "6.00 s, 214°" and forecast(tab) == ""
   tab.click(trace_button)
   expect forecast(tab) == "You would catch it." and tally(tab) == "0 misses, 2 sheets"
-  tab.click("Ready")
-  let_go_after_two_seconds(tab)
+  throw_plan(tab)
   expect player.aim(tab) == 34 and shows_pencil_pin(tab, first_pin)
   expect tab.is_visible("The aim is held to your plan: 2.60 s, 34°.")
   tab.press("s")

@@ -1,5 +1,7 @@
 import test_tabs { BrowserTab, css, wait }
-import ../player { Place, backdrop, board, chalk, choose_lesson, color, looks_like, open_game }
+import ../player {
+  Place, backdrop, board, chalk, choose_lesson, color, looks_like, open_game, open_lesson,
+}
 import ../rules/lessons { Topic, figure_of }
 
 with test_tabs
@@ -19,8 +21,7 @@ fn is_sketched(tab: BrowserTab, place: Place) -> Bool { 30 < color(tab, place).a
 
 test "the dotted line keeps its gaps, when it's sketched and when it's chalked in" {
   set_time_limit(120s)
-  tab = open_game()
-  choose_lesson(tab, 11)
+  tab = open_lesson(11)
   wait(200ms)
   for (x, y) in dashes { expect is_sketched(tab, board(x, y)) }
   for (x, y) in gaps { expect color(tab, board(x, y)).a == 0 }

@@ -1,7 +1,7 @@
 import test_tabs { BrowserTab, wait }
 import ../player {
-  Place, ballpoint, blue_chalk, board, chalk, choose_lesson, color, floor, headline, looks_like,
-  open_game, point_at, throw_at,
+  Place, ballpoint, blue_chalk, board, chalk, color, floor, headline, is_flying, looks_like,
+  open_lesson, point_at, throw_at,
 }
 
 with test_tabs
@@ -21,8 +21,7 @@ fn round_the_circle(tiles: F64) -> (Place, F64) {
 }
 
 test "while she rounds the circle, the note is seen to curl, with its trail behind it" {
-  tab = open_game()
-  choose_lesson(tab, 2)
+  tab = open_lesson(2)
   throw_at(tab, floor(5.0, 5.0).toward(298.0), after: 1.5s)
   for tiles in [1.5, 3.0, 4.5, 6.0] {
     wait(500ms)
@@ -34,8 +33,7 @@ test "while she rounds the circle, the note is seen to curl, with its trail behi
 }
 
 test "the dots curl just as the note would, and the piece they borrow is tinted on the board" {
-  tab = open_game()
-  choose_lesson(tab, 2)
+  tab = open_lesson(2)
   point_at(tab, floor(5.0, 5.0).toward(298.0))
   wait(1.5s)
   for tiles in 2..=6 {
@@ -51,8 +49,7 @@ test "the dots curl just as the note would, and the piece they borrow is tinted 
 
 test "the note is seen to snap sideways just as the chalk turns the triangle's corner" {
   // The chalk has 5.9 squares to go to the corner at (4, -3), and covers three in a second.
-  tab = open_game()
-  choose_lesson(tab, 3)
+  tab = open_lesson(3)
   throw_at(tab, floor(12.0, 3.0), after: 1.7s)
   wait(1.8s)
   expect shows_note(tab, floor(10.4, 3.0), 0.0)
@@ -66,11 +63,10 @@ test "the note is seen to snap sideways just as the chalk turns the triangle's c
 
 test "at a gap in the dotted line, the note drops where it is, and stays there" {
   // There are 3.25 squares left of the first long dash.
-  tab = open_game()
-  choose_lesson(tab, 11)
+  tab = open_lesson(11)
   throw_at(tab, floor(9.0, 1.0), after: 2.7s)
   wait(1s)
-  expect headline(tab) == "It’s away…" and shows_note(tab, floor(5.0, 1.0), 0.0)
+  expect is_flying(tab) and shows_note(tab, floor(5.0, 1.0), 0.0)
   wait(100ms)
   expect headline(tab) == "The chalk lifted"
 

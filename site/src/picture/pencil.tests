@@ -1,6 +1,6 @@
 import test_tabs { wait }
 import ../player {
-  Place, board, count_at, reading, click_at, color, floor, gold, headline, looks_like, open_game,
+  ballpoint, board, click_at, color, count_at, floor, gold, headline, looks_like, open_game,
   point_at, shows_pencil_arrow, shows_pencil_pin,
 }
 import ./measuring { place_of_count }
@@ -62,13 +62,13 @@ test "slow chalk doubles the count, nothing is thrown by itself, and Rub out cle
     expect count_at(tab, beside_pin) == count
     wait(800ms)
     expect count_at(tab, beside_pin) == count
-    expect not looks_like(color(tab, floor(2.0, 3.0).toward(13.0, tiles: 5.0)), player.ballpoint)
+    expect not looks_like(color(tab, floor(2.0, 3.0).toward(13.0, tiles: 5.0)), ballpoint)
     wait(100ms)
   }
 
   // The dots appear as the chalk comes down.
   wait(100ms)
-  expect looks_like(color(tab, desk.toward(13.0, tiles: 5.0)), player.ballpoint)
+  expect looks_like(color(tab, desk.toward(13.0, tiles: 5.0)), ballpoint)
   expect count_at(tab, beside_pin) == 0 and headline(tab) == "Get the note to Mina"
   expect shows_pencil_pin(tab, pin) and shows_pencil_arrow(tab, desk, 13.0)
   tab.click("Rub out")

@@ -1,7 +1,7 @@
-import test_tabs { BrowserTab, wait }
+import test_tabs { BrowserTab, TestColor, css, wait }
 import ../player {
-  ballpoint, blue_chalk, board, chalk, choose_lesson, color, floor, headline, looks_like, open_game,
-  throw_at,
+  Place, ballpoint, berry, blue_chalk, board, chalk, color, desk_of, floor, headline, looks_like,
+  open_lesson, throw_at, wait_for_landing,
 }
 import ../rules/flight { Throw, fly }
 import ../rules/geometry { Aim }
@@ -28,7 +28,7 @@ fn is_traced(tab: BrowserTab, x: F64, y: F64) -> Bool {
 }
 
 fn is_crossed(tab: BrowserTab, x: F64, y: F64) -> Bool {
-  looks_like(color(tab, board(x, y)), 0xdc3568)
+  looks_like(color(tab, board(x, y)), berry)
 }
 
 table Circle | radius: F64 | is_pink: Bool {
@@ -56,8 +56,7 @@ test "a tattletale's miss is traced round the corner, up to her reach on the boa
   set_time_limit(120s)
 
   // The chalk is at (1.1, -3) and heading the same way as the note, so the room isn't turned.
-  tab = open_game()
-  choose_lesson(tab, 3)
+  tab = open_lesson(3)
   throw_at(tab, floor(12.0, 3.0), after: 2.7s)
   wait(3.5s)
   expect headline(tab) == "Prudence told on you"
@@ -72,8 +71,7 @@ test "a table's miss is traced with the room turned to match, until you try agai
   set_time_limit(120s)
 
   // The chalk is going up through (-3, 0) as the note goes right, so the room turns a quarter left.
-  tab = open_game()
-  choose_lesson(tab, 4)
+  tab = open_lesson(4)
   throw_at(tab, floor(8.0, 1.0), after: 2s)
   wait(3s)
   expect headline(tab) == "Straight into the fishbowl"
@@ -92,8 +90,7 @@ test "a note that hits the wall is traced round the circle" with test_tabs {
   set_time_limit(120s)
 
   // The note curls round (2.75, 2.32) to the left wall, as the chalk goes from 205 degrees to 296.
-  tab = open_game()
-  choose_lesson(tab, 2)
+  tab = open_lesson(2)
   throw_at(tab, floor(5.0, 5.0).toward(140.0), after: 1.5s)
   wait(4s)
   expect headline(tab) == "It hit the wall"
@@ -115,8 +112,7 @@ test "a dropped note is traced to the end of its dash, and no further" with test
   set_time_limit(120s)
 
   // The desk at (2, 1) lies on (-7.25, -2), and the dash ends at -4.
-  tab = open_game()
-  choose_lesson(tab, 11)
+  tab = open_lesson(11)
   throw_at(tab, floor(9.0, 1.0), after: 2.7s)
   wait(3.2s)
   expect headline(tab) == "The chalk lifted"
@@ -132,9 +128,8 @@ test "a dropped note is traced to the end of its dash, and no further" with test
 
 test "a friend's miss is traced from their desk, and at once if motion is reduced" with test_tabs {
   set_time_limit(120s)
-  tab = open_game()
+  tab = open_lesson(4)
   tab.set_reduced_motion(true)
-  choose_lesson(tab, 4)
   throw_at(tab, floor(2.0, 1.0).toward(100.0), after: 3.5s)
   wait(4.5s)
   expect headline(tab) == "Otto has it! On to Mina"
@@ -154,8 +149,7 @@ test "the tattletale who stopped a note isn't hidden by a label or the board's e
 
   // Prudence is three squares from where the note left the circle, at 239 degrees or at 229.
   (moment, aim, x, y) = each((2.2s, 310.0, 1.03, -2.02), (2s, 0.0, -0.02, -4.6))
-  tab = open_game()
-  choose_lesson(tab, 2)
+  tab = open_lesson(2)
   throw_at(tab, floor(5.0, 5.0).toward(aim), after: moment)
   wait(3s)
   expect headline(tab) == "Prudence told on you"
@@ -187,13 +181,11 @@ fn snatches() -> List<Snatch> {
 
 // Makes a lesson's first throw, whose tick has to fall on a frame, and skips to its tracing.
 fn open_settled(topic: Topic, throw: Throw) -> BrowserTab {
-  desk = Lesson(topic).room.friends[0].at.measured_in(1_000_000)
-  target = floor(desk.x, desk.y).toward(F64(throw.aim), tiles: 1.3)
-  tab = open_game()
+  target = desk_of(Lesson(topic), 0).toward(F64(throw.aim), tiles: 1.3)
+  tab = open_lesson(topic.number())
   tab.set_reduced_motion(true)
-  choose_lesson(tab, topic.number())
   throw_at(tab, target, after: 100ms * (throw.tick / 12))
-  while headline(tab) == "It’s away…" { wait(500ms) }
+  wait_for_landing(tab)
   wait(100ms)
   tab
 }
@@ -203,12 +195,12 @@ test "her face shows even at its furthest above the board, and below it" with te
   way = each(1.0, -1.0)
   furthest = snatches().min_by(snatch => snatch.face.y * way) else panic("she stops some notes")
   tab = open_settled(furthest.topic, furthest.throw)
-  nose = player.Place { x: furthest.face.x, y: furthest.face.y + 4.0 }
+  nose = Place { x: furthest.face.x, y: furthest.face.y + 4.0 }
   expect looks_like(color(tab, nose), 0xfde0cd)
 }
 
 // Bricks, mortar and any blend of the two are opaque and warm, as no chalk, pin or cross is.
-fn is_brickwork(paint: test_tabs.TestColor) -> Bool {
+fn is_brickwork(paint: TestColor) -> Bool {
   paint.a == 255 and paint.r > paint.g + 20 and paint.g > paint.b + 15 and paint.b > 60
 }
 
@@ -216,8 +208,7 @@ fn is_walled(tab: BrowserTab, x: F64, y: F64) -> Bool { is_brickwork(color(tab, 
 
 test "the board shows the wall that was hit, until Space takes the note back" with test_tabs {
   set_time_limit(120s)
-  tab = open_game()
-  choose_lesson(tab, 3)
+  tab = open_lesson(3)
   throw_at(tab, floor(5.0, 1.0), after: 2s)
 
   // The wall waits for the tracing to settle, as the class does.
@@ -242,8 +233,7 @@ test "the board shows the wall that was hit, until Space takes the note back" wi
 test "a wall ends at its corners, and the fishbowl's miss shows none" with test_tabs {
   set_time_limit(120s)
   (aim, outcome) = each((180.0, "It hit the wall"), (0.0, "Straight into the fishbowl"))
-  tab = open_game()
-  choose_lesson(tab, 4)
+  tab = open_lesson(4)
   throw_at(tab, floor(2.0, 1.0).toward(aim, tiles: 1.5), after: 2s)
   wait(3s)
   expect headline(tab) == outcome and is_traced(tab, -3.0, 0.0) and is_traced(tab, -3.0, 1.4)
@@ -282,17 +272,16 @@ test "however the room is turned, the board shows just the walls that were reach
   samples = wall_samples(lesson, missed).filter(((place, _)) => (place - cross).length() > 14.0)
   expect samples.any(((_, is_hit)) => is_hit == (walls > 0))
   for (place, is_hit) in samples {
-    expect is_brickwork(color(tab, player.Place { x: place.x, y: place.y })) == is_hit
+    expect is_brickwork(color(tab, Place { x: place.x, y: place.y })) == is_hit
   }
 }
 
 test "a flight along one dot of the dotted line shows from end to end" with test_tabs {
   set_time_limit(120s)
-  tab = open_game()
-  choose_lesson(tab, 11)
+  tab = open_lesson(11)
   throw_at(tab, floor(5.0, 3.0), after: 1.1s)
   wait(2.2s)
-  expect tab.texts(test_tabs.css(".commentary p")) == [
+  expect tab.texts(css(".commentary p")) == [
     "The note dropped after 0.2 tiles, with no more line to follow. "
       + "Keep that aim, and let go 3.30 squares later.",
   ]

@@ -1,11 +1,10 @@
 import test_tabs { BrowserTab, TestColor, wait }
-import ../player { backdrop, choose_lesson, color, floor, looks_like, open_game }
+import ../player { backdrop, choose_lesson, color, looks_like, open_game, under }
 import ../rules/lessons { Lesson, Topic }
 
 // The colors on two sides of a desk, so many tiles from it.
 fn around(tab: BrowserTab, desk: Point, tiles: F64, layer: Str = "#classroom") -> List<TestColor> {
-  middle = floor(F64(desk.x) / 1000000.0, F64(desk.y) / 1000000.0)
-  [-10.0, 190.0].map(degrees => color(tab, middle.toward(degrees, tiles), layer))
+  [-10.0, 190.0].map(degrees => color(tab, under(desk).toward(degrees, tiles), layer))
 }
 
 test "in every lesson, whatever can stop or catch a note is drawn at its own place and size"
