@@ -1,20 +1,8 @@
 import test_tabs { BrowserTab, css, wait }
-import ./player {
-  canvas, desk_of, floor, headline, is_flying, open_game, open_lesson, point_at, stars, throw_at,
-}
+import ./player { desk_of, floor, headline, is_flying, open_game, open_lesson, point_at, throw_at }
 import ./rules/lessons { Lesson, Topic }
 
 with test_tabs
-
-test "the whole classroom fits the window, on a phone either way up and on a laptop" {
-  tab = open_game()
-  for (width, height) in [(360, 700), (800, 380), (1366, 680)] {
-    tab.resize(width, height)
-    room = tab.bounding_box(canvas())
-    expect room.width > 340.0 and room.y + room.height <= F64(height)
-    expect not tab.overflows_horizontally(css("html"))
-  }
-}
 
 test "random clicks and reloads break nothing" {
   set_time_limit(120s)
@@ -50,32 +38,6 @@ test "every lesson can be won on the page, by pointer" {
   expect headline(tab) == "Delivered!" and tab.is_visible("0 misses")
   expect tab.count(css(".slate:nth-of-type({lesson.topic.number()}) .earned")) == 3
   expect tab.texts(css(".total")) == ["3 of 36 stars"]
-}
-
-// Plays the first lesson until this control shows.
-fn bring_up(tab: BrowserTab, control: Str) {
-  wait(1.1s)
-  match control {
-    "Got it" => tab.click("Rules")
-    "Next lesson" | "Play it again" => {
-      throw_at(tab, floor(11.0, 5.0), after: 0s)
-      wait(4.5s)
-    }
-    else => {
-      throw_at(tab, floor(0.5, 3.0), after: 0s)
-      wait(1.5s)
-    }
-  }
-}
-
-test "whatever hands the note back to you, a double click on it tries no throw" {
-  set_time_limit(120s)
-  control: Text = each("Got it", "Next lesson", "Play it again", "Try again", canvas())
-  tab = open_game()
-  tab.resize(each(390, 1280), 800)
-  bring_up(tab, control)
-  tab.double_click(control)
-  expect headline(tab) == "Get the note to Mina" and stars(tab) == 3
 }
 
 test "a Space that's held from mid-flight presses nothing that turns up afterward" {

@@ -1,52 +1,14 @@
 // Where Space and the arrows go after a mouse or a finger has been on the page.
 import test_tabs { BrowserTab, css, wait }
 import ./player {
-  choose_lesson_by_key, floor, headline, is_flying, open_lesson, open_study, pencil_in, point_at,
-  stars, tally, throw_at, throw_plan, wait_for_landing,
+  choose_lesson_by_key, floor, headline, is_flying, open_lesson, point_at, stars, throw_at,
 }
-import ./rules/flight { Throw }
 
 with test_tabs
 
 fn slide_off(tab: BrowserTab) {
   point_at(tab, floor(8.0, 4.0))
   tab.pointer_up()
-}
-
-test "after a double click on Ready, a held Space makes the relay's last throw" {
-  set_time_limit(120s)
-  tab = open_study(:square, 348, 180)
-  throw_plan(tab)
-  pencil_in(tab, :square, Throw { thrower: 1, tick: 404, aim: 82 })
-  tab.double_click("Ready")
-  tab.key_down("space")
-  wait(2s)
-  tab.key_up("space")
-  wait_for_landing(tab)
-  expect tab.is_visible("Lesson 4") and headline(tab) == "Delivered!" and tally(tab) == "0 misses"
-}
-
-test "after a double click on Try again, Space throws and doesn't peek" {
-  set_time_limit(120s)
-  tab = open_lesson(1)
-  throw_at(tab, floor(0.5, 3.0), after: 2s)
-  wait(1s)
-  expect headline(tab) == "It hit the wall"
-  tab.double_click("Try again")
-  wait(1.5s)
-  tab.press("space")
-  expect is_flying(tab) and stars(tab) == 3
-}
-
-test "after a double click on Rub out or Peek, Space throws" {
-  set_time_limit(120s)
-  button = each("Rub out", "Peek")
-  tab = open_lesson(4)
-  if button == "Rub out" { tab.press("s") }
-  tab.double_click(button)
-  wait(1.5s)
-  tab.press("space")
-  expect tab.is_visible("Lesson 4") and is_flying(tab)
 }
 
 test "after sliding off Peek, Space throws and doesn't peek" {

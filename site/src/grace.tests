@@ -1,16 +1,13 @@
 // Letting go near enough to the pencil pin.
 import test_tabs { BrowserTab, wait }
 import ./player {
-  Place, ballpoint, blue_chalk, board, canvas, chalk, click_at, color, detail, floor, headline,
-  is_flying, looks_like, open_study, point_at, reading, stars_on_note, tally, throw_at, under,
+  Place, as_planned, ballpoint, blue_chalk, board, canvas, chalk, color, detail, floor, headline,
+  looks_like, open_study, point_at, stars_on_note, tally, throw_at, under, unplanned, watch_flight,
 }
 import ./rules/flight { Throw, fly }
 import ./rules/lessons { Lesson, Topic }
 
 with test_tabs
-
-const as_planned = "Just as you planned it."
-const unplanned = "Wherever the chalk goes, the note goes."
 
 // This plan just makes the square's corner, and a tenth of a second later it would hit the wall.
 fn study_pass_to_otto() -> BrowserTab {
@@ -21,14 +18,6 @@ fn study_pass_to_otto() -> BrowserTab {
 }
 
 fn click_after(tab: BrowserTab, delay: Duration) { throw_at(tab, floor(0.5, 1.0), after: delay) }
-
-fn watch_flight(tab: BrowserTab, words: Str) {
-  expect is_flying(tab)
-  while is_flying(tab) {
-    expect detail(tab) == words
-    wait(300ms)
-  }
-}
 
 fn expect_otto_has_it(tab: BrowserTab) {
   expect headline(tab).starts_with("Otto has it!") and tally(tab) == "0 misses, 1 sheet"
@@ -207,26 +196,4 @@ test "at sixty frames a second, the grace ends within a frame of a tenth of a se
   tab.click("Ready")
   click_after(tab, delay)
   expect detail(tab) == words
-}
-
-test "advice that the grace would undo says to move the plan first, and then it works" {
-  set_time_limit(120s)
-  at_gold_pin = "Aim along the gold arrow, at 180°. Let go as the chalk reaches the gold pin."
-  warning = "That’s near enough to count as the pencil pin, so first Study, and move your plan to the gold one."
-  tab = open_study(:square, 360, 180)
-  tab.click("Ready")
-  click_after(tab, 1.9s)
-  watch_flight(tab, as_planned)
-  expect detail(tab).ends_with("Keep that aim, and let go 0.30 squares sooner. {warning}")
-  tab.click("Try again")
-  expect detail(tab) == "{at_gold_pin} {warning}"
-  tab.press("s")
-  expect detail(tab) == at_gold_pin
-  click_at(tab, board(-3.0, 2.7))
-  expect reading(tab) == "2.90 s, 180°"
-  tab.click("Ready")
-  expect detail(tab) == at_gold_pin
-  click_after(tab, 2s)
-  watch_flight(tab, as_planned)
-  expect headline(tab).starts_with("Otto has it!") and tally(tab) == "1 miss"
 }

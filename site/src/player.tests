@@ -104,6 +104,18 @@ pub fn wait_for_landing(tab: BrowserTab) {
   while is_flying(tab) { wait(500ms) }
 }
 
+pub const as_planned = "Just as you planned it."
+pub const unplanned = "Wherever the chalk goes, the note goes."
+
+// Waits for the landing, and expects these words all the way.
+pub fn watch_flight(tab: BrowserTab, words: Str) {
+  expect is_flying(tab)
+  while is_flying(tab) {
+    expect detail(tab) == words
+    wait(300ms)
+  }
+}
+
 // Starts a study, and picks the plan on the board and the floor.
 pub fn pencil_in(tab: BrowserTab, topic: Topic, plan: Throw) {
   lesson = Lesson(topic)

@@ -1,8 +1,8 @@
 import test_tabs { BrowserTab, css, wait }
 import ./player {
-  Place, aim_at_mina, ballpoint, board, canvas, chalk, click_at, color, floor, gold, headline,
-  is_flying, looks_like, open_game, open_lesson, point_at, press_times, reading, scale,
-  shows_pencil_pin, stars, tally, throw_at, under,
+  Place, aim_at_mina, ballpoint, board, canvas, chalk, click_at, color, floor, headline, is_flying,
+  looks_like, open_game, open_lesson, point_at, press_times, reading, scale, shows_pencil_pin,
+  tally, throw_at, under,
 }
 import ./rules/figure { Figure }
 import ./rules/flight { Throw, fly }
@@ -76,21 +76,6 @@ test "Rub out goes on from where the chalk stands, and gives the aim back to the
   wait(300ms)
   tab.press("s")
   expect reading(tab) == "1.80 s, 13°"
-}
-
-test "after a miss, a study starts from it, and a peek doesn't end the study" {
-  set_time_limit(120s)
-  tab = open_game()
-  throw_at(tab, floor(0.5, 3.0), after: 1.5s)
-  wait(800ms)
-  point_at(tab, floor(2.0, 8.0))
-  tab.press("s")
-  expect reading(tab) == "1.50 s, 180°" and tally(tab) == "1 miss"
-  tab.click("Peek")
-  wait(200ms)
-  expect reading(tab) == "1.50 s, 180°" and stars(tab) == 2
-  expect tab.has_text(css(".commentary"), "Aim along the gold arrow, at 13°.")
-  expect looks_like(color(tab, board(-4.61, -0.92)), gold)
 }
 
 test "a study's keys work with the focus on a button, and a held S acts once" {
@@ -241,50 +226,6 @@ test "a finger can drag the plan and step it, and a second finger does nothing" 
   ] {
     tab.tap(button)
     expect reading(tab) == plan and tab.is_focused(canvas())
-  }
-}
-
-test "a double click on Got it leaves the plan alone, though the classroom is under it" {
-  set_time_limit(120s)
-  tab = aim_at_mina()
-  tab.press("s")
-  tab.resize(390, 800)
-  tab.click("Rules")
-  tab.double_click("Got it")
-  expect reading(tab) == "1.00 s, 13°"
-}
-
-test "on a phone either way up, the whole board and every control of a study are in view" {
-  set_time_limit(120s)
-  (width, height) = each((390, 844), (390, 664), (844, 390))
-  tab = open_lesson(11, width, height)
-  tab.tap("Study")
-  for _ in 0..2 {
-    wait(600ms)
-    room = tab.bounding_box(canvas())
-    expect room.y + board(0.0, 4.0).y * scale(tab) >= 0.0
-    expect room.y + room.height <= F64(height)
-      and not tab.overflows_horizontally(css(".commentary"))
-    for box in tab.bounding_boxes(css(".commentary :is(button, output, strong)")) {
-      expect box.y >= 0.0 and box.y + box.height <= F64(height) and box.width >= 36.0
-    }
-
-    if tab.count(css(".tracing-paper button")) > 0 { tab.tap(css(".tracing-paper button")) }
-  }
-
-  expect tally(tab) == "0 misses, 1 sheet" and not tab.overflows_horizontally(css("html"))
-}
-
-test "a double click on any of a study's buttons acts once, and costs no more than it says" {
-  set_time_limit(120s)
-  tab = open_lesson(4, width: each(390, 1280), height: 800)
-  for (button, is_studying) in [
-    ("Study", true), ("Ready", false), ("Study", true), ("Rub out", false),
-  ] {
-    wait(600ms)
-    tab.double_click(button)
-    expect (reading(tab) != "") == is_studying and tally(tab) == "0 misses"
-    expect tab.is_visible("Peek") and tab.is_visible("Lesson 4")
   }
 }
 

@@ -1,6 +1,6 @@
 // The page in windows of every shape.
 import test_tabs { BrowserTab, css, wait }
-import ./player { canvas, floor, headline, open_game, open_lesson, throw_at }
+import ./player { board, canvas, floor, headline, open_game, open_lesson, scale, tally, throw_at }
 
 with test_tabs
 
@@ -15,12 +15,17 @@ test "in a small window the classroom is at least 240 px wide, and lesson 1 can 
   expect headline(tab) == "Delivered!"
 }
 
-test "the classroom keeps its size on a phone that's on its side, and on a laptop" {
+test "the classroom is large and wholly in view, on a phone either way up and on a laptop" {
   set_time_limit(120s)
   tab = open_game()
-  for (width, height, least) in [(568, 320, 240.0), (844, 390, 420.0), (1366, 768, 863.0)] {
+  for (width, height, least) in [
+    (360, 700, 341.0), (568, 320, 240.0), (800, 380, 341.0), (844, 390, 420.0), (1366, 680, 341.0),
+    (1366, 768, 863.0),
+  ] {
     tab.resize(width, height)
-    expect tab.bounding_box(canvas()).width.round() >= least
+    room = tab.bounding_box(canvas())
+    expect room.width.round() >= least and room.y + room.height <= F64(height)
+    expect not tab.overflows_horizontally(css("html"))
   }
 }
 
@@ -58,4 +63,25 @@ test "in the smallest windows, the rules and the note need no scrolling sideways
     expect fits_across(tab, "dialog button", width)
     expect not tab.overflows_horizontally(css("html, dialog"))
   }
+}
+
+test "on a phone either way up, the whole board and every control of a study are in view" {
+  set_time_limit(120s)
+  (width, height) = each((390, 844), (390, 664), (844, 390))
+  tab = open_lesson(11, width, height)
+  tab.tap("Study")
+  for _ in 0..2 {
+    wait(600ms)
+    room = tab.bounding_box(canvas())
+    expect room.y + board(0.0, 4.0).y * scale(tab) >= 0.0
+    expect room.y + room.height <= F64(height)
+      and not tab.overflows_horizontally(css(".commentary"))
+    for box in tab.bounding_boxes(css(".commentary :is(button, output, strong)")) {
+      expect box.y >= 0.0 and box.y + box.height <= F64(height) and box.width >= 36.0
+    }
+
+    if tab.count(css(".tracing-paper button")) > 0 { tab.tap(css(".tracing-paper button")) }
+  }
+
+  expect tally(tab) == "0 misses, 1 sheet" and not tab.overflows_horizontally(css("html"))
 }
