@@ -1,5 +1,5 @@
 import test_tabs { BrowserTab, css, wait }
-import ./player { desk_of, floor, headline, is_flying, open_game, open_lesson, point_at, throw_at }
+import ./player { desk_of, headline, is_flying, open_game, open_lesson, throw_at }
 import ./rules/lessons { Lesson, Topic }
 
 with test_tabs
@@ -38,22 +38,4 @@ test "every lesson can be won on the page, by pointer" {
   expect headline(tab) == "Delivered!" and tab.is_visible("0 misses")
   expect tab.count(css(".slate:nth-of-type({lesson.topic.number()}) .earned")) == 3
   expect tab.texts(css(".total")) == ["3 of 36 stars"]
-}
-
-test "a Space that's held from mid-flight presses nothing that turns up afterward" {
-  set_time_limit(120s)
-  (target, outcome) =
-    each((floor(11.0, 5.0), "Mina writes back"), (floor(0.5, 3.0), "It hit the wall"))
-  tab = open_game()
-  point_at(tab, target)
-  wait(1.1s)
-  tab.press("space")
-  tab.key_down("space")
-  for _ in 0..10 {
-    wait(500ms)
-    tab.key_repeat("space")
-  }
-
-  tab.key_up("space")
-  expect tab.is_visible(outcome)
 }

@@ -1,7 +1,8 @@
 // Where Space and the arrows go after a mouse or a finger has been on the page.
 import test_tabs { BrowserTab, css, wait }
 import ./player {
-  choose_lesson_by_key, floor, headline, is_flying, open_lesson, point_at, stars, throw_at,
+  canvas, choose_lesson_by_key, floor, headline, is_flying, open_game, open_lesson, point_at, stars,
+  throw_at,
 }
 
 with test_tabs
@@ -112,4 +113,29 @@ test "a press on a button calls off a held Space" {
   tab.click(each("Peek", "Sound"))
   tab.key_up("space")
   expect headline(tab) == "Get the note to Mina"
+}
+
+test "the keys still work after a click on the panel's words" {
+  tab = open_game()
+  tab.click(css(".lesson p"))
+  tab.press("left")
+  expect player.aim(tab) == 50
+}
+
+test "a switch flips at every press, and only a click sends the focus back to the classroom" {
+  set_time_limit(120s)
+  switch = each("Slow chalk", "Sound")
+  tab = open_game()
+  for way in ["box", "box", "box", "words", "words", "words", "key", "key", "box"] {
+    was_on = tab.is_checked(switch)
+    match way {
+      "box" => tab.click(switch)
+      "words" => tab.click(css("label", text: switch))
+      else => tab.press_in(switch, "space")
+    }
+
+    wait(100ms)
+    expect tab.is_checked(switch) != was_on
+    expect if way == "key" { tab.is_focused(switch) } else { tab.is_focused(canvas()) }
+  }
 }

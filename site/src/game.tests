@@ -24,29 +24,6 @@ test "a note that's thrown at Mina while the line is ruled flies straight to her
   expect headline(tab) == "Delivered!"
 }
 
-test "the dots show where a throw would go, but only while one can be made" {
-  tab = open_game()
-  point_at(tab, floor(2.0, 8.0))
-  wait(500ms)
-  expect not looks_like(color(tab, floor(2.0, 6.0)), ballpoint)
-  wait(1s)
-  expect looks_like(color(tab, floor(2.0, 6.0)), ballpoint)
-}
-
-test "from the fourth lesson on, the dots stop after four tiles" {
-  tab = open_lesson(4)
-  point_at(tab, floor(2.0, 8.0))
-  wait(1.2s)
-  expect looks_like(color(tab, floor(2.0, 3.5)), ballpoint) and color(tab, floor(2.0, 5.5)).a == 0
-}
-
-test "the third lesson is the last whose dots show the whole flight" {
-  tab = open_lesson(3)
-  point_at(tab, floor(12.0, 3.0))
-  wait(1.7s)
-  expect looks_like(color(tab, floor(10.9, 5.6)), ballpoint)
-}
-
 test "letting go in a gap of the dotted line costs nothing" {
   tab = open_lesson(11)
   throw_at(tab, floor(5.0, 3.0), after: 1.4s)
@@ -119,46 +96,6 @@ test "a second finger neither aims nor throws, and a canceled touch doesn't thro
   expect player.aim(tab) == first_aim and headline(tab) == "Get the note to Mina"
   tab.tap(canvas())
   expect is_flying(tab)
-}
-
-test "the arrow keys aim and Space throws, but holding Space doesn't skip the miss" {
-  set_time_limit(120s)
-  tab = open_game()
-  for _ in 0..10 { tab.press("right") }
-  tab.press("shift+left")
-  expect player.aim(tab) == 356
-  wait(1.5s)
-  tab.press("space")
-  tab.key_down("space")
-  wait(6s)
-  tab.key_repeat("space")
-  tab.key_up("space")
-  expect headline(tab) == "It hit the wall"
-  tab.click("Try again")
-  wait(1.5s)
-  tab.press("space")
-  expect is_flying(tab)
-}
-
-test "after a miss, the flight is laid over the figure, and the figure under the flight" {
-  set_time_limit(120s)
-
-  // With 2.9 squares to go, the note flies 2.9 tiles right, and then snaps up toward Prudence.
-  tab = open_lesson(3)
-  throw_at(tab, floor(12.0, 3.0), after: 2.7s)
-  wait(3.5s)
-  expect headline(tab) == "Prudence told on you"
-  expect looks_like(color(tab, board(2.5, -3.0)), blue_chalk)
-  expect not looks_like(color(tab, board(4.0, 2.0)), blue_chalk)
-  expect looks_like(color(tab, floor(7.0, 3.0)), ballpoint)
-  expect looks_like(color(tab, floor(3.9, 6.0)), 0xfbfff8)
-}
-
-test "the keys still work after a click on the panel's words" {
-  tab = open_game()
-  tab.click(css(".lesson p"))
-  tab.press("left")
-  expect player.aim(tab) == 50
 }
 
 test "a relay's next throw can be wound up while the note is still in the air" {

@@ -103,11 +103,39 @@ test "a Space that goes down on a button still presses it, however long it's hel
   expect headline(tab) == "Get the note to Mina"
 }
 
-test "the rules give the keys" with test_tabs {
+test "the arrow keys aim and Space throws, but holding Space doesn't skip the miss" with test_tabs {
+  set_time_limit(120s)
   tab = open_game()
-  tab.click("Rules")
-  sheet = tab.texts(css("dialog dl")).join("")
-  expect sheet.contains("Hold and let go to throw, or try again Space")
-  expect sheet.contains("Call a held throw off, or end a study Esc")
-  expect sheet.contains("Study, or go back to class S") and sheet.contains("Study 1/120 s later")
+  for _ in 0..10 { tab.press("right") }
+  tab.press("shift+left")
+  expect player.aim(tab) == 356
+  wait(1.5s)
+  tab.press("space")
+  tab.key_down("space")
+  wait(6s)
+  tab.key_repeat("space")
+  tab.key_up("space")
+  expect headline(tab) == "It hit the wall"
+  tab.click("Try again")
+  wait(1.5s)
+  tab.press("space")
+  expect is_flying(tab)
+}
+
+test "a Space that's held from mid-flight presses nothing that turns up afterward" with test_tabs {
+  set_time_limit(120s)
+  (target, outcome) =
+    each((floor(11.0, 5.0), "Mina writes back"), (floor(0.5, 3.0), "It hit the wall"))
+  tab = open_game()
+  point_at(tab, target)
+  wait(1.1s)
+  tab.press("space")
+  tab.key_down("space")
+  for _ in 0..10 {
+    wait(500ms)
+    tab.key_repeat("space")
+  }
+
+  tab.key_up("space")
+  expect tab.is_visible(outcome)
 }

@@ -1,8 +1,8 @@
 import test_tabs { BrowserTab, css, wait }
 import ./player {
   Place, aim_at_mina, ballpoint, board, canvas, chalk, click_at, color, floor, headline, is_flying,
-  looks_like, open_game, open_lesson, point_at, press_times, reading, scale, shows_pencil_pin,
-  tally, throw_at, under,
+  looks_like, open_lesson, point_at, press_times, reading, scale, shows_pencil_pin, tally, throw_at,
+  under,
 }
 import ./rules/figure { Figure }
 import ./rules/flight { Throw, fly }
@@ -89,17 +89,6 @@ test "a study's keys work with the focus on a button, and a held S acts once" {
   expect reading(tab) == "1.05 s, 18°"
   tab.press("escape")
   expect reading(tab) == "" and tab.is_focused(canvas())
-}
-
-test "the rules keep their keys from a study, and Escape closes only them" {
-  set_time_limit(120s)
-  tab = aim_at_mina()
-  tab.press("s")
-  tab.click("Rules")
-  for key in ["s", "up", "left", "escape"] { tab.press(key) }
-  expect tab.count(css("dialog")) == 0 and reading(tab) == "1.00 s, 13°"
-  tab.press("escape")
-  expect reading(tab) == ""
 }
 
 test "a Space that goes down in a study doesn't throw once it's over" {
@@ -226,19 +215,5 @@ test "a finger can drag the plan and step it, and a second finger does nothing" 
   ] {
     tab.tap(button)
     expect reading(tab) == plan and tab.is_focused(canvas())
-  }
-}
-
-test "the rules explain studying" {
-  tab = open_game()
-  tab.click("Rules")
-  for words in [
-    "Study stops the class",
-    "It costs a sheet",
-    "3, 2, 1",
-    "Within 1/10 s",
-    "Rub out",
-  ] {
-    expect tab.has_text(css("dialog ol"), words)
   }
 }

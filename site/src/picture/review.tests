@@ -314,3 +314,18 @@ test "nothing covers any part of a flight that's under a square long" with test_
     expect is_traced(tab, place.x, place.y)
   }
 }
+
+test "after a miss, the flight is laid over the figure, and the figure under the flight"
+    with test_tabs {
+  set_time_limit(120s)
+
+  // With 2.9 squares to go, the note flies 2.9 tiles right, and then snaps up toward Prudence.
+  tab = open_lesson(3)
+  throw_at(tab, floor(12.0, 3.0), after: 2.7s)
+  wait(3.5s)
+  expect headline(tab) == "Prudence told on you"
+  expect looks_like(color(tab, board(2.5, -3.0)), blue_chalk)
+  expect not looks_like(color(tab, board(4.0, 2.0)), blue_chalk)
+  expect looks_like(color(tab, floor(7.0, 3.0)), ballpoint)
+  expect looks_like(color(tab, floor(3.9, 6.0)), 0xfbfff8)
+}

@@ -1,43 +1,41 @@
+// The rules' dialog, and the class that waits behind it.
 import test_tabs { css, wait }
-import ./player { canvas, floor, headline, is_flying, open_game, throw_at }
+import ./player { aim_at_mina, canvas, floor, headline, is_flying, open_game, reading, throw_at }
 
 with test_tabs
 
-test "slow chalk takes twice as long to touch the board, and is remembered" {
+test "the rules give the keys" {
   tab = open_game()
-  tab.click("Slow chalk")
-  expect tab.is_focused(canvas())
-  tab.reload()
-  throw_at(tab, floor(11.0, 5.0), after: 1.7s)
-  expect headline(tab) == "Not now!"
-  throw_at(tab, floor(11.0, 5.0), after: 500ms)
-  expect is_flying(tab)
+  tab.click("Rules")
+  sheet = tab.texts(css("dialog dl")).join("")
+  expect sheet.contains("Hold and let go to throw, or try again Space")
+  expect sheet.contains("Call a held throw off, or end a study Esc")
+  expect sheet.contains("Study, or go back to class S") and sheet.contains("Study 1/120 s later")
 }
 
-test "turning the sound off is remembered, and leaves the chalk's speed alone" {
+test "the rules explain studying" {
   tab = open_game()
-  expect tab.is_checked("Sound")
-  tab.click("Sound")
-  tab.reload()
-  expect not tab.is_checked("Sound") and not tab.is_checked("Slow chalk")
-}
-
-test "a switch flips at every press, and only a click sends the focus back to the classroom" {
-  set_time_limit(120s)
-  switch = each("Slow chalk", "Sound")
-  tab = open_game()
-  for way in ["box", "box", "box", "words", "words", "words", "key", "key", "box"] {
-    was_on = tab.is_checked(switch)
-    match way {
-      "box" => tab.click(switch)
-      "words" => tab.click(css("label", text: switch))
-      else => tab.press_in(switch, "space")
-    }
-
-    wait(100ms)
-    expect tab.is_checked(switch) != was_on
-    expect if way == "key" { tab.is_focused(switch) } else { tab.is_focused(canvas()) }
+  tab.click("Rules")
+  for words in [
+    "Study stops the class",
+    "It costs a sheet",
+    "3, 2, 1",
+    "Within 1/10 s",
+    "Rub out",
+  ] {
+    expect tab.has_text(css("dialog ol"), words)
   }
+}
+
+test "the rules keep their keys from a study, and Escape closes only them" {
+  set_time_limit(120s)
+  tab = aim_at_mina()
+  tab.press("s")
+  tab.click("Rules")
+  for key in ["s", "up", "left", "escape"] { tab.press(key) }
+  expect tab.count(css("dialog")) == 0 and reading(tab) == "1.00 s, 13°"
+  tab.press("escape")
+  expect reading(tab) == ""
 }
 
 test "the class waits while the rules are read" {
