@@ -159,8 +159,8 @@ test "a plan that's 31° from any that would work gets no advice" {
   expect detail(tab).ends_with("The board shows the piece you borrowed.")
 }
 
-// The gold arrow and pin of a throw at 13°, from where the line begins.
-fn gold_marks(tab: BrowserTab) -> Int {
+// How many show of the gold arrow and pin, for a throw at 13° from where the line begins.
+fn gold_pieces(tab: BrowserTab) -> Int {
   wait(100ms)
   places = [floor(2.0, 3.0).toward(13.0), board(-10.0, -2.0)]
   places.count(place => looks_like(color(tab, place), gold))
@@ -171,14 +171,14 @@ test "advice that relies on the grace goes when the plan is moved out of reach, 
   tab = open_and_throw(:line, 120, 21)
   tab.press("s")
   tab.press("up")
-  expect detail(tab).starts_with("Aim along the gold arrow, at 13°.") and gold_marks(tab) == 2
+  expect detail(tab).starts_with("Aim along the gold arrow, at 13°.") and gold_pieces(tab) == 2
   press_times(tab, "up", 2)
-  expect detail(tab).starts_with("The class is stopped.") and gold_marks(tab) == 0
+  expect detail(tab).starts_with("The class is stopped.") and gold_pieces(tab) == 0
   press_times(tab, "down", 3)
   tab.click("Ready")
-  expect detail(tab).ends_with("turn it to 13°.") and gold_marks(tab) == 2
+  expect detail(tab).ends_with("turn it to 13°.") and gold_pieces(tab) == 2
   tab.click("Rub out")
-  expect detail(tab).starts_with("Point to aim.") and gold_marks(tab) == 0
+  expect detail(tab).starts_with("Point to aim.") and gold_pieces(tab) == 0
 }
 
 test "rubbing out a plan that missed keeps advice that also works by hand" {

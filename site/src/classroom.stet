@@ -101,7 +101,7 @@ fn lettering_for(canvas: HTMLCanvasElement) -> F64 {
 }
 
 fn cues() -> scene.Cues {
-  // Someone who wants less motion goes straight to the end of the confetti and the tracing's trip.
+  // Someone who wants less motion goes straight to the end of the confetti and the overlay's trip.
   is_still = Window.matches_media("(prefers-reduced-motion: reduce)")
   scene.Cues {
     aim: game.aim,

@@ -42,7 +42,7 @@ pub fn for_gold_pin(round: Round, throw: Throw) -> Placing {
   Placing { head, label: find_room(:label, head, mark, Pin.gold.side, taken) }
 }
 
-pub fn for_miss(round: Round, missed: Flight) -> review.Marks {
+pub fn for_miss(round: Round, missed: Flight) -> review.PinAndCross {
   var taken = in_use(round, missed)
   if round.gold_throw() is some(throw) {
     gold = for_gold_pin(round, throw)
@@ -52,7 +52,7 @@ pub fn for_miss(round: Round, missed: Flight) -> review.Marks {
   (head, cross) = ends(round, missed)
   mark = round.lesson.figure.marks[missed.throw.tick]
   label = find_room(:label, head, mark, Pin.released.side, taken)
-  review.Marks { pin: Placing { head, label }, cross }
+  review.PinAndCross { pin: Placing { head, label }, cross }
 }
 
 pub fn for_count(round: Round, plan: Throw) -> Vector {

@@ -82,7 +82,7 @@ test "after a miss from any desk, the labels are in view, and cover nothing that
   }
 }
 
-test "the marks move aside for just those throws at the dotted line that fly under a square" {
+test "the pin and cross move aside for just those throws at the dotted line that fly under a square" {
   set_time_limit(120s)
   var start = Round(Lesson(:dotted_line))
   for tick in 0..start.lesson.figure.marks.size {

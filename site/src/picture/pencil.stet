@@ -63,7 +63,7 @@ pub fn draw_paper(pen: Pen) {
   pen.patch(sheet.left, sheet.top, sheet.width, sheet.height, 0.0, "rgb(255 255 255 / 0.4)")
 }
 
-// The line ends in green if someone would catch the note, and otherwise in red. That mark is
+// The line ends in green if someone would catch the note, and otherwise in red. That ball is
 // wide enough to show round any dot that falls on it.
 pub fn draw_tracing(pen: Pen, flight: Flight) {
   claim Pen.line called

@@ -1,5 +1,5 @@
-// After a miss, a tracing of the flight lifts off the floor, shrinks, turns, and settles on the
-// figure that it copied. The whole figure is sketched on the floor too, under the flight.
+// After a miss, the flight lifts off the floor as an overlay, which shrinks, turns, and settles on
+// the figure that it copied. The whole figure is sketched on the floor too, under the flight.
 import vectors { vec2 }
 import ../rules/figure { ticks_a_square }
 import ../rules/flight { Flight, projection }
@@ -21,20 +21,20 @@ pub const flight_width = 8.0
 // This is its size on the floor, before it's shrunk.
 const wall_thickness = 36.0
 
-// Where the pin and the cross go, once the tracing has settled.
-pub data Marks { pin: Placing, cross: Vector }
+// Where the pin and the cross go, once the overlay has settled.
+pub data PinAndCross { pin: Placing, cross: Vector }
 
-// Whether a flight is under a square long, so that marks on its ends would hide it.
+// Whether a flight is under a square long, so that a pin and a cross on its ends would hide it.
 pub fn is_short(flight: Flight) -> Bool { flight.last_tick() - flight.throw.tick < ticks_a_square }
 
-// The tracing on its way to the board. The thrower's desk has moved from `desk` to `pin`.
-data Tracing { desk: Vector, pin: Vector, scale: F64, angle: F64 }
+// The overlay on its way to the board. The thrower's desk has moved from `desk` to `pin`.
+data Overlay { desk: Vector, pin: Vector, scale: F64, angle: F64 }
 
 // `progress` goes from 0, on the floor, to 1, which undoes the projection.
-fn Tracing.new(board_to_floor: Projection, progress: F64) -> Tracing {
+fn Overlay.new(board_to_floor: Projection, progress: F64) -> Overlay {
   desk = on_floor(board_to_floor.desk)
   turn = board_to_floor.turn
-  Tracing {
+  Overlay {
     desk,
     pin: desk.mix(on_board(board_to_floor.chalk), progress),
     scale: 1.0 + (layout.square / layout.tile - 1.0) * progress,
@@ -42,7 +42,7 @@ fn Tracing.new(board_to_floor: Projection, progress: F64) -> Tracing {
   }
 }
 
-fn Tracing.place(self, point: geometry.Point) -> Vector {
+fn Overlay.place(self, point: geometry.Point) -> Vector {
   @pin + (on_floor(point) - @desk).rotate(polar(@scale, @angle))
 }
 
@@ -65,56 +65,62 @@ pub fn draw_figure_on_floor(pen: Pen, lesson: Lesson, missed: Flight, seconds: F
   }))
 }
 
-pub fn draw_flight_on_figure(pen: Pen, lesson: Lesson, missed: Flight, seconds: F64, marks: Marks) {
-  // However the flight ended, within two seconds all of it is drawn by the settled tracing.
+pub fn draw_flight_on_figure(
+  pen: Pen,
+  lesson: Lesson,
+  missed: Flight,
+  seconds: F64,
+  ends: PinAndCross,
+) {
+  // However the flight ended, within two seconds all of it is drawn by the settled overlay.
   spec on_figure =
-    Tracing(projection(lesson.figure, lesson.room, missed.throw), progress_after(seconds))
+    Overlay(projection(lesson.figure, lesson.room, missed.throw), progress_after(seconds))
   claim if seconds >= 2.0 {
     draw_path(_, missed, on_figure) called and draw_class(_, lesson, missed, on_figure) called
   }
 
   progress = progress_after(seconds)
   if progress == 0.0 { return }
-  tracing = Tracing(projection(lesson.figure, lesson.room, missed.throw), progress)
+  overlay = Overlay(projection(lesson.figure, lesson.room, missed.throw), progress)
   settled = progress * 5.0 - 4.0
-  pen.faded(settled, () => draw_class(pen, lesson, missed, tracing))
-  draw_path(pen, missed, tracing)
+  pen.faded(settled, () => draw_class(pen, lesson, missed, overlay))
+  draw_path(pen, missed, overlay)
   pen.faded(settled, () => {
-    chalkwork.draw_pin(pen, lesson.figure.marks[missed.throw.tick], :released, marks.pin)
-    stalk = marks.cross - on_board(lesson.figure.marks[missed.last_tick()].at)
-    draw_cross(pen, tracing.place(missed.end()), stalk)
+    chalkwork.draw_pin(pen, lesson.figure.marks[missed.throw.tick], :released, ends.pin)
+    stalk = ends.cross - on_board(lesson.figure.marks[missed.last_tick()].at)
+    draw_cross(pen, overlay.place(missed.end()), stalk)
   })
 }
 
 // Goes over the flight again, on top of the stalks that point to it.
-pub fn retrace(pen: Pen, lesson: Lesson, missed: Flight, seconds: F64) {
+pub fn redraw_flight(pen: Pen, lesson: Lesson, missed: Flight, seconds: F64) {
   spec on_figure =
-    Tracing(projection(lesson.figure, lesson.room, missed.throw), progress_after(seconds))
+    Overlay(projection(lesson.figure, lesson.room, missed.throw), progress_after(seconds))
   claim if seconds >= 2.0 { draw_path(_, missed, on_figure) called }
 
   progress = progress_after(seconds)
   if progress == 0.0 { return }
-  draw_path(pen, missed, Tracing(projection(lesson.figure, lesson.room, missed.throw), progress))
+  draw_path(pen, missed, Overlay(projection(lesson.figure, lesson.room, missed.throw), progress))
 }
 
-// Where the flight, its two ends, the class and any wall are once the tracing has settled.
+// Where the flight, its two ends, the class and any wall are once the overlay has settled.
 pub fn areas_on_board(lesson: Lesson, missed: Flight) -> List<Area> {
-  tracing = Tracing(projection(lesson.figure, lesson.room, missed.throw), 1.0)
+  overlay = Overlay(projection(lesson.figure, lesson.room, missed.throw), 1.0)
   ends = [missed.path[0], missed.end()]
   desks = lesson.room.hazards.map(hazard => hazard.at)
     + lesson.room.friends.map(friend => friend.at).filter(desk => desk != missed.path[0])
-  missed.path.map(point => Area.around(tracing.place(point), 10.0, 10.0))
-    + ends.map(point => Area.around(tracing.place(point), 20.0, 20.0))
-    + desks.map(point => Area.around(tracing.place(point), 36.0, 36.0))
+  missed.path.map(point => Area.around(overlay.place(point), 10.0, 10.0))
+    + ends.map(point => Area.around(overlay.place(point), 20.0, 20.0))
+    + desks.map(point => Area.around(overlay.place(point), 36.0, 36.0))
     + Wall.all
       .filter(wall => wall.is_reached(missed.end()))
-      .flat_map(wall => areas_of(wall, tracing))
+      .flat_map(wall => areas_of(wall, overlay))
 }
 
 // Overlapping boxes along as much of a wall as is on the board.
-fn areas_of(wall: Wall, tracing: Tracing) -> List<Area> {
-  (from, to) = (tracing.place(wall.from), tracing.place(wall.to))
-  side = wall_thickness * tracing.scale
+fn areas_of(wall: Wall, overlay: Overlay) -> List<Area> {
+  (from, to) = (overlay.place(wall.from), overlay.place(wall.to))
+  side = wall_thickness * overlay.scale
   outward = (to - from).normalize_or_zero().perpendicular() * (side / 2.0)
   steps = 32
   List
@@ -122,30 +128,30 @@ fn areas_of(wall: Wall, tracing: Tracing) -> List<Area> {
     .filter(area => area.overlaps(layout.board))
 }
 
-fn draw_path(pen: Pen, missed: Flight, tracing: Tracing) {
-  claim Pen.line(places: missed.path.map(point => tracing.place(point))) called
+fn draw_path(pen: Pen, missed: Flight, overlay: Overlay) {
+  claim Pen.line(places: missed.path.map(point => overlay.place(point))) called
 
-  places = missed.path.map(point => tracing.place(point))
+  places = missed.path.map(point => overlay.place(point))
   for (color, width) in [(colors.ballpoint, flight_width), (colors.blue_chalk, 5.0)] {
     pen.line(places, color, width)
 
-    // A note that's let go just as the chalk lifts goes nowhere, and such a line leaves no mark.
+    // A note that's let go just as the chalk lifts goes nowhere, and such a line paints nothing.
     if places is [only] { pen.dot(only.x, only.y, width / 2.0, color) }
   }
 }
 
 // The class shrinks with the flight, to show who or what was in the chalk's way.
-fn draw_class(pen: Pen, lesson: Lesson, missed: Flight, tracing: Tracing) {
-  claim every hazard in lesson.room.hazards { Pen.at(place: tracing.place(hazard.at)) called }
+fn draw_class(pen: Pen, lesson: Lesson, missed: Flight, overlay: Overlay) {
+  claim every hazard in lesson.room.hazards { Pen.at(place: overlay.place(hazard.at)) called }
   claim every wall in Wall.all {
-    if wall.is_reached(missed.end()) { Pen.at(place: tracing.place(wall.from)) called }
+    if wall.is_reached(missed.end()) { Pen.at(place: overlay.place(wall.from)) called }
   }
 
   claim before draw_wall(_, wall, _) { wall.is_reached(missed.end()) }
 
   for wall in Wall.all {
     if wall.is_reached(missed.end()) {
-      pen.inside(layout.board, () => draw_wall(pen, wall, tracing))
+      pen.inside(layout.board, () => draw_wall(pen, wall, overlay))
     }
   }
 
@@ -154,23 +160,23 @@ fn draw_class(pen: Pen, lesson: Lesson, missed: Flight, tracing: Tracing) {
     is_to_blame = missed.ending == :stopped(hazard)
     (frame, opacity) = if is_to_blame { (layout.picture, 1.0) } else { (layout.board, 0.5) }
     pen.inside(frame, () => pen.faded(opacity, () => {
-      pen.at(tracing.place(hazard.at), () => draw_hazard(pen, hazard), scale: tracing.scale)
+      pen.at(overlay.place(hazard.at), () => draw_hazard(pen, hazard), scale: overlay.scale)
     }))
   }
 
   for i, friend in lesson.room.friends {
     if i == missed.throw.thrower { continue }
     pen.inside(layout.board, () => {
-      pen.at(tracing.place(friend.at), () => draw_friend(pen, friend.pupil), scale: tracing.scale)
+      pen.at(overlay.place(friend.at), () => draw_friend(pen, friend.pupil), scale: overlay.scale)
     })
   }
 }
 
-fn draw_wall(pen: Pen, wall: Wall, tracing: Tracing) {
-  corner = tracing.place(wall.from)
+fn draw_wall(pen: Pen, wall: Wall, overlay: Overlay) {
+  corner = overlay.place(wall.from)
   length = (on_floor(wall.to) - on_floor(wall.from)).length()
-  angle = angle_of(tracing.place(wall.to) - corner)
-  pen.at(corner, () => draw_bricks(pen, length), scale: tracing.scale, angle: angle)
+  angle = angle_of(overlay.place(wall.to) - corner)
+  pen.at(corner, () => draw_bricks(pen, length), scale: overlay.scale, angle: angle)
 }
 
 // The wall's inner face runs to the right from the origin, and its two courses lie below that.

@@ -8,7 +8,7 @@ import ../rules/geometry { Aim }
 import ../rules/lessons { Topic }
 import ./measuring { wall_samples }
 
-test "a settled tracing lies on the chalk that it copied, to within half a pixel" (
+test "a settled overlay lies on the chalk that it copied, to within half a pixel" (
   topic: Topic,
   moment: u16,
   aim: Aim,
@@ -16,14 +16,14 @@ test "a settled tracing lies on the chalk that it copied, to within half a pixel
   lesson = Lesson(topic)
   ticks = List.filled_by(lesson.figure.marks.size, i => i).filter(i => lesson.figure.is_drawing(i))
   throw = Throw { thrower: 0, tick: ticks[moment % ticks.size], aim }
-  tracing = Tracing(projection(lesson.figure, lesson.room, throw), progress_after(2.0))
+  overlay = Overlay(projection(lesson.figure, lesson.room, throw), progress_after(2.0))
   for i, point in fly(lesson.figure, lesson.room, throw).path {
-    expect (tracing.place(point) - on_board(lesson.figure.marks[throw.tick + i].at)).length() < 0.5
+    expect (overlay.place(point) - on_board(lesson.figure.marks[throw.tick + i].at)).length() < 0.5
   }
 }
 
 // These helpers take places on the board, in squares.
-fn is_traced(tab: BrowserTab, x: F64, y: F64) -> Bool {
+fn is_overlaid(tab: BrowserTab, x: F64, y: F64) -> Bool {
   looks_like(color(tab, board(x, y)), blue_chalk)
 }
 
@@ -52,7 +52,8 @@ fn shows(tab: BrowserTab, circle: Circle, x: F64, y: F64) -> Bool {
   true
 }
 
-test "a tattletale's miss is traced round the corner, up to her reach on the board" with test_tabs {
+test "a tattletale's miss is overlaid round the corner, up to her reach on the board"
+    with test_tabs {
   set_time_limit(120s)
 
   // The chalk is at (1.1, -3) and heading the same way as the note, so the room isn't turned.
@@ -60,14 +61,15 @@ test "a tattletale's miss is traced round the corner, up to her reach on the boa
   throw_at(tab, floor(12.0, 3.0), after: 2.7s)
   wait(3.5s)
   expect headline(tab) == "Prudence told on you"
-  expect is_traced(tab, 1.6, -3.0) and is_traced(tab, 4.0, -3.0) and is_crossed(tab, 4.0, -2.25)
-  expect not is_traced(tab, 0.6, -3.0) and not is_traced(tab, 4.0, -1.7)
+  expect is_overlaid(tab, 1.6, -3.0) and is_overlaid(tab, 4.0, -3.0) and is_crossed(tab, 4.0, -2.25)
+  expect not is_overlaid(tab, 0.6, -3.0) and not is_overlaid(tab, 4.0, -1.7)
   expect shows(tab, :tattletale, 4.1, -1.0)
   expect shows(tab, :furniture, -1.9, 1.0)
   expect shows(tab, :friend, 7.1, 1.0)
 }
 
-test "a table's miss is traced with the room turned to match, until you try again" with test_tabs {
+test "a table's miss is overlaid with the room turned to match, until you try again"
+    with test_tabs {
   set_time_limit(120s)
 
   // The chalk is going up through (-3, 0) as the note goes right, so the room turns a quarter left.
@@ -75,18 +77,18 @@ test "a table's miss is traced with the room turned to match, until you try agai
   throw_at(tab, floor(8.0, 1.0), after: 2s)
   wait(3s)
   expect headline(tab) == "Straight into the fishbowl"
-  expect is_traced(tab, -3.0, 1.0) and is_crossed(tab, -3.0, 2.25)
+  expect is_overlaid(tab, -3.0, 1.0) and is_crossed(tab, -3.0, 2.25)
   expect shows(tab, :furniture, -3.0, 3.0)
   expect shows(tab, :tattletale, -5.0, 3.0)
 
-  // The pin is wider than the tracing.
-  expect is_traced(tab, -3.16, 0.0) and not is_traced(tab, -3.16, 1.0)
+  // The pin is wider than the overlay.
+  expect is_overlaid(tab, -3.16, 0.0) and not is_overlaid(tab, -3.16, 1.0)
   tab.press("space")
   wait(200ms)
-  expect not is_traced(tab, -3.0, 1.0) and not shows(tab, :tattletale, -5.0, 3.0)
+  expect not is_overlaid(tab, -3.0, 1.0) and not shows(tab, :tattletale, -5.0, 3.0)
 }
 
-test "a note that hits the wall is traced round the circle" with test_tabs {
+test "a note that hits the wall is overlaid round the circle" with test_tabs {
   set_time_limit(120s)
 
   // The note curls round (2.75, 2.32) to the left wall, as the chalk goes from 205 degrees to 296.
@@ -96,7 +98,7 @@ test "a note that hits the wall is traced round the circle" with test_tabs {
   expect headline(tab) == "It hit the wall"
   for degrees in 15..360 by 30 {
     place = polar(3.5, F64(degrees).to_radians())
-    expect is_traced(tab, place.x, place.y) == (205 < degrees < 296)
+    expect is_overlaid(tab, place.x, place.y) == (205 < degrees < 296)
   }
 
   expect is_crossed(tab, 1.55, -3.14)
@@ -108,7 +110,7 @@ test "a note that hits the wall is traced round the circle" with test_tabs {
   expect looks_like(color(tab, floor(2.75, 2.32).toward(0.0, tiles: 3.5)), chalk)
 }
 
-test "a dropped note is traced to the end of its dash, and no further" with test_tabs {
+test "a dropped note is overlaid to the end of its dash, and no further" with test_tabs {
   set_time_limit(120s)
 
   // The desk at (2, 1) lies on (-7.25, -2), and the dash ends at -4.
@@ -116,8 +118,10 @@ test "a dropped note is traced to the end of its dash, and no further" with test
   throw_at(tab, floor(9.0, 1.0), after: 2.7s)
   wait(3.2s)
   expect headline(tab) == "The chalk lifted"
-  expect is_traced(tab, -6.5, -2.0) and is_traced(tab, -4.6, -2.0) and is_crossed(tab, -4.0, -2.0)
-  expect not is_traced(tab, -7.8, -2.0) and color(tab, board(-3.4, -2.0)).a == 0
+  expect is_overlaid(tab, -6.5, -2.0)
+    and is_overlaid(tab, -4.6, -2.0)
+    and is_crossed(tab, -4.0, -2.0)
+  expect not is_overlaid(tab, -7.8, -2.0) and color(tab, board(-3.4, -2.0)).a == 0
   expect shows(tab, :friend, -4.25, 0.0)
   expect shows(tab, :tattletale, 1.75, -2.0)
 
@@ -126,7 +130,8 @@ test "a dropped note is traced to the end of its dash, and no further" with test
   expect not looks_like(color(tab, floor(7.25, 1.0)), chalk)
 }
 
-test "a friend's miss is traced from their desk, and at once if motion is reduced" with test_tabs {
+test "a friend's miss is overlaid from their desk, and at once if motion is reduced"
+    with test_tabs {
   set_time_limit(120s)
   tab = open_lesson(4)
   tab.set_reduced_motion(true)
@@ -138,7 +143,7 @@ test "a friend's miss is traced from their desk, and at once if motion is reduce
   throw_at(tab, floor(11.0, 3.0), after: 100ms)
   wait(900ms)
   expect headline(tab) == "Straight into the fern"
-  expect is_traced(tab, -1.3, -3.0) and is_crossed(tab, -2.55, -3.0)
+  expect is_overlaid(tab, -1.3, -3.0) and is_crossed(tab, -2.55, -3.0)
   expect shows(tab, :furniture, -3.3, -3.0)
   expect shows(tab, :friend, 5.7, -1.0)
 }
@@ -159,7 +164,7 @@ test "the tattletale who stopped a note isn't hidden by a label or the board's e
 
 data Snatch { topic: Topic, throw: Throw, face: Vector }
 
-// First throws that Prudence stops, each with the place of her face once the tracing has settled.
+// First throws that Prudence stops, each with the place of her face once the overlay has settled.
 fn snatches() -> List<Snatch> {
   var found = List<Snatch>()
   for topic in Topic.all {
@@ -170,8 +175,8 @@ fn snatches() -> List<Snatch> {
         throw = Throw { thrower: 0, tick, aim }
         :stopped(hazard) = fly(lesson.figure, lesson.room, throw).ending else continue
         if hazard.obstacle != :tattletale(:prudence) { continue }
-        tracing = Tracing(projection(lesson.figure, lesson.room, throw), 1.0)
-        found.push(Snatch { topic, throw, face: tracing.place(hazard.at) })
+        overlay = Overlay(projection(lesson.figure, lesson.room, throw), 1.0)
+        found.push(Snatch { topic, throw, face: overlay.place(hazard.at) })
       }
     }
   }
@@ -179,7 +184,7 @@ fn snatches() -> List<Snatch> {
   found
 }
 
-// Makes a lesson's first throw, whose tick has to fall on a frame, and skips to its tracing.
+// Makes a lesson's first throw, whose tick has to fall on a frame, and skips to its overlay.
 fn open_settled(topic: Topic, throw: Throw) -> BrowserTab {
   target = desk_of(Lesson(topic), 0).toward(F64(throw.aim), tiles: 1.3)
   tab = open_lesson(topic.number())
@@ -211,11 +216,11 @@ test "the board shows the wall that was hit, until Space takes the note back" wi
   tab = open_lesson(3)
   throw_at(tab, floor(5.0, 1.0), after: 2s)
 
-  // The wall waits for the tracing to settle, as the class does.
+  // The wall waits for the overlay to settle, as the class does.
   wait(2s)
   expect headline(tab) == "It hit the wall" and color(tab, board(2.1, -1.0)).a == 0
   wait(1s)
-  expect is_traced(tab, -1.0, -3.0) and is_traced(tab, 1.4, -3.0) and is_crossed(tab, 2.0, -3.0)
+  expect is_overlaid(tab, -1.0, -3.0) and is_overlaid(tab, 1.4, -3.0) and is_crossed(tab, 2.0, -3.0)
   expect is_crossed(tab, 2.2, -2.8)
   for y in [-3.9, -2.0, 0.0, 2.5, 3.9] {
     expect is_walled(tab, 2.1, y) and color(tab, board(1.9, y)).a == 0
@@ -236,7 +241,7 @@ test "a wall ends at its corners, and the fishbowl's miss shows none" with test_
   tab = open_lesson(4)
   throw_at(tab, floor(2.0, 1.0).toward(aim, tiles: 1.5), after: 2s)
   wait(3s)
-  expect headline(tab) == outcome and is_traced(tab, -3.0, 0.0) and is_traced(tab, -3.0, 1.4)
+  expect headline(tab) == outcome and is_overlaid(tab, -3.0, 0.0) and is_overlaid(tab, -3.0, 1.4)
   if outcome == "It hit the wall" {
     expect is_crossed(tab, -3.0, 2.0) and color(tab, board(7.0, 2.0)).a == 0
     for x in [-3.9, -2.0, 0.0, 2.0, 4.9] {
@@ -285,10 +290,10 @@ test "a flight along one dot of the dotted line shows from end to end" with test
     "The note dropped after 0.2 tiles, with no more line to follow. "
       + "Keep that aim, and let go 3.30 squares later.",
   ]
-  for x in [-10.7, -10.6, -10.5] { expect is_traced(tab, x, -2.0) }
+  for x in [-10.7, -10.6, -10.5] { expect is_overlaid(tab, x, -2.0) }
 
   // The pin's head is below the start and the cross is above the end, each on a stalk.
-  expect is_traced(tab, -10.85, -2.8) and color(tab, board(-10.7, -2.35)).a > 100
+  expect is_overlaid(tab, -10.85, -2.8) and color(tab, board(-10.7, -2.35)).a > 100
   expect is_crossed(tab, -10.5, -1.08) and color(tab, board(-10.5, -1.65)).a > 100
 }
 
@@ -311,7 +316,7 @@ test "nothing covers any part of a flight that's under a square long" with test_
   tab = open_settled(topic, throw)
   for mark in lesson.figure.marks[tick..missed.last_tick() + 1] {
     place = mark.at.measured_in(1000)
-    expect is_traced(tab, place.x, place.y)
+    expect is_overlaid(tab, place.x, place.y)
   }
 }
 

@@ -84,8 +84,8 @@ pub fn draw(pen: Pen, round: Round, cues: Cues) {
   // A short flight is gone over after its cross and both pins.
   claim if round.phase is :missed(flight) and flight.path.size <= 40 {
     (after review.draw_flight_on_figure(_, _, _, _, _) returned _ {
-      review.retrace(_, round.lesson, flight, cues.seconds_over) called
-    }) and (after chalkwork.draw_pin(_, _, _, _) returned _ { review.retrace called })
+      review.redraw_flight(_, round.lesson, flight, cues.seconds_over) called
+    }) and (after chalkwork.draw_pin(_, _, _, _) returned _ { review.redraw_flight called })
   }
 
   figure = round.lesson.figure
@@ -106,8 +106,8 @@ pub fn draw(pen: Pen, round: Round, cues: Cues) {
   if is_in_hand { aiming.draw(pen, round, cues.aim, cues.is_wound_up) }
   if round.plan() is some(plan) { pencil.draw_pin(pen, figure.marks[plan.tick]) }
   if round.phase is :missed(flight) {
-    marks = labels.for_miss(round, flight)
-    review.draw_flight_on_figure(pen, round.lesson, flight, cues.seconds_over, marks)
+    ends = labels.for_miss(round, flight)
+    review.draw_flight_on_figure(pen, round.lesson, flight, cues.seconds_over, ends)
   }
 
   if round.gold_throw() is some(throw) {
@@ -120,7 +120,7 @@ pub fn draw(pen: Pen, round: Round, cues: Cues) {
   }
 
   if round.phase is :missed(flight) and review.is_short(flight) {
-    review.retrace(pen, round.lesson, flight, cues.seconds_over)
+    review.redraw_flight(pen, round.lesson, flight, cues.seconds_over)
   }
 
   draw_thrown_note(pen, round, cues)
