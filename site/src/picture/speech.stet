@@ -9,6 +9,15 @@ import ./pen { Pen }
 import ./teacher
 
 pub fn draw(pen: Pen, round: Round, was_refused: Bool) {
+  // She scolds a refused throw only if she's facing the class.
+  claim if round.phase is not :missed(_) {
+    if was_refused and round.chalk().hand == :lifted {
+      draw_bubble(_, _, _, "Hands on desks, please.") called
+    } else {
+      draw_bubble never called
+    }
+  }
+
   mouth = teacher.place(round.lesson.figure, round.tick) + vec2(0.0, 20.0)
   if round.phase is :missed(flight) {
     say(pen, mouth, scolding(flight.ending))
