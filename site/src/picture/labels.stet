@@ -43,12 +43,7 @@ pub fn for_gold_pin(round: Round, throw: Throw) -> Placing {
 }
 
 pub fn for_miss(round: Round, missed: Flight) -> review.PinAndCross {
-  var taken = in_use(round, missed)
-  if round.gold_throw() is some(throw) {
-    gold = for_gold_pin(round, throw)
-    taken += [Piece.head.at(gold.head), gold.label]
-  }
-
+  taken = in_use(round, missed) + around_gold_pin(round)
   (head, cross) = ends(round, missed)
   mark = round.lesson.figure.marks[missed.throw.tick]
   label = find_room(:label, head, mark, Pin.released.side, taken)
@@ -56,12 +51,7 @@ pub fn for_miss(round: Round, missed: Flight) -> review.PinAndCross {
 }
 
 pub fn for_count(round: Round, plan: Throw) -> Vector {
-  var taken = around_plan(round.lesson.figure, plan)
-  if round.gold_throw() is some(throw) {
-    gold = for_gold_pin(round, throw)
-    taken += [Piece.head.at(gold.head), gold.label]
-  }
-
+  taken = around_plan(round.lesson.figure, plan) + around_gold_pin(round)
   mark = round.lesson.figure.marks[plan.tick]
   find_room(:count, on_board(mark.at), mark, -1.0, taken).middle()
 }
@@ -77,6 +67,13 @@ fn ends(round: Round, missed: Flight) -> (Vector, Vector) {
   cross = find_room(:cross, on_board(last.at), last, -Pin.released.side, taken)
   head = find_room(:head, on_board(first.at), first, Pin.released.side, taken + [cross])
   (head.middle(), cross.middle())
+}
+
+// The gold pin's head and its label, which choose their places first.
+fn around_gold_pin(round: Round) -> List<Area> {
+  throw = round.gold_throw() else return []
+  gold = for_gold_pin(round, throw)
+  [Piece.head.at(gold.head), gold.label]
 }
 
 // The pencil pin, and the figure for four squares either side of it.

@@ -1,6 +1,6 @@
-// Paints one frame of everything that moves, from the back to the front.
+// Paints one frame of everything that moves, in layers from the back to the front.
 import vectors { vec2 }
-import ../rules/flight { Throw, projection }
+import ../rules/flight { Flight, Throw, projection }
 import ../rules/geometry { Aim, Point }
 import ../rules/round { Round }
 import ./aiming
@@ -17,6 +17,9 @@ import ./teacher
 
 // All that a frame shows beyond the round itself. `seconds_over` is the time since a throw ended.
 pub data Cues { aim: Aim, is_wound_up: Bool, was_refused: Bool, seconds_over: F64 }
+
+// The throws that are shown to help the player. Several layers draw a part of each.
+data Guides { plan: Throw?, tracing: Flight?, gold: Throw? }
 
 spec fn image_of_chalk(round: Round, throw: Throw) -> Point {
   projection(round.lesson.figure, round.lesson.room, throw).onto_floor(round.chalk().at)
@@ -88,43 +91,23 @@ pub fn draw(pen: Pen, round: Round, cues: Cues) {
     }) and (after chalkwork.draw_pin(_, _, _, _) returned _ { review.redraw_flight called })
   }
 
-  figure = round.lesson.figure
-  traced = round.tracing()
-  chalkwork.draw(pen, figure, round.tick)
-  if traced is not none { pencil.draw_paper(pen) }
-  if round.plan() is some(plan) { pencil.draw_arrow(pen, round.desk(), plan.aim) }
-  if round.gold_throw() is some(throw) { aiming.draw_arrow(pen, round.desk(), throw.aim) }
+  guides = Guides { plan: round.plan(), tracing: round.tracing(), gold: round.gold_throw() }
+  chalkwork.draw(pen, round.lesson.figure, round.tick)
+  draw_paper_and_arrows(pen, round, guides)
   draw_trails(pen, round, cues)
-  is_facing_class = round.chalk().hand == :lifted or round.phase is :missed(_)
-  teacher.draw(pen, figure, round.tick, is_facing_class)
-  is_in_hand = round.phase is :aiming | :studying
-  if is_in_hand { aiming.draw_protractor(pen, round.desk()) }
-  seating.draw_players(pen, round)
-  if traced is some(flight) { pencil.draw_tracing(pen, flight) }
+  draw_people(pen, round)
 
   // The dots tint their piece of the figure, which shouldn't dull a pin that's on it.
-  if is_in_hand { aiming.draw(pen, round, cues.aim, cues.is_wound_up) }
-  if round.plan() is some(plan) { pencil.draw_pin(pen, figure.marks[plan.tick]) }
-  if round.phase is :missed(flight) {
-    ends = labels.for_miss(round, flight)
-    review.draw_flight_on_figure(pen, round.lesson, flight, cues.seconds_over, ends)
-  }
-
-  if round.gold_throw() is some(throw) {
-    placing = labels.for_gold_pin(round, throw)
-    chalkwork.draw_pin(pen, figure.marks[throw.tick], :gold, placing)
-  }
-
-  if round.count() is some(count) and round.plan() is some(plan) {
-    pencil.draw_count(pen, count, labels.for_count(round, plan))
-  }
-
-  if round.phase is :missed(flight) and review.is_short(flight) {
-    review.redraw_flight(pen, round.lesson, flight, cues.seconds_over)
-  }
-
+  draw_previews(pen, round, guides, cues)
+  draw_pins(pen, round, guides, cues)
   draw_thrown_note(pen, round, cues)
   speech.draw(pen, round, cues.was_refused)
+}
+
+fn draw_paper_and_arrows(pen: Pen, round: Round, guides: Guides) {
+  if guides.tracing is not none { pencil.draw_paper(pen) }
+  if guides.plan is some(plan) { pencil.draw_arrow(pen, round.desk(), plan.aim) }
+  if guides.gold is some(throw) { aiming.draw_arrow(pen, round.desk(), throw.aim) }
 }
 
 fn draw_trails(pen: Pen, round: Round, cues: Cues) {
@@ -144,6 +127,46 @@ fn draw_trails(pen: Pen, round: Round, cues: Cues) {
       if flight.ending is :caught(_) { note.draw_trail(pen, flight.path) }
     }
   }
+}
+
+// The protractor lies under the thrower.
+fn draw_people(pen: Pen, round: Round) {
+  is_facing_class = round.chalk().hand == :lifted or round.phase is :missed(_)
+  teacher.draw(pen, round.lesson.figure, round.tick, is_facing_class)
+  if round.phase is :aiming | :studying { aiming.draw_protractor(pen, round.desk()) }
+  seating.draw_players(pen, round)
+}
+
+// Where a note that's still in hand would go.
+fn draw_previews(pen: Pen, round: Round, guides: Guides, cues: Cues) {
+  if guides.tracing is some(flight) { pencil.draw_tracing(pen, flight) }
+  if round.phase is :aiming | :studying { aiming.draw(pen, round, cues.aim, cues.is_wound_up) }
+}
+
+// A miss covers the pencil pin, and a count never shows during one.
+fn draw_pins(pen: Pen, round: Round, guides: Guides, cues: Cues) {
+  if guides.plan is some(plan) { pencil.draw_pin(pen, round.lesson.figure.marks[plan.tick]) }
+  if round.phase is :missed(flight) {
+    draw_miss_on_board(pen, round, flight, guides.gold, cues.seconds_over)
+  } else {
+    draw_gold_pin(pen, round, guides.gold)
+    if round.count() is some(count) and guides.plan is some(plan) {
+      pencil.draw_count(pen, count, labels.for_count(round, plan))
+    }
+  }
+}
+
+// The gold pin stands on the overlay, except that nothing may cover a short flight.
+fn draw_miss_on_board(pen: Pen, round: Round, missed: Flight, gold: Throw?, seconds: F64) {
+  review.draw_flight_on_figure(pen, round.lesson, missed, seconds, labels.for_miss(round, missed))
+  draw_gold_pin(pen, round, gold)
+  if review.is_short(missed) { review.redraw_flight(pen, round.lesson, missed, seconds) }
+}
+
+fn draw_gold_pin(pen: Pen, round: Round, gold: Throw?) {
+  throw = gold else return
+  mark = round.lesson.figure.marks[throw.tick]
+  chalkwork.draw_pin(pen, mark, :gold, labels.for_gold_pin(round, throw))
 }
 
 fn draw_thrown_note(pen: Pen, round: Round, cues: Cues) {
