@@ -4,31 +4,27 @@ import ./rules/figure { Figure, ticks_a_second }
 import ./rules/flight { Flight, Throw }
 import ./rules/round { Round }
 
-const how_to_study = "The class is stopped. Press the board to pick a moment, and the floor to aim."
-
 pub data Remark { headline: Text, detail: Text }
 
 pub fn remark_on(round: Round, was_refused: Bool) -> Remark {
   addressee = name_at(round, round.lesson.room.addressee())
   (headline, detail) = match round.phase {
     :aiming if was_refused => ("Not now!", "A note only flies while the chalk is on the board.")
-    :aiming => (errand(round), with_warnings(round, how_to_throw(round)))
-    :studying => (errand(round), how_to_throw(round))
+    :aiming => (errand(round), how_to_throw(round, round.gold_throw()) + warnings(round))
+    :studying => (errand(round), how_to_throw(round, round.gold_throw()))
     :flying(_) if round.is_flying_as_planned() => ("It’s away…", "Just as you planned it.")
     :flying(_) => ("It’s away…", "Wherever the chalk goes, the note goes.")
-    :missed(flight) => {
-      miss = remark_on_miss(round.lesson.figure, flight, round.valid_advice())
-      (miss.headline, with_warnings(round, miss.detail))
-    }
+    :missed(flight) => return remark_on_miss(round, flight)
     :delivered => ("Delivered!", "{addressee} has the note, and Miss Tangent never saw a thing.")
   }
 
   Remark { headline, detail }
 }
 
-// A study has no warnings, which would move its buttons about as the plan steps.
-fn with_warnings(round: Round, advice: Str) -> Text {
-  var words: Text = advice
+// These follow the advice, so each begins with a space. A study has none, since they would move its
+// buttons about as the plan steps.
+fn warnings(round: Round) -> Text {
+  var words = ""
   if round.is_plan_in_the_way() {
     words += " That’s near enough to count as the pencil pin, "
       + "so first Study, and move your plan to the gold one."
@@ -51,11 +47,11 @@ fn errand(round: Round) -> Text {
   "Get the note to {name_at(round, addressee)}, by way of {next}"
 }
 
-fn how_to_throw(round: Round) -> Text {
-  if round.gold_throw() is some(throw) {
-    how_to_follow(throw)
+fn how_to_throw(round: Round, gold: Throw?) -> Text {
+  if gold is some(throw) {
+    "Aim along the gold arrow, at {throw.aim}°. Let go as the chalk reaches the gold pin."
   } else if round.phase is :studying {
-    how_to_study
+    "The class is stopped. Press the board to pick a moment, and the floor to aim."
   } else if round.plan() is not none {
     "Press, then let go as the chalk reaches the pencil pin."
   } else {
@@ -63,16 +59,11 @@ fn how_to_throw(round: Round) -> Text {
   }
 }
 
-fn how_to_follow(throw: Throw) -> Text {
-  "Aim along the gold arrow, at {throw.aim}°. Let go as the chalk reaches the gold pin."
-}
-
-// Advice that relies on the grace comes and goes as a study's plan steps. These are the words that
-// aren't showing, which the panel leaves room for, so that the step buttons stay put.
+// Advice that needs the grace lapses and comes back as a study's plan steps. This is what the panel
+// would say after that step. It leaves room for those words, so that the step buttons stay put.
 pub fn words_in_waiting(round: Round) -> Text? {
-  found = try round.found_advice
-  if round.phase is not :studying or not found.needs_grace { return none }
-  if round.valid_advice() is none { how_to_follow(found.throw) } else { how_to_study }
+  if round.phase is not :studying or not (try round.found_advice).needs_grace { return none }
+  how_to_throw(round, round.lapsed_advice()?.throw)
 }
 
 // A plan is timed as a fresh lesson runs at normal speed.
@@ -102,10 +93,11 @@ pub fn tally(round: Round) -> Text {
   }
 }
 
-fn remark_on_miss(figure: Figure, flight: Flight, advice: Advice?) -> Remark {
+fn remark_on_miss(round: Round, flight: Flight) -> Remark {
+  figure = round.lesson.figure
   flown = figure.squares_between(flight.throw.tick, flight.last_tick())
   tiles = "{flown.round_to(1).to_fixed(1)} tiles"
-  (headline, detail) = match flight.ending {
+  (headline, cause) = match flight.ending {
     :stopped(hazard) => match hazard.obstacle {
       :tattletale(pupil) => (
         "{pupil.label} told on you",
@@ -119,9 +111,9 @@ fn remark_on_miss(figure: Figure, flight: Flight, advice: Advice?) -> Remark {
     :caught(_) => panic("a catch isn't a miss")
   }
 
-  next_time = advice.map(found => advise(figure, flight.throw, found))
+  next_time = round.valid_advice().map(found => advise(figure, flight.throw, found))
     else "The board shows the piece you borrowed."
-  Remark { headline, detail: "{detail} {next_time}" }
+  Remark { headline, detail: "{cause} {next_time}{warnings(round)}" }
 }
 
 // Time is told by how far the chalk goes, since that's the same when the chalk is slowed.

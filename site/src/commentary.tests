@@ -6,9 +6,13 @@ import ./rules/lessons { Lesson, Topic }
 import ./rules/moments
 import ./rules/playing { make_plan, play }
 
+// Passes the note along to the thrower, and has them miss.
 fn remark_after(lesson: Lesson, throw: Throw) -> Remark {
-  missed = fly(lesson.figure, lesson.room, throw)
-  remark_on_miss(lesson.figure, missed, advice.advice_for(lesson, throw))
+  var round = Round(lesson)
+  for answer in lesson.answers[..throw.thrower] { play(edit round, answer.tick, answer.aim) }
+  play(edit round, throw.tick, throw.aim)
+  expect round.phase is :missed(flight) and flight.throw == throw
+  remark_on(round, false)
 }
 
 // Counts squares along the board as a player would, straight across any gap. `way` is 1 or -1.

@@ -33,6 +33,11 @@ pub fn Round.valid_advice(self) -> Advice? {
   if is_forgiving(@lesson.figure, @lesson.room, found.throw, plan: @plan()) { found } else { none }
 }
 
+// Advice that was found, but doesn't work with the desk's plan as it now stands.
+pub fn Round.lapsed_advice(self) -> Advice? {
+  if @valid_advice() is none { @found_advice } else { none }
+}
+
 // A miss that's on show has its own advice, even after a peek.
 pub fn Round.gold_throw(self) -> Throw? {
   claim if @phase is :missed(_) and @valid_advice() is some(advice) { result == advice.throw }
