@@ -19,15 +19,13 @@ body {
   background: #fff6e3;
 }
 
+/* The panel is underneath, as on an upright phone. The end of this file puts it beside. */
 main {
-  /* The classroom is as large as fits beside the panel, without scrolling. */
-  --panel: clamp(16rem, 29vw, 23rem);
-  --room: min(100vw - var(--panel) - 4.5rem, (100dvh - 2rem) * 1008 / 860);
   display: grid;
-  grid-template: "room title" auto "room panel" 1fr / var(--room) var(--panel);
+  grid-template: "title" "room" "panel" / minmax(0, max(78dvh, 240px));
   gap: 0.75rem 1.5rem;
   justify-content: center;
-  padding: 1rem;
+  padding: 0.75rem 0.4rem;
   color: var(--ink);
   background: none;
 }
@@ -35,16 +33,16 @@ main {
 h1 {
   grid-area: title;
   margin: 0;
-  font-size: 1.75rem;
+  font-size: 1.4rem;
   font-style: italic;
+  text-align: center;
   letter-spacing: -0.03em;
 }
 
 .classroom {
   grid-area: room;
   align-self: start;
-  position: sticky;
-  top: 1rem;
+  position: relative;
   scroll-margin: 0.25rem;
   aspect-ratio: 1008 / 860;
   border-radius: 14px;
@@ -124,8 +122,10 @@ button:enabled:hover {
   filter: brightness(1.05);
 }
 
+/* It comes first on a phone, so that a study's controls are in view with the board. */
 .commentary {
   --enamel: var(--butter);
+  order: -1;
   display: grid;
   align-content: space-between;
   gap: 0.6rem;
@@ -140,6 +140,8 @@ button:enabled:hover {
 
 .commentary.studying {
   --enamel: #e3ecf7;
+  gap: 0.4rem;
+  padding: 0.6rem 0.75rem;
 }
 
 /* Trace can add a line to the study, and a browser would scroll to keep what's below it still. */
@@ -211,6 +213,11 @@ button:enabled:hover {
   gap: 0.3rem;
 }
 
+/*
+ * data-in-waiting has the words that a study's next step may bring (commentary.words_in_waiting).
+ * They lie unseen in the same cell as those that show, which makes it as tall as the taller of the
+ * two, so the step buttons below don't move when one replaces the other.
+ */
 .commentary [role="status"] p,
 [data-in-waiting]::after {
   grid-area: 2 / 1;
@@ -365,32 +372,43 @@ dialog::backdrop {
   50% { scale: 1 0.5 }
 }
 
-/* The panel goes underneath if the window is upright, or has no room for 240px beside it. */
-@media (max-aspect-ratio: 1 / 1), (width < calc(20.5rem + 240px)) {
+/*
+ * The panel goes beside the classroom if the window is wider than it's tall, and has room for the
+ * narrowest panel (16rem), the space around the two (4.5rem) and a classroom of 240px. A media query
+ * can't read a variable, so the first two are copied from --panel and --around, just below.
+ */
+@media (aspect-ratio > 1 / 1) and (width >= calc(16rem + 4.5rem + 240px)) {
   main {
-    grid-template: "title" "room" "panel" / minmax(0, max(78dvh, 240px));
-    padding: 0.75rem 0.4rem;
+    --panel: clamp(16rem, 29vw, 23rem);
+
+    /* This is the padding on both sides, the gap, and 1rem for a scroll bar. */
+    --around: 4.5rem;
+
+    /* The classroom is as large as fits beside the panel, without scrolling. */
+    --room: min(100vw - var(--panel) - var(--around), (100dvh - 2rem) * 1008 / 860);
+    grid-template: "room title" auto "room panel" 1fr / var(--room) var(--panel);
+    padding: 1rem;
   }
 
   h1 {
-    font-size: 1.4rem;
-    text-align: center;
+    font-size: 1.75rem;
+    text-align: start;
   }
 
   .classroom {
-    position: relative;
-    top: 0;
-  }
-}
-
-/* On a phone either way up, the study's controls come first, to be in view with the board. */
-@media (max-aspect-ratio: 1 / 1), (width < calc(20.5rem + 240px)), (max-height: 34rem) {
-  .commentary {
-    order: -1;
+    position: sticky;
+    top: 1rem;
   }
 
-  .commentary.studying {
-    gap: 0.4rem;
-    padding: 0.6rem 0.75rem;
+  /* Unless it's a phone on its side, the lesson's card can come first, and a study can spread out. */
+  @media (height > 34rem) {
+    .commentary {
+      order: 0;
+    }
+
+    .commentary.studying {
+      gap: 0.6rem;
+      padding: 0.8rem 1rem;
+    }
   }
 }
