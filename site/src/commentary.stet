@@ -60,7 +60,8 @@ fn how_to_throw(round: Round, gold: Throw?) -> Text {
 }
 
 // Advice that needs the grace lapses and comes back as a study's plan steps. This is what the panel
-// would say after that step. It leaves room for those words, so that the step buttons stay put.
+// would say after that step, but for a peek. It leaves room for those words, so that the step
+// buttons stay put.
 pub fn words_in_waiting(round: Round) -> Text? {
   if round.phase is not :studying or not (try round.found_advice).needs_grace { return none }
   how_to_throw(round, round.lapsed_advice()?.throw)
