@@ -1,297 +1,260 @@
 # Follow the Chalk
 
-Pass a note across a geometry class, where it flies in whatever shape the teacher is drawing at that
-very moment. There are twelve lessons, from a straight line to a dreadful dotted one, and their notes
-tell a small story.
+In this game you pass a note across a geometry class, and it flies in whatever shape the teacher is
+drawing at that very moment. There are twelve lessons, from a straight line to a dreadful dotted
+one, and their notes tell a small story.
 
-It's a web page that draws on a 2D canvas, written in Stet. Stet's pages are experimental, and this
-one has been tried only in Chromium.
+It's a web page that draws on a 2D canvas, and it's written in Stet. Stet's pages are experimental,
+and this one has been tried only in Chromium.
 
-    stet run                         # serves it at http://127.0.0.1:8080
-    stet prove --thorough            # proves the claims
-    stet test --thorough --scripts   # needs Chromium and Python
-    stet release                     # writes the site to site/dist
+## Start it, and win a lesson
 
-## How to play
+Run this in the project's folder:
 
-Study the faint figure on the board, where one square is one tile of the floor. Point to aim, press,
-and let go as the chalk reaches the piece you need. Green circles catch the note. Red circles, round
-tables and walls stop it, and it sails over everyone else. On a keyboard, ← and → aim, Shift makes
-them finer, and Space winds up as it goes down and throws as it comes up.
+    stet run
 
-- The teacher draws her figure over and over, so waiting costs nothing.
-- A throw while the chalk is up is refused, unless a plan gives it grace, and isn't a miss.
-- Whichever takes hold of the note first, Space or a pointer, keeps it. Either may be pressed in
-  mid-flight, to get a relay's next throw ready.
-- Outside a dialog, any press of a mouse or a finger leaves Space and the arrows to the game. Only
-  the keyboard puts the focus on a button or a switch, and then Space works that.
-- Escape calls a held throw off, as opening the rules, starting a lesson and leaving the window do.
-  So does lifting its pointer outside the picture, or for Space, moving the focus off the classroom,
-  which Space focuses if nothing has the focus, or pressing a button. That isn't a miss, and the
-  release does nothing.
-- After a miss, a click or Space tries again, and that same press throws nothing. For half a second
-  after you start a lesson, try again, close the rules, end a study or rub out, a click throws
-  nothing, in case it's half of a double click.
-- The aim stays on the place that you last pointed at as the note changes desks, unless the new desk
-  has a plan.
-- Dots show the whole flight from where the chalk is in the first three lessons, and its first four
-  tiles after that.
-- After a miss the note goes back to whoever threw it. If a small change of aim or of timing would
-  have worked, with a twentieth of a second in which to let go, a gold arrow and pin show it. Peek
-  shows an answer, which from then on takes the advice's place while you aim. Advice on timing counts
-  squares along the figure, and straight across any gap.
-- Advice is given only where it works for a twentieth of a second, which may be by a plan's grace.
-- The board shows whoever stopped a note, though the top of the picture may cut off part of them.
-  A wall that was hit is drawn there in brick, or both walls in a corner.
-- Where a flight is under a square long, its pin and cross stand aside, on stalks that point to its
-  two ends. So does a gold pin that would cover it.
-- A pass back to an earlier friend is free, and the relay goes on from there.
-- Starting a lesson again is a clean go, with no misses and no peek. The arrow and pin are gone, so
-  the throw is your own.
-- A lesson earns three stars with up to two misses and no peek, two with up to five misses, and
-  otherwise one. A sheet of tracing paper counts as a miss does. Every lesson is open from the start.
-- In a relay, the headline names the next friend along.
-- Stars, Sound and Slow chalk, which halves the speed, are kept in the browser.
-- The least window is 320×256 px. From there up, the classroom is at least 240 px wide and fits in
-  the window whole, and nothing needs scrolling sideways. The panel goes underneath it in a window
-  that's upright, or under 568 px wide.
-- On a small screen, the names and degrees in the picture grow to stay at least 9 px, and the
-  study's controls come straight after the picture.
-- Study scrolls its controls into view. Ready, Rub out, Try again, Peek, starting a lesson and
-  closing the rules bring the classroom. The step buttons, Trace and the switches never scroll.
+1. Open http://127.0.0.1:8080. On a first visit, you're in lesson 1.
+2. Point at Mina, whose desk says "To Mina". The protractor at your own desk reads about 13°.
+3. Hold the mouse button down, and watch the chalk. Let go while it's on the first half of its line.
+   If it has gone too far, keep holding, since the teacher will draw the line again.
 
-### Studying
+The note sails straight to Mina, and the panel says "Delivered!" Then the note unfolds, with her
+reply and your three stars.
 
-Study, or S, stops the class for free, so that you can pencil in a *plan*: a moment and an aim.
-Ready, S or Escape goes back to class, where you make the throw by hand.
+## The rules of play
 
-- Studying calls off a held throw, and after a miss it tries again first. In flight or after
-  delivery it does nothing. While you study, nothing throws or takes hold of the note. Advice and
-  Peek work as ever.
-- The plan starts as this desk's plan, or else the miss that you haven't yet tried again after, or
-  else the present aim and the next moment at which she's drawing.
+### How do I throw?
+
+The teacher's figure is sketched faintly on the board, where one square is one tile of the floor.
+She draws it over and over, so waiting costs nothing. Point to aim, press, and let go as the chalk
+reaches the piece that you need. On a keyboard, ← and → aim, Shift makes them finer, and Space winds
+up as it goes down and throws as it comes up.
+
+Dots show the flight from where the chalk is. They show all of it in the first three lessons, and
+its first four tiles after that. Green circles catch the note. Red circles, round tables and walls
+stop it, and it sails over everyone else. It drops when the chalk lifts. A throw while the chalk is
+up is refused, unless a plan gives it grace, and isn't a miss.
+
+Whichever takes hold of the note first, Space or a pointer, keeps it. You can call a held throw off,
+which isn't a miss, and the release then does nothing:
+
+- Escape calls any throw off, as do studying, opening the rules, starting a lesson and leaving the
+  window.
+- Lifting a pointer outside the picture calls its throw off.
+- Pressing a button, or moving the focus off the classroom, calls Space's throw off.
+
+### How does a relay go?
+
+The headline names the next friend along. You may press in mid-flight, to get the next throw ready,
+and the aim stays on the place that you last pointed at, unless the new desk has a plan. A pass back
+to an earlier friend is free, and the relay goes on from there.
+
+### What happens after a miss?
+
+The flight is laid over the figure, with a pin where you let go and a cross where it ended. The
+board shows whoever stopped the note, though the top of the picture may cut off part of them. It
+shows a wall that was hit in brick, or both walls in a corner. If the flight is under a square long,
+its pin and cross stand aside on stalks that point to its ends, and so does a gold pin that would
+cover it.
+
+A click or Space tries again, and that same press throws nothing. The note goes back to whoever
+threw it.
+
+### How do I plan a throw?
+
+Study, or S, stops the class for free, so that you can pencil in a *plan*, which is a moment and an
+aim. After a miss it tries again first, and in flight or after delivery it does nothing. While you
+study, nothing throws or takes hold of the note, but advice and Peek work as ever.
+
+- The plan starts as this desk's plan, or else as the miss that's still on show, or else as the
+  present aim and the next moment at which she's drawing. Its time is that of a fresh lesson at
+  normal speed.
 - Pressing or dragging on the board picks the figure's nearest point, and the earlier in a tie. On
-  the floor it aims. A drag keeps to the job that it began with, and a press on the wall does
-  nothing. Nor does one within half a second of closing the rules.
-- ↑ and ↓ step 1/20 s later and earlier, or 1/120 s with Shift. A step into a gap lands on its far
-  side, and steps stop at the figure's ends. Buttons step by 1/20 s and 1°.
-- The letter S works wherever the focus is, outside a dialog, and so do the arrows while you study.
-  With the rules open, a tap of Escape only closes them.
-- The plan's time is that of a fresh lesson at normal speed.
+  the floor it aims, and on the wall it does nothing. A drag keeps to the job that it began with.
+- ↑ and ↓ step 1/20 s later and earlier, or 1/120 s with Shift, and the buttons step by 1/20 s and
+  1°. A step into a gap lands on its far side, and steps stop at the figure's ends.
 - From lesson 4, Trace lays the plan's whole flight on the floor, and the panel says how it would
   end. It costs a sheet, which serves that desk whenever you study there, even after Rub out.
-- Back in class, the plan is a pencil pin and arrow, and the aim is held to it. ← and → turn the
-  plan of whoever has the note, or has just thrown it.
-- On Ready, and on trying again at a desk with a plan, she resumes 2 s before its moment. Whenever
-  the chalk nears it with the note in hand, 3, 2 and 1 show 1.5, 1 and 0.5 s before, each with a
-  beat. Slow chalk doubles these times.
-- A plan has a free *grace*. Letting go within 1/10 s of its moment, early or late, makes the plan's
-  throw, even if the chalk is up. That's measured to a frame, and Slow chalk doubles it. It holds
-  each time that the chalk comes round, whether or not the plan was traced or would be caught.
-- Such a note leaves at once, and the chalk goes on from the pencil pin, which is where it counts as
-  let go. While it flies the panel says "Just as you planned it.", even if you turn the plan. If
-  the chalk is hurried past a tap, that's still heard. The dots take no notice of the grace, and go
-  on following the chalk.
-- A gold pin may be so near the pencil pin that the grace would take over the suggested throw, and
-  spoil it. Then, outside a study, the advice adds that the plan has to be moved there first.
-- Where a plan's throw misses and no advice would work by hand, as at the chalk's first moment,
-  there is advice on aim if a turn of up to 30° would save the plan. It relies on the grace, so it
-  shows only while the desk has a plan near enough to the gold pin to make it work.
-- Pointing in class doesn't turn a plan. So outside a study, advice or a peek that asks for another
-  aim adds that the plan has to be turned first, and to what angle. It may need both.
-- Rub out removes the plan and ends any study. She goes on from where the chalk stands, and the aim
-  goes back to the place that you last pointed at, or the angle that the keys had chosen before.
-- Each desk keeps its own plan through misses and passes back. Starting a lesson clears all plans
-  and sheets.
 
-### Limits
+Ready, S or Escape goes back to class, where you make the throw by hand. The plan shows as a pencil
+pin and arrow, and holds the aim wherever you point. ← and → turn the plan of whoever has the note,
+or has just thrown it. On Ready, and on trying again at a desk with a plan, she resumes 2 s before
+its moment. Whenever the chalk nears it with the note in hand, 3, 2 and 1 show 1.5, 1 and 0.5 s
+before, each with a beat. Slow chalk doubles these times.
 
-REVIEWS.md has the inputs for all but the last two of these.
+Each desk keeps its own plan through misses and passes back. Rub out removes it, and ends any study.
+She then goes on from where the chalk stands, and the aim goes back to the place that you last
+pointed at, or the angle that the keys had chosen before.
+
+### How exactly must I let go of a plan?
+
+Every plan has a free *grace*, whether or not it was traced or would be caught. Each time that the
+chalk comes round, letting go within 1/10 s of the plan's moment, early or late, makes the plan's
+throw, even if the chalk is up. That's measured to a frame, and Slow chalk doubles it.
+
+The note leaves at once, and the chalk goes on from the pencil pin, which is where it counts as let
+go. A tap that the chalk is hurried past is still heard. While the note flies, the panel says "Just
+as you planned it.", even if you turn the plan. The dots take no notice of the grace, and go on
+following the chalk.
+
+### What help can I get?
+
+After a miss you get *advice* if a small change of aim or of timing would have worked, with a
+twentieth of a second in which to let go. A gold arrow and pin show that throw, and the panel counts
+a change of timing in squares along the figure, and straight across any gap. If a plan's throw
+misses and there's no such change, as at the chalk's first moment, you get advice on aim if a turn
+of up to 30° would save the plan. That advice relies on the grace for its twentieth of a second, so
+it shows only while the desk has a plan near enough to the gold pin to make it work.
+
+Peek shows an answer in gold, and from then on the answer takes the advice's place while you aim.
+
+Outside a study, the panel also says if your plan has to change before the gold throw will work. It
+has to be moved to the gold pin if it's so near that its grace would take over that throw and spoil
+it. It has to be turned, to an angle that the panel gives, if it holds the aim elsewhere. It may
+need both.
+
+### How do I earn stars, and what is kept?
+
+A lesson earns three stars with up to two misses and no peek, two with up to five misses, and
+otherwise one. A sheet of tracing paper counts as a miss does. Every lesson is open from the start,
+and starting one is a clean go, with no misses, peek, gold arrow or pin, plans or sheets. The
+browser keeps your stars and the two switches, which are Sound, and Slow chalk for half the speed.
+A worse go never lowers a lesson's stars. With Sound on, the game is heard from the first throw
+or study.
+
+### Where do my keys and clicks go?
+
+Outside a dialog, any press of a mouse or a finger leaves Space and the arrows to the game, and
+Space focuses the classroom if nothing has the focus. Only the keyboard puts the focus on a button
+or a switch, and then Space works that. S works wherever the focus is, outside a dialog, and so do
+the arrows while you study. With the rules open, a tap of Escape only closes them.
+
+For half a second after you start a lesson, try again, close the rules, end a study or rub out, a
+click throws nothing, in case it's half of a double click. For as long after you close the rules, a
+press doesn't change a plan either.
+
+### Will it fit my screen?
+
+The least window is 320×256 px. From there up, the classroom is at least 240 px wide and fits in the
+window whole, and nothing needs scrolling sideways. The panel goes underneath it in a window that's
+upright, or under 568 px wide. On a small screen, the names and degrees in the picture grow to stay
+at least 9 px, and the study's controls come straight after the picture.
+
+Study scrolls its controls into view. Ready, Rub out, Try again, Peek, starting a lesson and closing
+the rules bring the classroom into view. The step buttons, Trace and the switches never scroll.
+
+### What are its limits?
 
 - After a miss, a double click on the Rules' Got it can also try again, which sweeps away the miss's
   explanation.
-- An Escape that's held until it repeats closes the rules, and then ends a study too.
+- An Escape that's held until it repeats closes the rules, and then ends a study too. The plan is
+  kept.
 - Space has no half second's guard, as a click has. At a desk with a plan, two quick taps after a
   miss try again and then throw, which can cost another miss.
 - S goes by the letter and not the key, so it does nothing in a layout such as Russian.
 - The grace can spoil a throw that the dots show arriving, since it makes the plan's throw instead.
+  In lesson 3, with a plan of 2.20 s, 350°, a throw from 1.92 s after Ready would reach Mina, but
+  the plan's is made, and drops.
 - The grace's edges are exact only to a frame. At 60 frames a second, a release that's 99 ms late
   may not get it, and one that's 114 ms late may.
-- Advice needn't work a degree off its aim.
+- Advice needn't work a degree off its aim. In lesson 3, a miss at 4.50 s, 280° is told to let go
+  0.60 squares later, which works at 280° and 281°, and drops at 279°.
 - In a study on a phone that's scrolled far down, Peek brings the classroom under the finger, so the
-  second tap of a double tap can turn the plan.
-- Once you've peeked, the words after a miss can name one angle and the next study another.
+  second tap of a double tap can turn the plan. At 390×664, scrolled 370 px in lesson 4, one such
+  tap turned a plan from 180° to 39°.
+- Once you've peeked, the words after a miss can name one angle and the next study another, since
+  the words give the advice and the study gives the answer. In lesson 4, after a peek, a plan of
+  3.47 s, 45° misses and is told to turn to 63°, and the study then says 100°. Both work.
 
-## The rules it keeps
+## What is proved, and what is only tested
 
-A *tick* is one step of the game's clock, 1/120 s at normal speed. A *round* is one go at a lesson.
-"A frame asks for" something means that the function which paints it is called with the right
-places. The proofs stop there, and they don't rule out a panic. Turning a place into pixels, the
-colors, what covers what, and the page's clock and controls are only tested.
+These two commands check everything. The second needs Chromium and Python.
 
-**The flight is the chalk's exact path, enlarged and turned to your aim.**
+    stet prove --thorough
+    stet test --thorough --scripts
 
-- *Proved:* each throw lays the board on the floor, with the chalk on the thrower's desk, and at
-  every tick the note is just where that puts the chalk. The figure is enlarged evenly, and is never
-  mirrored or rounded. Each frame asks for the note at that place and no other, with the path so far
-  as its trail, and for the board and the teacher at the same tick.
-- *Checked on every throw:* a square becomes a tile, to one part in a thousand.
-- *Only tested:* that the note sets off along your aim, since the angle is worked out with
-  floats. Page tests watch the note sail straight, curl round the circle and snap at a corner, and
-  check that the aim stays on a resting pointer in every lesson, and after each relay's first catch.
+A *tick* is one step of the game's clock, which is 1/120 s at normal speed. A frame *asks for*
+something when the function that paints it is called with the right places. The proofs stop there,
+and they don't rule out a panic.
 
-**Her figure is sketched beforehand.**
+### Proved
 
-- *Proved:* in all twelve lessons the sketch has every point that she'll draw, and breaks just where
-  the chalk lifts. Each frame asks for every stroke of it. It asks for each as a line of its own,
-  and so joins up no gap.
-- *Only tested:* that it's faint, that it lines up with the board's squares, and that the dotted
-  line's gaps are bare on the canvas, both before and after she has chalked it in.
+- **The flight is the chalk's path.** At every tick the note is just where the chalk would be if the
+  board were laid on the floor at the thrower's desk. The figure is enlarged evenly, and is never
+  mirrored or rounded.
+- **A flight ends where it should.** That's at the first tick where it reaches a wall, or comes
+  within 1¼ tiles of a tattletale, or within ¾ of a tile of a table's middle or of another friend.
+  Otherwise it's where the chalk lifts. No note jumps an obstacle, or is caught inside one.
+- **Every lesson can be won.** Each friend who can hold the note has a stored answer that reaches a
+  friend further along, so no pass leads to a dead end. With no plans, peeking and then making each
+  gold throw delivers the note without a miss.
+- **Advice works.** Its throw reaches a friend further along at every tick of the twentieth of a
+  second around its moment, though it may need the plan's grace to. If the game finds that a plan
+  has to be neither turned nor moved, following the gold arrow and pin passes the note on. A plan
+  that's on the gold pin never has to be moved.
+- **Advice isn't withheld.** There's some whenever changing just the aim by 1 to 30 whole degrees,
+  or just the moment by 1 to 30 whole twentieths of a second, gives such a throw without the grace.
+  A plan's miss also gets it whenever a turn of 1 to 30 whole degrees would save the plan.
+- **A plan's moment is one when the chalk is drawing.** A plan starts, is picked and steps as the
+  rules say, and its run-up and its count come at the right ticks.
+- **A tracing is the flight that its plan makes,** wherever you point.
+- **The grace is exact.** In class with the note in hand, letting go within 12 ticks of the desk's
+  plan is just like letting go on the dot. Any other release throws from where the chalk is, or is
+  refused if it's up. A note in flight can't be thrown again.
+- **A study costs only its sheets.** It stops the clock, throws nothing and leaves the note with its
+  holder. Trace costs one sheet for a desk, and no tick or new try loses a plan or a sheet.
+- **A worse go never costs you stars.** Each flight that nobody catches is one miss, the stars
+  follow from the misses, sheets and peek, and recording a result keeps that lesson's best.
+- **Each frame asks for the right things.** Those are the note and its trail, every stroke of the
+  sketch with its gaps, the way that the teacher faces, the gold and pencil arrows and pins, the
+  tracing and the count. From two seconds after a miss it asks for the whole flight on the board,
+  and for just the walls that were reached.
 
-**Tattletales, tables and walls stop a note, and when the chalk lifts, it drops.**
+That a square becomes a tile, to one part in a thousand, is checked on every throw.
 
-- *Proved:* a note is in the air only while the chalk is drawing. A flight ends at the first tick
-  where it reaches a wall, or comes within 1¼ tiles of a tattletale, or within ¾ of a tile of a
-  table's middle or of another friend. Otherwise it ends where the chalk lifts. A friend never
-  catches it inside a tattletale's reach or over a table. In every lesson the chalk draws at most
-  0.027 squares a tick, so a note can't jump an obstacle. Each frame asks for the teacher to face the
-  class just when her chalk is lifted or a note has missed.
-- *Only tested:* that the circles and tables are drawn at those places and sizes, that her face
-  shows, and that the words blame the right thing.
+### Only tested
 
-**Every lesson can be won.**
+- **Angles and the browser's sums.** Tests check that the note sets off along your aim, that the
+  answers win in a browser, and that each still works when it's out by a tenth of a second and two
+  degrees.
+- **The picture.** Tests read back chosen pixels, for places, sizes, colors and what covers what.
+  They check that a miss lies on its chalk to half a pixel, that no label hides what explains it,
+  and that the picture comes back after the browser wipes its canvases.
+- **The words.** Tests check what gets the blame, and do just what the advice and its warnings say,
+  from every thrower's desk and after random plans, throws and peeks. The room that advice leaves to
+  spare is only tested too.
+- **The controls and the clock.** Tests play by pointer, touch and keys. They check that each
+  control asks for the right thing at the right time, that Space and the pointer make the same
+  throw, that one press never throws twice, and that outside a dialog Space never presses a button
+  that only a pointer has been on. No test makes a finger's long press.
+- **The layout.** Tests try a hundred windows from 320×256 up, measure the lettering on a phone, and
+  check that a step never scrolls the page. Phones are emulated.
+- **Saving.** Tests check that the page records and saves the stars that were earned, even from two
+  tabs at once.
+- **Sound.** Tests check that the game is heard just when Sound is on. They listen through a fake
+  speaker, so none hears the tones that the real one makes.
 
-- *Proved:* each friend who can hold the note has a stored answer that reaches a friend further along
-  the relay, so no pass leads to a dead end. In a round with no plans, peeking and then making each
-  suggested throw delivers the note without a miss. The build works both out for all twelve lessons.
-- *Only tested:* that the answers also win in a browser, which has its own sines and cosines, and
-  that each still works when it's out by a tenth of a second and two degrees.
+## Where the code is
 
-**After a miss, the flight is laid over the figure to show why.**
-
-- *Proved:* from two seconds after any miss, each frame asks for the whole flight, as it's carried
-  from the floor to the board. One that's under a square long is asked for again, over the pins and
-  the cross. A wall is blamed just when the note has reached one, and no other wall is asked for.
-- *Only tested:* that the flight then lies on the chalk, to half a pixel on generated throws, and that
-  the tattletales, the tables and the wall that was hit are painted with it. The proof only takes the
-  pen to their places. Page tests read back a miss on a tattletale, a table, a wall and a gap, with
-  its cross and the circles beside it, and the figure that's sketched on the floor.
-  They also read a wall's direction, its length and the side that its thickness is on, and see a
-  tattletale who stopped the note drawn past the board's edge. A sweep of misses from every desk
-  checks that the pins' labels cover neither the flight, nor a wall that was hit, nor an obstacle's
-  middle, nor each other, and that the pins and cross stand clear of just the short flights. Six of
-  those are read back on the page.
-
-**Advice is never wrong.**
-
-- *Proved:* the throw that's suggested after a miss is from the same desk, and reaches a friend
-  further along, and never an earlier one. It does so at every tick of the twentieth of a second
-  around its moment, as each stored answer does, though it may need the plan's grace to. There is
-  advice whenever changing just the aim by 1 to 30 whole degrees, or just the moment by 1 to 30
-  whole twentieths of a second, gives such a throw without the grace. It stays while you aim again,
-  unless you've peeked. Each frame asks for the gold arrow and pin at the suggested throw's aim and
-  moment.
-- *Proved:* a plan's miss gets that same advice if there is any. If not, it gets advice on aim
-  whenever turning the plan by 1 to 30 whole degrees would get the note further along. That advice
-  is given just while it works with the desk's plan.
-- *Proved:* at a desk whose plan has been turned to the gold arrow, the advice still works, or else
-  the game finds that the plan's grace is in its way. Only a plan that's 4 to 15 ticks from the gold
-  pin can be in the way, so moving it onto that pin always clears it.
-- *Proved:* the game finds that a plan has to be turned just when its aim isn't the gold arrow's. If
-  it has to be neither turned nor moved, pointing along the arrow and letting go within 3 ticks of
-  the gold pin throws the note, and a friend further along catches it.
-- *Only tested:* the words, including the warnings to move or turn a plan, and the room that advice
-  leaves to spare. A test does just what the words say, from every thrower's desk. Another does so
-  after random plans, throws and peeks in every lesson, and studies only when told. Once you've
-  peeked, it goes by the answer that comes back in the advice's place.
-- *Not promised:* that advice works a degree off its aim.
-
-**A tracing is exactly the flight that its throw would make.**
-
-- *Proved:* there's a tracing just while you study at a desk that has a sheet. It's the flight of
-  that desk's plan, and letting go at the plan's moment makes that same flight, wherever you point.
-  Each frame asks for it as a line through every point of its path, and for no tracing when there's
-  none. Each frame asks for the pencil pin and arrow at the plan's moment and aim, and for neither
-  without a plan.
-- *Only tested:* the words that say how it would end, and that pencil and gold both show when one is
-  on the other.
-
-**A throw that's given the grace flies exactly as if it had been let go on the dot.**
-
-- *Proved:* in class with the note in hand, letting go within 12 ticks of this desk's plan always
-  makes the plan's throw. The chalk goes on from the pencil pin, and all is just as if you had let go
-  on the dot. Any other release, and so every one at a desk with no plan, throws from where the chalk
-  is, or is refused if it's up.
-- *Proved:* only letting go starts a flight, and letting go again in flight throws nothing.
-- *Only tested:* that 12 ticks are 1/10 s on the page, or 1/5 s with Slow chalk, that the page lets
-  go once for each release of Space, a mouse or a finger, the words and the sounds. A release is
-  timed by the last frame that was drawn, as it is for any throw.
-
-**A plan's moment is always one when the chalk is drawing.**
-
-- *Proved:* that holds for every desk's plan, whatever is done to a round, and in a study the chalk
-  stands at that moment. A plan starts, is picked on the board and steps as the rules above say.
-  Ready and trying again resume 240 ticks before it. With the note in hand, the count is 3, 2 and 1
-  from 180, 120 and 60 ticks before it, and each frame asks for that number.
-- *Only tested:* turning a press into a point or an aim, the size of each key's and button's step,
-  the panel's reading, the beats, and that Slow chalk doubles the times. A sweep of every figure
-  checks that the count stands by the pin, and covers neither the chalk's way there nor the gold pin
-  that Peek gives the first thrower.
-
-**Studying never moves the note, and costs nothing but one sheet for each desk traced.**
-
-- *Proved:* in a study the clock stands still and letting go throws nothing. Starting a study,
-  changing the plan, Ready and Rub out change only the clock, the phase and that desk's plan, so the
-  note stays with its holder, or after a miss goes back to them. Trace adds a sheet just when it's
-  pressed in a study, from lesson 4, at a desk that has none, and changes nothing else. No tick or
-  new try loses a plan or a sheet, and a new round has none.
-- *Only tested:* that the page's keys, presses and buttons ask for those things.
-
-**A worse go never costs you stars.**
-
-- *Proved:* each flight that nobody catches is one miss, trying again forgets no miss, sheet or
-  peek, and the stars follow from those as above. Recording a result keeps that lesson's best, and
-  changes no other's.
-- *Only tested:* that the page records the stars that were earned, adds them up and saves them, even
-  from two tabs at once.
-
-**Space and the pointer make the same throw, and one press never throws twice.**
-
-- *Only tested:* with both let go at the same aim and moment, with each held through thirteen kinds
-  of interruption, on a random walk of presses and releases, and with double clicks.
-
-**Outside a dialog, Space never presses a button that only a pointer has been on.**
-
-- *Only tested:* with seven kinds of press on each kind of control that shows in a study, with
-  double clicks on Ready, Try again, Rub out and Peek, and after Read the note. No test makes a
-  finger's long press.
-
-**The classroom fits every window from 320×256, and a step never moves the page.**
-
-- *Only tested:* the layout in a hundred windows, and the step buttons, Trace and the switches by
-  finger, mouse and key on three scrolled screens. Phones are emulated.
-
-**The game is heard just when Sound is on,** from the first throw or study.
-
-- *Only tested:* that each tune reaches the speaker at its moment, and none does with Sound off. The
-  tests listen through a fake speaker, so none hears the tones that the real one makes.
-
-**How the page is tested.** Page tests play by pointer, touch and keys, and read back the words and
-chosen pixels. A script in test/ wipes the canvases, as a browser may, and sees them come back.
-Another measures the names and degrees on a phone.
-
-## The code
-
-| In site/src | |
+| In site/src | What it has |
 |-|-|
-| rules/ | Geometry, figures, flights, lessons and rounds, with their plans and claims, and no vars or views |
-| picture/ | Functions that paint a round on a canvas, with claims on what each frame asks for |
+| rules/ | The geometry, figures, flights and lessons, with their claims, and no vars or views |
+| rules/advice.stet | The search for advice |
+| rules/round.stet | A round's clock and its throw |
+| rules/round/ | The round's other parts: plans, the count, the grace, the gold throw, stars and the build's play-through |
+| picture/ | The painting of a round, whose layers are listed in scene.stet |
 | game.stet, options.stet | The page's state and its clock |
+| focus.stet | Everything that moves the focus or scrolls |
 | script.stet, commentary.stet | The notes, and what's said about a throw |
-| the rest | Views, keys, the focus and sound |
+| the rest | The views, the keys and the sound |
 
-To add a lesson, add a case to `Topic` and fill in the tables that the compiler points to. This finds
-an answer for its first thrower:
+Each .tests file is named for the module or the subject that it tests. Their shared helpers are in
+player.tests for the page, rules/playing.tests for a round, and picture/measuring.tests for places
+in the picture. The scripts in test/ make the two checks that a page test can't, and site/style.css
+has the layout. `stet release` writes the site to site/dist.
+
+To add a lesson, add a case to `Topic`, and fill in the tables that the compiler points to. This
+finds an answer for a lesson's first thrower:
 
     stet eval site/src/rules/lessons.stet 'roomiest_throw(:wave, 0)'
 
